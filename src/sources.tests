@@ -1,0 +1,70 @@
+const player = """
+  # The hero.
+  import world
+  import	items
+  import world
+
+  state hp: int = 100
+  state title : text = "a = \\"b\\""
+  state at: Vec2 = (0, 0)
+  ---
+  state ignored: int = 1
+  """
+
+fn problem(source: [u8]) -> Text {
+  _ = parse_header(source) catch e { return e.reason }
+  "accepted"
+}
+
+test "imports and fields are read, and the script is left to the compiler" {
+  expect parse_header(player) == Header {
+    imports: ["world", "items"],
+    fields: Map.of_pairs([
+      ("hp", Field { type_name: "int", initial: "100" }),
+      ("title", Field { type_name: "text", initial: `a = "b"` }),
+      ("at", Field { type_name: "Vec2", initial: "(0, 0)" }),
+    ]),
+  }
+}
+
+test "a byte-order mark, CR LF and a script that isn't UTF-8 are all accepted" {
+  expect parse_header(concat(["\u{feff}import a\r\n---\r\n", [0xff]])).imports == ["a"]
+}
+
+test "a mistake is reported with its line" {
+  expect problem("\nimport\n---") == "line 2: expected `import NAME`"
+  expect problem("import ../a\n---") == "line 1: expected `import NAME`"
+  expect problem("hp = 3\n---") == "line 1: expected `import`, `state` or `---`"
+  expect problem([0xff]) == "line 1: not UTF-8"
+  expect problem("state a: int = 1\nstate a: int = 1\n---") == "line 2: a is declared twice"
+}
+
+test "a field needs a name, a type and a value" {
+  line = each("state a: int", "state a = 1", "state : int = 1", "state a: = 1", "state a: V =")
+  expect problem("{line}\n---") == "line 1: expected `state NAME: TYPE = VALUE`"
+}
+
+test "an initial value has to fit its type" {
+  (type_name, value) = each(
+    ("int", "1.5"),
+    ("int", "9223372036854775808"),
+    ("float", "nan"),
+    ("bool", "1"),
+    ("text", "unquoted"),
+  )
+  expect problem("state a: {type_name} = {value}\n---")
+    == "line 1: {value} isn't a value of type {type_name}"
+}
+
+test "a file that's cut short in its declarations is never accepted" {
+  end = player.find_bytes("---") else panic("the sample has a separator")
+  for size in 0..end + 3 {
+    expect parse_header(player.bytes[..size]) fails InvalidHeader { .. }
+  }
+}
+
+test "damaged input is accepted or refused, without a panic" (position: u8, byte: u8) {
+  var damaged = copy player.bytes
+  damaged[Int(position) % player.size] = byte
+  _ = problem(damaged)
+}

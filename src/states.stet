@@ -1,0 +1,70 @@
+// Carries one module's saved state over to its new fields.
+import ./sources { Field }
+import ./values { Builtin }
+
+pub type Fields = Map<Text, Field>
+
+// Each field's value, by the field's name.
+pub type State = Map<Text, Text>
+
+// What an edit does to a field that the new code declares.
+pub type FieldChange = kept | added | converted(Builtin, Builtin) | reset
+
+pub type Unconvertible =
+  | not_saved(field: Text)
+  | does_not_fit(field: Text, value: Text, from: Builtin, to: Builtin)
+
+// Whether `before` has a field with this name and type.
+pub spec fn is_unchanged(before: Fields, name: Text, field: Field) -> Bool {
+  before.get(name) is some(was) and was.type_name == field.type_name
+}
+
+pub fn change_of(before: Fields, name: Text, field: Field) -> FieldChange {
+  claim (result is :kept) == is_unchanged(before, name, field)
+
+  was = before.get(name) else return :added
+  if was.type_name == field.type_name { return :kept }
+  from = Builtin.from_name(was.type_name) else return :reset
+  to = Builtin.from_name(field.type_name) else return :reset
+  :converted(from, to)
+}
+
+pub fn convert(before: Fields, after: Fields, saved: State) -> State {
+  // A field whose name and type are unchanged keeps its exact value.
+  claim if succeeds {
+    every name, field in after {
+      if is_unchanged(before, name, field) { saved.has(name) and result.get(name) == saved[name] }
+    }
+  }
+
+  // The new code finds exactly the fields that it declares, and a new one has its initial value.
+  claim if succeeds {
+    every name: Text { result.has(name) == after.has(name) }
+  }
+
+  claim if succeeds {
+    every name, field in after { before.has(name) or result.get(name) == field.initial }
+  }
+
+  // Only a changed type or a value that the game didn't save can make it fail.
+  claim if fails {
+    any name, field in after {
+      before.has(name) and not (is_unchanged(before, name, field) and saved.has(name))
+    }
+  }
+
+  var state = State()
+  for name, field in after { state[name] = new_value(before, name, field, saved) }
+  state
+}
+
+fn new_value(before: Fields, name: Text, field: Field, saved: State) -> Text {
+  match change_of(before, name, field) {
+    :added | :reset => field.initial
+    :kept => saved.get(name) else fail Unconvertible.not_saved(name)
+    :converted(from, to) => {
+      value = saved.get(name) else fail Unconvertible.not_saved(name)
+      values.convert(value, from, to) else fail Unconvertible.does_not_fit(name, value, from, to)
+    }
+  }
+}

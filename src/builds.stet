@@ -1,0 +1,21 @@
+// What the compiler made of the folder's modules.
+import json { Json }
+import ./states { Fields }
+
+// All that a session remembers about a module that it has loaded. `version` is a hash of the code.
+pub data Declaration is Json { version: Text, imports: List<Text>, fields: Fields }
+
+pub data Module { declaration: Declaration, code: List<u8> }
+
+// A broken module's imports are empty if its declarations couldn't be read.
+pub type Entry = compiled(Module) | broken(imports: List<Text>)
+
+// Every module in the folder at one time, by name.
+pub type Build = Map<Text, Entry>
+
+pub fn Entry.imports(self) -> [Text] {
+  match self {
+    :compiled(module) => module.declaration.imports
+    :broken(imports) => imports
+  }
+}

@@ -1,0 +1,149 @@
+// Compares a build with what one session has loaded, and decides what to do about the differences.
+import json { Json }
+import ./builds { Build, Declaration }
+import ./groups { Imports }
+import ./states { Fields }
+
+// The modules that a session is running, by name.
+pub type Loaded = Map<Text, Declaration>
+
+// From the least disruptive to the most.
+pub table Action | title: Str {
+  swap           | "code swap"
+  convert        | "state conversion"
+  restart        | "restart"
+}
+
+pub Action is Json
+
+// One group's part of a plan. `changed` has the modules to load or unload, which go together. They
+// are all left alone if any module in the group is `broken`.
+pub data Step { group: Set<Text>, changed: List<Text>, broken: List<Text> }
+
+pub spec fn is_broken(build: Build, name: Text) -> Bool { build.get(name) is some(:broken(_)) }
+
+// Whether the session has this module as the build does, or neither has it.
+pub spec fn is_current(loaded: Loaded, build: Build, name: Text) -> Bool {
+  match build.get(name) {
+    some(:compiled(module)) => loaded.get(name) == module.declaration
+    some(:broken(_)) => false
+    none => not loaded.has(name)
+  }
+}
+
+// Whether no import crosses the edge of the group, in the old code or in the new.
+pub spec fn is_whole(group: Set<Text>, loaded: Loaded, build: Build) -> Bool {
+  (every name, declaration in loaded {
+    every target in declaration.imports { group.has(name) == group.has(target) }
+  })
+    and (every name, entry in build {
+      every target in entry.imports() { group.has(name) == group.has(target) }
+    })
+}
+
+// Whether the step has all that's out of date in a whole group, and knows of all that's broken.
+pub spec fn is_sound(step: Step, loaded: Loaded, build: Build) -> Bool {
+  is_whole(step.group, loaded, build)
+    and (every name: Text {
+      step.changed.has(name) == (step.group.has(name) and not is_current(loaded, build, name))
+    })
+    and (every name: Text {
+      step.broken.has(name) == (step.group.has(name) and is_broken(build, name))
+    })
+}
+
+// Returns a step for each group that's out of date. It looks only at the two ends, so a session
+// that has missed many builds goes straight to this one.
+pub fn plan(loaded: Loaded, build: Build) -> List<Step> {
+  claim every step in result {
+    is_sound(step, loaded, build) and not step.changed.is_empty()
+  }
+
+  claim every name: Text {
+    is_current(loaded, build, name) or any step in result { step.changed.has(name) }
+  }
+
+  var steps = List<Step>()
+  all_groups = groups.find(old_and_new_imports(loaded, build))
+  for at, group in all_groups {
+    invariant every done in all_groups[..at] {
+      every name in done {
+        is_current(loaded, build, name) or any step in steps { step.changed.has(name) }
+      }
+    }
+
+    step = step_for(group, loaded, build)
+    if not step.changed.is_empty() { steps.push(step) }
+  }
+
+  steps
+}
+
+fn old_and_new_imports(loaded: Loaded, build: Build) -> Imports {
+  claim every name, declaration in loaded {
+    result.has(name) and every target in declaration.imports { result[name].has(target) }
+  }
+
+  claim every name, entry in build {
+    result.has(name) and every target in entry.imports() { result[name].has(target) }
+  }
+
+  var imports = Imports()
+  for name, declaration in loaded { imports[name] = declaration.imports }
+  for name, entry in build { imports.get_or_insert(name, []).extend(entry.imports()) }
+  imports
+}
+
+fn step_for(group: Set<Text>, loaded: Loaded, build: Build) -> Step {
+  claim identical(result.group, group)
+  claim every name: Text {
+    result.changed.has(name) == (group.has(name) and not is_current(loaded, build, name))
+  }
+
+  claim every name: Text {
+    result.broken.has(name) == (group.has(name) and is_broken(build, name))
+  }
+
+  names = group.keys().sorted()
+  Step {
+    group,
+    changed: names.filter(name => differs(loaded, build, name)),
+    broken: names.filter(name => build.get(name) is some(:broken(_))),
+  }
+}
+
+fn differs(loaded: Loaded, build: Build, name: Text) -> Bool {
+  entry = build.get(name) else return loaded.has(name)
+  :compiled(module) = entry else return true
+  was = loaded.get(name) else return true
+  was != module.declaration
+}
+
+// Returns the most disruptive action that any of these modules needs.
+pub fn action_for(names: [Text], loaded: Loaded, build: Build) -> Action {
+  claim every name in names { Int(result) >= Int(module_action(name, loaded, build)) }
+
+  names.map(name => module_action(name, loaded, build)).max_by(action => Int(action)) else :swap
+}
+
+// A module that the session doesn't have yet has no state to convert, and one that was removed
+// loses all of its fields.
+pub fn module_action(name: Text, loaded: Loaded, build: Build) -> Action {
+  was = loaded.get(name) else return :swap
+  if build.get(name) is some(:compiled(module)) {
+    fields_action(was.fields, module.declaration.fields)
+  } else {
+    fields_action(was.fields, Fields())
+  }
+}
+
+fn fields_action(before: Fields, after: Fields) -> Action {
+  // New code is only put over the old state if every field is still there, with the same type.
+  claim (result is :swap)
+    == ((every name, field in after { states.is_unchanged(before, name, field) })
+      and (every name, _ in before { after.has(name) }))
+
+  if after.any((name, field) => states.change_of(before, name, field) is :reset) { return :restart }
+  keeps_types = after.all((name, field) => states.change_of(before, name, field) is :kept)
+  if keeps_types and before.all((name, _) => after.has(name)) { :swap } else { :convert }
+}

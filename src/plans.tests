@@ -1,0 +1,64 @@
+import ./samples { build_of, loaded_of }
+
+fn planned(before: [Str], after: [Str]) -> List<Text> {
+  (loaded, build) = (loaded_of(before), build_of(after))
+  plan(loaded, build).map(step => {
+    verb = if step.broken.is_empty() {
+      action_for(step.changed, loaded, build).name
+    } else {
+      "hold"
+    }
+
+    "{verb} {step.changed.join(" ")}"
+  })
+}
+
+test "nothing is planned for a session that's up to date, whatever the order of its fields" {
+  expect planned(
+    ["a; state x: int = 0; state y: int = 0; v1"],
+    ["a; state y: int = 0; state x: int = 0; v1"],
+  ).is_empty()
+}
+
+test "new code, a new import or a new initial value is a code swap" {
+  edited =
+    each("a; state x: int = 0; v2", "a; import b; state x: int = 0; v1", "a; state x: int = 5; v1")
+  expect planned(["a; state x: int = 0; v1", "b; v1"], [edited, "b; v1"]) == ["swap a"]
+}
+
+test "a field that's added, dropped, renamed or given another built-in type is a conversion" {
+  fields = each("state x: int = 0; state y: V = 0", "", "state y: int = 0", "state x: float = 0")
+  expect planned(["a; state x: int = 0; v1"], ["a; {fields}; v1"]) == ["convert a"]
+}
+
+test "a change to or from one of the game's own types is a restart" {
+  (from, to) = each(("int", "Vec2"), ("Vec2", "int"), ("Vec2", "Vec3"))
+  expect planned(["a; state x: {from} = 0; v1"], ["a; state x: {to} = 0; v1"]) == ["restart a"]
+}
+
+test "a new module is a swap, and a removed one is a conversion if it had state" {
+  expect planned([], ["a; state x: int = 0; v1"]) == ["swap a"]
+  expect planned(["a; v1", "b; state x: int = 0; v1"], []) == ["swap a", "convert b"]
+}
+
+test "a group takes the most disruptive action of its modules" {
+  before = ["a; import b; v1", "b; import c; state x: V = 0; v1", "c; import a; v1"]
+  after = [
+    "a; import b; v2",
+    "b; import c; state x: W = 0; v1",
+    "c; import a; state x: int = 0; v1",
+  ]
+  expect planned(before, after) == ["restart a b c"]
+}
+
+test "a broken module holds back its whole group, and no other" {
+  before = ["a; import b; v1", "b; import c; v1", "c; import a; v1", "d; v1"]
+  after = ["a; import b; v2", "b; import c; v1", "c; import a; !", "d; v2"]
+  expect planned(before, after) == ["hold a c", "swap d"]
+}
+
+test "a library isn't swapped or removed under old code that still imports it" {
+  before = ["a; import lib; v1", "lib; v1"]
+  expect planned(before, ["a; !", "lib; v2"]) == ["hold a lib"]
+  expect planned(before, ["a; !"]) == ["hold a lib"]
+}

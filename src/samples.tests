@@ -1,0 +1,31 @@
+// Builds for tests, written as short texts.
+import ./builds { Build, Declaration, Entry, Module }
+import ./plans { Loaded }
+import ./sources
+
+// Each module is written as "name; declaration; ...; code". The code `!` stands for a module that
+// doesn't compile.
+pub fn build_of(modules: [Str]) -> Build {
+  Map.of(modules, module => {
+    parts = module.split(';').map(part => part.trim())
+    code = parts[parts.size - 1]
+    header = sources.parse_header("{parts[1..parts.size - 1].join("\n")}\n---")
+    declaration = Declaration { version: code, imports: header.imports, fields: header.fields }
+    entry: Entry = if code == "!" {
+      :broken(header.imports)
+    } else {
+      :compiled(Module { declaration, code: code.bytes })
+    }
+
+    (copy parts[0], entry)
+  })
+}
+
+pub fn loaded_of(modules: [Str]) -> Loaded {
+  var loaded = Loaded()
+  for name, entry in build_of(modules) {
+    if entry is :compiled(module) { loaded[name] = module.declaration }
+  }
+
+  loaded
+}

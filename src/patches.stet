@@ -1,0 +1,90 @@
+// Turns one step of a plan into the patch that a game applies, all at once or not at all.
+import json { Json }
+import ./builds { Build, Declaration, Module }
+import ./plans { Action, Loaded, Step }
+import ./states { Fields, State, Unconvertible }
+
+pub data Patch is Json { action: Action, load: Map<Text, Load>, unload: List<Text> }
+
+// `state` replaces the module's whole state. Without it, the game keeps the state that it has.
+pub data Load { declaration: Declaration, code: List<u8>, state: State? }
+
+// The state of some of a game's modules, by name.
+pub type Saved = Map<Text, State>
+
+pub data ConversionFailed { module: Text, reason: Unconvertible }
+
+// Returns the modules whose state `prepare` needs from the game.
+pub fn modules_to_save(step: Step, loaded: Loaded, build: Build) -> List<Text> {
+  step.changed.filter(
+    name => build.has(name) and plans.module_action(name, loaded, build) is not :swap
+  )
+}
+
+// Whether the patch changes just the step's modules, and every one of them, to what the build has.
+pub spec fn covers(patch: Patch, step: Step, build: Build) -> Bool {
+  (every name: Text {
+    patch.load.has(name) == (step.changed.has(name) and build.has(name))
+  })
+    and (every name: Text {
+      patch.unload.has(name) == (step.changed.has(name) and not build.has(name))
+    })
+    and (every name, load in patch.load {
+      build.get(name) is some(:compiled(module))
+        and load.code == module.code
+        and identical(load.declaration, module.declaration)
+    })
+}
+
+// Whether the load either leaves the module's state alone, or sends back the saved value of each
+// field whose name and type are unchanged.
+pub spec fn keeps_values(load: Load, module: Text, loaded: Loaded, saved: Saved) -> Bool {
+  if loaded.get(module) is some(was) and load.state is some(state) {
+    every name, field in load.declaration.fields {
+      if states.is_unchanged(was.fields, name, field) {
+        saved.has(module) and saved[module].has(name) and state.get(name) == saved[module][name]
+      }
+    }
+  }
+}
+
+pub fn prepare(step: Step, loaded: Loaded, build: Build, saved: Saved) -> Patch {
+  proved require every name in step.changed { not plans.is_broken(build, name) }
+  claim if succeeds { covers(result, step, build) }
+  claim if succeeds {
+    every name, load in result.load { keeps_values(load, name, loaded, saved) }
+  }
+
+  var load = Map<Text, Load>(), unload = List<Text>()
+  for name in step.changed {
+    match build.get(name) {
+      some(:compiled(module)) => load[name] = load_for(name, module, loaded, build, saved)
+      some(:broken(_)) => panic("a step with a broken module is never carried out")
+      none => unload.push(name)
+    }
+  }
+
+  Patch { action: plans.action_for(step.changed, loaded, build), load, unload }
+}
+
+fn load_for(name: Text, module: Module, loaded: Loaded, build: Build, saved: Saved) -> Load {
+  claim if succeeds { keeps_values(result, name, loaded, saved) }
+
+  Module { declaration, code } = module
+  if loaded.has(name) and plans.module_action(name, loaded, build) is :swap {
+    return Load { declaration, code, state: none }
+  }
+
+  before = loaded.get(name)?.fields else Fields()
+  state = states.convert(before, declaration.fields, saved.get(name) else State()) catch reason {
+    fail ConversionFailed { module: name, reason }
+  }
+
+  Load { declaration, code, state }
+}
+
+// Records that the game has applied this patch.
+pub fn Patch.record_in(self, edit loaded: Loaded) {
+  for name in @unload { loaded.swap_remove(name) }
+  for name, load in @load { loaded[name] = load.declaration }
+}

@@ -14,6 +14,14 @@ pub type Saved = Map<Text, State>
 
 pub data ConversionFailed { module: Text, reason: Unconvertible }
 
+pub fn ConversionFailed.describe(self) -> Text {
+  match @reason {
+    :not_saved(field) => "the game didn't save {@module}.{field}"
+    :does_not_fit(field, value, from, to) =>
+      "{@module}.{field} is {json.quote(value)}, which can't go from {from.name} to {to.name}"
+  }
+}
+
 // Returns the modules whose state `prepare` needs from the game.
 pub fn modules_to_save(step: Step, loaded: Loaded, build: Build) -> List<Text> {
   step.changed.filter(

@@ -1,0 +1,98 @@
+// The swapper's end of its connection to one game.
+import error
+import json
+import net
+import streams
+import tasks
+import ./patches { Patch, Saved }
+import ./protocol { FromGame, Hello, Rejection, SaveRequest, ToGame }
+
+// This only stops a peer that never ends its line from taking all the memory.
+const max_message_bytes = 256 << 20
+
+pub type Link { connection: net.Conn, lines: streams.LineReader, reply_timeout: Duration }
+
+// The connection can't be used any more. The reason completes a sentence that begins "because".
+pub data Lost { reason: Text }
+
+pub fn Link.new(take connection: net.Conn, reply_timeout: Duration) -> Link {
+  Link { connection, lines: streams.LineReader.new_fail_fast(max_message_bytes), reply_timeout }
+}
+
+pub fn Link.hello(edit self) -> Hello {
+  :hello(hello) = @reply() else fail Lost { reason: "it didn't begin with hello" }
+  hello
+}
+
+// The game may take as long as it likes to reach a safe pause, so this doesn't wait for it.
+pub fn Link.request_pause(self) { @send(:pause) }
+
+// Returns true once the game has paused, or false if the task is canceled first.
+pub fn Link.wait_for_pause(edit self) -> Bool {
+  message = @receive() else return false
+  if message is not :paused { fail out_of_turn() }
+  true
+}
+
+// Fails with a Rejection if the game can't save.
+pub fn Link.save(edit self, modules: [Text]) -> Saved {
+  if modules.is_empty() { return Saved() }
+  @send(:save(SaveRequest { modules }))
+  match @reply() {
+    :saved(saved) => saved.state
+    :rejected(rejection) => fail rejection
+    else => fail out_of_turn()
+  }
+}
+
+// Fails with a Rejection if the game has kept its previous code.
+pub fn Link.apply(edit self, patch: Patch) {
+  @send(:apply(patch))
+  match @reply() {
+    :applied => {}
+    :rejected(rejection) => fail rejection
+    else => fail out_of_turn()
+  }
+}
+
+// This works even while the swapper is shutting down.
+pub fn Link.resume(self) { as_cleanup(() => @send(:resume)) }
+
+fn Link.send(self, message: ToGame) {
+  line = json.encode(message) + "\n"
+  tasks.limit_waits(@reply_timeout, () => @connection.add(line)) catch e { fail lost(e) }
+}
+
+fn Link.reply(edit self) -> FromGame {
+  timeout = @reply_timeout
+  tasks.limit_waits(timeout, () => @receive()) else fail too_slow(timeout)
+}
+
+// Returns none if the task is canceled or out of time, which loses no input.
+fn Link.receive(edit self) -> FromGame? {
+  has_line = @connection.next_line(edit @lines) catch e {
+    if e.cause is :stopped | :timed_out { return none }
+    fail lost(e)
+  }
+
+  if not has_line { fail Lost { reason: "it closed the connection" } }
+  json.decode<FromGame>(@lines.line()) catch e {
+    fail Lost { reason: "it sent a message that can't be read: {e}" }
+  }
+}
+
+fn out_of_turn() -> Lost { Lost { reason: "it sent a message out of turn" } }
+
+pub fn stopping() -> Lost { Lost { reason: "the swapper is stopping" } }
+
+fn too_slow(timeout: Duration) -> Lost {
+  if tasks.is_canceled() {
+    stopping()
+  } else {
+    Lost { reason: "it didn't answer within {timeout}" }
+  }
+}
+
+fn lost(cause: error.Error) -> Lost {
+  if tasks.is_canceled() { stopping() } else { Lost { reason: "the connection failed: {cause}" } }
+}

@@ -1,0 +1,15 @@
+// The messages between the swapper and a game, each one line of JSON. PROTOCOL.md describes them.
+import json { Json }
+import ./patches { Patch, Saved }
+import ./plans { Loaded }
+
+pub type ToGame = pause | save(SaveRequest) | apply(Patch) | resume
+pub type FromGame = hello(Hello) | paused | saved(SavedState) | applied | rejected(Rejection)
+
+pub data SaveRequest { modules: List<Text> }
+pub data Hello { name: Text, modules: Loaded }
+pub data SavedState { state: Saved }
+pub data Rejection { reason: Text }
+
+pub ToGame is Json { tag = :member("type") }
+pub FromGame is Json { tag = :member("type") }

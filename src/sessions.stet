@@ -1,0 +1,173 @@
+// Keeps each connected game up to date. Every session has a task of its own, and shares nothing
+// with the others but the latest build.
+import net
+import tasks
+import ./builds { Build }
+import ./links { Link, Lost }
+import ./patches { ConversionFailed, Patch }
+import ./plans { Loaded, Step }
+import ./protocol { Rejection }
+import ./reports { Reports }
+
+pub shared port Builds = Latest { publish, number, build }
+
+// Builds are numbered from 1, so `count` is 0 until the first is ready.
+pub type Latest { count: Int, newest: Frozen<Build> }
+
+const published = tasks.Notify.new()
+
+pub fn Latest.new() -> Latest { Latest { count: 0, newest: Frozen.of(Build()) } }
+
+pub fn Latest.publish(edit self, take build: Frozen<Build>) {
+  @count += 1
+  @newest = build
+  published.wake_all()
+}
+
+pub fn Latest.number(self) -> Int { @count }
+
+pub fn Latest.build(self) -> Frozen<Build>? {
+  if @count == 0 { none } else { @newest }
+}
+
+// Serves games until the task is canceled.
+pub fn serve(listener: net.Conn, reply_timeout: Duration) {
+  tasks.workers(
+    () => listener.next_client(),
+    connection => attend(Link.new(connection, reply_timeout)),
+  )
+}
+
+// Nothing is remembered about a session once it's gone. When it returns, its hello says what it
+// has.
+fn attend(take link: Link) {
+  hello = link.hello() catch e {
+    return Reports.add("a connection was dropped, because {e.reason}")
+  }
+
+  var loaded = copy hello.modules
+  report(hello.name, "connected, with {loaded.size.with_noun("module", "modules")} loaded")
+  follow_builds(edit link, hello.name, edit loaded) catch e {
+    report(hello.name, "disconnected, because {e.reason}")
+  }
+}
+
+// Each build is tried once, so a step that fails doesn't pause the game over and over.
+fn follow_builds(edit link: Link, name: Str, edit loaded: Loaded) {
+  var seen = 0, is_pause_requested = false
+  while not tasks.is_canceled() {
+    is_paused = tasks.cancel_when(
+      () => link.wait_for_pause(),
+      () => {
+        _ = published.wait_until(forever, () => Builds.number() != seen)
+      },
+    )
+
+    var has_work = false
+    if Builds.number() != seen and Builds.build() is some(build) {
+      seen = Builds.number()
+      has_work = announce(name, loaded, build)
+    }
+
+    if is_paused {
+      is_pause_requested = false
+      for patch in use_pause(edit link, name, loaded) { patch.record_in(edit loaded) }
+    } else if has_work and not is_pause_requested {
+      link.request_pause()
+      is_pause_requested = true
+    }
+  }
+
+  fail links.stopping()
+}
+
+// Reports the plan, and returns whether any of it can be carried out.
+fn announce(name: Str, loaded: Loaded, build: Build) -> Bool {
+  steps = plans.plan(loaded, build)
+  if steps.is_empty() { report(name, "up to date") }
+  for step in steps {
+    if step.broken.is_empty() {
+      report(name, "{title(step, loaded, build)}: waiting for a safe pause")
+    } else {
+      report(
+        name,
+        "{step.changed.join(", ")} left alone, because {step.broken.join(", ")} didn't compile",
+      )
+    }
+  }
+
+  steps.any(step => step.broken.is_empty())
+}
+
+// Brings a paused game up to the newest build, which may be later than the one that it was paused
+// for. Returns the patches that the game applied.
+fn use_pause(edit link: Link, name: Str, loaded: Loaded) -> List<Patch> {
+  // Whatever goes wrong, the game is told to resume.
+  claim Link.resume called
+
+  applied = catch_up(edit link, name, loaded) catch e {
+    link.resume() catch _ {}  // The first failure is the one to report.
+    fail e
+  }
+
+  link.resume()
+  report(name, "resumed")
+  applied
+}
+
+fn catch_up(edit link: Link, name: Str, loaded: Loaded) -> List<Patch> {
+  build = Builds.build() else return []
+  var applied = List<Patch>()
+  for step in plans.plan(loaded, build) {
+    if not step.broken.is_empty() { continue }
+    what = title(step, loaded, build)
+    patch = carry_out(edit link, step, loaded, build) catch e {
+      match e {
+        ConversionFailed(failure) =>
+          report(name, "{what}: failed, so the previous code stays: {failure.describe()}")
+        Rejection(rejection) =>
+          report(name, "{what}: the game refused, so the previous code stays: {rejection.reason}")
+        Lost(lost) => {
+          report(name, "{what}: interrupted, and will be checked when the session returns")
+          fail lost
+        }
+      }
+
+      continue
+    }
+
+    report(name, "{what}: done")
+    applied.push(patch)
+  }
+
+  applied
+}
+
+fn carry_out(edit link: Link, step: Step, loaded: Loaded, build: Build) -> Patch {
+  // Only a whole group in which everything compiled gets this far.
+  proved require plans.is_sound(step, loaded, build) and step.broken.is_empty()
+
+  // The game gets one patch for all of the group, or none if a conversion fails.
+  claim Link.apply.calls.size <= 1
+  claim before Link.apply(_, patch) {
+    patches.covers(patch, step, build) and patches.prepare never failed
+  }
+
+  // Unchanged fields go back with the values that the game has just saved.
+  claim before Link.apply(_, patch) {
+    last Link.save(_, _) returned saved
+      and every name, load in patch.load { patches.keeps_values(load, name, loaded, saved) }
+  }
+
+  saved = link.save(patches.modules_to_save(step, loaded, build))
+  patch = patches.prepare(step, loaded, build, saved)
+  link.apply(patch)
+  patch
+}
+
+fn title(step: Step, loaded: Loaded, build: Build) -> Text {
+  modules = step.changed.map(name => if build.has(name) { copy name } else { "{name} (removed)" })
+  "{plans.action_for(step.changed, loaded, build).title} of {modules.join(", ")}"
+}
+
+fn report(name: Str, outcome: Str) { Reports.add("session {name}: {outcome}") }

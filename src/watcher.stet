@@ -1,0 +1,85 @@
+// Watches the folder of modules, and makes a new build after each save.
+import file_watch { TreeWatch }
+import io
+import system
+import tasks
+import ./builder { Builder, Compiled, Source }
+import ./builds { Build }
+import ./compiler { Compiler }
+import ./reports { Reports }
+
+const extension = ".module"
+
+pub data Watcher { folder: Path, compiler: Compiler, jobs: Int, settle: Duration }
+
+// Passes each build to `publish`, until the task is canceled. It fails if the folder can't be read.
+pub fn Watcher.run(self, publish: fn(take Build)) {
+  // The watch begins before the first read, so that no save can fall between the two.
+  var watch = file_watch.watch_tree_filtered(@folder, [], is_ignored), builder = Builder.new()
+  loop {
+    files = @read_sources()
+    builder.set_sources(files)
+    pending = builder.pending()
+    var results = List<Compiled>()
+    was_saved = tasks.cancel_when_with(
+      edit results,
+      () => @wait_for_save(edit watch),
+      (edit compiled) => { compiled = @compile_all(pending) },
+    )
+    if tasks.is_canceled() { return }
+
+    // After a newer save, the compiler may have read other declarations than we did, so none of its
+    // results can be trusted. Reading again catches a save that the watch hasn't reported yet.
+    if was_saved or @read_sources() != files {
+      Reports.add("build: starting again, after a newer save")
+    } else {
+      for at, result in take results { builder.record(pending[at], result) }
+      report_build(builder, pending)
+      publish(builder.finish() else panic("every pending module has a result"))
+      if not @wait_for_save(edit watch) { return }
+    }
+
+    // Saving may take several steps, or several files. Those make one build.
+    while tasks.limit_waits(@settle, () => @wait_for_save(edit watch)) {}
+  }
+}
+
+fn Watcher.compile_all(self, names: [Text]) -> List<Compiled> {
+  tasks.map(names, max_tasks: @jobs, name => @compiler.compile("{@folder}/{name}{extension}"))
+}
+
+// Subfolders aren't watched. Editors keep their locks and drafts in hidden files.
+fn is_ignored(name: [u8], is_folder: Bool) -> Bool {
+  is_folder or name.starts_with(".") or not name.ends_with(extension)
+}
+
+// Returns false if the task is canceled or runs out of time first.
+fn Watcher.wait_for_save(self, edit watch: TreeWatch) -> Bool {
+  changes = watch.next_skipping(is_ignored) else return false
+  if changes.any(change => change.kind is :watch_ended) { fail io.error(@folder, :missing) }
+  true
+}
+
+fn Watcher.read_sources(self) -> Map<Text, Source> {
+  var files = Map<Text, Source>()
+  for entry in io.list(@folder) {
+    if is_ignored(entry.name, entry.stat.kind is :folder) { continue }
+
+    // A file that can't be read still exists, so sessions mustn't unload its module.
+    files[entry.name.trim_suffix(extension)] = Source.contents(
+      io.read("{@folder}/{entry.name}")
+    ) catch e {
+      Source.unreadable("{e}")
+    }
+  }
+
+  files
+}
+
+fn report_build(builder: Builder, attempted: [Text]) {
+  failures = Map.of_pairs(builder.failures())
+  compiled = attempted.filter(name => not failures.has(name))
+  if not compiled.is_empty() { Reports.add("build: compiled {compiled.join(", ")}") }
+  for name, reason in failures { Reports.add("build: {name} failed: {reason}") }
+  if compiled.is_empty() and failures.is_empty() { Reports.add("build: nothing to compile") }
+}

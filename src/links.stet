@@ -10,6 +10,9 @@ import ./protocol { FromGame, Hello, Rejection, SaveRequest, ToGame }
 // This only stops a peer that never ends its line from taking all the memory.
 const max_message_bytes = 256 << 20
 
+// How long a game is given to close its own end.
+const linger = 500ms
+
 pub type Link { connection: net.Conn, lines: streams.LineReader, reply_timeout: Duration }
 
 // The connection can't be used any more. The reason completes a sentence that begins "because".
@@ -57,6 +60,14 @@ pub fn Link.apply(edit self, patch: Patch) {
 
 // This works even while the swapper is shutting down.
 pub fn Link.resume(self) { as_cleanup(() => @send(:resume)) }
+
+// Just dropping the connection could reset it, and the game would lose a resume that's on its way.
+pub fn Link.close(take self) {
+  as_cleanup(() => tasks.limit_waits(linger, () => {
+    Net.shutdown(@connection)
+    while (@connection.next() catch _ { none }) is not none {}
+  }))
+}
 
 fn Link.send(self, message: ToGame) {
   line = json.encode(message) + "\n"

@@ -6,9 +6,13 @@ import sockets
 import system
 import tasks
 import ./compiler { Compiler }
+import ./links
 import ./reports { Backlog, Reports }
 import ./sessions { Builds, Latest }
 import ./watcher { Watcher }
+
+// Every patch goes through the function whose claims say what a game may be sent.
+claim never uses links.Link.apply except [sessions.carry_out]
 
 // Pushes edited scripts into running games.
 type Command = watch(folder: cli.File, Watch)  // compile a folder's modules, and push them to games

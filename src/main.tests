@@ -4,7 +4,8 @@ import json
 import tasks
 import ./patches { Patch }
 import ./plans { Loaded }
-import ./protocol { FromGame, Hello, SaveRequest, SavedState, ToGame }
+import ./protocol { FromGame, Hello, Rejection, SaveRequest, SavedState, ToGame }
+import ./samples
 import server/scenarios {
   HostProcess, becomes_true, close, connect_to, remove_file, run_command, start_command, wait,
   write_bytes, write_file,
@@ -203,5 +204,172 @@ test "one edit converts each session's own state, and fails only where a value d
     expect tell("ann", :applied) == [:resume] and hear("bo").is_empty()
     save("player", "state hp: int = 1\nstate x: float = 0", "v2")
     expect hear("bo") == [:pause] and hear("ann").is_empty()
+  })
+}
+
+test "a failed compile holds back its group without a pause, until it's mended" with scenarios {
+  with_machine(() => {
+    save("a", "import b", "v1")
+    save("b", "import a", "v1")
+    swapper = start_swapper()
+    _ = join("ann")
+    lines = printed(swapper, () => {
+      save("a", "import b", "v2")
+      save("b", "import a", "error")
+    })
+
+    expect lines.last() == "session ann: a, b left alone, because b didn't compile"
+    expect hear("ann").is_empty()
+    save("b", "import a", "v2")
+    expect hear("ann") == [:pause]
+    expect the_patch(tell("ann", :paused)).load.keys() == ["a", "b"]
+  })
+}
+
+test "a pause is used for the newest build, and just ends if that's broken or undone"
+    with scenarios {
+  with_machine(() => {
+    save("a", "", "v1")
+    _ = start_swapper()
+    _ = join("ann")
+    save("a", "", "v2")
+    expect hear("ann") == [:pause]
+
+    script = each("v3", "v1", "error")
+    save("a", "", script)
+    expect hear("ann").is_empty()
+    answer = tell("ann", :paused)
+    if script == "v3" {
+      expect the_patch(answer).load["a"].code == "v3"
+    } else {
+      expect answer == [:resume]
+    }
+  })
+}
+
+test "an edit that's saved during a pause gets a pause of its own" with scenarios {
+  with_machine(() => {
+    save("a", "", "v1")
+    _ = start_swapper()
+    expect greet("ann") == [:pause]
+    expect the_patch(tell("ann", :paused)).load["a"].code == "v1"
+    save("a", "", "v2")
+    expect hear("ann").is_empty()
+    expect tell("ann", :applied) == [:resume, :pause]
+    expect the_patch(tell("ann", :paused)).load["a"].code == "v2"
+  })
+}
+
+test "a returning session goes straight to the newest code, even from a new swapper"
+    with scenarios {
+  with_machine(() => {
+    save("a", "state x: int = 0", "v1")
+    var swapper = start_swapper()
+    var loaded = join("ann")
+    close("ann")
+
+    // Going through this version would have dropped x.
+    _ = printed(swapper, () => save("a", "", "v2"))
+    _ = printed(swapper, () => save("a", "state x: int = 0", "v3"))
+    if each(false, true) {
+      swapper.signal(:kill)
+      swapper = start_swapper()
+    }
+
+    expect greet("ann", loaded) == [:pause]
+    patch = the_patch(tell("ann", :paused))
+    expect patch.action is :swap and patch.load["a"].code == "v3" and patch.load["a"].state is none
+
+    patch.record_in(edit loaded)
+    expect greet("bo", loaded).is_empty()
+    expect swapper.stdout().ends_with("session bo: up to date\n")
+  })
+}
+
+test "a session that arrives before the first build isn't told to unload anything" with scenarios {
+  with_machine(() => {
+    save("a", "", "slow")
+    _ = start_swapper()
+    expect greet("ann", samples.loaded_of(["a; v0"])).is_empty()
+    expect tell("ann", :paused) == [:resume]
+    wait(2s)
+    expect hear("ann") == [:pause]
+  })
+}
+
+test "a group that the game refuses is offered again later, and the next group goes ahead"
+    with scenarios {
+  with_machine(() => {
+    for name in ["a", "b"] { save(name, "", "v1") }
+    swapper = start_swapper()
+    expect greet("ann") == [:pause]
+    expect the_patch(tell("ann", :paused)).load.keys() == ["a"]
+    expect the_patch(tell("ann", :rejected(Rejection { reason: "no\u{1b}\nroom" }))).load.keys()
+      == ["b"]
+    expect tell("ann", :applied) == [:resume]
+    expect swapper.stdout().contains(
+      "code swap of a: the game refused, so the previous code stays: no\u{fffd}\n    room\n"
+    )
+
+    // A game may also pause without being asked.
+    expect the_patch(tell("ann", :paused)).load.keys() == ["a"]
+  })
+}
+
+test "a game that can't save its state is resumed on its previous code" with scenarios {
+  with_machine(() => {
+    save("a", "state x: int = 0\nstate y: int = 0", "v2")
+    _ = start_swapper()
+    expect greet("ann", samples.loaded_of(["a; state x: int = 0; v1"])) == [:pause]
+    expect tell("ann", :paused) == [:save(SaveRequest { modules: ["a"] })]
+    answer =
+      each(FromGame.rejected(Rejection { reason: "no" }), saved("a", []), saved("b", [("x", "1")]))
+    expect tell("ann", answer) == [:resume]
+  })
+}
+
+test "a paused game that goes quiet or talks nonsense is resumed and dropped, and holds up nobody"
+    with scenarios {
+  with_machine(() => {
+    save("a", "", "v1")
+    swapper = start_swapper()
+    expect greet("never-pauses") == [:pause] and greet("ann") == [:pause]
+    _ = the_patch(tell("ann", :paused))
+    _ = join("bo")
+
+    (line, reason) = each(
+      ("", "it didn't answer within 10s"),
+      ("\{\"type\":\"paused\"}\n", "it sent a message out of turn"),
+      ("nonsense\n", "it sent a message that can't be read"),
+    )
+    expect write_bytes("ann", line, 11s).body == "\{\"type\":\"resume\"}\n"
+    wait(1s)
+    expect swapper.stdout().contains("session ann: code swap of a: interrupted")
+    expect swapper.stdout().contains("session ann: disconnected, because {reason}")
+  })
+}
+
+test "a connection that doesn't say hello gets nothing" with scenarios {
+  with_machine(() => {
+    save("a", "", "v1")
+    swapper = start_swapper()
+    connect_to("stranger", 7340)
+    reply = write_bytes("stranger", each("", "GET / HTTP/1.1\r\n", "\{\"type\":\"paused\"}\n"), 11s)
+    expect reply.is_closed() and reply.body == ""
+    expect swapper.stdout().contains("a connection was dropped")
+  })
+}
+
+test "stopping the swapper resumes a paused game, and reports it" with scenarios {
+  with_machine(() => {
+    save("a", "", "v1")
+    swapper = start_swapper()
+    expect greet("ann") == [:pause]
+    _ = the_patch(tell("ann", :paused))
+    swapper.signal(:term)
+    expect hear("ann") == [:resume]
+    expect swapper.wait_for_exit(1s) == 143
+    expect swapper.stdout()
+      .ends_with("session ann: disconnected, because the swapper is stopping\n")
   })
 }

@@ -34,13 +34,17 @@ pub fn Latest.build(self) -> Frozen<Build>? {
 pub fn serve(listener: net.Conn, reply_timeout: Duration) {
   tasks.workers(
     () => listener.next_client(),
-    connection => attend(Link.new(connection, reply_timeout)),
+    connection => {
+      var link = Link.new(connection, reply_timeout)
+      attend(edit link)
+      link.close()
+    },
   )
 }
 
 // Nothing is remembered about a session once it's gone. When it returns, its hello says what it
 // has.
-fn attend(take link: Link) {
+fn attend(edit link: Link) {
   hello = link.hello() catch e {
     return Reports.add("a connection was dropped, because {e.reason}")
   }
@@ -54,6 +58,11 @@ fn attend(take link: Link) {
 
 // Each build is tried once, so a step that fails doesn't pause the game over and over.
 fn follow_builds(edit link: Link, name: Str, edit loaded: Loaded) {
+  // The game's state and code are only touched once it has said that it's paused.
+  claim before use_pause(_, _, _) { last Link.wait_for_pause returned true }
+  claim never uses Link.save except [use_pause]
+  claim never uses Link.apply except [use_pause]
+
   var seen = 0, is_pause_requested = false
   while not tasks.is_canceled() {
     is_paused = tasks.cancel_when(
@@ -104,6 +113,10 @@ fn announce(name: Str, loaded: Loaded, build: Build) -> Bool {
 fn use_pause(edit link: Link, name: Str, loaded: Loaded) -> List<Patch> {
   // Whatever goes wrong, the game is told to resume.
   claim Link.resume called
+
+  // That's the last thing it's told.
+  claim before Link.save(_, _) { Link.resume never called }
+  claim before Link.apply(_, _) { Link.resume never called }
 
   applied = catch_up(edit link, name, loaded) catch e {
     link.resume() catch _ {}  // The first failure is the one to report.

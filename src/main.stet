@@ -1,12 +1,15 @@
 // swapper watch FOLDER --compiler PROGRAM --listen HOST:PORT
+// swapper play NAME --connect HOST:PORT
 import cli
 import io
 import net
+import settings
 import sockets
 import system
 import tasks
 import ./compiler { Compiler }
 import ./links
+import ./play
 import ./reports { Backlog, Reports }
 import ./sessions { Builds, Latest }
 import ./watcher { Watcher }
@@ -15,7 +18,13 @@ import ./watcher { Watcher }
 claim never uses links.Link.apply except [sessions.carry_out]
 
 // Pushes edited scripts into running games.
-type Command = watch(folder: cli.File, Watch)  // compile a folder's modules, and push them to games
+type Command =
+  | watch(folder: cli.File, Watch)  // compile a folder's modules, and push them to games
+  | play(name: Text, Play)          // stand in for a game, to try the swapper out
+
+data Play {
+  connect: settings.Peer,  // the address that the swapper listens on
+}
 
 data Watch {
   compiler: cli.Setting,          // is given a module's file, and prints its code
@@ -27,6 +36,7 @@ data Watch {
 }
 
 Command is cli.Cli
+Play is cli.Cli { connect as "--connect HOST:PORT" }
 
 Watch is cli.Cli {
   compiler as "--compiler PROGRAM", listen as "--listen HOST:PORT"
@@ -47,9 +57,7 @@ fn watch(folder: Path, options: Watch) {
       reports.keep_printing,
     ) catch e {
       reports.flush()
-
-      // A signal also makes file calls fail, which isn't worth reporting.
-      if not tasks.is_canceled() { fail e }
+      fail e
     }
 
     reports.flush()
@@ -59,8 +67,10 @@ fn watch(folder: Path, options: Watch) {
 fn run(command: Command) -> u8 {
   match command {
     :watch(folder, options) => watch(folder.path(), options)
+    :play(name, options) => play.run(name, options.connect)
   } catch e {
-    return io.report(1, "swapper: {e}")
+    // A signal also makes waits and file calls fail, which isn't worth reporting.
+    if not tasks.is_canceled() { return io.report(1, "swapper: {e}") }
   }
 
   0

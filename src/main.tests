@@ -373,3 +373,51 @@ test "stopping the swapper resumes a paused game, and reports it" with scenarios
       .ends_with("session ann: disconnected, because the swapper is stopping\n")
   })
 }
+
+fn start_game(name: Str) -> HostProcess {
+  game = start_command("play {name} --connect 127.0.0.1:7340")
+  wait(1s)
+  game
+}
+
+fn enter(game: HostProcess, line: Str) -> Text {
+  printed(game, () => game.type_text("{line}\n")).map(shown => shown.trim()).join("; ")
+}
+
+test "stand-in games keep their places through a swap, a conversion and a restart" with scenarios {
+  with_machine(() => {
+    save("a", "state hp: int = 9\nstate at: Vec2 = 0 0", "v1")
+    _ = start_swapper()
+    (ann, bo, cy) = (start_game("ann"), start_game("bo"), start_game("cy"))
+    for game in [ann, bo, cy] { expect enter(game, "set a.hp 5") == "ok" }
+    expect enter(bo, "busy") == "ok" and enter(cy, "leave") == "ok"
+
+    expect printed(ann, () => save("a", "state hp: int = 9\nstate at: Vec2 = 0 0", "v2")).size > 0
+    expect enter(ann, "show") == `playtest 1; a runs "v2"; hp = 5; at = 0 0`
+    _ = printed(ann, () => save("a", "state hp: float = 9\nstate at: Vec2 = 0 0", "v3"))
+    expect enter(ann, "show") == `playtest 1; a runs "v3"; hp = 5; at = 0 0`
+    _ = printed(ann, () => save("a", "state hp: float = 9\nstate at: Vec3 = 0 0 0", "v4"))
+    last = `playtest 2; a runs "v4"; hp = 5; at = 0 0 0`
+    expect enter(ann, "show") == last
+
+    for game in [bo, cy] {
+      expect enter(game, "show") == `playtest 1; a runs "v1"; hp = 5; at = 0 0`
+    }
+
+    expect enter(bo, "free") == "ok; resumed {last}"
+    expect enter(cy, "return") == "ok; connected; resumed {last}"
+  })
+}
+
+test "a stand-in game explains a wrong command, and ends with its input" with scenarios {
+  with_machine(() => {
+    save("a", "", "v1")
+    _ = start_swapper()
+    ann = start_game("ann")
+    expect enter(ann, "jump").starts_with("commands:")
+    expect enter(ann, "set b.x 1") == "there's no module b"
+    expect enter(ann, "set a.x 1") == "there's no field a.x"
+    ann.close_input()
+    expect ann.wait_for_exit(1s) == 0
+  })
+}

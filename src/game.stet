@@ -38,6 +38,7 @@ pub fn Game.answer(edit self, message: ToGame) -> FromGame? {
       @resume()
       none
     }
+    :ping => none
     _ if not @status.is_paused => :rejected(Rejection { reason: "the game isn't paused" })
     :save(request) => :saved(SavedState { state: @save(request.modules) })
     :apply(patch) => @apply(patch)

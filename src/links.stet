@@ -30,6 +30,8 @@ pub fn Link.hello(edit self) -> Hello {
 // The game may take as long as it likes to reach a safe pause, so this doesn't wait for it.
 pub fn Link.request_pause(self) { @send(:pause) }
 
+pub fn Link.ping(self) { @send(:ping) }
+
 // Returns true once the game has paused, or false if the task is canceled first.
 pub fn Link.wait_for_pause(edit self) -> Bool {
   message = @receive() else return false

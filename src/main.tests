@@ -7,8 +7,8 @@ import ./plans { Loaded }
 import ./protocol { FromGame, Hello, Rejection, SaveRequest, SavedState, ToGame }
 import ./samples
 import server/scenarios {
-  HostProcess, becomes_true, close, connect_to, remove_file, run_command, start_command, wait,
-  write_bytes, write_file,
+  HostProcess, becomes_true, close, connect_to, heal_network, host, main_host, partition,
+  remove_file, run_command, start_command, wait, write_bytes, write_file,
 }
 
 // Stands in for a compiler. A module's code is its script, unless that's one of these words.
@@ -37,8 +37,8 @@ fn with_machine(scene: fn()) {
   )
 }
 
-fn start_swapper(options: Str = "") -> HostProcess {
-  swapper = start_command("watch mods --compiler cc --listen 127.0.0.1:7340 {options}")
+fn start_swapper(options: Str = "", address: Str = "127.0.0.1") -> HostProcess {
+  swapper = start_command("watch mods --compiler cc --listen {address}:7340 {options}")
   wait(1s)
   swapper
 }
@@ -118,9 +118,11 @@ test "a missing folder and a bad option end the program" with scenarios {
   })
 }
 
-// Sends a line as the game with this name, and returns what the swapper sends next.
+// Sends a line as the game with this name, and returns what the swapper sends next, apart from
+// pings.
 fn say(game: Str, line: Str) -> List<ToGame> {
-  write_bytes(game, line, 1s).body.lines().map(message => json.decode<ToGame>(message))
+  messages = write_bytes(game, line, 1s).body.lines().map(message => json.decode<ToGame>(message))
+  messages.filter(message => message is not :ping)
 }
 
 fn hear(game: Str) -> List<ToGame> { say(game, "") }
@@ -419,5 +421,60 @@ test "a stand-in game explains a wrong command, and ends with its input" with sc
     expect enter(ann, "set a.x 1") == "there's no field a.x"
     ann.close_input()
     expect ann.wait_for_exit(1s) == 0
+  })
+}
+
+test "whatever fails, games end on the newest code with their own values, and never mix versions"
+    with scenarios {
+  with_machine(() => {
+    save("a", "import b\nstate hp: int = 9", "v1")
+    save("b", "import a", "v1")
+    _ = start_swapper(address: "0.0.0.0")
+    games = ["ann", "bo"].map(name => host(name).start_command("play {name} --connect server:7340"))
+    wait(1s)
+    for at, game in games { expect enter(game, "set a.hp {at}") == "ok" }
+
+    simulate(() => {
+      save("a", "import b\nstate hp: int = 9\nstate mp: int = 3", "error")
+      save("b", "import a", "v2")
+      wait(300ms)
+      save("a", "import b\nstate hp: int = 9\nstate mp: int = 3", "v2")
+      wait(300ms)
+    })
+
+    // The faults may have ended the swapper, or any of the games.
+    main_host().kill()
+    _ = start_swapper(address: "0.0.0.0")
+    wait(40s)
+    for at, game in games {
+      shown = game.stdout()
+      expect shown.count(`a runs "v2"`) == shown.count(`b runs "v2"`)
+      if game.exit_code() is none {
+        expect enter(game, "show")
+          == `playtest 1; a runs "v2"; hp = ` + "{at}" + `; mp = 3; b runs "v2"`
+      }
+    }
+  })
+}
+
+test "pings keep an idle game connected, and a game that's cut off while paused resumes by itself"
+    with scenarios {
+  with_machine(() => {
+    save("a", "", "v1")
+    _ = start_swapper(address: "0.0.0.0")
+    ann = host("ann").start_command("play ann --connect server:7340")
+    wait(1s)
+    expect printed(ann, () => wait(2m)).is_empty()
+
+    expect enter(ann, "busy") == "ok"
+    _ = printed(ann, () => save("a", "", "v2"))
+    partition([host("ann")])
+    expect enter(ann, "free") == "ok"
+    expect enter(ann, "show") == ""  // It's paused.
+    expect becomes_true(40s, () => ann.stdout().contains("not connected"))
+    expect enter(ann, "show").ends_with(`a runs "v1"`)
+
+    heal_network()
+    expect becomes_true(40s, () => ann.stdout().contains(`a runs "v2"`))
   })
 }

@@ -10,11 +10,14 @@ import system
 import tasks
 import ./game { Game, Status }
 import ./plans { Loaded }
-import ./protocol { FromGame, Hello, ToGame }
+import ./protocol { FromGame, Hello, ToGame, ping_interval }
 
 shared port Stage = Holder { status, loaded, describe, answer, resume, obey }
 
 type Holder { game: Game }
+
+// How long the swapper may be silent before the connection counts as dead.
+const patience = ping_interval * 3
 
 const changed = tasks.Notify.new()
 
@@ -81,10 +84,17 @@ fn talk(name: Str, connection: net.Conn, edit last_problem: Text) {
   show("connected")
   last_problem.clear()
 
-  var lines = streams.LineReader.new(system.no_limit)
-  while connection.next_line(edit lines) {
+  var lines = streams.LineReader.new(system.no_limit), last_heard = Clock.monotonic()
+  while tasks.limit_waits(
+    last_heard + patience - Clock.monotonic(),
+    () => connection.next_line(edit lines),
+  ) {
     message = json.decode<ToGame>(lines.line())
+
+    // A ping during a pause doesn't show that the swapper has heard about that pause.
+    if message is :ping and Stage.status().is_paused { continue }
     if message is :pause and not wait_until(now => not now.is_busy) { return }
+    last_heard = Clock.monotonic()
     if Stage.answer(message) is some(reply) { send(connection, reply) }
     if message is :resume { show("resumed {Stage.describe()}") }
   }

@@ -3,7 +3,10 @@ import json { Json }
 import ./patches { Patch, Saved }
 import ./plans { Loaded }
 
-pub type ToGame = pause | save(SaveRequest) | apply(Patch) | resume
+// The swapper is never quiet for longer than this, so a game can tell when its connection has died.
+pub const ping_interval = 10s
+
+pub type ToGame = pause | save(SaveRequest) | apply(Patch) | resume | ping
 pub type FromGame = hello(Hello) | paused | saved(SavedState) | applied | rejected(Rejection)
 
 pub data SaveRequest { modules: List<Text> }

@@ -6,7 +6,7 @@ import ./builds { Build }
 import ./links { Link, Lost }
 import ./patches { ConversionFailed, Patch }
 import ./plans { Loaded, Step }
-import ./protocol { Rejection }
+import ./protocol { Rejection, ping_interval }
 import ./reports { Reports }
 
 pub shared port Builds = Latest { publish, number, build }
@@ -63,12 +63,17 @@ fn follow_builds(edit link: Link, name: Str, edit loaded: Loaded) {
   claim never uses Link.save except [use_pause]
   claim never uses Link.apply except [use_pause]
 
-  var seen = 0, is_pause_requested = false
+  var seen = 0, is_pause_requested = false, next_ping = Clock.monotonic() + ping_interval
   while not tasks.is_canceled() {
+    if Clock.monotonic() >= next_ping {
+      link.ping()
+      next_ping = Clock.monotonic() + ping_interval
+    }
+
     is_paused = tasks.cancel_when(
       () => link.wait_for_pause(),
       () => {
-        _ = published.wait_until(forever, () => Builds.number() != seen)
+        _ = published.wait_until(next_ping - Clock.monotonic(), () => Builds.number() != seen)
       },
     )
 

@@ -1,27 +1,7 @@
 #!/bin/sh
 # Tests the built program, $PROGRAM, with real files, processes and signals. It runs in an empty folder.
 set -eu
-
-pids=
-trap 'kill $pids 2> /dev/null || true' EXIT
-
-# wait_for FILE TEXT: waits up to twenty seconds for the text to be in the file.
-wait_for() {
-  for _ in $(seq 200); do
-    if grep -qsF -- "$2" "$1"; then return; fi
-    sleep 0.1
-  done
-  echo "expected '$2' in $1, but got:"
-  cat "$1"
-  exit 1
-}
-
-# expect_exit PID CODE
-expect_exit() {
-  code=0
-  wait "$1" || code=$?
-  test "$code" = "$2" || { echo "expected exit code $2, but got $code"; exit 1; }
-}
+. "$(dirname "$0")/helpers.sh"
 
 mkdir modules
 echo --- > modules/world.module
@@ -40,4 +20,22 @@ wait_for log 'build: pipe failed'
 
 mv modules elsewhere
 wait_for log 'no such file or folder'
+expect_exit $swapper 1
+
+# A second swapper can't take the same port, and one whose reports can't be printed stops.
+mkdir modules
+mkfifo reports
+"$PROGRAM" watch modules --compiler cat --listen "127.0.0.1:$PORT" > reports 2> errors &
+swapper=$!
+pids="$pids $swapper"
+exec 3< reports
+read -r _ <&3
+"$PROGRAM" watch modules --compiler cat --listen "127.0.0.1:$PORT" 2> second 3<&- &
+pids="$pids $!"
+wait_for second 'already in use'
+expect_exit $! 1
+
+exec 3<&-
+echo --- > modules/world.module
+wait_for errors 'standard output'
 expect_exit $swapper 1

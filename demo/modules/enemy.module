@@ -1,0 +1,4 @@
+import player
+state is_angry: bool = false
+---
+chase player

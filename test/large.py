@@ -1,0 +1,115 @@
+#!/usr/bin/env python3
+"""Runs the built swapper with 2,000 modules and 20 sessions at once.
+
+The games here are written from PROTOCOL.md, and share no code with the swapper. Nobody reads the
+swapper's output until the end, which mustn't hold up any game.
+"""
+import base64
+import json
+import os
+import socket
+import subprocess
+import time
+from concurrent.futures import ThreadPoolExecutor
+
+RING, ALONE, SESSIONS = 1500, 500, 20
+PORT = int(os.environ["PORT"])
+
+
+def save(name, imports, hp_type, script):
+    lines = [f"import {target}" for target in imports]
+    lines += [f"state hp: {hp_type} = 1", 'state diary: text = ""', "---", script]
+    with open(f"modules/{name}.module", "w") as file:
+        file.write("\n".join(lines))
+
+
+class Game:
+    def __init__(self, name):
+        self.name, self.declarations, self.code, self.state = name, {}, {}, {}
+
+    def connect(self):
+        for _ in range(200):
+            try:
+                self.socket = socket.create_connection(("127.0.0.1", PORT), timeout=60)
+                break
+            except ConnectionRefusedError:
+                time.sleep(0.05)
+        self.lines = self.socket.makefile("rb")
+        self.send(type="hello", name=self.name, modules=self.declarations)
+
+    def leave(self):
+        self.lines.close()
+        self.socket.close()
+
+    def send(self, **message):
+        self.socket.sendall(json.dumps(message).encode() + b"\n")
+
+    def take_one_pause(self):
+        """Returns the action of each patch in the next pause."""
+        actions, deadline = [], time.monotonic() + 120
+        while time.monotonic() < deadline:
+            message = json.loads(self.lines.readline())
+            if message["type"] == "pause":
+                self.send(type="paused")
+            elif message["type"] == "save":
+                self.send(type="saved", state={name: self.state[name] for name in message["modules"]})
+            elif message["type"] == "apply":
+                for name, load in message["load"].items():
+                    self.declarations[name] = load["declaration"]
+                    self.code[name] = base64.b64decode(load["code"]).decode()
+                    if "state" in load:
+                        self.state[name] = load["state"]
+                actions.append(message["action"])
+                self.send(type="applied")
+            elif message["type"] == "resume":
+                return actions
+        raise TimeoutError(f"{self.name} wasn't updated")
+
+
+def expect_pause(title, games, actions):
+    start = time.monotonic()
+    with ThreadPoolExecutor(len(games)) as pool:
+        assert list(pool.map(Game.take_one_pause, games)) == [actions] * len(games), title
+    print(f"{title}: {time.monotonic() - start:.1f} s")
+
+
+def diary(game):
+    return f'{game.name} wrote "é\0\n\U0001f3ae" ' * 50_000
+
+
+os.mkdir("modules")
+for n in range(RING):
+    save(f"ring{n}", [f"ring{(n + 1) % RING}"], "int", "v1")
+for n in range(ALONE):
+    save(f"alone{n}", [], "int", "v1")
+
+command = ["watch", "modules", "--compiler", "cat", "--listen", f"127.0.0.1:{PORT}"]
+swapper = subprocess.Popen([os.environ["PROGRAM"], *command, "--reply-timeout", "1m"], stdout=subprocess.PIPE)
+try:
+    games = [Game(f"game{n}") for n in range(SESSIONS)]
+    for game in games:
+        game.connect()
+    expect_pause("the first load", games, ["swap"] * (ALONE + 1))
+
+    for n, game in enumerate(games):
+        game.state["ring7"] = {"hp": str(n), "diary": diary(game)}
+    absent, *present = games
+    absent.leave()
+
+    save("alone3", [], "int", "v2")
+    expect_pause("one swap", present, ["swap"])
+    save("ring7", ["ring8"], "float", "v2")
+    expect_pause("a conversion that recompiles the ring", present, ["convert"])
+    absent.connect()
+    expect_pause("catching up", [absent], ["swap", "convert"])  # That's alone3, and then the ring.
+
+    for n, game in enumerate(games):
+        assert len(game.code) == RING + ALONE
+        assert {name for name, code in game.code.items() if code.endswith("v2")} == {"ring7", "alone3"}
+        assert game.state["ring7"] == {"hp": str(n), "diary": diary(game)}
+
+    swapper.terminate()
+    log = swapper.communicate(timeout=30)[0].decode()
+    assert log.count(": done\n") == SESSIONS * (ALONE + 3)
+finally:
+    swapper.kill()

@@ -14,6 +14,9 @@ pub type Entry = compiled(Module) | broken(imports: List<Text>)
 pub type Build = Map<Text, Entry>
 
 pub fn Entry.imports(self) -> [Text] {
+  claim if self is :compiled(module) { result == module.declaration.imports }
+  claim if self is :broken(imports) { result == imports }
+
   match self {
     :compiled(module) => module.declaration.imports
     :broken(imports) => imports

@@ -44,14 +44,14 @@ pub spec fn covers(patch: Patch, step: Step, build: Build) -> Bool {
     })
 }
 
-// Whether the load either leaves the module's state alone, or sends back the saved value of each
-// field whose name and type are unchanged.
+// Whether the load sends back the saved value of each field whose name and type are unchanged, or
+// else leaves alone a state that still suits the new code.
 pub spec fn keeps_values(load: Load, module: Text, loaded: Loaded, saved: Saved) -> Bool {
-  if loaded.get(module) is some(was) and load.state is some(state) {
-    every name, field in load.declaration.fields {
-      if states.is_unchanged(was.fields, name, field) {
-        saved.has(module) and saved[module].has(name) and state.get(name) == saved[module][name]
-      }
+  was = loaded.get(module) else return load.state is not none
+  state = load.state else return plans.are_same_fields(was.fields, load.declaration.fields)
+  every name, field in load.declaration.fields {
+    if states.is_unchanged(was.fields, name, field) {
+      saved.has(module) and saved[module].has(name) and state.get(name) == saved[module][name]
     }
   }
 }
@@ -61,6 +61,11 @@ pub fn prepare(step: Step, loaded: Loaded, build: Build, saved: Saved) -> Patch 
   claim if succeeds { covers(result, step, build) }
   claim if succeeds {
     every name, load in result.load { keeps_values(load, name, loaded, saved) }
+  }
+
+  // A code swap can't fail here.
+  claim if fails {
+    any name in step.changed { plans.module_action(name, loaded, build) is not :swap }
   }
 
   var load = Map<Text, Load>(), unload = List<Text>()
@@ -76,6 +81,7 @@ pub fn prepare(step: Step, loaded: Loaded, build: Build, saved: Saved) -> Patch 
 }
 
 fn load_for(name: Text, module: Module, loaded: Loaded, build: Build, saved: Saved) -> Load {
+  proved require identical(build.get(name), some(:compiled(module)))
   claim if succeeds { keeps_values(result, name, loaded, saved) }
 
   Module { declaration, code } = module

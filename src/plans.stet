@@ -129,6 +129,10 @@ pub fn action_for(names: [Text], loaded: Loaded, build: Build) -> Action {
 // A module that the session doesn't have yet has no state to convert, and one that was removed
 // loses all of its fields.
 pub fn module_action(name: Text, loaded: Loaded, build: Build) -> Action {
+  claim if loaded.get(name) is some(was) and build.get(name) is some(:compiled(module)) {
+    (result is :swap) == are_same_fields(was.fields, module.declaration.fields)
+  }
+
   was = loaded.get(name) else return :swap
   if build.get(name) is some(:compiled(module)) {
     fields_action(was.fields, module.declaration.fields)
@@ -137,11 +141,14 @@ pub fn module_action(name: Text, loaded: Loaded, build: Build) -> Action {
   }
 }
 
+// Whether every field is still there with the same type, and none was added.
+pub spec fn are_same_fields(before: Fields, after: Fields) -> Bool {
+  (every name, field in after { states.is_unchanged(before, name, field) })
+    and (every name, _ in before { after.has(name) })
+}
+
 fn fields_action(before: Fields, after: Fields) -> Action {
-  // New code is only put over the old state if every field is still there, with the same type.
-  claim (result is :swap)
-    == ((every name, field in after { states.is_unchanged(before, name, field) })
-      and (every name, _ in before { after.has(name) }))
+  claim (result is :swap) == are_same_fields(before, after)
 
   if after.any((name, field) => states.change_of(before, name, field) is :reset) { return :restart }
   keeps_types = after.all((name, field) => states.change_of(before, name, field) is :kept)

@@ -49,8 +49,11 @@ fn watch(folder: Path, options: Watch) {
   compiler = Compiler { program: options.compiler, timeout: options.compile_timeout }
   watcher = Watcher { folder, compiler, jobs: options.jobs, settle: options.settle }
   listener = net.listen(options.listen.host, options.listen.port)
+  port = LocalPort.of_conn(listener) else panic("a TCP listener has a port")
   with Reports = Backlog.new(), Builds = Latest.new() {
-    Reports.add("watching {folder.display()}, and listening on {options.listen}")
+    Reports.add(
+      "watching {folder.display()}, and listening on {options.listen.line_with_port(port)}"
+    )
     _ = tasks.all(
       () => watcher.run(build => Builds.publish(Frozen.of(build))),
       () => sessions.serve(listener, options.reply_timeout),

@@ -478,3 +478,13 @@ test "pings keep an idle game connected, and a game that's cut off while paused 
     expect becomes_true(40s, () => ann.stdout().contains(`a runs "v2"`))
   })
 }
+
+test "with port 0, it says which port the system chose" with scenarios {
+  with_machine(() => {
+    swapper = start_command("watch mods --compiler cc --listen 127.0.0.1:0")
+    wait(1s)
+    port = swapper.stdout().lines()[0].trim_prefix("watching mods, and listening on 127.0.0.1:")
+    ann = start_command("play ann --connect 127.0.0.1:{port}")
+    expect becomes_true(1s, () => ann.stdout().ends_with("\nconnected\n"))
+  })
+}

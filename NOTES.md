@@ -15,3 +15,19 @@
 5. When my session returns, it goes straight to the newest code, from whatever it really has loaded.
 6. A session that's slow, stuck or broken doesn't hold up mine.
 7. I'm told every outcome.
+
+## Other rules
+- Only the folder's own `.module` files count. Hidden files and subfolders are ignored, and a link that leaves the folder is a failed module.
+- Names of modules, fields and types have only ASCII letters, digits, `_` and `-`.
+- A file with no `---` is a failed module, so one that's half written can't drop anyone's fields.
+- A build starts once the folder has been quiet for `--settle`, and starts again if anything is saved meanwhile. A file that's missing for longer than that counts as deleted.
+- An edit recompiles its module and all that import it, directly or not. After changing the compiler, or any other file that it reads, restart the swapper.
+- A build reaches sessions only once all of its compiles have ended. What a successful compile prints on standard error isn't shown.
+- Any save tries failed compiles and conversions again. A session also tries again when it returns, or pauses unasked.
+- A pause is used for the newest build. If that build has broken a group, the group stays as it is, even if an earlier good version never reached the session. A new session gets nothing of a broken group.
+- A conversion never rounds a number: 2.0 becomes an int and 2.5 doesn't. false and true are 0 and 1. Text is read as a value of the new type would be.
+- A renamed field or module is a removed one and a new one, so it starts from its initial values. Changing an initial value doesn't affect a session that has the field.
+- If a game doesn't save a field that's needed, the conversion fails.
+- Loading a new module is a code swap. Removing one is a state conversion if it had fields.
+- A session's name is only a label in the reports, and two sessions may share one.
+- `watch` exits with 1 if it can't listen, loses its folder or can't print its reports, and with 2 for a wrong command line. SIGINT, SIGTERM and SIGHUP resume any paused games first.

@@ -106,6 +106,8 @@ fn too_slow(timeout: Duration) -> Lost {
   }
 }
 
-fn lost(cause: error.Error) -> Lost {
-  if tasks.is_canceled() { stopping() } else { Lost { reason: "the connection failed: {cause}" } }
+fn lost(failure: error.Error) -> Lost {
+  if tasks.is_canceled() { return stopping() }
+  if failure.cause is :gone { return Lost { reason: "the connection was lost" } }
+  Lost { reason: "the connection failed: {failure}" }
 }

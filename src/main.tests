@@ -414,12 +414,13 @@ test "stand-in games keep their places through a swap, a conversion and a restar
 test "a stand-in game explains a wrong command, and ends with its input" with scenarios {
   with_machine(() => {
     save("a", "", "v1")
-    _ = start_swapper()
+    swapper = start_swapper()
     ann = start_game("ann")
     expect enter(ann, "jump").starts_with("commands:")
     expect enter(ann, "set b.x 1") == "there's no module b"
     expect enter(ann, "set a.x 1") == "there's no field a.x"
-    ann.close_input()
+    expect printed(swapper, () => ann.close_input())
+      == ["session ann: disconnected, because it closed the connection"]
     expect ann.wait_for_exit(1s) == 0
   })
 }

@@ -38,6 +38,7 @@ wait_for game 'music runs "play cave"'
 echo show >&3
 exec 3>&-
 expect_exit $game 0
+wait_for log 'session ann: disconnected, because the connection was lost'
 tail -n 9 game > actual
 diff - actual <<'END'
 playtest 2

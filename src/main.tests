@@ -1,4 +1,5 @@
 // These tests run the real main on a simulated machine.
+import file_details
 import io
 import json
 import tasks
@@ -259,6 +260,29 @@ test "an edit that's saved during a pause gets a pause of its own" with scenario
     expect hear("ann").is_empty()
     expect tell("ann", :applied) == [:resume, :pause]
     expect the_patch(tell("ann", :paused)).load["a"].code == "v2"
+  })
+}
+
+test "one save's declarations are never sent with another save's code, even if the watch misses it"
+    with scenarios {
+  with_machine(() => {
+    // The watch doesn't report a save to the file behind a link.
+    write_file("mods/b.txt", "state x: int = 1\n---\nv1")
+    main_host().run_function(() => {
+      file_details.make_symlink("b.txt", "mods/b.module") catch e { panic("{e}") }
+    })
+
+    // By now the swapper has read b, but the compiler is still on a.
+    save("a", "import b", "slow")
+    swapper = start_swapper("--jobs 1")
+    expect greet("ann").is_empty()
+    write_file("mods/b.txt", "state y: int = 2\n---\nv2")
+    wait(10s)
+
+    expect hear("ann") == [:pause]
+    load = the_patch(tell("ann", :paused)).load["b"]
+    expect load.code == "v2" and load.declaration.fields.keys() == ["y"]
+    expect swapper.stdout().contains("build: starting again, after a newer save")
   })
 }
 

@@ -101,6 +101,26 @@ test "a newer save doesn't wait for a compile that it has made pointless" with s
   })
 }
 
+test "each save starts the --settle wait again, so files that are saved together make one build"
+    with scenarios {
+  with_machine(() => {
+    // The first save may come while the swapper is idle, or while it's compiling.
+    is_compiling = each(false, true)
+    save("a", "", if is_compiling { "hang" } else { "v1" })
+    swapper = start_swapper("--settle 500ms")
+    lines = printed(
+      swapper,
+      () => for name in ["a", "b", "c", "d"] {
+        save(name, "", "v2")
+        wait(400ms)
+      },
+    )
+
+    expect lines.last() == "build: compiled a, b, c, d"
+    expect lines.size == if is_compiling { 2 } else { 1 }
+  })
+}
+
 test "modules are compiled several at a time" with scenarios {
   with_machine(() => {
     for name in ["a", "b", "c", "d"] { save(name, "", "slow") }
@@ -283,6 +303,58 @@ test "one save's declarations are never sent with another save's code, even if t
     load = the_patch(tell("ann", :paused)).load["b"]
     expect load.code == "v2" and load.declaration.fields.keys() == ["y"]
     expect swapper.stdout().contains("build: starting again, after a newer save")
+  })
+}
+
+test "a file that an editor removes and writes again within --settle keeps its module's state"
+    with scenarios {
+  with_machine(() => {
+    save("a", "state x: int = 0", "v1")
+    swapper = start_swapper("--settle 500ms")
+    _ = join("ann")
+    lines = printed(swapper, () => {
+      remove_file("mods/a.module")
+      wait(400ms)
+      save("a", "state x: int = 0", "v2")
+    })
+
+    expect lines == ["build: compiled a", "session ann: code swap of a: waiting for a safe pause"]
+    expect hear("ann") == [:pause]
+    patch = the_patch(tell("ann", :paused))
+    expect patch.unload.is_empty() and patch.load["a"].code == "v2"
+    expect patch.load["a"].state is none
+  })
+}
+
+test "a file that's missing as the swapper starts is given --settle to come back too"
+    with scenarios {
+  with_machine(() => {
+    _ = start_swapper("--settle 5s")
+    expect greet("ann", samples.loaded_of(["a; state x: int = 0; v1"])).is_empty()
+    save("a", "state x: int = 0", "v2")
+    wait(5s)
+    expect hear("ann") == [:pause]
+    patch = the_patch(tell("ann", :paused))
+    expect patch.unload.is_empty() and patch.load["a"].state is none
+  })
+}
+
+test "a file that's missing for longer than --settle is unloaded" with scenarios {
+  with_machine(() => {
+    save("a", "state x: int = 0", "v1")
+    swapper = start_swapper("--settle 500ms")
+    _ = join("ann")
+    remove_file("mods/a.module")
+    wait(600ms)
+    expect swapper.stdout().ends_with("state conversion of a (removed): waiting for a safe pause\n")
+    expect hear("ann") == [:pause]
+    expect tell("ann", :paused) == [:apply(Patch { action: :convert, load: Map(), unload: ["a"] })]
+    expect tell("ann", :applied) == [:resume]
+
+    // The swapper knows that it's gone, so it comes back as a new module.
+    save("a", "state x: int = 7", "v1")
+    expect hear("ann") == [:pause]
+    expect the_patch(tell("ann", :paused)).load["a"].state == Map.of_pairs([("x", "7")])
   })
 }
 

@@ -17,6 +17,10 @@ pub fn Watcher.run(self, publish: fn(take Build)) {
   // The watch begins before the first read, so that no save can fall between the two.
   var watch = file_watch.watch_tree_filtered(@folder, [], is_ignored), builder = Builder.new()
   loop {
+    // Saving may take several steps, or several files. Those make one build. The first build waits
+    // too, since a save may be under way as we start.
+    while tasks.limit_waits(@settle, () => @wait_for_save(edit watch)) {}
+
     files = @read_sources()
     builder.set_sources(files)
     pending = builder.pending()
@@ -38,9 +42,6 @@ pub fn Watcher.run(self, publish: fn(take Build)) {
       publish(builder.finish() else panic("every pending module has a result"))
       if not @wait_for_save(edit watch) { return }
     }
-
-    // Saving may take several steps, or several files. Those make one build.
-    while tasks.limit_waits(@settle, () => @wait_for_save(edit watch)) {}
   }
 }
 

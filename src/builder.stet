@@ -2,7 +2,7 @@
 import codec
 import graph
 import sha256
-import ./builds { Build, Declaration, Module }
+import ./builds { Build, Declaration, Entry, Module }
 import ./sources { Header }
 
 // What reading one module's file gave.
@@ -13,6 +13,24 @@ pub type Compiled = code(List<u8>) | failed(reason: Text)
 type Unit { source: Source, header: Header, result: Compiled? }
 
 pub type Builder { units: Map<Text, Unit> }
+  claim every name, unit in @units { is_faithful(name, unit) }
+
+// Whether the unit's declarations are its file's, or it has failed because they can't be read.
+spec fn is_faithful(name: Text, unit: Unit) -> Bool {
+  header = declared(name, unit.source) else return unit.result is some(:failed(_))
+  identical(unit.header, header)
+}
+
+// Whether the builder has just these files, as they are here.
+pub spec fn Builder.has_sources(self, files: Map<Text, Source>) -> Bool {
+  (every name, source in files { @units.has(name) and @units[name].source == source })
+    and (every name, _ in @units { files.has(name) })
+}
+
+// What a file declares, or none if that can't be read.
+fn declared(name: Text, source: Source) -> Header? {
+  read_header(name, source) catch _ { none }
+}
 
 pub fn Builder.new() -> Builder { Builder { units: Map() } }
 
@@ -20,8 +38,24 @@ pub fn Builder.new() -> Builder { Builder { units: Map() } }
 // imports, however indirectly, has changed. A failure isn't kept, so saving again is a way to
 // retry.
 pub fn Builder.set_sources(edit self, files: Map<Text, Source>) {
+  claim @has_sources(files)
+
+  // Code is only kept for a file that hasn't changed.
+  claim every name, unit in @units {
+    if unit.result is some(:code(_)) {
+      (old @units).get(name) is some(was)
+        and was.source == unit.source
+        and was.result == unit.result
+    }
+  }
+
   var units = Map<Text, Unit>(), importers = Map<Text, List<Text>>()
   for name, _ in files {
+    invariant every key: Text { units.has(key) == (files.has(key) and not _rest.has(key)) }
+    invariant every key, done in units {
+      done.source == files[key] and is_faithful(key, done) and done.result is not some(:code(_))
+    }
+
     unit = read_unit(name, files)
     for target in unit.header.imports { importers.get_or_insert(target, []).push(name) }
     units[name] = unit
@@ -30,7 +64,17 @@ pub fn Builder.set_sources(edit self, files: Map<Text, Source>) {
   edited =
     (units.keys() + @units.keys()).filter(name => @units.get(name)?.source != files.get(name))
   stale = graph.reachable(edited, name => importers.get(name) else [])
+  prove every name, unit in @units { stale.has(name) or files.get(name) == unit.source }
+
   for name, unit in @units {
+    invariant every key: Text { units.has(key) == files.has(key) }
+    invariant every key, now in units { now.source == files[key] and is_faithful(key, now) }
+    invariant every key, now in units {
+      if now.result is some(:code(_)) {
+        @units.get(key) is some(was) and was.source == now.source and was.result == now.result
+      }
+    }
+
     if not stale.has(name) and unit.result is some(:code(_)) { units[name].result = unit.result }
   }
 
@@ -39,6 +83,9 @@ pub fn Builder.set_sources(edit self, files: Map<Text, Source>) {
 
 // A module with a mistake that we can see for ourselves isn't sent to the compiler.
 fn read_unit(name: Text, files: Map<Text, Source>) -> Unit {
+  claim files.get(name) == result.source and is_faithful(name, result)
+  claim result.result is not some(:code(_))
+
   source = files[name]
   header = read_header(name, source) catch e {
     return Unit { source, header: Header {}, result: :failed(e.reason) }
@@ -67,7 +114,17 @@ pub fn Builder.pending(self) -> List<Text> {
   @units.filter_map((name, unit) => if unit.result is none { copy name } else { none })
 }
 
-pub fn Builder.record(edit self, name: Text, take result: Compiled) { @units[name].result = result }
+// Takes the compiler's answer for a pending module.
+pub fn Builder.record(edit self, name: Text, take compiled: Compiled) {
+  require @units.has(name) and @units[name].result is none
+  claim every other: Text { @units.get(other)?.source == (old @units).get(other)?.source }
+  claim @units[name].result == compiled
+  claim every other: Text {
+    other == name or identical(@units.get(other), (old @units).get(other))
+  }
+
+  @units[name].result = compiled
+}
 
 // Each module that failed, with the reason.
 pub fn Builder.failures(self) -> List<(Text, Text)> {
@@ -80,12 +137,16 @@ pub fn Builder.failures(self) -> List<(Text, Text)> {
 
 // Returns none while any module is pending.
 pub fn Builder.finish(self) -> Build? {
-  // Sessions are only ever offered code that the compiler accepted.
+  claim (result is none) == any _, unit in @units { unit.result is none }
+
+  // Sessions unload a module that a build leaves out, so it has every file's, even a failed one's.
+  claim if result is some(build) {
+    every name: Text { build.has(name) == @units.has(name) }
+  }
+
   claim if result is some(build) {
     every name, entry in build {
-      if entry is :compiled(module) {
-        @units.has(name) and @units[name].result is some(:code(code)) and module.code == code
-      }
+      @units.get(name) is some(unit) and is_entry_of(entry, name, unit)
     }
   }
 
@@ -94,7 +155,7 @@ pub fn Builder.finish(self) -> Build? {
     Header { imports, fields } = unit.header
     build[name] = match try unit.result {
       :code(code) => {
-        version = codec.hex(sha256.sha256(code))
+        version = version_of(code)
         :compiled(Module { declaration: Declaration { version, imports, fields }, code })
       }
       :failed(_) => :broken(imports)
@@ -103,3 +164,19 @@ pub fn Builder.finish(self) -> Build? {
 
   build
 }
+
+// Whether the entry has the compiler's verdict and code, and the imports and fields of the file.
+spec fn is_entry_of(entry: Entry, name: Text, unit: Unit) -> Bool {
+  match entry {
+    :compiled(module) => unit.result is some(:code(code))
+      and module.code == code
+      and module.declaration.version == version_of(code)
+      and declared(name, unit.source) is some(header)
+      and module.declaration.imports == header.imports
+      and identical(module.declaration.fields, header.fields)
+    :broken(imports) => unit.result is some(:failed(_))
+      and if declared(name, unit.source) is some(header) { imports == header.imports }
+  }
+}
+
+fn version_of(code: [u8]) -> Text { codec.hex(sha256.sha256(code)) }

@@ -37,7 +37,8 @@ test "there's no build until every module has a result" {
 }
 
 test "a failed compile is tried again at the next save" {
-  var builder = built(chain)
+  var builder = built(chain[..3])
+  builder.set_sources(files_of(chain))
   builder.record("d", :failed("it timed out"))
   builder.set_sources(files_of(chain))
   expect builder.pending() == ["d"]

@@ -101,6 +101,17 @@ test "a newer save doesn't wait for a compile that it has made pointless" with s
   })
 }
 
+test "a save that changes nothing doesn't turn an interrupted compile into a failed one"
+    with scenarios {
+  with_machine(() => {
+    save("a", "", "slow")
+    swapper = start_swapper()
+    expect printed(swapper, () => save("a", "", "slow"))
+      == ["build: starting again, after a newer save"]
+    expect printed(swapper, () => wait(3s)) == ["build: compiled a"]
+  })
+}
+
 test "each save starts the --settle wait again, so files that are saved together make one build"
     with scenarios {
   with_machine(() => {

@@ -14,6 +14,21 @@ pub data Watcher { folder: Path, compiler: Compiler, jobs: Int, settle: Duration
 
 // Passes each build to `publish`, until the task is canceled. It fails if the folder can't be read.
 pub fn Watcher.run(self, publish: fn(take Build)) {
+  // A build only starts after a wait in which nothing was saved.
+  claim before Builder.set_sources(_, _) { last Watcher.wait_for_save returned false }
+
+  // The compiler's answers are only used if no save was seen while it ran.
+  claim before Builder.record(_, _, _) { last Watcher.wait_for_save returned false }
+
+  // A build is only finished if the files, read again after its compiles, are still the same.
+  claim before Builder.finish(finished) {
+    last Watcher.read_sources returned latest and finished.has_sources(latest)
+  }
+
+  claim before Builder.finish(_) {
+    after Watcher.compile_all returned _ { Watcher.read_sources returned _ }
+  }
+
   // The watch begins before the first read, so that no save can fall between the two.
   var watch = file_watch.watch_tree_filtered(@folder, [], is_ignored), builder = Builder.new()
   loop {

@@ -11,6 +11,10 @@ pub spec fn is_closed(group: Set<Text>, imports: Imports) -> Bool {
   }
 }
 
+pub spec fn are_apart(one: Set<Text>, other: Set<Text>) -> Bool {
+  every name in one { not other.has(name) }
+}
+
 // Splits the modules into groups that are joined by imports, in either direction.
 pub fn find(imports: Imports) -> List<Set<Text>> {
   claim every group in result { is_closed(group, imports) }
@@ -18,16 +22,43 @@ pub fn find(imports: Imports) -> List<Set<Text>> {
     any group in result { group.has(name) }
   }
 
+  // No module is in two groups.
+  claim every later in 0..result.size {
+    every earlier in 0..later { are_apart(result[earlier], result[later]) }
+  }
+
   neighbors = both_ways(imports)
   var groups = List<Set<Text>>(), seen = Set<Text>()
   for name, _ in imports {
+    invariant is_closed(seen, imports)
+    invariant every done in groups {
+      every member in done { seen.has(member) }
+    }
+
     if seen.has(name) { continue }
     group = graph.reachable([name], member => neighbors.get(member) else [])
+    proof stays_outside(group.keys(), name, neighbors, seen)
     seen.add_all(group)
     groups.push(group)
   }
 
   groups
+}
+
+// A search that starts outside a set never enters it, if no edge does.
+proof fn stays_outside(found: [Text], start: Text, edges: Imports, set: Set<Text>) {
+  require not set.has(start)
+  require every from: Text, to: Text {
+    if leads_to(edges, from, to) { set.has(from) == set.has(to) }
+  }
+
+  require every at, node in found {
+    node == start or any earlier in 0..at { leads_to(edges, found[earlier], node) }
+  }
+
+  claim every node in found { not set.has(node) }
+
+  if found.size > 0 { stays_outside(found[..found.size - 1], start, edges, set) }
 }
 
 spec fn leads_to(edges: Imports, from: Text, to: Text) -> Bool {
@@ -39,6 +70,10 @@ fn both_ways(imports: Imports) -> Imports {
     every target in targets {
       leads_to(result, name, target) and leads_to(result, target, name)
     }
+  }
+
+  claim every from: Text, to: Text {
+    if leads_to(result, from, to) { leads_to(imports, from, to) or leads_to(imports, to, from) }
   }
 
   var neighbors = Imports()

@@ -63,6 +63,11 @@ pub fn plan(loaded: Loaded, build: Build) -> List<Step> {
     is_current(loaded, build, name) or any step in result { step.changed.has(name) }
   }
 
+  // So that carrying out one step can't spoil another.
+  claim every later in 0..result.size {
+    every earlier in 0..later { groups.are_apart(result[earlier].group, result[later].group) }
+  }
+
   var steps = List<Step>()
   all_groups = groups.find(old_and_new_imports(loaded, build))
   for at, group in all_groups {
@@ -70,6 +75,10 @@ pub fn plan(loaded: Loaded, build: Build) -> List<Step> {
       every name in done {
         is_current(loaded, build, name) or any step in steps { step.changed.has(name) }
       }
+    }
+
+    invariant every step in steps {
+      every later in at..all_groups.size { groups.are_apart(step.group, all_groups[later]) }
     }
 
     step = step_for(group, loaded, build)

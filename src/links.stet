@@ -1,11 +1,12 @@
-// The swapper's end of its connection to one game.
+// The swapper's end of its connection to one game, and its record of what that game has loaded.
 import error
 import json
 import net
 import streams
 import tasks
 import ./patches { Patch, Saved }
-import ./protocol { FromGame, Hello, Rejection, SaveRequest, ToGame }
+import ./plans { Loaded }
+import ./protocol { FromGame, Rejection, SaveRequest, ToGame }
 
 // This only stops a peer that never ends its line from taking all the memory.
 const max_message_bytes = 256 << 20
@@ -13,7 +14,14 @@ const max_message_bytes = 256 << 20
 // How long a game is given to close its own end.
 const linger = 500ms
 
-pub type Link { connection: net.Conn, lines: streams.LineReader, reply_timeout: Duration }
+pub type Link {
+  connection: net.Conn,
+  lines: streams.LineReader,
+  reply_timeout: Duration,
+  pub readonly loaded: Loaded = Loaded(),
+}
+  // Every patch is planned from this record, so only the game's own word may change it.
+  claim every method except [hello, apply] { identical(@loaded, old @loaded) }
 
 // The connection can't be used any more. The reason completes a sentence that begins "because".
 pub data Lost { reason: Text }
@@ -22,9 +30,15 @@ pub fn Link.new(take connection: net.Conn, reply_timeout: Duration) -> Link {
   Link { connection, lines: streams.LineReader.new_fail_fast(max_message_bytes), reply_timeout }
 }
 
-pub fn Link.hello(edit self) -> Hello {
+// Returns the session's name.
+pub fn Link.hello(edit self) -> Text {
+  claim if succeeds {
+    last Link.reply returned :hello(said) and identical(@loaded, said.modules)
+  }
+
   :hello(hello) = @reply() else fail Lost { reason: "it didn't begin with hello" }
-  hello
+  @loaded = hello.modules
+  hello.name
 }
 
 // The game may take as long as it likes to reach a safe pause, so this doesn't wait for it.
@@ -52,9 +66,18 @@ pub fn Link.save(edit self, modules: [Text]) -> Saved {
 
 // Fails with a Rejection if the game has kept its previous code.
 pub fn Link.apply(edit self, patch: Patch) {
+  // The game is sent this patch, once, and is then asked for one answer.
+  claim before Link.send(_, message) { message is :apply(sent) and identical(sent, patch) }
+  claim before Link.reply(_) { Link.send returned _ }
+  claim Link.send.calls.size <= 1 and Link.reply.calls.size <= 1
+
+  // The record takes in the patch if the game says that it applied it, and otherwise nothing.
+  claim succeeds == (Link.reply returned :applied)
+  claim if succeeds { patch.leads(old @loaded, @loaded) } else { identical(@loaded, old @loaded) }
+
   @send(:apply(patch))
   match @reply() {
-    :applied => {}
+    :applied => patch.record_in(edit @loaded)
     :rejected(rejection) => fail rejection
     else => fail out_of_turn()
   }

@@ -97,8 +97,23 @@ fn load_for(name: Text, module: Module, loaded: Loaded, build: Build, saved: Sav
   Load { declaration, code, state }
 }
 
+// Whether a game that had `before` has `after` once it has applied the patch.
+pub spec fn Patch.leads(self, before: Loaded, after: Loaded) -> Bool {
+  every name: Text {
+    if @load.get(name) is some(load) {
+      after.get(name) is some(now) and identical(now, load.declaration)
+    } else if @unload.has(name) {
+      not after.has(name)
+    } else {
+      identical(after.get(name), before.get(name))
+    }
+  }
+}
+
 // Records that the game has applied this patch.
 pub fn Patch.record_in(self, edit loaded: Loaded) {
+  claim @leads(old loaded, loaded)
+
   for name in @unload { loaded.swap_remove(name) }
   for name, load in @load { loaded[name] = load.declaration }
 }

@@ -52,6 +52,33 @@ pub spec fn is_sound(step: Step, loaded: Loaded, build: Build) -> Bool {
     })
 }
 
+// Whether the step's modules have become the build's, and no other has changed.
+pub spec fn is_carried_out(step: Step, before: Loaded, after: Loaded, build: Build) -> Bool {
+  every name: Text {
+    if not step.changed.has(name) {
+      identical(after.get(name), before.get(name))
+    } else if build.get(name) is some(:compiled(module)) {
+      after.get(name) is some(now) and identical(now, module.declaration)
+    } else {
+      not build.has(name) and not after.has(name)
+    }
+  }
+}
+
+// Carrying out one step leaves a step for another group as sound as it was.
+pub proof fn stays_sound(done: Step, next: Step, before: Loaded, after: Loaded, build: Build) {
+  require is_sound(done, before, build), is_sound(next, before, build)
+  require groups.are_apart(done.group, next.group), is_carried_out(done, before, after, build)
+
+  claim is_sound(next, after, build)
+
+  prove every name, declaration in after {
+    every target in declaration.imports { next.group.has(name) == next.group.has(target) }
+  } by {
+    cases done.changed.has(name)
+  }
+}
+
 // Returns a step for each group that's out of date. It looks only at the two ends, so a session
 // that has missed many builds goes straight to this one.
 pub fn plan(loaded: Loaded, build: Build) -> List<Step> {

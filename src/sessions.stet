@@ -4,7 +4,7 @@ import net
 import tasks
 import ./builds { Build }
 import ./links { Link, Lost }
-import ./patches { ConversionFailed, Patch }
+import ./patches { ConversionFailed }
 import ./plans { Loaded, Step }
 import ./protocol { Rejection, ping_interval }
 import ./reports { Reports }
@@ -45,21 +45,18 @@ pub fn serve(listener: net.Conn, reply_timeout: Duration) {
 // Nothing is remembered about a session once it's gone. When it returns, its hello says what it
 // has.
 fn attend(edit link: Link) {
-  hello = link.hello() catch e {
+  name = link.hello() catch e {
     return Reports.add("a connection was dropped, because {e.reason}")
   }
 
-  var loaded = copy hello.modules
-  report(hello.name, "connected, with {loaded.size.with_noun("module", "modules")} loaded")
-  follow_builds(edit link, hello.name, edit loaded) catch e {
-    report(hello.name, "disconnected, because {e.reason}")
-  }
+  report(name, "connected, with {link.loaded.size.with_noun("module", "modules")} loaded")
+  follow_builds(edit link, name) catch e { report(name, "disconnected, because {e.reason}") }
 }
 
 // Each build is tried once, so a step that fails doesn't pause the game over and over.
-fn follow_builds(edit link: Link, name: Str, edit loaded: Loaded) {
+fn follow_builds(edit link: Link, name: Str) {
   // The game's state and code are only touched once it has said that it's paused.
-  claim before use_pause(_, _, _) { last Link.wait_for_pause returned true }
+  claim before use_pause(_, _) { last Link.wait_for_pause returned true }
   claim never uses Link.save except [use_pause]
   claim never uses Link.apply except [use_pause]
 
@@ -80,12 +77,12 @@ fn follow_builds(edit link: Link, name: Str, edit loaded: Loaded) {
     var has_work = false
     if Builds.number() != seen and Builds.build() is some(build) {
       seen = Builds.number()
-      has_work = announce(name, loaded, build)
+      has_work = announce(name, link.loaded, build)
     }
 
     if is_paused {
       is_pause_requested = false
-      for patch in use_pause(edit link, name, loaded) { patch.record_in(edit loaded) }
+      use_pause(edit link, name)
     } else if has_work and not is_pause_requested {
       link.request_pause()
       is_pause_requested = true
@@ -114,8 +111,8 @@ fn announce(name: Str, loaded: Loaded, build: Build) -> Bool {
 }
 
 // Brings a paused game up to the newest build, which may be later than the one that it was paused
-// for. Returns the patches that the game applied.
-fn use_pause(edit link: Link, name: Str, loaded: Loaded) -> List<Patch> {
+// for.
+fn use_pause(edit link: Link, name: Str) {
   // Whatever goes wrong, the game is told to resume.
   claim Link.resume called
 
@@ -123,23 +120,26 @@ fn use_pause(edit link: Link, name: Str, loaded: Loaded) -> List<Patch> {
   claim before Link.save(_, _) { Link.resume never called }
   claim before Link.apply(_, _) { Link.resume never called }
 
-  applied = catch_up(edit link, name, loaded) catch e {
-    link.resume() catch _ {}  // The first failure is the one to report.
-    fail e
+  if Builds.build() is some(build) {
+    catch_up(edit link, name, build) catch e {
+      link.resume() catch _ {}  // The first failure is the one to report.
+      fail e
+    }
   }
 
   link.resume()
   report(name, "resumed")
-  applied
 }
 
-fn catch_up(edit link: Link, name: Str, loaded: Loaded) -> List<Patch> {
-  build = Builds.build() else return []
-  var applied = List<Patch>()
-  for step in plans.plan(loaded, build) {
+fn catch_up(edit link: Link, name: Str, build: Build) {
+  steps = plans.plan(link.loaded, build)
+  for at, step in steps {
+    invariant every later in at..steps.size { plans.is_sound(steps[later], link.loaded, build) }
+
     if not step.broken.is_empty() { continue }
-    what = title(step, loaded, build)
-    patch = carry_out(edit link, step, loaded, build) catch e {
+    what = title(step, link.loaded, build)
+    spec before = link.loaded
+    carry_out(edit link, step, build) catch e {
       match e {
         ConversionFailed(failure) =>
           report(name, "{what}: failed, so the previous code stays: {failure.describe()}")
@@ -154,16 +154,19 @@ fn catch_up(edit link: Link, name: Str, loaded: Loaded) -> List<Patch> {
       continue
     }
 
-    report(name, "{what}: done")
-    applied.push(patch)
-  }
+    prove every later in at + 1..steps.size {
+      plans.is_sound(steps[later], link.loaded, build)
+    } by {
+      plans.stays_sound(step, steps[later], before, link.loaded, build)
+    }
 
-  applied
+    report(name, "{what}: done")
+  }
 }
 
-fn carry_out(edit link: Link, step: Step, loaded: Loaded, build: Build) -> Patch {
+fn carry_out(edit link: Link, step: Step, build: Build) {
   // Only a whole group in which everything compiled gets this far.
-  proved require plans.is_sound(step, loaded, build) and step.broken.is_empty()
+  proved require plans.is_sound(step, link.loaded, build) and step.broken.is_empty()
 
   // The game gets one patch for all of the group, or none if a conversion fails.
   claim Link.apply.calls.size <= 1
@@ -173,14 +176,20 @@ fn carry_out(edit link: Link, step: Step, loaded: Loaded, build: Build) -> Patch
 
   // Unchanged fields go back with the values that the game has just saved.
   claim before Link.apply(_, patch) {
-    last Link.save(_, _) returned saved
-      and every name, load in patch.load { patches.keeps_values(load, name, loaded, saved) }
+    last Link.save(_, _) returned saved and every name, load in patch.load {
+      patches.keeps_values(load, name, (old link).loaded, saved)
+    }
   }
 
-  saved = link.save(patches.modules_to_save(step, loaded, build))
-  patch = patches.prepare(step, loaded, build, saved)
-  link.apply(patch)
-  patch
+  // The record then has all of the group as the build does, or else is as it was.
+  claim succeeds == (Link.apply returned _)
+  claim if fails { identical(link.loaded, old link.loaded) }
+  claim if succeeds {
+    plans.is_carried_out(step, old link.loaded, link.loaded, build)
+  }
+
+  saved = link.save(patches.modules_to_save(step, link.loaded, build))
+  link.apply(patches.prepare(step, link.loaded, build, saved))
 }
 
 fn title(step: Step, loaded: Loaded, build: Build) -> Text {

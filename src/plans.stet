@@ -65,6 +65,35 @@ pub spec fn is_carried_out(step: Step, before: Loaded, after: Loaded, build: Bui
   }
 }
 
+// Whether one of these modules imports the other, in the old code or in the new.
+spec fn are_joined(one: Text, other: Text, loaded: Loaded, build: Build) -> Bool {
+  (loaded.get(one) is some(was) and was.imports.has(other))
+    or (loaded.get(other) is some(was) and was.imports.has(one))
+    or (build.get(one) is some(entry) and entry.imports().has(other))
+    or (build.get(other) is some(entry) and entry.imports().has(one))
+}
+
+// Whether each module that has changed is now up to date, along with all that are joined to it.
+pub spec fn leaves_nobody_behind(before: Loaded, after: Loaded, build: Build) -> Bool {
+  every name: Text, other: Text {
+    if not identical(after.get(name), before.get(name))
+        and (other == name or are_joined(name, other, before, build)) {
+      is_current(after, build, other)
+    }
+  }
+}
+
+pub proof fn goes_together(step: Step, start: Loaded, before: Loaded, after: Loaded, build: Build) {
+  require is_sound(step, start, build), is_sound(step, before, build)
+  require leaves_nobody_behind(start, before, build), is_carried_out(step, before, after, build)
+
+  claim leaves_nobody_behind(start, after, build)
+
+  prove every name: Text {
+    if step.group.has(name) or is_current(before, build, name) { is_current(after, build, name) }
+  }
+}
+
 // Carrying out one step leaves a step for another group as sound as it was.
 pub proof fn stays_sound(done: Step, next: Step, before: Loaded, after: Loaded, build: Build) {
   require is_sound(done, before, build), is_sound(next, before, build)

@@ -132,9 +132,28 @@ fn use_pause(edit link: Link, name: Str) {
 }
 
 fn catch_up(edit link: Link, name: Str, build: Build) {
+  // However the pause ends, no module has been changed while one that it imports, or one that
+  // imports it, is left out of date.
+  claim plans.leaves_nobody_behind(old link.loaded, link.loaded, build)
+
+  // Unless something fails, one pause brings a session of any age all the way to the build.
+  claim if succeeds
+      and carry_out never failed
+      and every module, _ in build { not plans.is_broken(build, module) } {
+    every module: Text { plans.is_current(link.loaded, build, module) }
+  }
+
   steps = plans.plan(link.loaded, build)
   for at, step in steps {
     invariant every later in at..steps.size { plans.is_sound(steps[later], link.loaded, build) }
+    invariant plans.leaves_nobody_behind(old link.loaded, link.loaded, build)
+    invariant if carry_out never failed
+        and every module, _ in build { not plans.is_broken(build, module) } {
+      every module: Text {
+        plans.is_current(link.loaded, build, module)
+          or any later in at..steps.size { steps[later].changed.has(module) }
+      }
+    }
 
     if not step.broken.is_empty() { continue }
     what = title(step, link.loaded, build)
@@ -154,6 +173,7 @@ fn catch_up(edit link: Link, name: Str, build: Build) {
       continue
     }
 
+    proof plans.goes_together(step, old link.loaded, before, link.loaded, build)
     prove every later in at + 1..steps.size {
       plans.is_sound(steps[later], link.loaded, build)
     } by {

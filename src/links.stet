@@ -48,6 +48,9 @@ pub fn Link.ping(self) { @send(:ping) }
 
 // Returns true once the game has paused, or false if the task is canceled first.
 pub fn Link.wait_for_pause(edit self) -> Bool {
+  claim Link.receive.calls.size <= 1
+  claim (succeeds and result) == (Link.receive returned some(:paused))
+
   message = @receive() else return false
   if message is not :paused { fail out_of_turn() }
   true
@@ -55,6 +58,10 @@ pub fn Link.wait_for_pause(edit self) -> Bool {
 
 // Fails with a Rejection if the game can't save.
 pub fn Link.save(edit self, modules: [Text]) -> Saved {
+  claim if succeeds and not modules.is_empty() {
+    last Link.reply returned :saved(answer) and identical(result, answer.state)
+  }
+
   if modules.is_empty() { return Saved() }
   @send(:save(SaveRequest { modules }))
   match @reply() {
@@ -84,7 +91,12 @@ pub fn Link.apply(edit self, patch: Patch) {
 }
 
 // This works even while the swapper is shutting down.
-pub fn Link.resume(self) { as_cleanup(() => @send(:resume)) }
+pub fn Link.resume(self) {
+  claim Link.send called
+  claim before Link.send(_, message) { message is :resume }
+
+  as_cleanup(() => @send(:resume))
+}
 
 // Just dropping the connection could reset it, and the game would lose a resume that's on its way.
 pub fn Link.close(take self) {

@@ -17,6 +17,10 @@ import ./watcher { Watcher }
 // Every patch goes through the function whose claims say what a game may be sent.
 claim never uses links.Link.apply except [sessions.carry_out]
 
+// A game's state and code are only reached from the function whose claims say when.
+claim never uses links.Link.apply except [sessions.follow_builds]
+claim never uses links.Link.save except [sessions.follow_builds]
+
 // Pushes edited scripts into running games.
 type Command =
   | watch(folder: cli.File, Watch)  // compile a folder's modules, and push them to games

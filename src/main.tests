@@ -458,6 +458,23 @@ test "a paused game that goes quiet or talks nonsense is resumed and dropped, an
   })
 }
 
+test "only `paused` begins a pause, and only `saved` is taken for a game's state" with scenarios {
+  with_machine(() => {
+    save("a", "state x: float = 0", "v2")
+    swapper = start_swapper()
+    expect greet("ann", samples.loaded_of(["a; state x: int = 0; v1"])) == [:pause]
+    if each(false, true) {
+      expect tell("ann", :paused) == [:save(SaveRequest { modules: ["a"] })]
+      expect tell("ann", :applied) == [:resume]
+    } else {
+      expect tell("ann", :applied).is_empty()
+    }
+
+    wait(1s)
+    expect swapper.stdout().ends_with("disconnected, because it sent a message out of turn\n")
+  })
+}
+
 test "a connection that doesn't say hello gets nothing" with scenarios {
   with_machine(() => {
     save("a", "", "v1")

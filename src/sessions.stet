@@ -57,8 +57,23 @@ fn attend(edit link: Link) {
 fn follow_builds(edit link: Link, name: Str) {
   // The game's state and code are only touched once it has said that it's paused.
   claim before use_pause(_, _) { last Link.wait_for_pause returned true }
+  claim before use_pause(_, _) {
+    after use_pause returned _ { Link.wait_for_pause returned true }
+  }
+
+  claim before Link.send(_, message) {
+    if message is :save(_) | :apply(_) { last Link.wait_for_pause returned true }
+  }
+
   claim never uses Link.save except [use_pause]
   claim never uses Link.apply except [use_pause]
+
+  // No pause is ignored, which would leave the game waiting in it.
+  claim before Link.wait_for_pause(_) {
+    after Link.wait_for_pause returned true { use_pause called }
+  }
+
+  claim after Link.wait_for_pause returned true { use_pause called }
 
   var seen = 0, is_pause_requested = false, next_ping = Clock.monotonic() + ping_interval
   while not tasks.is_canceled() {
@@ -142,6 +157,10 @@ fn catch_up(edit link: Link, name: Str, build: Build) {
       and every module, _ in build { not plans.is_broken(build, module) } {
     every module: Text { plans.is_current(link.loaded, build, module) }
   }
+
+  // Each step that's tried is followed by a report, however it ends.
+  claim after carry_out returned _ { report called }
+  claim after carry_out failed _ { report called }
 
   steps = plans.plan(link.loaded, build)
   for at, step in steps {

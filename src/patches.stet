@@ -63,6 +63,10 @@ pub fn prepare(step: Step, loaded: Loaded, build: Build, saved: Saved) -> Patch 
     every name, load in result.load { keeps_values(load, name, loaded, saved) }
   }
 
+  claim if succeeds {
+    result.action == plans.action_for(step.changed, loaded, build)
+  }
+
   // A code swap can't fail here.
   claim if fails {
     any name in step.changed { plans.module_action(name, loaded, build) is not :swap }

@@ -184,9 +184,22 @@ fn differs(loaded: Loaded, build: Build, name: Text) -> Bool {
   was != module.declaration
 }
 
+// Whether the module keeps a field whose type has changed to or from one of the game's own.
+pub spec fn needs_restart(module: Text, loaded: Loaded, build: Build) -> Bool {
+  loaded.get(module) is some(was)
+    and build.get(module) is some(:compiled(now))
+    and any name, field in now.declaration.fields {
+      states.is_beyond_converting(was.fields, name, field)
+    }
+}
+
 // Returns the most disruptive action that any of these modules needs.
 pub fn action_for(names: [Text], loaded: Loaded, build: Build) -> Action {
   claim every name in names { Int(result) >= Int(module_action(name, loaded, build)) }
+
+  // It's never more disruptive than one of them needs.
+  claim result is :swap or any name in names { result == module_action(name, loaded, build) }
+  claim (result is :restart) == any name in names { needs_restart(name, loaded, build) }
 
   names.map(name => module_action(name, loaded, build)).max_by(action => Int(action)) else :swap
 }
@@ -196,6 +209,12 @@ pub fn action_for(names: [Text], loaded: Loaded, build: Build) -> Action {
 pub fn module_action(name: Text, loaded: Loaded, build: Build) -> Action {
   claim if loaded.get(name) is some(was) and build.get(name) is some(:compiled(module)) {
     (result is :swap) == are_same_fields(was.fields, module.declaration.fields)
+  }
+
+  claim (result is :restart) == needs_restart(name, loaded, build)
+  claim if not loaded.has(name) { result is :swap }
+  claim if loaded.get(name) is some(was) and not build.has(name) {
+    (result is :swap) == was.fields.is_empty()
   }
 
   was = loaded.get(name) else return :swap
@@ -214,6 +233,8 @@ pub spec fn are_same_fields(before: Fields, after: Fields) -> Bool {
 
 fn fields_action(before: Fields, after: Fields) -> Action {
   claim (result is :swap) == are_same_fields(before, after)
+  claim (result is :restart)
+    == any name, field in after { states.is_beyond_converting(before, name, field) }
 
   if after.any((name, field) => states.change_of(before, name, field) is :reset) { return :restart }
   keeps_types = after.all((name, field) => states.change_of(before, name, field) is :kept)

@@ -213,6 +213,12 @@ fn carry_out(edit link: Link, step: Step, build: Build) {
     patches.covers(patch, step, build) and patches.prepare never failed
   }
 
+  // Nobody loses their place to a restart that a conversion could have spared them.
+  claim before Link.apply(_, patch) {
+    (patch.action is :restart)
+      == any name in step.changed { plans.needs_restart(name, (old link).loaded, build) }
+  }
+
   // Unchanged fields go back with the values that the game has just saved.
   claim before Link.apply(_, patch) {
     last Link.save(_, _) returned saved and every name, load in patch.load {

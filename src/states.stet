@@ -19,8 +19,22 @@ pub spec fn is_unchanged(before: Fields, name: Text, field: Field) -> Bool {
   before.get(name) is some(was) and was.type_name == field.type_name
 }
 
+// Whether the field's type has changed to or from one of the game's own.
+pub spec fn is_beyond_converting(before: Fields, name: Text, field: Field) -> Bool {
+  before.get(name) is some(was)
+    and was.type_name != field.type_name
+    and not (is_built_in(was.type_name) and is_built_in(field.type_name))
+}
+
+spec fn is_built_in(type_name: Text) -> Bool { type_name is "int" | "float" | "bool" | "text" }
+
 pub fn change_of(before: Fields, name: Text, field: Field) -> FieldChange {
   claim (result is :kept) == is_unchanged(before, name, field)
+  claim (result is :reset) == is_beyond_converting(before, name, field)
+  claim (result is :added) == not before.has(name)
+  claim if result is :converted(from, to) {
+    before.get(name) is some(was) and from.name == was.type_name and to.name == field.type_name
+  }
 
   was = before.get(name) else return :added
   if was.type_name == field.type_name { return :kept }

@@ -56,11 +56,27 @@ pub spec fn keeps_values(load: Load, module: Text, loaded: Loaded, saved: Saved)
   }
 }
 
+// Whether each field that the load converts to another type has the value that was saved.
+pub spec fn rounds_nothing(load: Load, module: Text, loaded: Loaded, saved: Saved) -> Bool {
+  was = loaded.get(module) else return true
+  every name, field in load.declaration.fields {
+    states.is_not_rounded(
+      was.fields,
+      name,
+      field,
+      saved.get(module) else State(),
+      load.state else State(),
+    )
+  }
+}
+
 pub fn prepare(step: Step, loaded: Loaded, build: Build, saved: Saved) -> Patch {
   proved require every name in step.changed { not plans.is_broken(build, name) }
   claim if succeeds { covers(result, step, build) }
   claim if succeeds {
-    every name, load in result.load { keeps_values(load, name, loaded, saved) }
+    every name, load in result.load {
+      keeps_values(load, name, loaded, saved) and rounds_nothing(load, name, loaded, saved)
+    }
   }
 
   claim if succeeds {
@@ -87,6 +103,7 @@ pub fn prepare(step: Step, loaded: Loaded, build: Build, saved: Saved) -> Patch 
 fn load_for(name: Text, module: Module, loaded: Loaded, build: Build, saved: Saved) -> Load {
   proved require identical(build.get(name), some(:compiled(module)))
   claim if succeeds { keeps_values(result, name, loaded, saved) }
+  claim if succeeds { rounds_nothing(result, name, loaded, saved) }
 
   Module { declaration, code } = module
   if loaded.has(name) and plans.module_action(name, loaded, build) is :swap {

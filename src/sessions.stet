@@ -219,10 +219,11 @@ fn carry_out(edit link: Link, step: Step, build: Build) {
       == any name in step.changed { plans.needs_restart(name, (old link).loaded, build) }
   }
 
-  // Unchanged fields go back with the values that the game has just saved.
+  // Unchanged and converted fields go back with the values that the game has just saved.
   claim before Link.apply(_, patch) {
     last Link.save(_, _) returned saved and every name, load in patch.load {
       patches.keeps_values(load, name, (old link).loaded, saved)
+        and patches.rounds_nothing(load, name, (old link).loaded, saved)
     }
   }
 

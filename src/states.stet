@@ -43,6 +43,19 @@ pub fn change_of(before: Fields, name: Text, field: Field) -> FieldChange {
   :converted(from, to)
 }
 
+pub spec fn is_not_rounded(
+  before: Fields,
+  name: Text,
+  field: Field,
+  saved: State,
+  state: State,
+) -> Bool {
+  :converted(from, to) = change_of(before, name, field) else return true
+  saved.get(name) is some(was)
+    and state.get(name) is some(now)
+    and values.is_same(was, from, now, to)
+}
+
 pub fn convert(before: Fields, after: Fields, saved: State) -> State {
   // A field whose name and type are unchanged keeps its exact value.
   claim if succeeds {
@@ -51,13 +64,23 @@ pub fn convert(before: Fields, after: Fields, saved: State) -> State {
     }
   }
 
-  // The new code finds exactly the fields that it declares, and a new one has its initial value.
+  // A field that has another built-in type has the same value in it.
+  claim if succeeds {
+    every name, field in after { is_not_rounded(before, name, field, saved, result) }
+  }
+
+  // The new code finds exactly the fields that it declares, and a new or reset one has its initial
+  // value.
   claim if succeeds {
     every name: Text { result.has(name) == after.has(name) }
   }
 
   claim if succeeds {
-    every name, field in after { before.has(name) or result.get(name) == field.initial }
+    every name, field in after {
+      if not before.has(name) or is_beyond_converting(before, name, field) {
+        result.get(name) == field.initial
+      }
+    }
   }
 
   // Only a changed type or a value that the game didn't save can make it fail.

@@ -21,6 +21,39 @@ test "a value that would be rounded or guessed isn't" {
   expect convert("Ann", :text, each(Builtin.int, Builtin.float, Builtin.bool)) is none
 }
 
+test "a number with more digits than a float holds isn't rounded on the way" {
+  expect convert("9007199254740993", each(Builtin.float, Builtin.text), :float) is none
+  expect convert("9007199254740993", :float, :int) is none
+  expect convert("2.00000000000000000001", :float, :int) is none
+  expect convert("0.99999999999999999999", :float, :bool) is none
+  expect convert("1e-400", :float, each(Builtin.int, Builtin.bool)) is none
+  expect convert(each("0.12345678901234567891", "1e-400", "1e-99999999999999999999"), :text, :float)
+    is none
+
+  // This is how 2^62 prints. As a float it ends in 904, and as written in 000.
+  expect convert("4.611686018427388e18", :float, :int) is none
+}
+
+test "a long number that's exact is still converted" {
+  expect convert("2.{"0".repeat(50)}", :float, :int) == "2"
+  expect convert("0e99999999999999999999", :float, :bool) == "false"
+  expect convert("4611686018427387904", :float, :int) == "4611686018427387904"
+  expect convert("4611686018427387904", each(Builtin.int, Builtin.text), :float)
+    == "4611686018427387904"
+  expect convert("0.30000000000000004", :text, :float) == "0.30000000000000004"
+}
+
+type Places = Int where 0 <= it <= 25
+
+test "a float becomes an int just when all of its places are zeros" (
+  whole: i32,
+  zeros: Places,
+  has_more: Bool,
+) {
+  written = "{whole}.{"0".repeat(zeros)}{if has_more { "1" } else { "0" }}"
+  expect convert(written, :float, :int) == if has_more { none } else { some("{whole}") }
+}
+
 test "a value that doesn't fit its old type isn't converted" {
   expect convert("lots", each(Builtin.int, Builtin.float, Builtin.bool), each(Builtin.all)) is none
 }

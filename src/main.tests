@@ -3,6 +3,7 @@ import file_details
 import io
 import json
 import tasks
+import ./model { FieldType, File, Folder, Name, Playtest }
 import ./patches { Patch }
 import ./plans { Loaded }
 import ./protocol { FromGame, Hello, Rejection, SaveRequest, SavedState, ToGame }
@@ -532,6 +533,94 @@ test "stand-in games keep their places through a swap, a conversion and a restar
 
     expect enter(bo, "free") == "ok; resumed {last}"
     expect enter(cy, "return") == "ok; connected; resumed {last}"
+  })
+}
+
+type Player = Int where 0 <= it < 2
+
+type Event =
+  | write(Name, imports: Name?, field: FieldType?)
+  | spoil(Name)
+  | delete(Name)
+  | set(Player, Name, is_whole: Bool)
+  | toggle_busy(Player)
+  | toggle_away(Player)
+
+type Events = List<Event> where it.size <= 16
+
+data Expected {
+  playtest: Playtest = Playtest.new(),
+  is_due: Bool = true,  // whether it has yet to try the newest build
+  is_busy: Bool = false,
+  is_away: Bool = false,
+}
+
+// Makes the event happen, and notes it in the model. `script` is new each time.
+fn act(
+  event: Event,
+  script: Str,
+  games: [HostProcess],
+  edit folder: Folder,
+  edit expected: List<Expected>,
+) {
+  match event {
+    :write(name, imports, field) => folder[name] = File { imports, field, script }
+    :spoil(name) => folder[name] = File { imports: none, field: none, script: "error" }
+    :delete(name) => if folder.swap_remove(name) is none { return }
+    :set(player, name, is_whole) => {
+      value = if is_whole { "7" } else { "2.5" }
+      games[player].type_text("set {name.name}.x {value}\n")
+      expected[player].playtest.set(name, value)
+    }
+    :toggle_busy(player) => {
+      games[player].type_text(if expected[player].is_busy { "free\n" } else { "busy\n" })
+      expected[player].is_busy = not expected[player].is_busy
+    }
+    :toggle_away(player) => {
+      games[player].type_text(if expected[player].is_away { "return\n" } else { "leave\n" })
+      expected[player].is_away = not expected[player].is_away
+      expected[player].is_due = true
+    }
+  }
+
+  if event is :write(name, _, _) | :spoil(name) | :delete(name) {
+    for edit game in expected { game.is_due = true }
+    if folder.get(name) is some(file) {
+      save(name.name, file.declarations(), file.script)
+    } else {
+      remove_file("mods/{name.name}.module")
+    }
+  }
+}
+
+test "through any edits, cutscenes and absences, each game runs what a plain model says" (
+  events: Events,
+) with scenarios {
+  with_machine(() => {
+    _ = start_swapper()
+    games = [start_game("ann"), start_game("bo")]
+    var folder = Folder(), expected = List.filled(2, Expected {})
+
+    // The games begin with a group of two, a module on its own, and values of their own.
+    opening: List<Event> = [
+      :write(:b, none, :float),
+      :write(:a, :b, :int),
+      :write(:c, none, :vec),
+      :set(0, :b, false),
+      :set(1, :a, true),
+    ]
+    for at, event in opening + events {
+      act(event, "v{at}", games, edit folder, edit expected)
+      wait(1s)
+      for player, edit game in expected {
+        if game.is_due and not game.is_busy and not game.is_away {
+          game.playtest.catch_up(folder)
+          game.is_due = false
+        }
+
+        expect enter(games[player], "show") == game.playtest.shown()
+      }
+    }
   })
 }
 

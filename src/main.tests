@@ -3,6 +3,7 @@ import file_details
 import io
 import json
 import tasks
+import unix
 import ./model { FieldType, File, Folder, Name, Playtest }
 import ./patches { Patch }
 import ./plans { Loaded }
@@ -27,6 +28,10 @@ fn fake_compiler() -> u8 {
 
 fn save(name: Str, declarations: Str, script: Str) {
   write_file("mods/{name}.module", "{declarations}\n---\n{script}\n")
+}
+
+fn make_link(target: Path, at: Path) {
+  main_host().run_function(() => file_details.make_symlink(target, at) catch e { panic("{e}") })
 }
 
 fn with_machine(scene: fn()) {
@@ -300,9 +305,7 @@ test "one save's declarations are never sent with another save's code, even if t
   with_machine(() => {
     // The watch doesn't report a save to the file behind a link.
     write_file("mods/b.txt", "state x: int = 1\n---\nv1")
-    main_host().run_function(() => {
-      file_details.make_symlink("b.txt", "mods/b.module") catch e { panic("{e}") }
-    })
+    make_link("b.txt", "mods/b.module")
 
     // By now the swapper has read b, but the compiler is still on a.
     save("a", "import b", "slow")
@@ -367,6 +370,18 @@ test "a file that's missing for longer than --settle is unloaded" with scenarios
     save("a", "state x: int = 7", "v1")
     expect hear("ann") == [:pause]
     expect the_patch(tell("ann", :paused)).load["a"].state == Map.of_pairs([("x", "7")])
+  })
+}
+
+test "a file that can't be read, such as a link out of the folder, isn't taken for a deleted one"
+    with scenarios {
+  with_machine(() => {
+    write_file("outside", "---\nv2")
+    make_link("../outside", "mods/a.module")
+    swapper = start_swapper()
+    expect greet("ann", samples.loaded_of(["a; state x: int = 0; v1"])).is_empty()
+    expect tell("ann", :paused) == [:resume]
+    expect swapper.stdout().contains("session ann: a left alone, because a didn't compile")
   })
 }
 
@@ -493,9 +508,10 @@ test "stopping the swapper resumes a paused game, and reports it" with scenarios
     swapper = start_swapper()
     expect greet("ann") == [:pause]
     _ = the_patch(tell("ann", :paused))
-    swapper.signal(:term)
+    (signal, exit_code) = each((unix.SignalKind.term, 143), (:int, 130), (:hup, 129))
+    swapper.signal(signal)
     expect hear("ann") == [:resume]
-    expect swapper.wait_for_exit(1s) == 143
+    expect swapper.wait_for_exit(1s) == exit_code
     expect swapper.stdout()
       .ends_with("session ann: disconnected, because the swapper is stopping\n")
   })

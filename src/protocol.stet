@@ -16,3 +16,9 @@ pub data Rejection { reason: Text }
 
 pub ToGame is Json { tag = :member("type") }
 pub FromGame is Json { tag = :member("type") }
+
+// A message reads back as it was written, so no value is changed on its way to a game or from one.
+pub proof fn messages_read_back(sent: ToGame, answer: FromGame) {
+  claim json.try_decode<ToGame>(json.encode(sent)) == sent
+  claim json.try_decode<FromGame>(json.encode(answer)) == answer
+}

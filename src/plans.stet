@@ -83,15 +83,12 @@ pub spec fn leaves_nobody_behind(before: Loaded, after: Loaded, build: Build) ->
   }
 }
 
+// Carrying out a step leaves nobody behind, if the steps since `start` haven't.
 pub proof fn goes_together(step: Step, start: Loaded, before: Loaded, after: Loaded, build: Build) {
   require is_sound(step, start, build), is_sound(step, before, build)
   require leaves_nobody_behind(start, before, build), is_carried_out(step, before, after, build)
 
   claim leaves_nobody_behind(start, after, build)
-
-  prove every name: Text {
-    if step.group.has(name) or is_current(before, build, name) { is_current(after, build, name) }
-  }
 }
 
 // Carrying out one step leaves a step for another group as sound as it was.
@@ -100,12 +97,6 @@ pub proof fn stays_sound(done: Step, next: Step, before: Loaded, after: Loaded, 
   require groups.are_apart(done.group, next.group), is_carried_out(done, before, after, build)
 
   claim is_sound(next, after, build)
-
-  prove every name, declaration in after {
-    every target in declaration.imports { next.group.has(name) == next.group.has(target) }
-  } by {
-    cases done.changed.has(name)
-  }
 }
 
 // Returns a step for each group that's out of date. It looks only at the two ends, so a session

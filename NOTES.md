@@ -5,6 +5,7 @@
 - **Does one failure hold back every module?** We say no. A failed compile or conversion leaves its whole group on the previous code, and unrelated groups still go ahead.
 - **What forces a restart?** The spec doesn't say. Here it's a field whose type changes to or from one of the game's own types, since the swapper can't convert those.
 - **Does a restart keep values?** The spec makes no exception for it, so unchanged fields keep their values through a restart too. It happens at the next safe pause, and nobody is asked first.
+- **When has a conversion rounded a number?** The spec doesn't say, and a game's float may hold more or fewer digits than it writes. We go by the digits as written, and fail the conversion when in doubt. So the float 4.611686018427388e18 doesn't become an int, since it may stand for either of two.
 - **What does deleting a module's file do?** Sessions unload the module and lose its state, unless another module still imports it, which is an error.
 
 ## Rules that must always hold
@@ -17,10 +18,10 @@
 7. I'm told every outcome.
 
 ## Other rules
-- Only the folder's own `.module` files count. Hidden files and subfolders are ignored, and a link that leaves the folder is a failed module.
+- Only the folder's own `.module` files count. Hidden files and subfolders are ignored, and a link that leaves the folder is a failed module. An edit to the file behind a link is only seen at the next save of a module.
 - Names of modules, fields and types have only ASCII letters, digits, `_` and `-`.
 - A file with no `---` is a failed module, so one that's half written can't drop anyone's fields.
-- A build starts once the folder has been quiet for `--settle`, and starts again if anything is saved meanwhile. A file that's missing for longer than that counts as deleted.
+- A build, even the first, starts once the folder has been quiet for `--settle`, and starts again if anything is saved meanwhile. A file that's missing for longer than that counts as deleted.
 - An edit recompiles its module and all that import it, directly or not. After changing the compiler, or any other file that it reads, restart the swapper.
 - A build reaches sessions only once all of its compiles have ended. What a successful compile prints on standard error isn't shown.
 - Any save tries failed compiles and conversions again. A session also tries again when it returns, or pauses unasked.

@@ -46,14 +46,39 @@ Modules that are joined by imports, in either direction, form a group. A group i
 Games don't sign in, so anyone who can reach the address can fetch your compiled scripts. Listen on 127.0.0.1 unless you trust the network.
 
 ## What's proved
-These are about what the swapper sends, given the declarations that it has read and its record of what a session has loaded.
+**Builds**
+- A build has a module for every file that was read, even one that failed, and no others. Each has the imports and fields that were parsed from its file, and one whose declarations can't be parsed has failed.
+- Only what a compiler printed before exiting with 0 is taken for code, and code is only reused for a file that hasn't changed.
+- A build only starts after a wait in which no save was seen. It's only finished if none was seen during its compiles, and the files, read again afterward, are still the same.
+
+**What a session has loaded**
+- The swapper's record of it starts as what the game says in `hello`. It takes in a patch exactly when the game answers `applied`, and nothing else changes it. Each patch is worked out for the record as it then stands.
+
+**Patches**
 - A patch has every out-of-date module of a group, and no import leads into or out of that group, in the old code or the new. A plan leaves out no module that's out of date.
-- No patch is sent for a group in which a module is marked as failed, or whose conversion has failed.
+- However a pause ends, the record never has a module changed while one that it imports, or that imports it, is left out of date. If no module in the build has failed and nothing fails during the pause, the record ends as the build, however old it was.
+- No patch is sent for a group in which a module has failed, or whose conversion has failed.
 - For a field whose name and type are unchanged, a patch either leaves its module's state alone or has exactly the value that the game just saved. It only leaves the state alone if all of the module's fields have the same names and types.
-- The swapper only asks for state or sends a patch after its wait for a pause has succeeded, and it always ends that pause by trying to send `resume`, unless it crashes or is killed first.
+- A patch is a restart exactly when one of its fields changes to or from one of the game's own types.
+- Each message's JSON reads back as the same message.
+
+**Pauses**
+- The swapper only asks for state or sends a patch after the game has said `paused`. It ends each pause that it has heard of by trying to send `resume`, unless it crashes or is killed first.
+- Each swap, conversion or restart that it tries is followed by a report, whether it works or not.
+
+## What's checked as it runs
+A conversion never rounds a number. Each converted value is compared with what the game wrote, digit for digit, and the conversion fails if they're different numbers. It's proved that no patch has a converted value that didn't pass this check. The check itself is only tested, and so is the fact that a number which fits is accepted.
 
 ## What's only tested
-Reading declarations and messages, writing messages, deciding what to recompile, keeping the record of what a session has loaded, converting a value to another type, choosing between a conversion and a restart, and the reports. So is the fact that sessions catch up and don't hold each other up. The tests run the whole program with simulated network faults, and the built one with 2,000 modules and 20 sessions. A real game has to keep its own half of PROTOCOL.md.
+- Reading the folder and parsing declarations, and that each compile's answer goes to its own module.
+- That the wait before a build lasts for `--settle`, and that an edit recompiles the modules that import it.
+- That a game is asked to pause when there's work, that its pause is used for the newest build, and that a group is no larger than it has to be.
+- That one group's failure doesn't hold up another, nor one session another.
+- Sending and receiving lines, what the reports say, and the other reports.
+
+The tests run the whole program against a plain model (src/model.tests) and with simulated network faults. Scripts run the built one with 2,000 modules and 20 sessions, and with games that stall or flood it.
+
+Two things are taken on trust. A real game has to keep its own half of PROTOCOL.md. And the compiler reads each file for itself, so an edit that's made and undone during a compile is only noticed if the system reports it in time.
 
 ## The code
 | In src/ | What it has |

@@ -341,6 +341,25 @@ test "a file that an editor removes and writes again within --settle keeps its m
   })
 }
 
+test "a file that's removed just as the --settle wait ends still has --settle to come back"
+    with scenarios {
+  with_machine(() => {
+    save("a", "state x: int = 0", "v1")
+    swapper = start_swapper("--settle 500ms")
+    _ = join("ann")
+    lines = printed(swapper, () => {
+      save("a", "state x: int = 0", "v1")
+      wait(Duration.from_ms(each(499, 500, 501)))
+      remove_file("mods/a.module")
+      wait(30ms)
+      save("a", "state x: int = 0", "v1")
+    })
+
+    expect not lines.any(line => line.contains("removed"))
+    expect hear("ann").is_empty()
+  })
+}
+
 test "a file that's missing as the swapper starts is given --settle to come back too"
     with scenarios {
   with_machine(() => {

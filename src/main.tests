@@ -392,6 +392,44 @@ test "a file that's missing for longer than --settle is unloaded" with scenarios
   })
 }
 
+// Tenths of a second, against a --settle of five.
+type Ticks = Int where 0 <= it <= 6
+type Moves = List<(Name, Ticks)> where it.size <= 12
+
+test "however files come and go, a module is only unloaded after its file was gone for --settle" (
+  moves: Moves,
+) with scenarios {
+  with_machine(() => {
+    for name in Name.all { save(name.name, "", "v1") }
+    swapper = start_swapper("--settle 500ms")
+    _ = greet("ann", samples.loaded_of(["a; v0", "b; v0", "c; v0"]))
+
+    // Each move removes a file or brings it back.
+    var gone_for = Map<Name, Int>(), deleted = Set<Name>()
+    for (moved, ticks) in moves {
+      if gone_for.swap_remove(moved) is none {
+        remove_file("mods/{moved.name}.module")
+        gone_for[moved] = 0
+      } else {
+        save(moved.name, "", "v1")
+      }
+
+      if ticks > 0 { wait(100ms * ticks) }
+      for name in gone_for.keys() {
+        gone_for[name] += ticks
+        if gone_for[name] >= 5 { deleted.add(name) }
+      }
+
+      for name in Name.all {
+        expect deleted.has(name) or not swapper.stdout().contains("{name.name} (removed)")
+      }
+    }
+
+    wait(1s)
+    for name, _ in gone_for { expect swapper.stdout().contains("{name.name} (removed)") }
+  })
+}
+
 test "a file that can't be read, such as a link out of the folder, isn't taken for a deleted one"
     with scenarios {
   with_machine(() => {

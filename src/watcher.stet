@@ -17,6 +17,17 @@ pub fn Watcher.run(self, publish: fn(take Build)) {
   // A build only starts after a wait in which nothing was saved.
   claim before Builder.set_sources(_, _) { last Watcher.wait_for_save returned false }
 
+  // It has the modules that were listed before that wait, so one that it leaves out has been gone
+  // for all of it.
+  claim before Builder.set_sources(_, files) {
+    last Watcher.list_modules returned listed
+      and every name: Text { files.has(name) == listed.has(name) }
+  }
+
+  claim before Builder.set_sources(_, _) {
+    after Watcher.list_modules returned _ { Watcher.wait_for_save returned false }
+  }
+
   // The compiler's answers are only used if no save was seen while it ran.
   claim before Builder.record(_, _, _) { last Watcher.wait_for_save returned false }
 
@@ -26,7 +37,15 @@ pub fn Watcher.run(self, publish: fn(take Build)) {
   }
 
   claim before Builder.finish(_) {
-    after Watcher.compile_all returned _ { Watcher.read_sources returned _ }
+    last Watcher.list_modules returned listed
+      and last Watcher.read_sources returned latest
+      and every name: Text { latest.has(name) == listed.has(name) }
+  }
+
+  claim before Builder.finish(_) {
+    after Watcher.compile_all returned _ {
+      Watcher.list_modules returned _ and Watcher.read_sources returned _
+    }
   }
 
   // The watch begins before the first read, so that no save can fall between the two.
@@ -34,9 +53,10 @@ pub fn Watcher.run(self, publish: fn(take Build)) {
   loop {
     // Saving may take several steps, or several files. Those make one build. The first build waits
     // too, since a save may be under way as we start.
-    while tasks.limit_waits(@settle, () => @wait_for_save(edit watch)) {}
+    listed = @list_modules()
+    if tasks.limit_waits(@settle, () => @wait_for_save(edit watch)) { continue }
 
-    files = @read_sources()
+    files = @read_sources(listed)
     builder.set_sources(files)
     pending = builder.pending()
     var results = List<Compiled>()
@@ -49,7 +69,7 @@ pub fn Watcher.run(self, publish: fn(take Build)) {
 
     // After a newer save, the compiler may have read other declarations than we did, so none of its
     // results can be trusted. Reading again catches a save that the watch hasn't reported yet.
-    if was_saved or @read_sources() != files {
+    if was_saved or @list_modules() != listed or @read_sources(listed) != files {
       Reports.add("build: starting again, after a newer save")
     } else {
       for at, result in take results { builder.record(pending[at], result) }
@@ -61,7 +81,7 @@ pub fn Watcher.run(self, publish: fn(take Build)) {
 }
 
 fn Watcher.compile_all(self, names: [Text]) -> List<Compiled> {
-  tasks.map(names, max_tasks: @jobs, name => @compiler.compile("{@folder}/{name}{extension}"))
+  tasks.map(names, max_tasks: @jobs, name => @compiler.compile(@file_of(name)))
 }
 
 // Subfolders aren't watched. Editors keep their locks and drafts in hidden files.
@@ -76,21 +96,24 @@ fn Watcher.wait_for_save(self, edit watch: TreeWatch) -> Bool {
   true
 }
 
-fn Watcher.read_sources(self) -> Map<Text, Source> {
-  var files = Map<Text, Source>()
-  for entry in io.list(@folder) {
-    if is_ignored(entry.name, entry.stat.kind is :folder) { continue }
+fn Watcher.list_modules(self) -> List<Text> {
+  entries = io.list(@folder).filter(entry => not is_ignored(entry.name, entry.stat.kind is :folder))
+  entries.map(entry => copy entry.name.trim_suffix(extension))
+}
 
-    // A file that can't be read still exists, so sessions mustn't unload its module.
-    files[entry.name.trim_suffix(extension)] = Source.contents(
-      io.read("{@folder}/{entry.name}")
-    ) catch e {
-      Source.unreadable("{e}")
-    }
+fn Watcher.read_sources(self, listed: [Text]) -> Map<Text, Source> {
+  // A file that can't be read, or has only just gone, is still a module that sessions should keep.
+  claim every name: Text { result.has(name) == listed.has(name) }
+
+  var files = Map<Text, Source>()
+  for name in listed {
+    files[name] = Source.contents(io.read(@file_of(name))) catch e { Source.unreadable("{e}") }
   }
 
   files
 }
+
+fn Watcher.file_of(self, name: Str) -> Path { "{@folder}/{name}{extension}" }
 
 fn report_build(builder: Builder, attempted: [Text]) {
   failures = Map.of_pairs(builder.failures())

@@ -321,6 +321,39 @@ test "one save's declarations are never sent with another save's code, even if t
   })
 }
 
+test "an edit to the file behind a link is built, though the watch doesn't report it"
+    with scenarios {
+  with_machine(() => {
+    write_file("mods/a.txt", "---\nv1")
+    make_link("a.txt", "mods/a.module")
+    _ = start_swapper()
+    _ = join("ann")
+    write_file("mods/a.txt", "---\nv2")
+    wait(1s)
+    expect hear("ann") == [:pause]
+    expect the_patch(tell("ann", :paused)).load["a"].code == "v2"
+  })
+}
+
+test "an edit behind a link that's undone during the compiles doesn't leave its code in the build"
+    with scenarios {
+  with_machine(() => {
+    write_file("mods/b.txt", "---\nv1")
+    make_link("b.txt", "mods/b.module")
+
+    // The compiler gets to b after three seconds, and the build takes three more.
+    for name in ["a", "c"] { save(name, "import b", "slow") }
+    _ = start_swapper("--jobs 1")
+    write_file("mods/b.txt", "---\nv2")
+    wait(3s)
+    write_file("mods/b.txt", "---\nv1")
+    wait(10s)
+
+    expect greet("ann") == [:pause]
+    expect the_patch(tell("ann", :paused)).load["b"].code == "v1"
+  })
+}
+
 test "a file that an editor removes and writes again within --settle keeps its module's state"
     with scenarios {
   with_machine(() => {

@@ -22,6 +22,16 @@ mv modules elsewhere
 wait_for log 'no such file or folder'
 expect_exit $swapper 1
 
+# The system doesn't report that a folder further up has moved.
+mkdir -p project/modules
+"$PROGRAM" watch project/modules --compiler cat --listen "127.0.0.1:$PORT" > moved_log 2>&1 &
+swapper=$!
+pids="$pids $swapper"
+wait_for moved_log 'build: nothing to compile'
+mv project old_project
+wait_for moved_log 'no such file or folder'
+expect_exit $swapper 1
+
 # A second swapper can't take the same port, and one whose reports can't be printed stops.
 mkdir modules
 mkfifo reports

@@ -730,6 +730,33 @@ test "through any edits, cutscenes and absences, each game runs what a plain mod
   })
 }
 
+type Script = v1 | v2 | slow
+type Seconds = Int where 0 <= it <= 4
+type Saves = List<(Name, Script, Seconds)> where it.size <= 8
+
+test "whenever files are saved, directly or behind links, a game ends up running what they hold" (
+  saves: Saves,
+) with scenarios {
+  with_machine(() => {
+    paths = ["mods/a.module", "mods/b.txt", "mods/shared/c.module"]
+    var scripts = [Script.v1; 3]
+    for path in paths { write_file(path, "---\nv1") }
+    make_link("b.txt", "mods/b.module")
+    make_link("shared/c.module", "mods/c.module")
+    _ = start_swapper("--jobs 1")
+    ann = start_game("ann")
+    for (name, script, seconds) in saves {
+      write_file(paths[Int(name)], "---\n{script.name}")
+      scripts[Int(name)] = script
+      wait(1s * seconds)
+    }
+
+    wait(20s)
+    running = Name.all.map(name => "{name.name} runs \"{scripts[Int(name)].name}\"")
+    expect enter(ann, "show") == "playtest 1; {running.join("; ")}"
+  })
+}
+
 test "a stand-in game explains a wrong command, and ends with its input" with scenarios {
   with_machine(() => {
     save("a", "", "v1")

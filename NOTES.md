@@ -18,7 +18,7 @@
 7. I'm told every outcome.
 
 ## Other rules
-- Only the folder's own `.module` files count. Hidden files and subfolders are ignored, and a link that leaves the folder is a failed module. An edit to the file behind a link is only seen at the next save of a module.
+- Only the folder's own `.module` files count. Hidden files and subfolders are ignored, and a link that leaves the folder is a failed module. An edit that the system doesn't report, such as one to the file behind a link, is seen within a second when no build is running.
 - Names of modules, fields and types have only ASCII letters, digits, `_` and `-`.
 - A file with no `---` is a failed module, so one that's half written can't drop anyone's fields.
 - A build, even the first, starts once the folder has been quiet for `--settle`, and starts again if anything is saved meanwhile. A file that's missing for longer than that counts as deleted.
@@ -31,4 +31,4 @@
 - If a game doesn't save a field that's needed, the conversion fails.
 - Loading a new module is a code swap. Removing one is a state conversion if it had fields.
 - A session's name is only a label in the reports, and two sessions may share one.
-- `watch` exits with 1 if it can't listen, loses its folder or can't print its reports, and with 2 for a wrong command line. SIGINT, SIGTERM and SIGHUP resume any paused games first.
+- `watch` exits with 1 if it can't listen, loses its folder (as when the path comes to lead to another) or can't print its reports, and with 2 for a wrong command line. SIGINT, SIGTERM and SIGHUP resume any paused games first.

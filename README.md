@@ -78,7 +78,7 @@ A conversion never rounds a number. Each converted value is compared with what t
 
 The tests run the whole program against a plain model (src/model.tests) and with simulated network faults. Scripts run the built one with 2,000 modules and 20 sessions, and with games that stall or flood it.
 
-Two things are taken on trust. A real game has to keep its own half of PROTOCOL.md. And the compiler reads each file for itself, so an edit that's made and undone during a compile is only noticed if the system reports it in time.
+Two things are taken on trust. A real game has to keep its own half of PROTOCOL.md. And the compiler reads each file for itself, so an edit that's made and undone during a compile is only noticed if the system reports it or the file's time has changed.
 
 ## The code
 | In src/ | What it has |

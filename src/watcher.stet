@@ -10,9 +10,15 @@ import ./reports { Reports }
 
 const extension = ".module"
 
+// How often an idle watcher looks for changes that the system doesn't report.
+const poll_interval = 1s
+
+// Each module, with its file's size and time. A link has those of the file behind it, if any.
+type Listing = Map<Text, io.Stat?>
+
 pub data Watcher { folder: Path, compiler: Compiler, jobs: Int, settle: Duration }
 
-// Passes each build to `publish`, until the task is canceled. It fails if the folder can't be read.
+// Passes each build to `publish`, until the task is canceled. It fails if it loses the folder.
 pub fn Watcher.run(self, publish: fn(take Build)) {
   // A build only starts after a wait in which nothing was saved.
   claim before Builder.set_sources(_, _) { last Watcher.wait_for_save returned false }
@@ -50,10 +56,11 @@ pub fn Watcher.run(self, publish: fn(take Build)) {
 
   // The watch begins before the first read, so that no save can fall between the two.
   var watch = file_watch.watch_tree_filtered(@folder, [], is_ignored), builder = Builder.new()
+  original = io.stat(@folder) else fail io.error(@folder, :missing)
   loop {
     // Saving may take several steps, or several files. Those make one build. The first build waits
     // too, since a save may be under way as we start.
-    listed = @list_modules()
+    listed = @list_modules(original)
     if tasks.limit_waits(@settle, () => @wait_for_save(edit watch)) { continue }
 
     files = @read_sources(listed)
@@ -68,14 +75,14 @@ pub fn Watcher.run(self, publish: fn(take Build)) {
     if tasks.is_canceled() { return }
 
     // After a newer save, the compiler may have read other declarations than we did, so none of its
-    // results can be trusted. Reading again catches a save that the watch hasn't reported yet.
-    if was_saved or @list_modules() != listed or @read_sources(listed) != files {
+    // results can be trusted. Looking again catches a save that the watch hasn't reported.
+    if was_saved or @list_modules(original) != listed or @read_sources(listed) != files {
       Reports.add("build: starting again, after a newer save")
     } else {
       for at, result in take results { builder.record(pending[at], result) }
       report_build(builder, pending)
       publish(builder.finish() else panic("every pending module has a result"))
-      if not @wait_for_save(edit watch) { return }
+      if not @wait_for_change(edit watch, original, listed) { return }
     }
   }
 }
@@ -96,17 +103,45 @@ fn Watcher.wait_for_save(self, edit watch: TreeWatch) -> Bool {
   true
 }
 
-fn Watcher.list_modules(self) -> List<Text> {
-  entries = io.list(@folder).filter(entry => not is_ignored(entry.name, entry.stat.kind is :folder))
-  entries.map(entry => copy entry.name.trim_suffix(extension))
+// Waits for a save, or for a change that the watch misses, such as one to the file behind a link.
+// Returns false if the task is canceled first.
+fn Watcher.wait_for_change(
+  self,
+  edit watch: TreeWatch,
+  original: io.Stat,
+  listed: Listing,
+) -> Bool {
+  while not tasks.limit_waits(poll_interval, () => @wait_for_save(edit watch)) {
+    if tasks.is_canceled() { return false }
+    if @list_modules(original) != listed { break }
+  }
+
+  true
 }
 
-fn Watcher.read_sources(self, listed: [Text]) -> Map<Text, Source> {
+// Fails unless the path still leads to the `original` folder, which is the one that's watched.
+fn Watcher.list_modules(self, original: io.Stat) -> Listing {
+  var listing = Listing()
+  for entry in io.list(@folder) {
+    if is_ignored(entry.name, entry.stat.kind is :folder) { continue }
+    name = entry.name.trim_suffix(extension)
+    listing[name] = if entry.stat.kind is :link {
+      io.stat(@file_of(name)) catch _ { none }  // Reading it will say what's wrong.
+    } else {
+      entry.stat
+    }
+  }
+
+  if io.stat(@folder) is some(now) and now.is_same_file(original) { return listing }
+  fail io.error(@folder, :changed)
+}
+
+fn Watcher.read_sources(self, listed: Listing) -> Map<Text, Source> {
   // A file that can't be read, or has only just gone, is still a module that sessions should keep.
   claim every name: Text { result.has(name) == listed.has(name) }
 
   var files = Map<Text, Source>()
-  for name in listed {
+  for name, _ in listed {
     files[name] = Source.contents(io.read(@file_of(name))) catch e { Source.unreadable("{e}") }
   }
 

@@ -32,6 +32,18 @@ mv project old_project
 wait_for moved_log 'no such file or folder'
 expect_exit $swapper 1
 
+# Nor that a link to the folder now leads to another, whose lack of modules would unload them all.
+mkdir other
+ln -s elsewhere current
+"$PROGRAM" watch current --compiler cat --listen "127.0.0.1:$PORT" > linked_log 2>&1 &
+swapper=$!
+pids="$pids $swapper"
+wait_for linked_log 'build: compiled player, world'
+ln -s other next
+python3 -c 'import os; os.rename("next", "current")'
+wait_for linked_log 'changed'
+expect_exit $swapper 1
+
 # A second swapper can't take the same port, and one whose reports can't be printed stops.
 mkdir modules
 mkfifo reports

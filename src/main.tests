@@ -543,6 +543,20 @@ test "a game that can't save its state is resumed on its previous code" with sce
   })
 }
 
+test "a saved value that's cut inside an emoji fails its conversion, and the next group goes ahead"
+    with scenarios {
+  with_machine(() => {
+    save("a", "state nick: text = \"\"\nstate hp: int = 9", "v2")
+    save("b", "", "v1")
+    swapper = start_swapper()
+    _ = greet("ann", samples.loaded_of([`a; state nick: text = ""; v1`]))
+    expect tell("ann", :paused) == [:save(SaveRequest { modules: ["a"] })]
+    answer = say("ann", `{"type":"saved","state":{"a":{"nick":"Ann \ud83d"}}}` + "\n")
+    expect the_patch(answer).load.keys() == ["b"]
+    expect swapper.stdout().contains("state conversion of a: failed, so the previous code stays")
+  })
+}
+
 test "a paused game that goes quiet or talks nonsense is resumed and dropped, and holds up nobody"
     with scenarios {
   with_machine(() => {

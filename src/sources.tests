@@ -51,6 +51,7 @@ test "an initial value has to fit its type" {
     ("float", "nan"),
     ("bool", "1"),
     ("text", "unquoted"),
+    ("text", `"\ud83d"`),
   )
   expect problem("state a: {type_name} = {value}\n---")
     == "line 1: {value} isn't a value of type {type_name}"

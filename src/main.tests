@@ -557,6 +557,45 @@ test "a saved value that's cut inside an emoji fails its conversion, and the nex
   })
 }
 
+// JSON spells a string in UTF-16 units, and a game's string may hold any of them, in any order.
+table Unit | hex: Str | character: Str? {
+  letter   | "0041"   | "A"
+  nul      | "0000"   | "\u{0}"
+  quote    | "0022"   | "\""
+  slash    | "005c"   | "\\"
+  unknown  | "fffd"   | "\u{fffd}"
+  high     | "d83d"   | none
+  low      | "de00"   | none
+}
+
+// Returns none if the units aren't Unicode text.
+fn text_of(units: [Unit]) -> Text? {
+  match units {
+    [] => ""
+    [:high, :low, ..] => "\u{1f600}" + try text_of(units[2..])
+    [first, ..] => "{try first.character}{try text_of(units[1..])}"
+  }
+}
+
+type Units = List<Unit> where it.size <= 6
+
+test "whatever string a game saves, it gets the same one back, or else no patch" (units: Units)
+    with scenarios {
+  with_machine(() => {
+    save("a", "state kept: Blob = -\nstate added: int = 0", "v2")
+    _ = start_swapper()
+    _ = greet("ann", samples.loaded_of(["a; state kept: Blob = -; v1"]))
+    _ = tell("ann", :paused)
+    escaped = units.map(unit => "\\u{unit.hex}").join("")
+    answer = say("ann", `{"type":"saved","state":{"a":{"kept":"` + escaped + `"}}}` + "\n")
+    if text_of(units) is some(text) {
+      expect the_patch(answer).load["a"].state == Map.of_pairs([("kept", text), ("added", "0")])
+    } else {
+      expect answer == [:resume]
+    }
+  })
+}
+
 test "a paused game that goes quiet or talks nonsense is resumed and dropped, and holds up nobody"
     with scenarios {
   with_machine(() => {

@@ -28,7 +28,7 @@
 - A pause is used for the newest build. If that build has broken a group, the group stays as it is, even if an earlier good version never reached the session. A new session gets nothing of a broken group.
 - A conversion never rounds a number: 2.0 becomes an int and 2.5 doesn't. false and true are 0 and 1. Text is read as a value of the new type would be. Every written digit counts, so the float 2.00000000000000000001 doesn't become an int, text with more digits than a 64-bit float holds doesn't become a float, and a whole number only goes between int and float if both hold it exactly.
 - A renamed field or module is a removed one and a new one, so it starts from its initial values. Changing an initial value doesn't affect a session that has the field.
-- If a game doesn't save a field that's needed, the conversion fails.
+- If a game doesn't save a field that's needed, the conversion fails. So it does if any value that the game saves for it has half of a surrogate pair, as when a string is cut inside an emoji. An initial value can't have one either.
 - Loading a new module is a code swap. Removing one is a state conversion if it had fields.
 - A session's name is only a label in the reports, and two sessions may share one.
 - `watch` exits with 1 if it can't listen, loses its folder (as when the path comes to lead to another) or can't print its reports, and with 2 for a wrong command line. SIGINT, SIGTERM and SIGHUP resume any paused games first.

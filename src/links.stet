@@ -26,6 +26,9 @@ pub type Link {
 // The connection can't be used any more. The reason completes a sentence that begins "because".
 pub data Lost { reason: Text }
 
+// The game saved half of a surrogate pair. A Text can't hold that, so it couldn't be sent back.
+pub data NotUnicode {}
+
 pub fn Link.new(take connection: net.Conn, reply_timeout: Duration) -> Link {
   Link { connection, lines: streams.LineReader.new_fail_fast(max_message_bytes), reply_timeout }
 }
@@ -56,7 +59,7 @@ pub fn Link.wait_for_pause(edit self) -> Bool {
   true
 }
 
-// Fails with a Rejection if the game can't save.
+// Fails with a Rejection if the game can't save, or with NotUnicode if reading changed a value.
 pub fn Link.save(edit self, modules: [Text]) -> Saved {
   claim if succeeds and not modules.is_empty() {
     last Link.reply returned :saved(answer) and identical(result, answer.state)
@@ -65,6 +68,7 @@ pub fn Link.save(edit self, modules: [Text]) -> Saved {
   if modules.is_empty() { return Saved() }
   @send(:save(SaveRequest { modules }))
   match @reply() {
+    :saved(_) if json.has_lone_surrogate(@lines.line()) => fail NotUnicode {}
     :saved(saved) => saved.state
     :rejected(rejection) => fail rejection
     else => fail out_of_turn()

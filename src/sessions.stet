@@ -3,7 +3,7 @@
 import net
 import tasks
 import ./builds { Build }
-import ./links { Link, Lost }
+import ./links { Link, Lost, NotUnicode }
 import ./patches { ConversionFailed }
 import ./plans { Loaded, Step }
 import ./protocol { Rejection, ping_interval }
@@ -181,6 +181,8 @@ fn catch_up(edit link: Link, name: Str, build: Build) {
       match e {
         ConversionFailed(failure) =>
           report(name, "{what}: failed, so the previous code stays: {failure.describe()}")
+        NotUnicode(_) =>
+          report(name, "{what}: failed, so the previous code stays: a value has half a character")
         Rejection(rejection) =>
           report(name, "{what}: the game refused, so the previous code stays: {rejection.reason}")
         Lost(lost) => {

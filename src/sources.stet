@@ -69,6 +69,9 @@ fn parse_field(declaration: Str) -> (Text, Field) {
 
 fn parse_initial(type_name: Str, written: Str) -> Text? {
   builtin = Builtin.from_name(type_name) else return written
-  if builtin is :text { return json.try_decode<Text>(written) }
+  if builtin is :text {
+    return if json.has_lone_surrogate(written) { none } else { json.try_decode<Text>(written) }
+  }
+
   if builtin.accepts(written) { written } else { none }
 }

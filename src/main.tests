@@ -266,6 +266,19 @@ test "a failed compile holds back its group without a pause, until it's mended" 
   })
 }
 
+test "a module with a mistake in its declarations still holds back the ones that it imports"
+    with scenarios {
+  with_machine(() => {
+    // The field gold moves from shop to player, which begins to import shop.
+    save("player", "import shop\nstate gold int = 0", "v2")
+    save("shop", "", "v2")
+    swapper = start_swapper()
+    expect greet("ann", samples.loaded_of(["player; v1", "shop; state gold: int = 0; v1"]))
+      .is_empty()
+    expect swapper.stdout().ends_with("player, shop left alone, because player didn't compile\n")
+  })
+}
+
 test "a pause is used for the newest build, and just ends if that's broken or undone"
     with scenarios {
   with_machine(() => {

@@ -4,7 +4,7 @@ import io
 import json
 import tasks
 import unix
-import ./model { FieldType, File, Folder, Name, Playtest }
+import ./model { FieldType, File, Folder, Name, Playtest, Typo }
 import ./patches { Patch }
 import ./plans { Loaded }
 import ./protocol { FromGame, Hello, Rejection, SaveRequest, SavedState, ToGame }
@@ -712,7 +712,8 @@ type Player = Int where 0 <= it < 2
 
 type Event =
   | write(Name, imports: Name?, field: FieldType?)
-  | spoil(Name)
+  | spoil(Name, imports: Name?)
+  | mistype(Name, imports: Name?, Typo)
   | delete(Name)
   | set(Player, Name, is_whole: Bool)
   | toggle_busy(Player)
@@ -737,7 +738,8 @@ fn act(
 ) {
   match event {
     :write(name, imports, field) => folder[name] = File { imports, field, script }
-    :spoil(name) => folder[name] = File { imports: none, field: none, script: "error" }
+    :spoil(name, imports) => folder[name] = File { imports, field: none, script: "error" }
+    :mistype(name, imports, typo) => folder[name] = File { imports, field: none, script, typo }
     :delete(name) => if folder.swap_remove(name) is none { return }
     :set(player, name, is_whole) => {
       value = if is_whole { "7" } else { "2.5" }
@@ -755,7 +757,7 @@ fn act(
     }
   }
 
-  if event is :write(name, _, _) | :spoil(name) | :delete(name) {
+  if event is :write(name, _, _) | :spoil(name, _) | :mistype(name, _, _) | :delete(name) {
     for edit game in expected { game.is_due = true }
     if folder.get(name) is some(file) {
       save(name.name, file.declarations(), file.script)

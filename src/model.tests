@@ -3,7 +3,10 @@
 pub type Name = a | b | c
 pub type FieldType = int | float | vec
 
-pub data File { imports: Name?, field: FieldType?, script: Text }
+// Where a line that isn't a declaration is put among those that are.
+pub type Typo = first | last
+
+pub data File { imports: Name?, field: FieldType?, script: Text, typo: Typo? = none }
 pub type Folder = Map<Name, File>
 
 data Running { file: File, x: Text }
@@ -15,7 +18,11 @@ pub fn Playtest.new() -> Playtest { Playtest {} }
 pub fn File.declarations(self) -> Text {
   import_line = if @imports is some(target) { "import {target.name}" } else { "" }
   state_line = if @field is some(field) { "state x: {field.name} = 1" } else { "" }
-  "{import_line}\n{state_line}"
+  match @typo {
+    none => "{import_line}\n{state_line}"
+    some(:first) => "oops\n{import_line}\n{state_line}"
+    some(:last) => "{import_line}\n{state_line}\noops"
+  }
 }
 
 pub fn Playtest.set(edit self, name: Name, value: Str) {
@@ -69,9 +76,8 @@ fn Playtest.imports(self, from: Name, to: Name, folder: Folder) -> Bool {
 // Whether the module can't be compiled, or its x can't be converted.
 fn Playtest.fails_in(self, name: Name, folder: Folder) -> Bool {
   file = folder.get(name) else return false
-  if file.script == "error" or (file.imports is some(target) and not folder.has(target)) {
-    return true
-  }
+  if file.script == "error" or file.typo is not none { return true }
+  if file.imports is some(target) and not folder.has(target) { return true }
 
   was = @modules.get(name) else return false
   was.x == "2.5"

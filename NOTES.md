@@ -21,6 +21,7 @@
 - Only the folder's own `.module` files count. Hidden files and subfolders are ignored, and a link that leaves the folder is a failed module. An edit that the system doesn't report, such as one to the file behind a link, is seen within a second when no build is running.
 - Names of modules, fields and types have only ASCII letters, digits, `_` and `-`.
 - A file with no `---` is a failed module, so one that's half written can't drop anyone's fields.
+- A module with a mistake in its declarations stays in the group of each `import` line that can be read.
 - A build, even the first, starts once the folder has been quiet for `--settle`, and starts again if anything is saved meanwhile. A file that's missing for longer than that counts as deleted.
 - An edit recompiles its module and all that import it, directly or not. After changing the compiler, or any other file that it reads, restart the swapper.
 - A build reaches sessions only once all of its compiles have ended. What a successful compile prints on standard error isn't shown.

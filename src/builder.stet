@@ -17,8 +17,10 @@ pub type Builder { units: Map<Text, Unit> }
 
 // Whether the unit's declarations are its file's, or it has failed because they can't be read.
 spec fn is_faithful(name: Text, unit: Unit) -> Bool {
-  header = declared(name, unit.source) else return unit.result is some(:failed(_))
-  identical(unit.header, header)
+  unit.header.imports == imported(name, unit.source) and match declared(name, unit.source) {
+    some(header) => identical(unit.header, header)
+    none => unit.result is some(:failed(_))
+  }
 }
 
 // Whether the builder has just these files, as they are here.
@@ -30,6 +32,11 @@ pub spec fn Builder.has_sources(self, files: Map<Text, Source>) -> Bool {
 // What a file declares, or none if that can't be read.
 fn declared(name: Text, source: Source) -> Header? {
   read_header(name, source) catch _ { none }
+}
+
+// What a file imports, even if its other declarations can't be read.
+fn imported(name: Text, source: Source) -> List<Text> {
+  read_header(name, source).imports catch e { e.imports }
 }
 
 pub fn Builder.new() -> Builder { Builder { units: Map() } }
@@ -88,7 +95,7 @@ fn read_unit(name: Text, files: Map<Text, Source>) -> Unit {
 
   source = files[name]
   header = read_header(name, source) catch e {
-    return Unit { source, header: Header {}, result: :failed(e.reason) }
+    return Unit { source, header: Header { imports: e.imports }, result: :failed(e.reason) }
   }
 
   if header.imports.first_where(target => not files.has(target)) is some(missing) {
@@ -174,8 +181,7 @@ spec fn is_entry_of(entry: Entry, name: Text, unit: Unit) -> Bool {
       and declared(name, unit.source) is some(header)
       and module.declaration.imports == header.imports
       and identical(module.declaration.fields, header.fields)
-    :broken(imports) => unit.result is some(:failed(_))
-      and if declared(name, unit.source) is some(header) { imports == header.imports }
+    :broken(imports) => unit.result is some(:failed(_)) and imports == imported(name, unit.source)
   }
 }
 

@@ -7,7 +7,7 @@ pub data Declaration is Json { version: Text, imports: List<Text>, fields: Field
 
 pub data Module { declaration: Declaration, code: List<u8> }
 
-// A broken module's imports are empty if its declarations couldn't be read.
+// A broken module has the imports that could be read from its file.
 pub type Entry = compiled(Module) | broken(imports: List<Text>)
 
 // Every module in the folder at one time, by name.

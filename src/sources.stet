@@ -14,7 +14,9 @@ pub Field is Json { type_name as "type" }
 
 pub data Header { imports: List<Text> = [], fields: Map<Text, Field> = Map() }
 
-pub data InvalidHeader { reason: Text }
+// `reason` is the first mistake. `imports` are from the lines that could be read, before it or
+// after, since a failed module still belongs to its group.
+pub data InvalidHeader { reason: Text, imports: List<Text> = [] }
 
 const name_characters = ascii_set_where(c => c is 'a'..='z' | 'A'..='Z' | '0'..='9' | '_' | '-')
 
@@ -26,21 +28,28 @@ pub fn is_name(word: Str) -> Bool {
 // The closing `---` is required. Without it, a file that an editor has only begun to write would
 // look like a module that has dropped its fields, and sessions would lose their values.
 pub fn parse_header(source: [u8]) -> Header {
-  var header = Header {}, line_number = 0
+  var header = Header {}, line_number = 0, mistake: Text? = none
   for bytes in (source.strip_prefix("\u{feff}") else source).split('\n') {
     line_number += 1
-    line = bytes.trim().utf8() else fail InvalidHeader { reason: "line {line_number}: not UTF-8" }
-    if line == "---" { return header }
-    if line.is_empty() or line.starts_with("#") { continue }
+    line = bytes.trim()
+    if line == "---" {
+      reason = mistake else return header
+      fail InvalidHeader { reason, imports: header.imports }
+    }
+
     header.add_line(line) catch e {
-      fail InvalidHeader { reason: "line {line_number}: {e.reason}" }
+      if mistake is none { mistake = "line {line_number}: {e.reason}" }
     }
   }
 
-  fail InvalidHeader { reason: "the declarations have to end with a line of ---" }
+  reason = mistake else "the declarations have to end with a line of ---"
+  fail InvalidHeader { reason, imports: header.imports }
 }
 
-fn Header.add_line(edit self, line: Str) {
+fn Header.add_line(edit self, bytes: [u8]) {
+  line = bytes.utf8() else fail InvalidHeader { reason: "not UTF-8" }
+  if line.is_empty() or line.starts_with("#") { return }
+
   keyword = line.words().first() else ""
   rest = line.trim_prefix(keyword).trim()
   if keyword == "import" {

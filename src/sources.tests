@@ -39,6 +39,14 @@ test "a mistake is reported with its line" {
   expect problem("state a: int = 1\nstate a: int = 1\n---") == "line 2: a is declared twice"
 }
 
+test "imports are still read on both sides of a mistake, and only the first mistake is reported" {
+  source = concat(["import a\n", [0xff], "\noops\nimport b\n", each("", "---\nimport c")])
+  expect parse_header(source) fails InvalidHeader {
+    reason: "line 2: not UTF-8",
+    imports: ["a", "b"],
+  }
+}
+
 test "a field needs a name, a type and a value" {
   line = each("state a: int", "state a = 1", "state : int = 1", "state a: = 1", "state a: V =")
   expect problem("{line}\n---") == "line 1: expected `state NAME: TYPE = VALUE`"

@@ -4,6 +4,10 @@ import exec
 import system
 import ./builder { Compiled }
 
+// These only stop a compiler that's stuck in a loop from taking all the memory, or the terminal.
+const max_output_bytes = 256 << 20
+const max_reason_bytes = 64 << 10
+
 pub data Compiler { program: cli.Setting, timeout: Duration }
 
 pub fn Compiler.compile(self, file: Path) -> Compiled {
@@ -13,6 +17,10 @@ pub fn Compiler.compile(self, file: Path) -> Compiled {
       run.status is :exited(0) and run.unchecked_output == code
     }
   }
+
+  // However much it prints, only so much is read, and only so much is kept to report.
+  claim before exec.run(max_output_bytes: limit) { limit <= max_output_bytes }
+  claim if result is :failed(reason) { reason.size <= max_reason_bytes }
 
   program = @program.setting()
   run = exec.run("{program} {exec.any_argument(file)}", timeout: @timeout) catch e {

@@ -25,6 +25,7 @@
 - A build, even the first, starts once the folder has been quiet for `--settle`, and starts again if anything is saved meanwhile. A file that's missing for longer than that counts as deleted.
 - An edit recompiles its module and all that import it, directly or not. After changing the compiler, or any other file that it reads, restart the swapper.
 - A build reaches sessions only once all of its compiles have ended. What a successful compile prints on standard error isn't shown.
+- A compile fails if it prints more than 256 MiB on either stream. Only the first 64 KiB of a failed compile's message is shown.
 - Any save tries failed compiles and conversions again. A session also tries again when it returns, or pauses unasked.
 - A pause is used for the newest build. If that build has broken a group, the group stays as it is, even if an earlier good version never reached the session. A new session gets nothing of a broken group.
 - A conversion never rounds a number: 2.0 becomes an int and 2.5 doesn't. false and true are 0 and 1. Text is read as a value of the new type would be. Every written digit counts, so the float 2.00000000000000000001 doesn't become an int, text with more digits than a 64-bit float holds doesn't become a float, and a whole number only goes between int and float if both hold it exactly.

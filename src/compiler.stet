@@ -23,8 +23,12 @@ pub fn Compiler.compile(self, file: Path) -> Compiled {
   claim if result is :failed(reason) { reason.size <= max_reason_bytes }
 
   program = @program.setting()
-  run = exec.run("{program} {exec.any_argument(file)}", timeout: @timeout) catch e {
-    return :failed("{e}\n{e.result.error.utf8_lossy()}")
+  run = exec.run(
+    "{program} {exec.any_argument(file)}",
+    timeout: @timeout,
+    max_output_bytes: max_output_bytes,
+  ) catch e {
+    return :failed(explanation("{e}", e.result.error))
   }
 
   if run.output_if_ok() is some(code) { return :code(code) }
@@ -36,5 +40,15 @@ pub fn Compiler.compile(self, file: Path) -> Compiled {
 
   // Some compilers print their errors on standard output.
   message = if run.error.is_empty() { run.unchecked_output } else { run.error }
-  :failed("the compiler {ending}\n{message.utf8_lossy()}")
+  :failed(explanation("the compiler {ending}", message))
+}
+
+// The start of a long message is kept, since later errors tend to follow from the first.
+fn explanation(summary: Str, message: [u8]) -> Text {
+  claim result.size <= max_reason_bytes
+
+  cut_short = "\n(the rest is left out)"
+  text = "{summary}\n{message.first_items(max_reason_bytes).utf8_lossy()}"
+  if text.size <= max_reason_bytes { return text }
+  text.first_bytes(max_reason_bytes - cut_short.size) + cut_short
 }

@@ -33,7 +33,7 @@ A module is a file NAME.module, with its declarations above a line of `---` and 
     ---
     jump 2
 
-The built-in types are `int`, `float`, `bool` and `text`. Any other name is one of the game's own types. The compiler is run as `PROGRAM FILE`, and has to print the module's code and exit with 0.
+The built-in types are `int`, `float`, `bool` and `text`. Any other name is one of the game's own types. The compiler is run as `PROGRAM FILE`, and has to print the module's code and exit with 0. It mustn't open a module's file for writing, which counts as a save, or leave a process running that holds its output open.
 
 | If an edit | It's a |
 |-|-|
@@ -41,15 +41,16 @@ The built-in types are `int`, `float`, `bool` and `text`. Any other name is one 
 | adds or removes a field, or changes one built-in type to another | state conversion |
 | changes a field to or from one of the game's own types | restart |
 
-Modules that are joined by imports, in either direction, form a group. A group is updated as one, and doesn't hold up any other.
+Modules that are joined by imports, in either direction, form a group. A group is updated as one, and its failure doesn't stop any other from being updated. But every group waits for the slowest compile, so one that hangs delays each save by `--compile-timeout`.
 
 Games don't sign in, so anyone who can reach the address can fetch your compiled scripts. Listen on 127.0.0.1 unless you trust the network.
 
 ## What's proved
 **Builds**
-- A build has a module for every file that was read, even one that failed, and no others. Each has the imports and fields that were parsed from its file, and one whose declarations can't be parsed has failed.
+- A build has a module for every file that was read, even one that failed, and no others. Each has the imports and fields that were parsed from its file, and one whose declarations can't be parsed has failed, but keeps the imports that could be.
 - Only what a compiler printed before exiting with 0 is taken for code, and code is only reused for a file that hasn't changed.
-- A build only starts after a wait in which no save was seen. It's only finished if none was seen during its compiles, and the files, read again afterward, are still the same.
+- At most 256 MiB of each of a compiler's streams is read, and 64 KiB of its message is kept.
+- A build only starts after a wait in which no save was seen. It's only finished if none was seen during its compiles, and the files, listed and read again afterward, are still the same. So a module is only left out if its file was missing both before that wait and after the compiles.
 
 **What a session has loaded**
 - The swapper's record of it starts as what the game says in `hello`. It takes in a patch exactly when the game answers `applied`, and nothing else changes it. Each patch is worked out for the record as it then stands.
@@ -58,9 +59,9 @@ Games don't sign in, so anyone who can reach the address can fetch your compiled
 - A patch has every out-of-date module of a group, and no import leads into or out of that group, in the old code or the new. A plan leaves out no module that's out of date.
 - However a pause ends, the record never has a module changed while one that it imports, or that imports it, is left out of date. If no module in the build has failed and nothing fails during the pause, the record ends as the build, however old it was.
 - No patch is sent for a group in which a module has failed, or whose conversion has failed.
-- For a field whose name and type are unchanged, a patch either leaves its module's state alone or has exactly the value that the game just saved. It only leaves the state alone if all of the module's fields have the same names and types.
+- For a field whose name and type are unchanged, a patch either leaves its module's state alone or has exactly the value that was just read from the game. It only leaves the state alone if all of the module's fields have the same names and types.
 - A patch is a restart exactly when one of its fields changes to or from one of the game's own types.
-- Each message's JSON reads back as the same message.
+- A message that this program writes reads back as the same message.
 
 **Pauses**
 - The swapper only asks for state or sends a patch after the game has said `paused`. It ends each pause that it has heard of by trying to send `resume`, unless it crashes or is killed first.
@@ -70,13 +71,14 @@ Games don't sign in, so anyone who can reach the address can fetch your compiled
 A conversion never rounds a number. Each converted value is compared with what the game wrote, digit for digit, and the conversion fails if they're different numbers. It's proved that no patch has a converted value that didn't pass this check. The check itself is only tested, and so is the fact that a number which fits is accepted.
 
 ## What's only tested
-- Reading the folder and parsing declarations, and that each compile's answer goes to its own module.
+- Noticing saves, reading the folder and parsing declarations, and that each compile's answer goes to its own module.
 - That the wait before a build lasts for `--settle`, and that an edit recompiles the modules that import it.
 - That a game is asked to pause when there's work, that its pause is used for the newest build, and that a group is no larger than it has to be.
-- That one group's failure doesn't hold up another, nor one session another.
+- That one group's failure doesn't stop another, and that one session doesn't hold up another.
+- That a saved value is read exactly as the game wrote it, or else its conversion fails.
 - Sending and receiving lines, what the reports say, and the other reports.
 
-The tests run the whole program against a plain model (src/model.tests) and with simulated network faults. Scripts run the built one with 2,000 modules and 20 sessions, and with games that stall or flood it.
+The tests run the whole program against a plain model (src/model.tests) and with simulated network faults. Scripts run the built one with 2,000 modules and 20 sessions, with games that stall or flood it, and with a compiler that floods it.
 
 Two things are taken on trust. A real game has to keep its own half of PROTOCOL.md. And the compiler reads each file for itself, so an edit that's made and undone during a compile is only noticed if the system reports it or the file's time has changed.
 

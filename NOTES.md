@@ -5,7 +5,7 @@
 - **Does one failure hold back every module?** We say no. A failed compile or conversion leaves its whole group on the previous code, and unrelated groups still go ahead.
 - **What forces a restart?** The spec doesn't say. Here it's a field whose type changes to or from one of the game's own types, since the swapper can't convert those. Any unknown name counts as one, so if the compiler accepts `hp: flaot`, every game restarts and hp is reset. Games could list their types instead.
 - **Does a restart keep values?** The spec makes no exception for it, so unchanged fields keep their values through a restart too. It happens at the next safe pause, and nobody is asked first.
-- **When has a conversion rounded a number?** The spec doesn't say, and a game's float may hold more or fewer digits than it writes. We go by the digits as written, and fail the conversion when in doubt. So the float 4.611686018427388e18 doesn't become an int, since it may stand for either of two. We also take a game's ints and floats to have 64 bits, and its floats to stand for their shortest digits. So the text 18446744073709552000 becomes a float, as 0.1 does, and a game with 32-bit floats will itself round the int 16777217.
+- **When has a conversion rounded a number?** The spec doesn't say, and a game's float may hold more or fewer digits than it writes. We go by the digits as written, and fail the conversion when in doubt. So the float 4.611686018427388e18 doesn't become an int, since it may stand for either of two. We also take a game's ints and floats to have 64 bits, and its floats to stand for their shortest digits. So the text 18446744073709552000 becomes a float, as 0.1 does, though text that's also an int has to be held exactly, which 33248859515096130 isn't. A game with 32-bit floats will itself round the int 16777217.
 - **What does deleting a module's file do?** Sessions unload the module and lose its state, unless another module still imports it, which is an error. Nobody is asked first, so a swapper that's started on the wrong folder wipes every session that connects. Unloading could wait for a restart or a confirmation instead.
 - **May a slow compile delay other groups?** It does now. A build reaches sessions only once all of its compiles have ended, and any save tries a failed compile again. So while one module hangs the compiler, every edit takes `--compile-timeout` to arrive. A save also throws away the whole build in progress, so nothing arrives while saves come faster than it can end. Building each group on its own would mend both.
 

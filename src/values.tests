@@ -32,6 +32,9 @@ test "a number with more digits than a float holds isn't rounded on the way" {
 
   // This is how 2^62 prints. As a float it ends in 904, and as written in 000.
   expect convert("4.611686018427388e18", :float, :int) is none
+
+  // As a float this ends in 128, though it prints as it's written here.
+  expect convert("-33248859515096130", :text, :float) is none
 }
 
 test "a long number that's exact is still converted" {
@@ -64,8 +67,18 @@ test "an int that's converted can be converted back" (number: Int, to: Builtin) 
   expect convert(converted, to, :int) == "{number}"
 }
 
-test "a float that's converted can be converted back" (number: F64, to: Builtin) {
+test "a float that's converted can be converted back, unless that would round it" (
+  number: F64,
+  to: Builtin,
+) {
   converted = convert("{number}", :float, to) else return
   expect to.accepts(converted)
-  expect (convert(converted, to, :float) else "").to_float() == number
+  back = convert(converted, to, :float)
+
+  // Past 2^53, a float's shortest digits may spell a whole number that no float holds.
+  if converted.to_int() is some(whole) and number.to_int() != whole {
+    expect back is none
+  } else {
+    expect (back else "").to_float() == number
+  }
 }

@@ -514,6 +514,54 @@ test "a returning session goes straight to the newest code, even from a new swap
   })
 }
 
+const left_alone = "session ann: left alone, because none of its modules is in this folder"
+
+test "a swapper on the wrong folder leaves a session alone, until one of its modules has a file"
+    with scenarios {
+  with_machine(() => {
+    save("player", "state gold: int = 0", "v1")
+    first = start_swapper()
+    ann = start_game("ann")
+    expect enter(ann, "set player.gold 940") == "ok"
+    first.signal(:kill)
+
+    remove_file("mods/player.module")
+    save("music", "", "v1")
+    second = start_swapper()
+    wait(2s)
+    expect enter(ann, "show") == `playtest 1; player runs "v1"; gold = 940`
+    expect second.stdout().ends_with("{left_alone}\n")
+
+    _ = printed(ann, () => save("player", "state gold: int = 0", "v2"))
+    expect enter(ann, "show") == `playtest 1; music runs "v1"; player runs "v2"; gold = 940`
+    expect second.stdout().count("session ann: connected") == 1
+  })
+}
+
+test "a session that's left alone is only ever resumed, and the others are served" with scenarios {
+  with_machine(() => {
+    has_music = each(true, false)
+    if has_music { save("music", "", "v1") }
+    swapper = start_swapper()
+    expect greet("ann", samples.loaded_of(["player; state gold: int = 0; v1"])).is_empty()
+    expect swapper.stdout().ends_with("{left_alone}\n")
+    expect tell("ann", :paused) == [:resume]
+    if has_music { expect join("bo").keys() == ["music"] }
+  })
+}
+
+test "a module whose file was deleted while its session was away is unloaded" with scenarios {
+  with_machine(() => {
+    save("player", "state gold: int = 0", "v1")
+    swapper = start_swapper()
+    loaded = join("ann")
+    close("ann")
+    _ = printed(swapper, () => remove_file("mods/player.module"))
+    expect greet("ann", loaded) == [:pause]
+    expect the_patch(tell("ann", :paused)).unload == ["player"]
+  })
+}
+
 test "a session that arrives before the first build isn't told to unload anything" with scenarios {
   with_machine(() => {
     save("a", "", "slow")

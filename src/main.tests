@@ -562,6 +562,48 @@ test "a module whose file was deleted while its session was away is unloaded" wi
   })
 }
 
+type Script = v1 | v2 | slow
+
+// Each writes a module's file with this script, or else removes it.
+type FileChanges = List<(Name, Script?)> where it.size <= 4
+
+test "whatever a folder has held, a session is changed only if it has held one of its modules" (
+  modules: Set<Name>,
+  before_connecting: FileChanges,
+  after_connecting: FileChanges,
+) with scenarios {
+  with_machine(() => {
+    swapper = start_swapper()
+    old_versions = ["a; v0", "b; v0", "c; v0"]
+    var present = Set<Name>(), has_had_file = false
+    for at, (name, script) in before_connecting + after_connecting {
+      if at == before_connecting.size {
+        _ = greet("ann", samples.loaded_of(modules.map(module => old_versions[Int(module)])))
+      }
+
+      if script is some(written) {
+        save(name.name, "", written.name)
+        present.add(name)
+        if modules.has(name) { has_had_file = true }
+      } else if present.swap_remove(name) {
+        remove_file("mods/{name.name}.module")
+      }
+
+      wait(1s)
+      if at >= before_connecting.size and not modules.is_empty() and not has_had_file {
+        expect hear("ann").is_empty() and tell("ann", :paused) == [:resume]
+      }
+    }
+
+    // No file has the script v0, so a session that's served has something to catch up on.
+    if after_connecting.is_empty() { return }
+    wait(5s)
+    is_served = if modules.is_empty() { not present.is_empty() } else { has_had_file }
+    expect tell("ann", :paused).any(message => message is :apply(_)) == is_served
+    if modules.is_empty() { expect not swapper.stdout().contains(left_alone) }
+  })
+}
+
 test "a session that arrives before the first build isn't told to unload anything" with scenarios {
   with_machine(() => {
     save("a", "", "slow")
@@ -846,7 +888,6 @@ test "through any edits, cutscenes and absences, each game runs what a plain mod
   })
 }
 
-type Script = v1 | v2 | slow
 type Seconds = Int where 0 <= it <= 4
 type Saves = List<(Name, Script, Seconds)> where it.size <= 8
 

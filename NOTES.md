@@ -6,7 +6,7 @@
 - **What forces a restart?** The spec doesn't say. Here it's a field whose type changes to or from one of the game's own types, since the swapper can't convert those. Any unknown name counts as one, so if the compiler accepts `hp: flaot`, every game restarts and hp is reset. Games could list their types instead.
 - **Does a restart keep values?** The spec makes no exception for it, so unchanged fields keep their values through a restart too. It happens at the next safe pause, and nobody is asked first.
 - **When has a conversion rounded a number?** The spec doesn't say, and a game's float may hold more or fewer digits than it writes. We go by the digits as written, and fail the conversion when in doubt. So the float 4.611686018427388e18 doesn't become an int, since it may stand for either of two. We also take a game's ints and floats to have 64 bits, and its floats to stand for their shortest digits. So the text 18446744073709552000 becomes a float, as 0.1 does, though text that's also an int has to be held exactly, which 33248859515096130 isn't. A game with 32-bit floats will itself round the int 16777217.
-- **What does deleting a module's file do?** Sessions unload the module and lose its state, unless another module still imports it, which is an error. Nobody is asked first, so a swapper that's started on the wrong folder wipes every session that connects. Unloading could wait for a restart or a confirmation instead.
+- **What does deleting a module's file do?** Sessions unload the module and lose its state, unless another module still imports it, which is an error. Nobody is asked first. Unloading could wait for a restart or a confirmation instead.
 - **May a slow compile delay other groups?** It does now. A build reaches sessions only once all of its compiles have ended, and any save tries a failed compile again. So while one module hangs the compiler, every edit takes `--compile-timeout` to arrive. A save also throws away the whole build in progress, so nothing arrives while saves come faster than it can end. Building each group on its own would mend both.
 
 ## Rules that must always hold
@@ -17,6 +17,7 @@
 5. When my session returns, it goes straight to the newest code, from whatever it really has loaded.
 6. A session that's slow, stuck or broken doesn't hold up mine.
 7. I'm told every outcome.
+8. A swapper that has never seen any of my session's modules doesn't change my session. This comes before rule 5.
 
 ## Other rules
 - Only the folder's own `.module` files count. Hidden files and subfolders are ignored, and a link that leaves the folder is a failed module. An edit that the system doesn't report, such as one to the file behind a link, is seen within a second when no build is running.
@@ -33,5 +34,6 @@
 - A renamed field or module is a removed one and a new one, so it starts from its initial values. Changing an initial value doesn't affect a session that has the field.
 - If a game doesn't save a field that's needed, the conversion fails. So it does if any value that the game saves for it has half of a surrogate pair, as when a string is cut inside an emoji. An initial value can't have one either.
 - Loading a new module is a code swap. Removing one is a state conversion if it had fields.
+- A module has had a file in the folder if the swapper ever listed one for it, however briefly, and whether or not it compiled. A session is judged by the modules that it had when it connected.
 - A session's name is only a label in the reports, and two sessions may share one.
 - `watch` exits with 1 if it can't listen, loses its folder (as when the path comes to lead to another) or can't print its reports, and with 2 for a wrong command line. SIGINT, SIGTERM and SIGHUP resume any paused games first.

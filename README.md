@@ -43,6 +43,8 @@ The built-in types are `int`, `float`, `bool` and `text`. Any other name is one 
 
 Modules that are joined by imports, in either direction, form a group. A group is updated as one, and its failure doesn't stop any other from being updated. But every group waits for the slowest compile, so one that hangs delays each save by `--compile-timeout`.
 
+If a session connects with modules loaded, and none of them has had a file in the folder since this swapper started, it's left alone, in case that's the wrong folder. It stays connected, and catches up once one of them has a file. This can't spot every wrong folder: one shared name is enough to pass, and the session's other modules are then unloaded.
+
 Games don't sign in, so anyone who can reach the address can fetch your compiled scripts. Listen on 127.0.0.1 unless you trust the network.
 
 ## What's proved
@@ -65,6 +67,7 @@ Games don't sign in, so anyone who can reach the address can fetch your compiled
 
 **Pauses**
 - The swapper only asks for state or sends a patch after the game has said `paused`. It ends each pause that it has heard of by trying to send `resume`, unless it crashes or is killed first.
+- A session that connected with modules loaded isn't asked to pause or sent a patch, unless one of them is on the list of modules that have had a file. Keeping that list is only tested, and so is serving the other sessions.
 - Each swap, conversion or restart that it tries is followed by a report, whether it works or not.
 
 ## What's checked as it runs

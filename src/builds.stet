@@ -13,6 +13,15 @@ pub type Entry = compiled(Module) | broken(imports: List<Text>)
 // Every module in the folder at one time, by name.
 pub type Build = Map<Text, Entry>
 
+// What sessions go by. `known` has every module that has had a file since the swapper started.
+pub data Snapshot { build: Build, known: Set<Text> }
+
+// Whether this can be the folder of a session that connected with these modules loaded. If not,
+// catching up would unload them all.
+pub fn Snapshot.recognizes(self, modules: [Text]) -> Bool {
+  modules.is_empty() or modules.any(name => @known.has(name))
+}
+
 pub fn Entry.imports(self) -> [Text] {
   claim if self is :compiled(module) { result == module.declaration.imports }
   claim if self is :broken(imports) { result == imports }

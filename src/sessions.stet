@@ -2,33 +2,31 @@
 // with the others but the latest build.
 import net
 import tasks
-import ./builds { Build }
+import ./builds { Build, Snapshot }
 import ./links { Link, Lost, NotUnicode }
 import ./patches { ConversionFailed }
 import ./plans { Loaded, Step }
 import ./protocol { Rejection, ping_interval }
 import ./reports { Reports }
 
-pub shared port Builds = Latest { publish, number, build }
+pub shared port Builds = Latest { publish, number, snapshot }
 
 // Builds are numbered from 1, so `count` is 0 until the first is ready.
-pub type Latest { count: Int, newest: Frozen<Build> }
+pub type Latest { count: Int, newest: Frozen<Snapshot>? }
 
 const published = tasks.Notify.new()
 
-pub fn Latest.new() -> Latest { Latest { count: 0, newest: Frozen.of(Build()) } }
+pub fn Latest.new() -> Latest { Latest { count: 0, newest: none } }
 
-pub fn Latest.publish(edit self, take build: Frozen<Build>) {
+pub fn Latest.publish(edit self, take snapshot: Frozen<Snapshot>) {
   @count += 1
-  @newest = build
+  @newest = snapshot
   published.wake_all()
 }
 
 pub fn Latest.number(self) -> Int { @count }
 
-pub fn Latest.build(self) -> Frozen<Build>? {
-  if @count == 0 { none } else { @newest }
-}
+pub fn Latest.snapshot(self) -> Frozen<Snapshot>? { @newest }
 
 // Serves games until the task is canceled.
 pub fn serve(listener: net.Conn, reply_timeout: Duration) {
@@ -56,8 +54,8 @@ fn attend(edit link: Link) {
 // Each build is tried once, so a step that fails doesn't pause the game over and over.
 fn follow_builds(edit link: Link, name: Str) {
   // The game's state and code are only touched once it has said that it's paused.
-  claim before use_pause(_, _) { last Link.wait_for_pause returned true }
-  claim before use_pause(_, _) {
+  claim before use_pause(_, _, _) { last Link.wait_for_pause returned true }
+  claim before use_pause(_, _, _) {
     after use_pause returned _ { Link.wait_for_pause returned true }
   }
 
@@ -75,6 +73,18 @@ fn follow_builds(edit link: Link, name: Str) {
 
   claim after Link.wait_for_pause returned true { use_pause called }
 
+  // A game that came with modules isn't asked to pause, or sent a patch, unless one of those has
+  // had a file.
+  claim before Link.send(_, message) {
+    if message is :pause | :save(_) | :apply(_) {
+      any Snapshot.recognizes(snapshot, _) returned _ {
+        (old link).loaded.is_empty()
+          or any module, _ in (old link).loaded { snapshot.known.has(module) }
+      }
+    }
+  }
+
+  arrived_with = link.loaded.keys()
   var seen = 0, is_pause_requested = false, next_ping = Clock.monotonic() + ping_interval
   while not tasks.is_canceled() {
     if Clock.monotonic() >= next_ping {
@@ -90,14 +100,18 @@ fn follow_builds(edit link: Link, name: Str) {
     )
 
     var has_work = false
-    if Builds.number() != seen and Builds.build() is some(build) {
+    if Builds.number() != seen and Builds.snapshot() is some(snapshot) {
       seen = Builds.number()
-      has_work = announce(name, link.loaded, build)
+      if snapshot.recognizes(arrived_with) {
+        has_work = announce(name, link.loaded, snapshot.build)
+      } else {
+        report(name, "left alone, because none of its modules is in this folder")
+      }
     }
 
     if is_paused {
       is_pause_requested = false
-      use_pause(edit link, name)
+      use_pause(edit link, name, arrived_with)
     } else if has_work and not is_pause_requested {
       link.request_pause()
       is_pause_requested = true
@@ -127,7 +141,7 @@ fn announce(name: Str, loaded: Loaded, build: Build) -> Bool {
 
 // Brings a paused game up to the newest build, which may be later than the one that it was paused
 // for.
-fn use_pause(edit link: Link, name: Str) {
+fn use_pause(edit link: Link, name: Str, arrived_with: [Text]) {
   // Whatever goes wrong, the game is told to resume.
   claim Link.resume called
 
@@ -135,8 +149,8 @@ fn use_pause(edit link: Link, name: Str) {
   claim before Link.save(_, _) { Link.resume never called }
   claim before Link.apply(_, _) { Link.resume never called }
 
-  if Builds.build() is some(build) {
-    catch_up(edit link, name, build) catch e {
+  if Builds.snapshot() is some(snapshot) and snapshot.recognizes(arrived_with) {
+    catch_up(edit link, name, snapshot.build) catch e {
       link.resume() catch _ {}  // The first failure is the one to report.
       fail e
     }

@@ -4,7 +4,7 @@ import io
 import system
 import tasks
 import ./builder { Builder, Compiled, Source }
-import ./builds { Build }
+import ./builds { Snapshot }
 import ./compiler { Compiler }
 import ./reports { Reports }
 
@@ -19,7 +19,7 @@ type Listing = Map<Text, io.Stat?>
 pub data Watcher { folder: Path, compiler: Compiler, jobs: Int, settle: Duration }
 
 // Passes each build to `publish`, until the task is canceled. It fails if it loses the folder.
-pub fn Watcher.run(self, publish: fn(take Build)) {
+pub fn Watcher.run(self, publish: fn(take Snapshot)) {
   // A build only starts after a wait in which nothing was saved.
   claim before Builder.set_sources(_, _) { last Watcher.wait_for_save returned false }
 
@@ -57,10 +57,12 @@ pub fn Watcher.run(self, publish: fn(take Build)) {
   // The watch begins before the first read, so that no save can fall between the two.
   var watch = file_watch.watch_tree_filtered(@folder, [], is_ignored), builder = Builder.new()
   original = io.stat(@folder) else fail io.error(@folder, :missing)
+  var known = Set<Text>()
   loop {
     // Saving may take several steps, or several files. Those make one build. The first build waits
     // too, since a save may be under way as we start.
     listed = @list_modules(original)
+    known.extend(listed.keys())
     if tasks.limit_waits(@settle, () => @wait_for_save(edit watch)) { continue }
 
     files = @read_sources(listed)
@@ -81,7 +83,8 @@ pub fn Watcher.run(self, publish: fn(take Build)) {
     } else {
       for at, result in take results { builder.record(pending[at], result) }
       report_build(builder, pending)
-      publish(builder.finish() else panic("every pending module has a result"))
+      build = builder.finish() else panic("every pending module has a result")
+      publish(Snapshot { build, known: copy known })
       if not @wait_for_change(edit watch, original, listed) { return }
     }
   }

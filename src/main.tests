@@ -10,7 +10,7 @@ import ./plans { Loaded }
 import ./protocol { FromGame, Hello, Rejection, SaveRequest, SavedState, ToGame }
 import ./samples
 import server/scenarios {
-  HostProcess, becomes_true, close, connect_to, heal_network, host, main_host, partition,
+  HostProcess, becomes_true, close, connect_to, heal_network, host, main_host, partition, read_file,
   remove_file, run_command, start_command, wait, write_bytes, write_file,
 }
 
@@ -19,11 +19,18 @@ fn fake_compiler() -> u8 {
   [file] = Env.args() else panic("the compiler is given one file")
   source = io.read_text("{file}") catch e { return io.report(2, "{e}") }
   script = (source.cut_text("---\n").1 else "").trim()
+  io.append_lines("compiles", "{file}\n") catch e { return io.report(2, "{e}") }
   if script == "error" { return io.report(1, "syntax error") }
   if script == "slow" { _ = tasks.sleep(3s) }
   if script == "hang" { _ = tasks.sleep(1h) }
   io.write_stdout(script) catch _ { return 3 }
   0
+}
+
+// The module of each compile that has started, in order.
+fn compiles() -> List<Text> {
+  (read_file("compiles") else "").lines()
+    .map(file => copy file.trim_prefix("mods/").trim_suffix(".module"))
 }
 
 fn save(name: Str, declarations: Str, script: Str) {
@@ -795,6 +802,84 @@ test "stand-in games keep their places through a swap, a conversion and a restar
 
     expect enter(bo, "free") == "ok; resumed {last}"
     expect enter(cy, "return") == "ok; connected; resumed {last}"
+  })
+}
+
+const boss_is_compiling = "session ann: boss left alone, because boss is still compiling"
+
+test "a compile that hangs holds back its own module, and no other" with scenarios {
+  with_machine(() => {
+    for name in ["boss", "music"] { save(name, "", "v1") }
+    swapper = start_swapper("--compile-timeout 5s")
+    ann = start_game("ann")
+    lines = printed(swapper, () => {
+      save("boss", "", "hang")
+      wait(500ms)
+      save("music", "", "v2")
+    })
+
+    expect lines.has(boss_is_compiling) and not lines.has("session ann: up to date")
+    expect enter(ann, "show") == `playtest 1; boss runs "v1"; music runs "v2"`
+    expect start_game("bo").stdout().ends_with("resumed playtest 1\n  music runs \"v2\"\n")
+    expect not swapper.stdout().contains("timed out")
+
+    wait(3s)
+    expect swapper.stdout().contains("session ann: boss left alone, because boss didn't compile")
+    expect printed(ann, () => save("music", "", "v3")).has(`  music runs "v3"`)
+    expect compiles().count(name => name == "boss") == 3
+  })
+}
+
+test "saves to one module don't stop the compile of another, or wait for it" with scenarios {
+  with_machine(() => {
+    for name in ["boss", "music"] { save(name, "", "v1") }
+    _ = start_swapper()
+    ann = start_game("ann")
+    save("boss", "", "slow")
+    for version in 2..8 {
+      save("music", "", "v{version}")
+      wait(2s)
+      expect ann.stdout().ends_with("music runs \"v{version}\"\n")
+      expect ann.stdout().contains(`boss runs "slow"`) == (version > 2)
+    }
+
+    expect compiles().count(name => name == "boss") == 2
+  })
+}
+
+test "a module that's still compiling holds back its group, which then goes in one patch"
+    with scenarios {
+  with_machine(() => {
+    save("boss", "", "v1")
+    save("enemy", "import boss", "v1")
+    _ = start_swapper()
+    _ = join("ann")
+    save("boss", "", "slow")
+    save("enemy", "import boss", "v2")
+    wait(1s)
+    expect tell("ann", :paused) == [:resume]
+    wait(2s)
+    expect hear("ann") == [:pause]
+    patch = the_patch(tell("ann", :paused))
+    expect patch.load["boss"].code == "slow" and patch.load["enemy"].code == "v2"
+  })
+}
+
+test "an import that only one session still has holds a module back for just that session"
+    with scenarios {
+  with_machine(() => {
+    save("boss", "", "v1")
+    save("enemy", "import boss", "v1")
+    _ = start_swapper()
+    _ = join("ann")
+    save("boss", "", "slow")
+    save("enemy", "", "v2")
+    wait(900ms)
+    expect start_game("bo").stdout().ends_with("resumed playtest 1\n  enemy runs \"v2\"\n")
+    expect hear("ann").is_empty()
+    expect hear("ann") == [:pause]
+    patch = the_patch(tell("ann", :paused))
+    expect patch.load["boss"].code == "slow" and patch.load["enemy"].code == "v2"
   })
 }
 

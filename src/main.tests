@@ -14,15 +14,23 @@ import server/scenarios {
   remove_file, run_command, start_command, wait, write_bytes, write_file,
 }
 
-// Stands in for a compiler. A module's code is its script, unless that's one of these words.
+table Speed | time: Duration {
+  quick     | 0ms
+  brief     | 400ms
+  slow      | 3s
+  hang      | 1h
+}
+
+// Stands in for a compiler. A module's code is its script, whose first word may make it fail or
+// take a while.
 fn fake_compiler() -> u8 {
   [file] = Env.args() else panic("the compiler is given one file")
   source = io.read_text("{file}") catch e { return io.report(2, "{e}") }
   script = (source.cut_text("---\n").1 else "").trim()
   io.append_lines("compiles", "{file}\n") catch e { return io.report(2, "{e}") }
-  if script == "error" { return io.report(1, "syntax error") }
-  if script == "slow" { _ = tasks.sleep(3s) }
-  if script == "hang" { _ = tasks.sleep(1h) }
+  word = script.cut(' ').0
+  if word == "error" { return io.report(1, "syntax error") }
+  if Speed.from_name(word) is some(speed) { _ = tasks.sleep(speed.time) }
   io.write_stdout(script) catch _ { return 3 }
   0
 }
@@ -880,6 +888,66 @@ test "an import that only one session still has holds a module back for just tha
     expect hear("ann") == [:pause]
     patch = the_patch(tell("ann", :paused))
     expect patch.load["boss"].code == "slow" and patch.load["enemy"].code == "v2"
+  })
+}
+
+// The script of each module, each time that the game has resumed.
+fn resumed_with(game: HostProcess) -> List<List<Text>> {
+  game.stdout().split_text("resumed ").list()[1..].map(shown => shown.lines()
+    .filter_map(line => { copy (try line.cut_text(" runs ").1).trim_chars("\"") }))
+}
+
+// Each is followed by a wait of so many fifths of a second.
+type TimedSaves = List<(Name, Speed, Ticks)> where it.size <= 8
+
+test "whatever is saved or compiling, a group arrives whole, within a second of its own compiles" (
+  a_imports_b: Bool,
+  saves: TimedSaves,
+) with scenarios {
+  with_machine(() => {
+    declarations = [if a_imports_b { "import b" } else { "" }, "", ""]
+    groups: List<List<Int>> = if a_imports_b { [[0, 1], [2]] } else { [[0], [1], [2]] }
+    var scripts = List.filled(3, Text("v0")), history = List.filled(1, scripts)
+    for at, name in Name.all { save(name.name, declarations[at], "v0") }
+    _ = start_swapper()
+    ann = start_game("ann")
+
+    // There are more jobs than modules, so each compile starts as soon as --settle has passed.
+    var now = 0ms, times = [0ms; 3], ends = [0ms; 3], max_compiles = [1; 3]
+    for number, (name, speed, ticks) in saves {
+      saved_at = Int(name)
+      scripts[saved_at] = "{speed.name} {number}"
+      times[saved_at] = speed.time
+      history.push(copy scripts)
+      save(name.name, declarations[saved_at], scripts[saved_at])
+      for at in 0..3 {
+        if at == saved_at or (a_imports_b and at == 0 and name is :b) {
+          ends[at] = now + 100ms + times[at]
+          max_compiles[at] += 1
+        }
+      }
+
+      for _ in 0..(if number == saves.size - 1 { 21 } else { ticks }) {
+        wait(200ms)
+        now += 200ms
+        running = resumed_with(ann).last() else panic("ann has had the first build")
+        for group in groups {
+          if group.all(at => ends[at] + 1s <= now) {
+            expect group.all(at => running[at] == scripts[at])
+          }
+        }
+      }
+    }
+
+    for running in resumed_with(ann) {
+      for group in groups {
+        expect history.any(held => group.all(at => running[at] == held[at]))
+      }
+    }
+
+    for at, name in Name.all {
+      expect compiles().count(compiled => compiled == name.name) <= max_compiles[at]
+    }
   })
 }
 

@@ -142,30 +142,25 @@ pub fn Builder.failures(self) -> List<(Text, Text)> {
   })
 }
 
-// Returns none while any module is pending.
-pub fn Builder.finish(self) -> Build? {
-  claim (result is none) == any _, unit in @units { unit.result is none }
-
+// Returns the modules as they stand, whether or not any is pending.
+pub fn Builder.build(self) -> Build {
   // Sessions unload a module that a build leaves out, so it has every file's, even a failed one's.
-  claim if result is some(build) {
-    every name: Text { build.has(name) == @units.has(name) }
-  }
+  claim every name: Text { result.has(name) == @units.has(name) }
 
-  claim if result is some(build) {
-    every name, entry in build {
-      @units.get(name) is some(unit) and is_entry_of(entry, name, unit)
-    }
+  claim every name, entry in result {
+    @units.get(name) is some(unit) and is_entry_of(entry, name, unit)
   }
 
   var build = Build()
   for name, unit in @units {
     Header { imports, fields } = unit.header
-    build[name] = match try unit.result {
-      :code(code) => {
+    build[name] = match unit.result {
+      some(:code(code)) => {
         version = version_of(code)
         :compiled(Module { declaration: Declaration { version, imports, fields }, code })
       }
-      :failed(_) => :broken(imports)
+      some(:failed(_)) => :broken(imports)
+      none => :compiling(imports)
     }
   }
 
@@ -182,6 +177,7 @@ spec fn is_entry_of(entry: Entry, name: Text, unit: Unit) -> Bool {
       and module.declaration.imports == header.imports
       and identical(module.declaration.fields, header.fields)
     :broken(imports) => unit.result is some(:failed(_)) and imports == imported(name, unit.source)
+    :compiling(imports) => unit.result is none and imports == imported(name, unit.source)
   }
 }
 

@@ -25,15 +25,13 @@ test "an edit recompiles the module and all that import it, and nothing else" {
   expect pending_after("new", "import c\n---") == ["new"]
 }
 
-test "there's no build until every module has a result" {
+test "a module is in the build as compiling until it has a result" {
   var builder = Builder.new()
   builder.set_sources(files_of([("a", "---"), ("b", "import a\n---")]))
   builder.record("a", :code([]))
-  expect builder.finish() is none
+  expect builder.build()["a"] is :compiled(_) and builder.build()["b"] == :compiling(["a"])
   builder.record("b", :failed("no"))
-  expect builder.finish() is some(build)
-    and build["a"] is :compiled(_)
-    and build["b"] == :broken(["a"])
+  expect builder.build()["a"] is :compiled(_) and builder.build()["b"] == :broken(["a"])
 }
 
 test "a failed compile is tried again at the next save" {
@@ -103,6 +101,6 @@ test "any series of edits, some of them interrupted, builds as a fresh start wou
     var fresh = Builder.new()
     fresh.set_sources(files)
     compile_pending(edit fresh, files)
-    expect builder.finish() == fresh.finish()
+    expect builder.build() == fresh.build()
   }
 }

@@ -7,8 +7,9 @@ pub data Declaration is Json { version: Text, imports: List<Text>, fields: Field
 
 pub data Module { declaration: Declaration, code: List<u8> }
 
-// A broken module has the imports that could be read from its file.
-pub type Entry = compiled(Module) | broken(imports: List<Text>)
+// A module with no code still has the imports that could be read from its file. One that's
+// `compiling` may also be waiting for its turn.
+pub type Entry = compiled(Module) | broken(imports: List<Text>) | compiling(imports: List<Text>)
 
 // Every module in the folder at one time, by name.
 pub type Build = Map<Text, Entry>
@@ -24,10 +25,10 @@ pub fn Snapshot.recognizes(self, modules: [Text]) -> Bool {
 
 pub fn Entry.imports(self) -> [Text] {
   claim if self is :compiled(module) { result == module.declaration.imports }
-  claim if self is :broken(imports) { result == imports }
+  claim if self is :broken(imports) | :compiling(imports) { result == imports }
 
   match self {
     :compiled(module) => module.declaration.imports
-    :broken(imports) => imports
+    :broken(imports) | :compiling(imports) => imports
   }
 }

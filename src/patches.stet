@@ -71,7 +71,7 @@ pub spec fn rounds_nothing(load: Load, module: Text, loaded: Loaded, saved: Save
 }
 
 pub fn prepare(step: Step, loaded: Loaded, build: Build, saved: Saved) -> Patch {
-  proved require every name in step.changed { not plans.is_broken(build, name) }
+  proved require every name in step.changed { not plans.is_unready(build, name) }
   claim if succeeds { covers(result, step, build) }
   claim if succeeds {
     every name, load in result.load {
@@ -92,7 +92,8 @@ pub fn prepare(step: Step, loaded: Loaded, build: Build, saved: Saved) -> Patch 
   for name in step.changed {
     match build.get(name) {
       some(:compiled(module)) => load[name] = load_for(name, module, loaded, build, saved)
-      some(:broken(_)) => panic("a step with a broken module is never carried out")
+      some(:broken(_) | :compiling(_)) =>
+        panic("a step with an unready module is never carried out")
       none => unload.push(name)
     }
   }

@@ -17,16 +17,19 @@ pub table Action | title: Str {
 pub Action is Json
 
 // One group's part of a plan. `changed` has the modules to load or unload, which go together. They
-// are all left alone if any module in the group is `broken`.
-pub data Step { group: Set<Text>, changed: List<Text>, broken: List<Text> }
+// are all left alone if any module in the group is `unready`.
+pub data Step { group: Set<Text>, changed: List<Text>, unready: List<Text> }
 
-pub spec fn is_broken(build: Build, name: Text) -> Bool { build.get(name) is some(:broken(_)) }
+// Whether the module has failed, or is still compiling.
+pub spec fn is_unready(build: Build, name: Text) -> Bool {
+  build.get(name) is some(:broken(_) | :compiling(_))
+}
 
 // Whether the session has this module as the build does, or neither has it.
 pub spec fn is_current(loaded: Loaded, build: Build, name: Text) -> Bool {
   match build.get(name) {
     some(:compiled(module)) => loaded.get(name) == module.declaration
-    some(:broken(_)) => false
+    some(:broken(_) | :compiling(_)) => false
     none => not loaded.has(name)
   }
 }
@@ -41,14 +44,14 @@ pub spec fn is_whole(group: Set<Text>, loaded: Loaded, build: Build) -> Bool {
     })
 }
 
-// Whether the step has all that's out of date in a whole group, and knows of all that's broken.
+// Whether the step has all that's out of date in a whole group, and knows of all that's unready.
 pub spec fn is_sound(step: Step, loaded: Loaded, build: Build) -> Bool {
   is_whole(step.group, loaded, build)
     and (every name: Text {
       step.changed.has(name) == (step.group.has(name) and not is_current(loaded, build, name))
     })
     and (every name: Text {
-      step.broken.has(name) == (step.group.has(name) and is_broken(build, name))
+      step.unready.has(name) == (step.group.has(name) and is_unready(build, name))
     })
 }
 
@@ -157,14 +160,14 @@ fn step_for(group: Set<Text>, loaded: Loaded, build: Build) -> Step {
   }
 
   claim every name: Text {
-    result.broken.has(name) == (group.has(name) and is_broken(build, name))
+    result.unready.has(name) == (group.has(name) and is_unready(build, name))
   }
 
   names = group.keys().sorted()
   Step {
     group,
     changed: names.filter(name => differs(loaded, build, name)),
-    broken: names.filter(name => build.get(name) is some(:broken(_))),
+    unready: names.filter(name => build.get(name) is some(:broken(_) | :compiling(_))),
   }
 }
 

@@ -3,7 +3,7 @@ import ./samples { build_of, loaded_of }
 fn planned(before: [Str], after: [Str]) -> List<Text> {
   (loaded, build) = (loaded_of(before), build_of(after))
   plan(loaded, build).map(step => {
-    verb = if step.broken.is_empty() {
+    verb = if step.unready.is_empty() {
       action_for(step.changed, loaded, build).name
     } else {
       "hold"
@@ -51,14 +51,15 @@ test "a group takes the most disruptive action of its modules" {
   expect planned(before, after) == ["restart a b c"]
 }
 
-test "a broken module holds back its whole group, and no other" {
+test "a module that's broken or still compiling holds back its whole group, and no other" {
   before = ["a; import b; v1", "b; import c; v1", "c; import a; v1", "d; v1"]
-  after = ["a; import b; v2", "b; import c; v1", "c; import a; !", "d; v2"]
+  after = ["a; import b; v2", "b; import c; v1", each("c; import a; !", "c; import a; ?"), "d; v2"]
   expect planned(before, after) == ["hold a c", "swap d"]
 }
 
 test "a library isn't swapped or removed under old code that still imports it" {
   before = ["a; import lib; v1", "lib; v1"]
-  expect planned(before, ["a; !", "lib; v2"]) == ["hold a lib"]
-  expect planned(before, ["a; !"]) == ["hold a lib"]
+  unready = each("a; !", "a; ?")
+  expect planned(before, [unready, "lib; v2"]) == ["hold a lib"]
+  expect planned(before, [unready]) == ["hold a lib"]
 }

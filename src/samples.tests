@@ -4,7 +4,7 @@ import ./plans { Loaded }
 import ./sources
 
 // Each module is written as "name; declaration; ...; code". The code `!` stands for a module that
-// doesn't compile.
+// doesn't compile, and `?` for one that's still compiling.
 pub fn build_of(modules: [Str]) -> Build {
   Map.of(modules, module => {
     parts = module.split(';').map(part => part.trim())
@@ -13,6 +13,8 @@ pub fn build_of(modules: [Str]) -> Build {
     declaration = Declaration { version: code, imports: header.imports, fields: header.fields }
     entry: Entry = if code == "!" {
       :broken(header.imports)
+    } else if code == "?" {
+      :compiling(header.imports)
     } else {
       :compiled(Module { declaration, code: code.bytes })
     }

@@ -126,17 +126,30 @@ fn announce(name: Str, loaded: Loaded, build: Build) -> Bool {
   steps = plans.plan(loaded, build)
   if steps.is_empty() { report(name, "up to date") }
   for step in steps {
-    if step.broken.is_empty() {
+    if step.unready.is_empty() {
       report(name, "{title(step, loaded, build)}: waiting for a safe pause")
     } else {
-      report(
-        name,
-        "{step.changed.join(", ")} left alone, because {step.broken.join(", ")} didn't compile",
-      )
+      for reason in reasons_to_wait(step, build) {
+        report(name, "{step.changed.join(", ")} left alone, because {reason}")
+      }
     }
   }
 
-  steps.any(step => step.broken.is_empty())
+  steps.any(step => step.unready.is_empty())
+}
+
+fn reasons_to_wait(step: Step, build: Build) -> List<Text> {
+  broken = step.unready.filter(module => build[module] is :broken(_))
+  compiling = step.unready.filter(module => build[module] is :compiling(_))
+  var reasons = List<Text>()
+  if not broken.is_empty() { reasons.push("{broken.join(", ")} didn't compile") }
+  if not compiling.is_empty() {
+    reasons.push(
+      "{compiling.join(", ")} {if compiling.size == 1 { "is" } else { "are" }} still compiling"
+    )
+  }
+
+  reasons
 }
 
 // Brings a paused game up to the newest build, which may be later than the one that it was paused
@@ -168,7 +181,7 @@ fn catch_up(edit link: Link, name: Str, build: Build) {
   // Unless something fails, one pause brings a session of any age all the way to the build.
   claim if succeeds
       and carry_out never failed
-      and every module, _ in build { not plans.is_broken(build, module) } {
+      and every module, _ in build { not plans.is_unready(build, module) } {
     every module: Text { plans.is_current(link.loaded, build, module) }
   }
 
@@ -181,14 +194,14 @@ fn catch_up(edit link: Link, name: Str, build: Build) {
     invariant every later in at..steps.size { plans.is_sound(steps[later], link.loaded, build) }
     invariant plans.leaves_nobody_behind(old link.loaded, link.loaded, build)
     invariant if carry_out never failed
-        and every module, _ in build { not plans.is_broken(build, module) } {
+        and every module, _ in build { not plans.is_unready(build, module) } {
       every module: Text {
         plans.is_current(link.loaded, build, module)
           or any later in at..steps.size { steps[later].changed.has(module) }
       }
     }
 
-    if not step.broken.is_empty() { continue }
+    if not step.unready.is_empty() { continue }
     what = title(step, link.loaded, build)
     spec before = link.loaded
     carry_out(edit link, step, build) catch e {
@@ -221,7 +234,7 @@ fn catch_up(edit link: Link, name: Str, build: Build) {
 
 fn carry_out(edit link: Link, step: Step, build: Build) {
   // Only a whole group in which everything compiled gets this far.
-  proved require plans.is_sound(step, link.loaded, build) and step.broken.is_empty()
+  proved require plans.is_sound(step, link.loaded, build) and step.unready.is_empty()
 
   // The game gets one patch for all of the group, or none if a conversion fails.
   claim Link.apply.calls.size <= 1

@@ -38,17 +38,17 @@ pub fn Watcher.run(self, publish: fn(take Snapshot)) {
   claim before Builder.record(_, _, _) { last Watcher.wait_for_save returned false }
 
   // A build is only finished if the files, read again after its compiles, are still the same.
-  claim before Builder.finish(finished) {
+  claim before Builder.build(finished) {
     last Watcher.read_sources returned latest and finished.has_sources(latest)
   }
 
-  claim before Builder.finish(_) {
+  claim before Builder.build(_) {
     last Watcher.list_modules returned listed
       and last Watcher.read_sources returned latest
       and every name: Text { latest.has(name) == listed.has(name) }
   }
 
-  claim before Builder.finish(_) {
+  claim before Builder.build(_) {
     after Watcher.compile_all returned _ {
       Watcher.list_modules returned _ and Watcher.read_sources returned _
     }
@@ -83,8 +83,7 @@ pub fn Watcher.run(self, publish: fn(take Snapshot)) {
     } else {
       for at, result in take results { builder.record(pending[at], result) }
       report_build(builder, pending)
-      build = builder.finish() else panic("every pending module has a result")
-      publish(Snapshot { build, known: copy known })
+      publish(Snapshot { build: builder.build(), known: copy known })
       if not @wait_for_change(edit watch, original, listed) { return }
     }
   }

@@ -12,7 +12,8 @@ pub type Compiled = code(List<u8>) | failed(reason: Text)
 
 type Unit { source: Source, header: Header, result: Compiled? }
 
-pub type Builder { units: Map<Text, Unit> }
+// `retries` has the modules that have failed, and whose files and imports haven't changed since.
+pub type Builder { units: Map<Text, Unit>, retries: Set<Text> }
   claim every name, unit in @units { is_faithful(name, unit) }
 
 // Whether the unit's declarations are its file's, or it has failed because they can't be read.
@@ -39,7 +40,7 @@ fn imported(name: Text, source: Source) -> List<Text> {
   read_header(name, source).imports catch e { e.imports }
 }
 
-pub fn Builder.new() -> Builder { Builder { units: Map() } }
+pub fn Builder.new() -> Builder { Builder { units: Map(), retries: Set() } }
 
 // Replaces all the sources. A module's code is kept only if neither it nor anything that it
 // imports, however indirectly, has changed. A failure isn't kept, so saving again is a way to
@@ -56,21 +57,17 @@ pub fn Builder.set_sources(edit self, files: Map<Text, Source>) {
     }
   }
 
-  var units = Map<Text, Unit>(), importers = Map<Text, List<Text>>()
+  var units = Map<Text, Unit>()
   for name, _ in files {
     invariant every key: Text { units.has(key) == (files.has(key) and not _rest.has(key)) }
     invariant every key, done in units {
       done.source == files[key] and is_faithful(key, done) and done.result is not some(:code(_))
     }
 
-    unit = read_unit(name, files)
-    for target in unit.header.imports { importers.get_or_insert(target, []).push(name) }
-    units[name] = unit
+    units[name] = read_unit(name, files)
   }
 
-  edited =
-    (units.keys() + @units.keys()).filter(name => @units.get(name)?.source != files.get(name))
-  stale = graph.reachable(edited, name => importers.get(name) else [])
+  stale = @with_importers(@edited_in(files))
   prove every name, unit in @units { stale.has(name) or files.get(name) == unit.source }
 
   for name, unit in @units {
@@ -85,7 +82,30 @@ pub fn Builder.set_sources(edit self, files: Map<Text, Source>) {
     if not stale.has(name) and unit.result is some(:code(_)) { units[name].result = unit.result }
   }
 
+  for (name, _) in @failures() { @retries.add(name) }
+  @retries.retain(name => not stale.has(name))
   @units = units
+}
+
+// The modules that these files add, remove or change.
+pub fn Builder.edited_in(self, files: Map<Text, Source>) -> List<Text> {
+  claim every name: Text {
+    result.has(name) == (@units.get(name)?.source != files.get(name))
+  }
+
+  (files.keys() + @units.keys()).filter(name => @units.get(name)?.source != files.get(name))
+}
+
+// These modules, and all that import them, however indirectly.
+pub fn Builder.with_importers(self, names: [Text]) -> Set<Text> {
+  claim every name in names { result.has(name) }
+
+  var importers = Map<Text, List<Text>>()
+  for name, unit in @units {
+    for target in unit.header.imports { importers.get_or_insert(target, []).push(name) }
+  }
+
+  graph.reachable(names, name => importers.get(name) else [])
 }
 
 // A module with a mistake that we can see for ourselves isn't sent to the compiler.
@@ -120,6 +140,9 @@ fn read_header(name: Text, source: Source) -> Header {
 pub fn Builder.pending(self) -> List<Text> {
   @units.filter_map((name, unit) => if unit.result is none { copy name } else { none })
 }
+
+// Whether a pending module is only being tried again.
+pub fn Builder.is_retry(self, name: Text) -> Bool { @retries.has(name) }
 
 // Takes the compiler's answer for a pending module.
 pub fn Builder.record(edit self, name: Text, take compiled: Compiled) {

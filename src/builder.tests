@@ -39,7 +39,11 @@ test "a failed compile is tried again at the next save" {
   builder.set_sources(files_of(chain))
   builder.record("d", :failed("it timed out"))
   builder.set_sources(files_of(chain))
-  expect builder.pending() == ["d"]
+  expect builder.pending() == ["d"] and builder.is_retry("d")
+  builder.set_sources(files_of(chain))
+  expect builder.is_retry("d")
+  builder.set_sources(files_of([("d", "---\nedited")]))
+  expect builder.pending() == ["d"] and not builder.is_retry("d")
 }
 
 test "removing a module breaks the one that imports it, until it's back" {

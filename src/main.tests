@@ -27,7 +27,8 @@ fn fake_compiler() -> u8 {
   [file] = Env.args() else panic("the compiler is given one file")
   source = io.read_text("{file}") catch e { return io.report(2, "{e}") }
   script = (source.cut_text("---\n").1 else "").trim()
-  io.append_lines("compiles", "{file}\n") catch e { return io.report(2, "{e}") }
+  name = (file.cut_last('/').1 else "").trim_suffix(".module")
+  io.append_lines("compiles", "{name}\n") catch e { return io.report(2, "{e}") }
   word = script.cut(' ').0
   if word == "error" { return io.report(1, "syntax error") }
   if Speed.from_name(word) is some(speed) { _ = tasks.sleep(speed.time) }
@@ -37,8 +38,7 @@ fn fake_compiler() -> u8 {
 
 // The module of each compile that has started, in order.
 fn compiles() -> List<Text> {
-  (read_file("compiles") else "").lines()
-    .map(file => copy file.trim_prefix("mods/").trim_suffix(".module"))
+  (read_file("compiles") else "").lines().map(name => copy name)
 }
 
 fn save(name: Str, declarations: Str, script: Str) {
@@ -118,7 +118,8 @@ test "a newer save doesn't wait for a compile that it has made pointless" with s
     save("b", "", "v1")
     swapper = start_swapper()
     expect printed(swapper, () => save("a", "", "v2"))
-      == ["build: starting again, after a newer save", "build: compiled a, b"]
+      == ["build: starting again, after a newer save", "build: compiled a"]
+    expect compiles() == ["a", "b", "a"]
   })
 }
 
@@ -157,8 +158,9 @@ test "modules are compiled several at a time" with scenarios {
   with_machine(() => {
     for name in ["a", "b", "c", "d"] { save(name, "", "slow") }
     swapper = start_swapper("--jobs 2")
-    expect printed(swapper, () => wait(3s)).is_empty()
-    expect printed(swapper, () => wait(1s)) == ["build: compiled a, b, c, d"]
+    expect printed(swapper, () => wait(1s)).is_empty() and compiles() == ["a", "b"]
+    expect printed(swapper, () => wait(2s)) == ["build: compiled a, b"]
+    expect printed(swapper, () => {}) == ["build: compiled c, d"]
   })
 }
 
@@ -891,6 +893,72 @@ test "an import that only one session still has holds a module back for just tha
   })
 }
 
+test "a save whose compiles all end within half a second takes one pause" with scenarios {
+  with_machine(() => {
+    for name in ["a", "b", "c", "d"] { save(name, "", "v1") }
+    swapper = start_swapper()
+    _ = start_game("ann")
+    if each(false, true) { _ = printed(swapper, () => save("d", "", "hang")) }
+    lines = printed(swapper, () => {
+      save("a", "", "quick")
+      save("b", "", "brief")
+      remove_file("mods/c.module")
+    })
+
+    expect lines.count(line => line.ends_with(": done")) == 3
+    expect lines.count(line => line == "session ann: resumed") == 1
+  })
+}
+
+test "the first build's groups go as they're ready, to games that come early or late"
+    with scenarios {
+  with_machine(() => {
+    save("boss", "", "hang")
+    save("music", "", "v1")
+    swapper = start_command("watch mods --compiler cc --listen 127.0.0.1:7340")
+    wait(each(10ms, 500ms, 5s))
+    expect start_game("ann").stdout().ends_with("resumed playtest 1\n  music runs \"v1\"\n")
+    expect swapper.stdout().contains(boss_is_compiling)
+  })
+}
+
+test "a failed compile is tried again after the edits, even one that's saved twice" with scenarios {
+  with_machine(() => {
+    save("boss", "", "hang")
+    _ = start_swapper("--jobs 1 --compile-timeout 5s")
+    wait(5s)
+    save("music", "", "slow 1")
+    wait(1s)
+    save("music", "", "slow 2")
+    wait(4s)
+    expect compiles() == ["boss", "music", "music", "boss"]
+  })
+}
+
+test "a save stops the compiles of the modules that import it, however indirectly" with scenarios {
+  with_machine(() => {
+    save("a", "import b", "slow")
+    save("b", "import c", "v1")
+    save("c", "import d", "v1")
+    save("d", "", "slow")
+    swapper = start_swapper()
+    _ = printed(swapper, () => save("c", "import d", "v1"))
+    expect compiles() == ["a", "b", "c", "d", "a"]
+  })
+}
+
+test "an edit behind a link is noticed while another module is compiling" with scenarios {
+  with_machine(() => {
+    write_file("mods/a.txt", "---\nv1")
+    make_link("a.txt", "mods/a.module")
+    save("boss", "", "hang")
+    _ = start_swapper()
+    ann = start_game("ann")
+    write_file("mods/a.txt", "---\nv2")
+    expect becomes_true(2s, () => ann.stdout().contains(`a runs "v2"`))
+  })
+}
+
 // The script of each module, each time that the game has resumed.
 fn resumed_with(game: HostProcess) -> List<List<Text>> {
   game.stdout().split_text("resumed ").list()[1..].map(shown => shown.lines()
@@ -946,7 +1014,7 @@ test "whatever is saved or compiling, a group arrives whole, within a second of 
     }
 
     for at, name in Name.all {
-      expect compiles().count(compiled => compiled == name.name) <= max_compiles[at]
+      expect 1 <= compiles().count(compiled => compiled == name.name) <= max_compiles[at]
     }
   })
 }

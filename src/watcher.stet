@@ -3,14 +3,15 @@ import file_watch { TreeWatch }
 import io
 import system
 import tasks
-import ./builder { Builder, Compiled, Source }
+import ./builder { Builder, Source }
 import ./builds { Snapshot }
 import ./compiler { Compiler }
-import ./reports { Reports }
+import ./pool { Compiles, Pool }
+import ./progress { Progress }
 
 const extension = ".module"
 
-// How often an idle watcher looks for changes that the system doesn't report.
+// How often the watcher looks for changes that the system doesn't report.
 const poll_interval = 1s
 
 // Each module, with its file's size and time. A link has those of the file behind it, if any.
@@ -20,8 +21,17 @@ pub data Watcher { folder: Path, compiler: Compiler, jobs: Int, settle: Duration
 
 // Passes each build to `publish`, until the task is canceled. It fails if it loses the folder.
 pub fn Watcher.run(self, publish: fn(take Snapshot)) {
+  with Compiles = Pool.new() {
+    tasks.cancel_when(
+      () => @follow_saves(publish),
+      () => pool.work(@jobs, name => @compiler.compile(@file_of(name))),
+    )
+  }
+}
+
+fn Watcher.follow_saves(self, publish: fn(take Snapshot)) {
   // A build only starts after a wait in which nothing was saved.
-  claim before Builder.set_sources(_, _) { last Watcher.wait_for_save returned false }
+  claim before Builder.set_sources(_, _) { last Watcher.wait_for_save returned none }
 
   // It has the modules that were listed before that wait, so one that it leaves out has been gone
   // for all of it.
@@ -31,13 +41,13 @@ pub fn Watcher.run(self, publish: fn(take Snapshot)) {
   }
 
   claim before Builder.set_sources(_, _) {
-    after Watcher.list_modules returned _ { Watcher.wait_for_save returned false }
+    after Watcher.list_modules returned _ { Watcher.wait_for_save returned none }
   }
 
-  // The compiler's answers are only used if no save was seen while it ran.
-  claim before Builder.record(_, _, _) { last Watcher.wait_for_save returned false }
+  // The compiler's answers are only used if no save is waiting to settle.
+  claim before Builder.record(_, _, _) { last Watcher.wait_for_save returned none }
 
-  // A build is only finished if the files, read again after its compiles, are still the same.
+  // A build is only published if the files, read again after its compiles, are still the same.
   claim before Builder.build(finished) {
     last Watcher.read_sources returned latest and finished.has_sources(latest)
   }
@@ -49,48 +59,71 @@ pub fn Watcher.run(self, publish: fn(take Snapshot)) {
   }
 
   claim before Builder.build(_) {
-    after Watcher.compile_all returned _ {
+    after Progress.collect returned _ {
       Watcher.list_modules returned _ and Watcher.read_sources returned _
     }
   }
 
   // The watch begins before the first read, so that no save can fall between the two.
-  var watch = file_watch.watch_tree_filtered(@folder, [], is_ignored), builder = Builder.new()
+  var watch = file_watch.watch_tree_filtered(@folder, [], is_ignored), progress = Progress.new()
   original = io.stat(@folder) else fail io.error(@folder, :missing)
-  var known = Set<Text>()
+  var listed = Listing(), saved = List<Text>()
   loop {
+    earlier = replace(edit listed, @list_modules(original))
+    progress.note_files(listed.keys())
+    progress.discard(saved + differences(earlier, listed))
+
     // Saving may take several steps, or several files. Those make one build. The first build waits
     // too, since a save may be under way as we start.
-    listed = @list_modules(original)
-    known.extend(listed.keys())
-    if tasks.limit_waits(@settle, () => @wait_for_save(edit watch)) { continue }
+    if @wait_for_save(edit watch, () => { _ = tasks.sleep(@settle) }) is some(names) {
+      saved = names
+      continue
+    }
 
     files = @read_sources(listed)
-    builder.set_sources(files)
-    pending = builder.pending()
-    var results = List<Compiled>()
-    was_saved = tasks.cancel_when_with(
-      edit results,
-      () => @wait_for_save(edit watch),
-      (edit compiled) => { compiled = @compile_all(pending) },
-    )
     if tasks.is_canceled() { return }
-
-    // After a newer save, the compiler may have read other declarations than we did, so none of its
-    // results can be trusted. Looking again catches a save that the watch hasn't reported.
-    if was_saved or @list_modules(original) != listed or @read_sources(listed) != files {
-      Reports.add("build: starting again, after a newer save")
-    } else {
-      for at, result in take results { builder.record(pending[at], result) }
-      report_build(builder, pending)
-      publish(Snapshot { build: builder.build(), known: copy known })
-      if not @wait_for_change(edit watch, original, listed) { return }
-    }
+    progress.start(files)
+    saved = @follow_compiles(edit watch, edit progress, original, listed, publish) else return
   }
 }
 
-fn Watcher.compile_all(self, names: [Text]) -> List<Compiled> {
-  tasks.map(names, max_tasks: @jobs, name => @compiler.compile(@file_of(name)))
+// Publishes builds as the compiles end, and returns the modules of the next save. Returns none if
+// the task is canceled first.
+fn Watcher.follow_compiles(
+  self,
+  edit watch: TreeWatch,
+  edit progress: Progress,
+  original: io.Stat,
+  listed: Listing,
+  publish: fn(take Snapshot),
+) -> List<Text>? {
+  var next_poll = Clock.monotonic() + poll_interval, due = progress.collect(Clock.monotonic())
+  loop {
+    timeout = min(due else next_poll, next_poll) - Clock.monotonic()
+    if @wait_for_save(edit watch, () => pool.wait_for_answers(timeout)) is some(saved) {
+      return saved
+    }
+
+    if tasks.is_canceled() { return none }
+
+    now = Clock.monotonic()
+    due = progress.collect(now)
+    is_due = due is some(time) and time <= now
+    if not is_due and now < next_poll { continue }
+
+    // Looking again catches a save that the watch hasn't reported, such as one to the file behind a
+    // link. After one, the compiler may have read other declarations than we did.
+    changed = differences(listed, @list_modules(original))
+    if not changed.is_empty() { return changed }
+    next_poll = now + poll_interval
+    if not is_due { continue }
+
+    edited = progress.builder.edited_in(@read_sources(listed))
+    if tasks.is_canceled() { return none }
+    if not edited.is_empty() { return edited }
+    publish(progress.advance(now))
+    due = progress.collect(Clock.monotonic())
+  }
 }
 
 // Subfolders aren't watched. Editors keep their locks and drafts in hidden files.
@@ -98,27 +131,16 @@ fn is_ignored(name: [u8], is_folder: Bool) -> Bool {
   is_folder or name.starts_with(".") or not name.ends_with(extension)
 }
 
-// Returns false if the task is canceled or runs out of time first.
-fn Watcher.wait_for_save(self, edit watch: TreeWatch) -> Bool {
-  changes = watch.next_skipping(is_ignored) else return false
+// Returns the modules that were saved, or none if `stop` returns or the task is canceled first.
+fn Watcher.wait_for_save(self, edit watch: TreeWatch, stop: concurrent fn()) -> List<Text>? {
+  changes = try tasks.cancel_when(() => watch.next_skipping(is_ignored), stop)
   if changes.any(change => change.kind is :watch_ended) { fail io.error(@folder, :missing) }
-  true
+  changes.map(change => copy change.name.utf8_lossy().trim_suffix(extension))
 }
 
-// Waits for a save, or for a change that the watch misses, such as one to the file behind a link.
-// Returns false if the task is canceled first.
-fn Watcher.wait_for_change(
-  self,
-  edit watch: TreeWatch,
-  original: io.Stat,
-  listed: Listing,
-) -> Bool {
-  while not tasks.limit_waits(poll_interval, () => @wait_for_save(edit watch)) {
-    if tasks.is_canceled() { return false }
-    if @list_modules(original) != listed { break }
-  }
-
-  true
+// The modules whose files have come, gone or changed.
+fn differences(before: Listing, after: Listing) -> List<Text> {
+  (before.keys() + after.keys()).filter(name => before.get(name) != after.get(name))
 }
 
 // Fails unless the path still leads to the `original` folder, which is the one that's watched.
@@ -151,11 +173,3 @@ fn Watcher.read_sources(self, listed: Listing) -> Map<Text, Source> {
 }
 
 fn Watcher.file_of(self, name: Str) -> Path { "{@folder}/{name}{extension}" }
-
-fn report_build(builder: Builder, attempted: [Text]) {
-  failures = Map.of_pairs(builder.failures())
-  compiled = attempted.filter(name => not failures.has(name))
-  if not compiled.is_empty() { Reports.add("build: compiled {compiled.join(", ")}") }
-  for name, reason in failures { Reports.add("build: {name} failed: {reason}") }
-  if compiled.is_empty() and failures.is_empty() { Reports.add("build: nothing to compile") }
-}

@@ -66,10 +66,18 @@ class Game:
         raise TimeoutError(f"{self.name} wasn't updated")
 
 
-def expect_pause(title, games, actions):
+def take_first_load(game):
+    """Groups go as they're ready, so this may take several pauses."""
+    actions = []
+    while len(game.code) < RING + ALONE:
+        actions += game.take_one_pause()
+    return actions
+
+
+def expect_pause(title, games, actions, take=Game.take_one_pause):
     start = time.monotonic()
     with ThreadPoolExecutor(len(games)) as pool:
-        assert list(pool.map(Game.take_one_pause, games)) == [actions] * len(games), title
+        assert list(pool.map(take, games)) == [actions] * len(games), title
     print(f"{title}: {time.monotonic() - start:.1f} s")
 
 
@@ -89,7 +97,7 @@ try:
     games = [Game(f"game{n}") for n in range(SESSIONS)]
     for game in games:
         game.connect()
-    expect_pause("the first load", games, ["swap"] * (ALONE + 1))
+    expect_pause("the first load", games, ["swap"] * (ALONE + 1), take_first_load)
 
     for n, game in enumerate(games):
         game.state["ring7"] = {"hp": str(n), "diary": diary(game)}

@@ -3,6 +3,7 @@ import codec
 import graph
 import sha256
 import ./builds { Build, Declaration, Entry, Module }
+import ./groups { Imports }
 import ./sources { Header }
 
 // What reading one module's file gave.
@@ -139,6 +140,10 @@ fn read_header(name: Text, source: Source) -> Header {
 // The modules that are waiting for the compiler.
 pub fn Builder.pending(self) -> List<Text> {
   @units.filter_map((name, unit) => if unit.result is none { copy name } else { none })
+}
+
+pub fn Builder.pending_imports(self) -> Imports {
+  Map.of(@pending(), name => (copy name, copy @units[name].header.imports))
 }
 
 // Whether a pending module is only being tried again.

@@ -1,5 +1,6 @@
 // What the compiler made of the folder's modules.
 import json { Json }
+import ./groups { Imports }
 import ./states { Fields }
 
 // All that a session remembers about a module that it has loaded. `version` is a hash of the code.
@@ -21,6 +22,24 @@ pub data Snapshot { build: Build, known: Set<Text> }
 // catching up would unload them all.
 pub fn Snapshot.recognizes(self, modules: [Text]) -> Bool {
   modules.is_empty() or modules.any(name => @known.has(name))
+}
+
+// Marks these modules as compiling. They keep their earlier imports too, since the other entries
+// are still from before the save, and mustn't be let out of their groups.
+pub fn Snapshot.hold_back(edit self, pending: Imports) {
+  claim every name: Text {
+    @build.has(name) == ((old @build).has(name) or pending.has(name))
+  }
+
+  claim every name, entry in @build {
+    if pending.has(name) { entry is :compiling(_) } else { identical(entry, (old @build)[name]) }
+  }
+
+  for name, imports in pending {
+    var all = copy imports
+    if @build.get(name) is some(earlier) { all.extend(earlier.imports()) }
+    @build[name] = :compiling(all)
+  }
 }
 
 pub fn Entry.imports(self) -> [Text] {

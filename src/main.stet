@@ -59,7 +59,10 @@ fn watch(folder: Path, options: Watch) {
       "watching {folder.display()}, and listening on {options.listen.line_with_port(port)}"
     )
     _ = tasks.all(
-      () => watcher.run(snapshot => Builds.publish(Frozen.of(snapshot))),
+      () => watcher.run(
+        pending => Builds.hold_back(pending),
+        snapshot => Builds.publish(Frozen.of(snapshot)),
+      ),
       () => sessions.serve(listener, options.reply_timeout),
       reports.keep_printing,
     ) catch e {

@@ -910,6 +910,30 @@ test "a save whose compiles all end within half a second takes one pause" with s
   })
 }
 
+test "a module holds back its group from the moment that it's waiting for the compiler"
+    with scenarios {
+  with_machine(() => {
+    for name in ["boss", "lib"] { save(name, "", "v1") }
+    swapper = start_swapper()
+    save("boss", "import lib", "slow")
+    wait(200ms)
+    loaded = samples.loaded_of(if each(true, false) { ["boss; v0"] } else { ["lib; v0"] })
+    expect greet("ann", loaded).is_empty()
+    expect swapper.stdout().ends_with("boss, lib left alone, because boss is still compiling\n")
+  })
+}
+
+test "a session isn't up to date while a new module is compiling" with scenarios {
+  with_machine(() => {
+    swapper = start_swapper()
+    save("boss", "", "slow")
+    wait(200ms)
+    expect greet("ann").is_empty()
+    expect swapper.stdout().contains(boss_is_compiling)
+    expect not swapper.stdout().contains("up to date")
+  })
+}
+
 test "the first build's groups go as they're ready, to games that come early or late"
     with scenarios {
   with_machine(() => {

@@ -3,13 +3,14 @@
 import net
 import tasks
 import ./builds { Build, Snapshot }
+import ./groups { Imports }
 import ./links { Link, Lost, NotUnicode }
 import ./patches { ConversionFailed }
 import ./plans { Loaded, Step }
 import ./protocol { Rejection, ping_interval }
 import ./reports { Reports }
 
-pub shared port Builds = Latest { publish, number, snapshot }
+pub shared port Builds = Latest { publish, hold_back, number, snapshot }
 
 // Builds are numbered from 1, so `count` is 0 until the first is ready.
 pub type Latest { count: Int, newest: Frozen<Snapshot>? }
@@ -22,6 +23,11 @@ pub fn Latest.publish(edit self, take snapshot: Frozen<Snapshot>) {
   @count += 1
   @newest = snapshot
   published.wake_all()
+}
+
+// This wakes no session, so a quick save isn't reported until its compiles have ended.
+pub fn Latest.hold_back(edit self, pending: Imports) {
+  if edit @newest is some(newest) { newest.edit_value(snapshot => snapshot.hold_back(pending)) }
 }
 
 pub fn Latest.number(self) -> Int { @count }

@@ -6,6 +6,7 @@ import tasks
 import ./builder { Builder, Source }
 import ./builds { Snapshot }
 import ./compiler { Compiler }
+import ./groups { Imports }
 import ./pool { Compiles, Pool }
 import ./progress { Progress }
 
@@ -19,17 +20,18 @@ type Listing = Map<Text, io.Stat?>
 
 pub data Watcher { folder: Path, compiler: Compiler, jobs: Int, settle: Duration }
 
-// Passes each build to `publish`, until the task is canceled. It fails if it loses the folder.
-pub fn Watcher.run(self, publish: fn(take Snapshot)) {
+// Passes each build to `publish`, until the task is canceled. Before that, `hold_back` is told
+// which modules a save has left waiting for the compiler. It fails if it loses the folder.
+pub fn Watcher.run(self, hold_back: fn(Imports), publish: fn(take Snapshot)) {
   with Compiles = Pool.new() {
     tasks.cancel_when(
-      () => @follow_saves(publish),
+      () => @follow_saves(hold_back, publish),
       () => pool.work(@jobs, name => @compiler.compile(@file_of(name))),
     )
   }
 }
 
-fn Watcher.follow_saves(self, publish: fn(take Snapshot)) {
+fn Watcher.follow_saves(self, hold_back: fn(Imports), publish: fn(take Snapshot)) {
   // A build only starts after a wait in which nothing was saved.
   claim before Builder.set_sources(_, _) { last Watcher.wait_for_save returned none }
 
@@ -83,6 +85,7 @@ fn Watcher.follow_saves(self, publish: fn(take Snapshot)) {
     files = @read_sources(listed)
     if tasks.is_canceled() { return }
     progress.start(files)
+    hold_back(progress.builder.pending_imports())
     saved = @follow_compiles(edit watch, edit progress, original, listed, publish) else return
   }
 }

@@ -16,7 +16,8 @@ pub type Entry = compiled(Module) | broken(imports: List<Text>) | compiling(impo
 pub type Build = Map<Text, Entry>
 
 // What sessions go by. `known` has every module that has had a file since the swapper started.
-pub data Snapshot { build: Build, known: Set<Text> }
+// One save may give several snapshots, as its compiles end, and they have the same `save_number`.
+pub data Snapshot { build: Build, known: Set<Text>, save_number: Int }
 
 // Whether this can be the folder of a session that connected with these modules loaded. If not,
 // catching up would unload them all.

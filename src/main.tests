@@ -934,6 +934,28 @@ test "a session isn't up to date while a new module is compiling" with scenarios
   })
 }
 
+test "a save's later builds don't repeat its reports, or pause a game again for what has failed"
+    with scenarios {
+  with_machine(() => {
+    save("a", "state x: float = 0", "v1")
+    swapper = start_swapper()
+    ann = start_game("ann")
+    expect enter(ann, "set a.x 2.5") == "ok"
+    lines = printed(swapper, () => {
+      save("a", "state x: int = 0", "v2")
+      save("b", "oops", "v1")
+      save("boss", "", "hang")
+      save("c", "import b", "slow")
+      wait(4s)
+    })
+
+    expect lines.has(boss_is_compiling) and lines.has("build: compiled c")
+    expect lines.any(line => line.contains("state conversion of a: failed"))
+    expect lines.count(line => line == "session ann: resumed") == 1
+    expect Set.of(lines).size == lines.size
+  })
+}
+
 test "the first build's groups go as they're ready, to games that come early or late"
     with scenarios {
   with_machine(() => {

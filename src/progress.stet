@@ -10,6 +10,7 @@ pub type Progress {
   pub readonly builder: Builder = Builder.new(),
   batches: Batches = Batches.new(),
   known: Set<Text> = Set(),
+  save_number: Int = 0,
   reported_failures: Set<Text> = Set(),  // since the last save
 }
 
@@ -33,6 +34,7 @@ pub fn Progress.discard(edit self, saved: [Text]) {
 pub fn Progress.start(edit self, files: Map<Text, Source>) {
   @discard(@builder.edited_in(files))
   @builder.set_sources(files)
+  @save_number += 1
   @reported_failures.clear()
 
   names = @builder.pending().filter(name => not @batches.has(name))
@@ -55,7 +57,7 @@ pub fn Progress.advance(edit self, now: MonotonicTime) -> Snapshot {
   answered = @builder.pending().filter(name => ready.has(name))
   for name in answered { @builder.record(name, ready[name]) }
   @report(answered)
-  Snapshot { build: @builder.build(), known: @known }
+  Snapshot { build: @builder.build(), known: @known, save_number: @save_number }
 }
 
 fn Progress.report(edit self, answered: [Text]) {

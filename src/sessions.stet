@@ -57,7 +57,8 @@ fn attend(edit link: Link) {
   follow_builds(edit link, name) catch e { report(name, "disconnected, because {e.reason}") }
 }
 
-// Each build is tried once, so a step that fails doesn't pause the game over and over.
+// A step asks for one pause after each save, so one that fails doesn't pause the game over and
+// over.
 fn follow_builds(edit link: Link, name: Str) {
   // The game's state and code are only touched once it has said that it's paused.
   claim before use_pause(_, _, _) { last Link.wait_for_pause returned true }
@@ -91,7 +92,10 @@ fn follow_builds(edit link: Link, name: Str) {
   }
 
   arrived_with = link.loaded.keys()
-  var seen = 0, is_pause_requested = false, next_ping = Clock.monotonic() + ping_interval
+  var told = Told {}
+  var seen = 0
+  var is_pause_requested = false
+  var next_ping = Clock.monotonic() + ping_interval
   while not tasks.is_canceled() {
     if Clock.monotonic() >= next_ping {
       link.ping()
@@ -108,11 +112,9 @@ fn follow_builds(edit link: Link, name: Str) {
     var has_work = false
     if Builds.number() != seen and Builds.snapshot() is some(snapshot) {
       seen = Builds.number()
-      if snapshot.recognizes(arrived_with) {
-        has_work = announce(name, link.loaded, snapshot.build)
-      } else {
-        report(name, "left alone, because none of its modules is in this folder")
-      }
+      news = told.keep_new(outlook(link.loaded, snapshot, arrived_with), snapshot.save_number)
+      for notice in news { report(name, notice.text) }
+      has_work = news.any(notice => notice.needs_pause)
     }
 
     if is_paused {
@@ -127,21 +129,33 @@ fn follow_builds(edit link: Link, name: Str) {
   fail links.stopping()
 }
 
-// Reports the plan, and returns whether any of it can be carried out.
-fn announce(name: Str, loaded: Loaded, build: Build) -> Bool {
-  steps = plans.plan(loaded, build)
-  if steps.is_empty() { report(name, "up to date") }
-  for step in steps {
-    if step.unready.is_empty() {
-      report(name, "{title(step, loaded, build)}: waiting for a safe pause")
-    } else {
-      for reason in reasons_to_wait(step, build) {
-        report(name, "{step.changed.join(", ")} left alone, because {reason}")
-      }
-    }
+// One line of the report on a session's plan.
+data Notice { text: Text, needs_pause: Bool = false }
+
+// The notices of the last snapshot that a session saw.
+type Told { save_number: Int = 0, texts: Set<Text> = Set() }
+
+// Leaves out the notices that the same save has already given.
+fn Told.keep_new(edit self, notices: [Notice], save_number: Int) -> List<Notice> {
+  news = notices.filter(notice => save_number != @save_number or not @texts.has(notice.text))
+  self = Told { save_number, texts: Set.of(notices.map(notice => copy notice.text)) }
+  news
+}
+
+fn outlook(loaded: Loaded, snapshot: Snapshot, arrived_with: [Text]) -> List<Notice> {
+  if not snapshot.recognizes(arrived_with) {
+    return [Notice { text: "left alone, because none of its modules is in this folder" }]
   }
 
-  steps.any(step => step.unready.is_empty())
+  build = snapshot.build
+  steps = plans.plan(loaded, build)
+  if steps.is_empty() { return [Notice { text: "up to date" }] }
+  steps.flat_map(step => if step.unready.is_empty() {
+    [Notice { text: "{title(step, loaded, build)}: waiting for a safe pause", needs_pause: true }]
+  } else {
+    reasons_to_wait(step, build)
+      .map(reason => Notice { text: "{step.changed.join(", ")} left alone, because {reason}" })
+  })
 }
 
 fn reasons_to_wait(step: Step, build: Build) -> List<Text> {

@@ -2,6 +2,7 @@
 import file_details
 import io
 import json
+import system
 import tasks
 import unix
 import ./model { FieldType, File, Folder, Name, Playtest, Typo }
@@ -151,6 +152,58 @@ test "each save starts the --settle wait again, so files that are saved together
 
     expect lines.last() == "build: compiled a, b, c, d"
     expect lines.size == if is_compiling { 2 } else { 1 }
+  })
+}
+
+table Touch       | is_save: Bool {
+  open_to_read    | false
+  open_to_write   | false
+  write_same_text | true
+  write_new_text  | true
+  set_time        | true
+}
+
+type Touches = List<(Name, Touch)> where it.size <= 8
+
+fn touch(name: Name, how: Touch, number: Int) {
+  path: Path = "mods/{name.name}.module"
+  main_host()
+    .run_function(
+      () => {
+        match how {
+          :open_to_read => _ = io.open(path)
+          :open_to_write => _ = io.open_to_write(path)
+          :write_same_text => io.open_to_write(path).write_at(0, io.read(path))
+          :write_new_text => io.open_to_write(path).add(" {number}")
+          :set_time => {
+            time = system.FileTime.from_seconds(number)
+            file_details.set_times(path, time, time)
+          }
+        }
+      } catch e {
+        panic("{e}")
+      }
+    )
+}
+
+test "whatever is done to a file, it's a save only if it's written or its time changes" (
+  touches: Touches,
+) with scenarios {
+  with_machine(() => {
+    // Every save tries b again, and one of c starts its compile again.
+    for (name, script) in [("a", "v1"), ("b", "error 1"), ("c", "hang 1")] {
+      save(name, "", script)
+    }
+
+    _ = start_swapper()
+    for number, (name, how) in touches {
+      before = compiles().size
+      touch(name, how, number)
+      wait(1s)
+      started = compiles()[before..]
+      expect started.has("b") == how.is_save
+      expect started.has("c") == (how.is_save and name is :c)
+    }
   })
 }
 

@@ -24,6 +24,7 @@
 - Names of modules, fields and types have only ASCII letters, digits, `_` and `-`.
 - A file with no `---` is a failed module, so one that's half written can't drop anyone's fields.
 - A module with a mistake in its declarations stays in the group of each `import` line that can be read.
+- Opening a file without changing its contents or its time isn't a save. Writing the same text again is, and so is changing its mode.
 - A build, even the first, starts once the folder has been quiet for `--settle`, and starts again if anything is saved meanwhile. A file that's missing for longer than that counts as deleted.
 - An edit recompiles its module and all that import it, directly or not. After changing the compiler, or any other file that it reads, restart the swapper.
 - What a successful compile prints on standard error isn't shown.

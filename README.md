@@ -33,7 +33,7 @@ A module is a file NAME.module, with its declarations above a line of `---` and 
     ---
     jump 2
 
-The built-in types are `int`, `float`, `bool` and `text`. Any other name is one of the game's own types. The compiler is run as `PROGRAM FILE`, and has to print the module's code and exit with 0. It mustn't open a module's file for writing, which counts as a save, or leave a process running that holds its output open.
+The built-in types are `int`, `float`, `bool` and `text`. Any other name is one of the game's own types. The compiler is run as `PROGRAM FILE`, and has to print the module's code and exit with 0. It mustn't write to a module's file, which counts as a save, or leave a process running that holds its output open.
 
 | If an edit | It's a |
 |-|-|

@@ -88,6 +88,10 @@ pub fn Builder.set_sources(edit self, files: Map<Text, Source>) {
   @units = units
 }
 
+pub fn Builder.has_source(self, name: Text, source: Source) -> Bool {
+  @units.get(name) is some(unit) and unit.source == source
+}
+
 // The modules that these files add, remove or change.
 pub fn Builder.edited_in(self, files: Map<Text, Source>) -> List<Text> {
   claim every name: Text {

@@ -207,6 +207,19 @@ test "whatever is done to a file, it's a save only if it's written or its time c
   })
 }
 
+test "opening a file for writing doesn't start the --settle wait again" with scenarios {
+  with_machine(() => {
+    save("a", "", "v1")
+    swapper = start_swapper("--settle 1500ms")
+    for number in 0..10 {
+      touch(:a, :open_to_write, number)
+      wait(100ms)
+    }
+
+    expect swapper.stdout().ends_with("build: compiled a\n")
+  })
+}
+
 test "modules are compiled several at a time" with scenarios {
   with_machine(() => {
     for name in ["a", "b", "c", "d"] { save(name, "", "slow") }

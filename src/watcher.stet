@@ -77,7 +77,13 @@ fn Watcher.follow_saves(self, hold_back: fn(Imports), publish: fn(take Snapshot)
 
     // Saving may take several steps, or several files. Those make one build. The first build waits
     // too, since a save may be under way as we start.
-    if @wait_for_save(edit watch, () => { _ = tasks.sleep(@settle) }) is some(names) {
+    quiet_at = Clock.monotonic() + @settle
+    next_save = @wait_for_save(
+      edit watch,
+      name => not @is_as_listed(name, listed),
+      () => { _ = tasks.sleep(quiet_at - Clock.monotonic()) },
+    )
+    if next_save is some(names) {
       saved = names
       continue
     }
@@ -102,11 +108,14 @@ fn Watcher.follow_compiles(
 ) -> List<Text>? {
   var next_poll = Clock.monotonic() + poll_interval, due = progress.collect(Clock.monotonic())
   loop {
-    timeout = min(due else next_poll, next_poll) - Clock.monotonic()
-    if @wait_for_save(edit watch, () => pool.wait_for_answers(timeout)) is some(saved) {
-      return saved
-    }
-
+    deadline = min(due else next_poll, next_poll)
+    saved = @wait_for_save(
+      edit watch,
+      name => not (@is_as_listed(name, listed)
+        and progress.builder.has_source(name, @source_of(name))),
+      () => pool.wait_for_answers(deadline - Clock.monotonic()),
+    )
+    if saved is not none { return saved }
     if tasks.is_canceled() { return none }
 
     now = Clock.monotonic()
@@ -135,10 +144,28 @@ fn is_ignored(name: [u8], is_folder: Bool) -> Bool {
 }
 
 // Returns the modules that were saved, or none if `stop` returns or the task is canceled first.
-fn Watcher.wait_for_save(self, edit watch: TreeWatch, stop: concurrent fn()) -> List<Text>? {
-  changes = try tasks.cancel_when(() => watch.next_skipping(is_ignored), stop)
-  if changes.any(change => change.kind is :watch_ended) { fail io.error(@folder, :missing) }
-  changes.map(change => copy change.name.utf8_lossy().trim_suffix(extension))
+// Closing a file that was open for writing is only a save if `has_changed` says so. It usually
+// follows a write that has been reported, but one through a memory map isn't.
+fn Watcher.wait_for_save(
+  self,
+  edit watch: TreeWatch,
+  has_changed: fn(Text) -> Bool,
+  stop: concurrent fn(),
+) -> List<Text>? {
+  var saved = List<Text>()
+  while saved.is_empty() {
+    for change in try tasks.cancel_when(() => watch.next_skipping(is_ignored), stop) {
+      if change.kind is :watch_ended { fail io.error(@folder, :missing) }
+      name = copy change.name.utf8_lossy().trim_suffix(extension)
+      if change.kind is not :closed_after_write or has_changed(name) { saved.push(name) }
+    }
+  }
+
+  saved
+}
+
+fn Watcher.is_as_listed(self, name: Text, listed: Listing) -> Bool {
+  listed.get(name) is some(stat) and stat == @stat_of(name)
 }
 
 // The modules whose files have come, gone or changed.
@@ -152,11 +179,7 @@ fn Watcher.list_modules(self, original: io.Stat) -> Listing {
   for entry in io.list(@folder) {
     if is_ignored(entry.name, entry.stat.kind is :folder) { continue }
     name = entry.name.trim_suffix(extension)
-    listing[name] = if entry.stat.kind is :link {
-      io.stat(@file_of(name)) catch _ { none }  // Reading it will say what's wrong.
-    } else {
-      entry.stat
-    }
+    listing[name] = if entry.stat.kind is :link { @stat_of(name) } else { entry.stat }
   }
 
   if io.stat(@folder) is some(now) and now.is_same_file(original) { return listing }
@@ -168,11 +191,16 @@ fn Watcher.read_sources(self, listed: Listing) -> Map<Text, Source> {
   claim every name: Text { result.has(name) == listed.has(name) }
 
   var files = Map<Text, Source>()
-  for name, _ in listed {
-    files[name] = Source.contents(io.read(@file_of(name))) catch e { Source.unreadable("{e}") }
-  }
-
+  for name, _ in listed { files[name] = @source_of(name) }
   files
+}
+
+fn Watcher.stat_of(self, name: Str) -> io.Stat? {
+  io.stat(@file_of(name)) catch _ { none }  // Reading it will say what's wrong.
+}
+
+fn Watcher.source_of(self, name: Str) -> Source {
+  Source.contents(io.read(@file_of(name))) catch e { Source.unreadable("{e}") }
 }
 
 fn Watcher.file_of(self, name: Str) -> Path { "{@folder}/{name}{extension}" }

@@ -28,3 +28,13 @@ test "$(grep -c '^build:' log)" = 1
 printf '# music\n---\nv2' > modules/music.module
 wait_for game 'music runs "v2"'
 test "$(wc -l < compiles)" = 2
+
+# Writes through a memory map aren't reported, and only the first need change the file's time.
+python3 - <<'END'
+import mmap, time
+with open("modules/music.module", "r+b") as file, mmap.mmap(file.fileno(), 0) as text:
+    text[-2:] = b"v3"
+    time.sleep(2)
+    text[-2:] = b"v4"
+END
+wait_for game 'music runs "v4"'

@@ -98,19 +98,34 @@ pub fn Builder.edited_in(self, files: Map<Text, Source>) -> List<Text> {
     result.has(name) == (@units.get(name)?.source != files.get(name))
   }
 
-  (files.keys() + @units.keys()).filter(name => @units.get(name)?.source != files.get(name))
+  files.keys().filter(name => not @has_source(name, files[name]))
+    + @units.keys().filter(name => not files.has(name))
 }
 
 // These modules, and all that import them, however indirectly.
 pub fn Builder.with_importers(self, names: [Text]) -> Set<Text> {
   claim every name in names { result.has(name) }
+  claim every name, unit in @units {
+    every target in unit.header.imports {
+      if result.has(target) { result.has(name) }
+    }
+  }
+
+  importers = @importers()
+  graph.reachable(names, name => importers.get(name) else [])
+}
+
+fn Builder.importers(self) -> Map<Text, List<Text>> {
+  claim every name, unit in @units {
+    every target in unit.header.imports { result.get(target) is some(all) and all.has(name) }
+  }
 
   var importers = Map<Text, List<Text>>()
   for name, unit in @units {
     for target in unit.header.imports { importers.get_or_insert(target, []).push(name) }
   }
 
-  graph.reachable(names, name => importers.get(name) else [])
+  importers
 }
 
 // A module with a mistake that we can see for ourselves isn't sent to the compiler.

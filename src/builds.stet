@@ -37,6 +37,14 @@ pub fn Snapshot.hold_back(edit self, pending: Imports) {
   }
 
   for name, imports in pending {
+    invariant every key, entry in @build {
+      if pending.has(key) and not _rest.has(key) {
+        entry is :compiling(_)
+      } else {
+        (old @build).get(key) is some(was) and identical(entry, was)
+      }
+    }
+
     var all = copy imports
     if @build.get(name) is some(earlier) { all.extend(earlier.imports()) }
     @build[name] = :compiling(all)

@@ -21,6 +21,10 @@ pub fn Progress.note_files(edit self, names: [Text]) { @known.extend(names) }
 
 // Stops or discards the compiles that may have read these modules' files as they were being saved.
 pub fn Progress.discard(edit self, saved: [Text]) {
+  // The pool stops just those, and no batch keeps an answer for one.
+  claim every name in @builder.with_importers(saved) { not @batches.has(name) }
+  claim any Compiles.stop(stopped) returned _ { stopped == @builder.with_importers(saved) }
+
   affected = @builder.with_importers(saved)
   if affected.any(name => @batches.has(name)) {
     Reports.add("build: starting again, after a newer save")

@@ -49,6 +49,13 @@ fn Watcher.follow_saves(self, hold_back: fn(Imports), publish: fn(take Snapshot)
   // The compiler's answers are only used if no save is waiting to settle.
   claim before Builder.record(_, _, _) { last Watcher.wait_for_save returned none }
 
+  // Each save that's seen has its compiles discarded before the watcher goes on.
+  claim before Watcher.list_modules(_, _) {
+    if last Watcher.wait_for_save returned some(names) {
+      last Progress.discard(_, discarded) returned _ and discarded == names
+    }
+  }
+
   // A build is only published if the files, read again after its compiles, are still the same.
   claim before Builder.build(finished) {
     last Watcher.read_sources returned latest and finished.has_sources(latest)
@@ -69,11 +76,11 @@ fn Watcher.follow_saves(self, hold_back: fn(Imports), publish: fn(take Snapshot)
   // The watch begins before the first read, so that no save can fall between the two.
   var watch = file_watch.watch_tree_filtered(@folder, [], is_ignored), progress = Progress.new()
   original = io.stat(@folder) else fail io.error(@folder, :missing)
-  var listed = Listing(), saved = List<Text>()
+  var listed = Listing()
   loop {
     earlier = replace(edit listed, @list_modules(original))
     progress.note_files(listed.keys())
-    progress.discard(saved + differences(earlier, listed))
+    progress.discard(differences(earlier, listed))
 
     // Saving may take several steps, or several files. Those make one build. The first build waits
     // too, since a save may be under way as we start.
@@ -83,8 +90,8 @@ fn Watcher.follow_saves(self, hold_back: fn(Imports), publish: fn(take Snapshot)
       name => not @is_as_listed(name, listed),
       () => { _ = tasks.sleep(quiet_at - Clock.monotonic()) },
     )
-    if next_save is some(names) {
-      saved = names
+    if next_save is some(saved) {
+      progress.discard(saved)
       continue
     }
 
@@ -93,6 +100,7 @@ fn Watcher.follow_saves(self, hold_back: fn(Imports), publish: fn(take Snapshot)
     progress.start(files)
     hold_back(progress.builder.pending_imports())
     saved = @follow_compiles(edit watch, edit progress, original, listed, publish) else return
+    progress.discard(saved)
   }
 }
 

@@ -1131,6 +1131,40 @@ test "whatever is saved or compiling, a group arrives whole, within a second of 
   })
 }
 
+type Change = write(imports: Name?, Script) | spoil(imports: Name?) | delete
+type Changes = List<(Name, Change, Ticks)> where it.size <= 10
+
+test "however imports change while compiles run, the last build is what the model makes of the folder" (
+  changes: Changes,
+  has_one_job: Bool,
+) with scenarios {
+  with_machine(() => {
+    _ = start_swapper(if has_one_job { "--jobs 1" } else { "" })
+    var folder = Folder()
+    for number, (name, change, ticks) in changes {
+      match change {
+        :write(imports, script) => folder[name] = File {
+          imports,
+          field: none,
+          script: "{script.name} {number}",
+        }
+        :spoil(imports) => folder[name] = File { imports, field: none, script: "error" }
+        :delete => if folder.swap_remove(name) is not none {
+          remove_file("mods/{name.name}.module")
+        }
+      }
+
+      if folder.get(name) is some(file) { save(name.name, file.declarations(), file.script) }
+      wait(300ms * ticks)
+    }
+
+    wait(11s)
+    var playtest = Playtest.new()
+    playtest.catch_up(folder)
+    expect enter(start_game("ann"), "show") == playtest.shown()
+  })
+}
+
 type Player = Int where 0 <= it < 2
 
 type Event =

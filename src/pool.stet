@@ -12,15 +12,13 @@ pub shared port Compiles = Pool {
   take_answers,
 }
 
-// `number` tells a module's compile from an earlier one that's still being stopped.
-pub data Job { name: Text, number: Int }
-
+// The last of `edits` or `retries` starts first. `running` says whether each compile is still
+// wanted, or is being stopped.
 pub type Pool {
-  edits: Deque<Text> = Deque(),
-  retries: Deque<Text> = Deque(),
+  edits: List<Text> = [],
+  retries: List<Text> = [],
   is_settling: Bool = false,
-  running: Map<Text, Int> = Map(),
-  started: Int = 0,
+  running: Map<Text, Bool> = Map(),
   answers: Map<Text, Compiled> = Map(),
 }
 
@@ -31,8 +29,8 @@ pub fn Pool.new() -> Pool { Pool {} }
 
 // These edits get the next free jobs, ahead of any backlog. Retries start last.
 pub fn Pool.add(edit self, edits: [Text], retries: [Text]) {
-  for _, name in reverse edits { @edits.push_front(name) }
-  for name in retries { @retries.push_back(name) }
+  @edits.append(edits.reversed())
+  @retries = retries.reversed() + @retries
   @is_settling = false
   changed.wake_all()
 }
@@ -41,7 +39,7 @@ pub fn Pool.add(edit self, edits: [Text], retries: [Text]) {
 // or it could take the job that one of these is about to need again.
 pub fn Pool.stop(edit self, names: Set<Text>) {
   claim every name: Text {
-    @running.get(name) == if names.has(name) { none } else { (old @running).get(name) }
+    @is_wanted(name) == ((old self).is_wanted(name) and not names.has(name))
   }
 
   claim every name: Text {
@@ -50,39 +48,47 @@ pub fn Pool.stop(edit self, names: Set<Text>) {
 
   @edits.retain(name => not names.has(name))
   @retries.retain(name => not names.has(name))
-  @running.retain((name, _) => not names.has(name))
+  for name, edit is_wanted in @running {
+    if names.has(name) { is_wanted = false }
+  }
+
   @answers.retain((name, _) => not names.has(name))
   @is_settling = true
   changed.wake_all()
 }
 
-pub fn Pool.start_next(edit self) -> Job? {
+pub fn Pool.start_next(edit self) -> Text? {
   // A retry never starts ahead of an edit.
-  claim if not (old @edits).is_empty() { result is some(job) and job.name == (old @edits)[0] }
+  claim if result is some(name) { (old @edits).is_empty() or (old @edits).has(name) }
 
-  name = try (@edits.pop_front() else if @is_settling { none } else { @retries.pop_front() })
-  @started += 1
-  @running[name] = @started
-  Job { name, number: @started }
+  // A module's compile waits for its last one to end, since the two might use the same files.
+  claim if result is some(name) { not (old @running).has(name) }
+
+  edit queue = if @edits.is_empty() and not @is_settling { @retries } else { @edits }
+  name = queue.remove(try queue.find_last_where(name => not @running.has(name)))
+  @running[name] = true
+  name
 }
 
-pub fn Pool.is_wanted(self, job: Job) -> Bool { @running.get(job.name) == job.number }
+pub fn Pool.is_wanted(self, name: Text) -> Bool { @running.get(name) == true }
 
-pub fn Pool.finish(edit self, job: Job, take compiled: Compiled) {
-  // An answer goes to its own module, and only if its compile hasn't been stopped.
-  claim every name: Text {
-    @answers.get(name)
-      == if name == job.name and (old @running).get(name) == job.number {
+pub fn Pool.finish(edit self, name: Text, take compiled: Compiled) {
+  // An answer is only kept if its compile hasn't been stopped.
+  claim every other: Text {
+    @answers.get(other)
+      == if other == name and (old self).is_wanted(name) {
         some(old compiled)
       } else {
-        (old @answers).get(name)
+        (old @answers).get(other)
       }
   }
 
-  if not @is_wanted(job) { return }
-  @running.swap_remove(job.name)
-  @answers[job.name] = compiled
-  answered.wake_all()
+  if @running.swap_remove(name) == true {
+    @answers[name] = compiled
+    answered.wake_all()
+  } else {
+    changed.wake_all()
+  }
 }
 
 pub fn Pool.has_answers(self) -> Bool { not @answers.is_empty() }
@@ -95,14 +101,14 @@ pub fn work(jobs: Int, compile: concurrent fn(Str) -> Compiled) {
   tasks.workers(
     max_tasks: jobs,
     () => changed.wait_for_item(() => Compiles.start_next()),
-    job => {
+    name => {
       compiled = tasks.cancel_when(
-        () => compile(job.name),
+        () => compile(name),
         () => {
-          _ = changed.wait_until(forever, () => not Compiles.is_wanted(job))
+          _ = changed.wait_until(forever, () => not Compiles.is_wanted(name))
         },
       )
-      Compiles.finish(job, compiled)
+      Compiles.finish(name, compiled)
     },
   )
 }

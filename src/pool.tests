@@ -1,6 +1,6 @@
 fn start_all(edit pool: Pool) -> List<Text> {
   var names = List<Text>()
-  while pool.start_next() is some(job) { names.push(job.name) }
+  while pool.start_next() is some(name) { names.push(name) }
   names
 }
 
@@ -20,16 +20,16 @@ test "while a save settles, the other edits still start, and retries don't" {
   expect start_all(edit pool) == ["a", "y"]
 }
 
-test "the answer of a compile that was stopped isn't taken for that of the next" {
+test "a compile that was stopped ends before its module's next, and its answer is dropped" {
   var pool = Pool.new()
   pool.add(["a"], [])
-  first = pool.start_next() else panic("a is waiting")
+  expect start_all(edit pool) == ["a"]
   pool.stop(Set.of(["a"]))
-  pool.add(["a"], [])
-  second = pool.start_next() else panic("a is waiting again")
-  pool.finish(first, :failed("it was stopped"))
-  expect not pool.has_answers() and pool.is_wanted(second)
-  pool.finish(second, :code("v2"))
+  pool.add(["a", "b"], ["x"])
+  expect start_all(edit pool) == ["b"]
+  pool.finish("a", :failed("it was stopped"))
+  expect not pool.has_answers() and start_all(edit pool) == ["a", "x"]
+  pool.finish("a", :code("v2"))
   expect pool.take_answers() == Map.of_pairs([("a", Compiled.code("v2"))])
 }
 

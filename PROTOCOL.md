@@ -35,6 +35,6 @@ A refusal is `{"type":"rejected","reason":"…"}`.
 - `action` is `swap`, `convert` or `restart`. All three are applied in the same way. After a `restart`, begin the playtest again when you resume, keeping the values of the state fields.
 
 ## When things go wrong
-- `hello`, `saved`, `applied` and `rejected` have to arrive within `--reply-timeout`. If one is late, unreadable, out of turn or over 256 MiB, the swapper ends any pause and closes the connection.
+- `hello`, `saved`, `applied` and `rejected` have to arrive within `--reply-timeout`. If one is late, unreadable (as when it isn't UTF-8), out of turn or over 256 MiB, the swapper ends any pause and closes the connection.
 - **If the connection closes, resume.** Then connect again. The swapper remembers nothing about a session, so it doesn't matter whether it heard your last answer.
 - If you hear nothing for 30 seconds, or only pings for 30 seconds of a pause, close the connection and do the same. Never resume by yourself and keep the connection, or a late patch could bring back old values.

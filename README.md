@@ -33,7 +33,7 @@ A module is a file NAME.module, with its declarations above a line of `---` and 
     ---
     jump 2
 
-The built-in types are `int`, `float`, `bool` and `text`. Any other name is one of the game's own types. The compiler is run as `PROGRAM FILE`, and has to print the module's code and exit with 0. It mustn't write to a module's file, which counts as a save, or leave a process running that holds its output open.
+The built-in types are `int`, `float`, `bool` and `text`. Any other name is one of the game's own types, so rejecting a mistyped one such as `flaot` is your compiler's job. If it doesn't, the edit is a restart and the field starts afresh. The compiler is run as `PROGRAM FILE`, and has to print the module's code and exit with 0. It mustn't write to a module's file, which counts as a save. If it leaves a process running that holds its output open, it fails at `--compile-timeout`.
 
 | If an edit | It's a |
 |-|-|
@@ -41,7 +41,9 @@ The built-in types are `int`, `float`, `bool` and `text`. Any other name is one 
 | adds or removes a field, or changes one built-in type to another | state conversion |
 | changes a field to or from one of the game's own types | restart |
 
-Modules that are joined by imports, in either direction, form a group. A group is updated as one, and its failure doesn't stop any other from being updated. But every group waits for the slowest compile, so one that hangs delays each save by `--compile-timeout`.
+Modules that are joined by imports, in either direction, form a group. A group is updated as one, and its failure doesn't stop any other from being updated.
+
+Nor does a slow compile. Once a group's compiles have ended and the folder has been quiet for `--settle`, its outcome goes to sessions within a second. A module that's still compiling only holds back its own group, and a save only stops the compiles of the modules that were saved and of those that import them. At most `--jobs` compilers run at once, so an edit may wait for a free one. A save whose compiles all end within half a second takes one pause.
 
 If a session connects with modules loaded, and none of them has had a file in the folder since this swapper started, it's left alone, in case that's the wrong folder. It stays connected, and catches up once one of them has a file. This can't spot every wrong folder: one shared name is enough to pass, and the session's other modules are then unloaded.
 
@@ -49,18 +51,20 @@ Games don't sign in, so anyone who can reach the address can fetch your compiled
 
 ## What's proved
 **Builds**
-- A build has a module for every file that was read, even one that failed, and no others. Each has the imports and fields that were parsed from its file, and one whose declarations can't be parsed has failed, but keeps the imports that could be.
+- A build has a module for every file that was read, even one that failed or is still compiling, and no others. Each has the imports and fields that were parsed from its file, and one whose declarations can't be parsed has failed, but keeps the imports that could be.
 - Only what a compiler printed before exiting with 0 is taken for code, and code is only reused for a file that hasn't changed.
 - At most 256 MiB of each of a compiler's streams is read, and 64 KiB of its message is kept.
-- A build only starts after a wait in which no save was seen. It's only finished if none was seen during its compiles, and the files, listed and read again afterward, are still the same. So a module is only left out if its file was missing both before that wait and after the compiles.
+- A build only starts after a wait in which no save was seen. It's only published if the files, listed and read again after the compiles that it has, are still the same. So a module is only left out if its file was missing both before that wait and afterward.
+- Each save that the watcher is told of stops the compiles of its modules and of all that import them, directly or not, and drops their answers that aren't in a build yet. A stopped compile's answer is never kept.
+- A compile that's queued as a retry never starts while an edit's is waiting.
 
 **What a session has loaded**
 - The swapper's record of it starts as what the game says in `hello`. It takes in a patch exactly when the game answers `applied`, and nothing else changes it. Each patch is worked out for the record as it then stands.
 
 **Patches**
 - A patch has every out-of-date module of a group, and no import leads into or out of that group, in the old code or the new. A plan leaves out no module that's out of date.
-- However a pause ends, the record never has a module changed while one that it imports, or that imports it, is left out of date. If no module in the build has failed and nothing fails during the pause, the record ends as the build, however old it was.
-- No patch is sent for a group in which a module has failed, or whose conversion has failed.
+- However a pause ends, the record never has a module changed while one that it imports, or that imports it, is left out of date. If every module in the build has compiled and nothing fails during the pause, the record ends as the build, however old it was.
+- No patch is sent for a group in which a module has failed or is still compiling, or whose conversion has failed.
 - For a field whose name and type are unchanged, a patch either leaves its module's state alone or has exactly the value that was just read from the game. It only leaves the state alone if all of the module's fields have the same names and types.
 - A patch is a restart exactly when one of its fields changes to or from one of the game's own types.
 - A message that this program writes reads back as the same message.
@@ -74,14 +78,16 @@ Games don't sign in, so anyone who can reach the address can fetch your compiled
 A conversion never rounds a number. Each converted value is compared with what the game wrote, digit for digit, and the conversion fails if they're different numbers. It's proved that no patch has a converted value that didn't pass this check. The check itself is only tested, and so is the fact that a number which fits is accepted.
 
 ## What's only tested
-- Noticing saves, reading the folder and parsing declarations, and that each compile's answer goes to its own module.
+- Noticing saves and telling them from a file that was only opened, reading the folder and parsing declarations, and that each compile's answer goes to its own module.
 - That the wait before a build lasts for `--settle`, and that an edit recompiles the modules that import it.
+- When outcomes go to sessions, that a quick save takes one pause, that a save leaves other modules' compiles running, which compiles count as retries, that a module never has two at once, and the `--jobs` limit.
+- That a module holds back its group from the moment that it's waiting for the compiler.
 - That a game is asked to pause when there's work, that its pause is used for the newest build, and that a group is no larger than it has to be.
 - That one group's failure doesn't stop another, and that one session doesn't hold up another.
 - That a saved value is read exactly as the game wrote it, or else its conversion fails.
 - Sending and receiving lines, what the reports say, and the other reports.
 
-The tests run the whole program against a plain model (src/model.tests) and with simulated network faults. Scripts run the built one with 2,000 modules and 20 sessions, with games that stall or flood it, and with a compiler that floods it.
+The tests run the whole program against a plain model (src/model.tests) and with simulated network faults. Scripts run the built one with 2,000 modules and 20 sessions, with games that stall or flood it, and with compilers that flood it, hang, or open their input for writing.
 
 Two things are taken on trust. A real game has to keep its own half of PROTOCOL.md. And the compiler reads each file for itself, so an edit that's made and undone during a compile is only noticed if the system reports it or the file's time has changed.
 
@@ -89,7 +95,8 @@ Two things are taken on trust. A real game has to keep its own half of PROTOCOL.
 | In src/ | What it has |
 |-|-|
 | sources, values, states | Declarations, and converting values and state |
-| builds, builder, compiler, watcher | From a saved file to a build |
+| watcher, builder, builds | From a saved file to a build |
+| progress, pool, compiler, batches | Running compiles, and deciding when their answers go to sessions |
 | groups, plans, patches | From a build to what one session is sent |
 | protocol, links, sessions, reports | Talking to games, and to you |
 | game, play | The stand-in game |

@@ -13,16 +13,20 @@ None.
 7. I'm told every outcome.
 8. A swapper that has never seen any of my session's modules doesn't change my session. This comes before rule 5.
 9. While a job is free, another group's compile doesn't hold up my edit.
+10. With `--protect`, no edit loses one of my values unless a `drop` line names it. This comes before rule 5.
+11. While a `carry` line applies, its source is only removed by the patch that fills the new field.
+12. Neither `carry` nor `drop` changes a field whose name and type are unchanged.
 
 ## Other rules
-- A group is the modules that are joined by imports in either direction, in the files or in what a session has loaded.
+- A group is the modules that are joined by imports in either direction, in the files or in what a session has loaded, or by a `carry` line that applies to that session. A line joins them even if an earlier line wins its field, or it's a `*` that finds no field to fill.
 - A failed compile or conversion leaves its whole group on the previous code, and other groups go ahead.
-- Only a field whose type changes to or from one of the game's own types forces a restart. It happens at the next safe pause, nobody is asked first, and unchanged fields keep their values through it.
-- Deleting a module's file makes sessions unload the module and lose its state, and nobody is asked first. If another module still imports it, that one fails instead, and their group is left alone.
+- Only a field whose type changes to or from one of the game's own types, in place or through a `carry` line, forces a restart. It happens at the next safe pause, unless `--protect` holds it back, and unchanged fields keep their values through it.
+- Deleting a module's file makes sessions unload the module and lose the values that aren't carried, unless `--protect` holds it back. If another module still imports it, that one fails instead, and their group is left alone.
 - Only the folder's own `.module` files count. Hidden files and subfolders are ignored, and a link that leaves the folder is a failed module. An edit that the system doesn't report, such as one to the file behind a link, is seen within a second.
 - Names of modules, fields and types have only ASCII letters, digits, `_` and `-`.
 - A file with no `---` is a failed module, so one that's half written can't drop anyone's fields.
-- A module with a mistake in its declarations stays in the group of each `import` line that can be read.
+- A module with a mistake in its declarations stays in the group of each `import` line that can be read, and of each such `carry` line that applies. That includes a `carry` to a field that isn't declared, and one in a file whose name isn't allowed.
+- A `carry` line may come before its field's `state` line. One to a field that isn't declared is only reported if the declarations have no other mistake, since that may be the field's own line.
 - Opening a file without changing its contents or its time isn't a save. Writing the same text again is, and so is changing its mode.
 - A build, even the first, starts once the folder has been quiet for `--settle`, and no outcome goes to sessions until it's quiet. A file that's missing for longer than that counts as deleted.
 - A save's outcomes wait up to 0.7 seconds for the rest of its compiles. Later ones go within 0.7 seconds of their own, so a long build may take several pauses.
@@ -35,10 +39,14 @@ None.
 - A save doesn't repeat a line of a session's plan as its compiles end. A group that has both a failed module and a waiting one gets a line for each reason.
 - A conversion never rounds a number: 2.0 becomes an int and 2.5 doesn't. false and true are 0 and 1. Text is read as a value of the new type would be. Every written digit counts, so the float 2.00000000000000000001 doesn't become an int, text with more digits than a 64-bit float holds doesn't become a float, and a whole number only goes between int and float if both hold it exactly.
 - A game's ints and floats are taken to have 64 bits, and a float to stand for its shortest digits. A conversion fails when in doubt, so the float 4.611686018427388e18 doesn't become an int, since it may stand for either of two. The text 18446744073709552000 becomes a float, as 0.1 does, but text that's also an int has to be held exactly, which 33248859515096130 isn't.
-- A renamed field or module is a removed one and a new one, so it starts from its initial values. Changing an initial value doesn't affect a session that has the field.
+- Without a `carry` line, a renamed field or module is a removed one and a new one, so it starts from its initial values. Changing an initial value doesn't affect a session that has the field.
+- The first `carry` line that applies wins even if its value can't be carried or converted. A `*` line is passed over for a field that its source doesn't have. A session has a field if it has that name, of any type.
+- When a carried value can't be converted or wasn't saved, the report names its source.
+- A value counts as lost even if it was still the initial one. Lost fields are sorted by the bytes of `module.field`. An update that's interrupted has no `done`, and so no report of what it lost.
+- A `drop` line doesn't count while its module is waiting for the compiler, or has failed. It does count if the module has compiled and is being held back.
 - If a game doesn't save a field that's needed, the conversion fails. So it does if any value that the game saves for it has half of a surrogate pair, as when a string is cut inside an emoji. An initial value can't have one either.
-- Loading a new module is a code swap. Removing one is a state conversion if it had fields.
-- A module has had a file in the folder if the swapper ever listed one for it, however briefly, and whether or not it compiled. A session is judged by the modules that it had when it connected.
+- Loading a new module is a code swap, unless a `carry` line fills one of its fields. Removing one is a state conversion if it had fields.
+- A module has had a file in the folder if the swapper ever listed one for it, however briefly, and whether or not it compiled. Being named in a `carry` or `drop` line doesn't count. A session is judged by the modules that it had when it connected.
 - A message from a game that isn't UTF-8 ends its connection.
 - A session's name is only a label in the reports, and two sessions may share one.
 - `watch` exits with 1 if it can't listen, loses its folder (as when the path comes to lead to another) or can't print its reports, and with 2 for a wrong command line. SIGINT, SIGTERM and SIGHUP resume any paused games first.

@@ -19,7 +19,7 @@ pub type Builder { units: Map<Text, Unit>, retries: Set<Text> }
 
 // Whether the unit's declarations are its file's, or it has failed because they can't be read.
 spec fn is_faithful(name: Text, unit: Unit) -> Bool {
-  unit.header.imports == imported(name, unit.source) and match declared(name, unit.source) {
+  unit.header.ties.imports == imported(name, unit.source) and match declared(name, unit.source) {
     some(header) => identical(unit.header, header)
     none => unit.result is some(:failed(_))
   }
@@ -38,7 +38,7 @@ fn declared(name: Text, source: Source) -> Header? {
 
 // What a file imports, even if its other declarations can't be read.
 fn imported(name: Text, source: Source) -> List<Text> {
-  read_header(name, source).imports catch e { e.imports }
+  read_header(name, source).ties.imports catch e { e.ties.imports }
 }
 
 pub fn Builder.new() -> Builder { Builder { units: Map(), retries: Set() } }
@@ -106,7 +106,7 @@ pub fn Builder.edited_in(self, files: Map<Text, Source>) -> List<Text> {
 pub fn Builder.with_importers(self, names: [Text]) -> Set<Text> {
   claim every name in names { result.has(name) }
   claim every name, unit in @units {
-    every target in unit.header.imports {
+    every target in unit.header.ties.imports {
       if result.has(target) { result.has(name) }
     }
   }
@@ -117,12 +117,12 @@ pub fn Builder.with_importers(self, names: [Text]) -> Set<Text> {
 
 fn Builder.importers(self) -> Map<Text, List<Text>> {
   claim every name, unit in @units {
-    every target in unit.header.imports { result.get(target) is some(all) and all.has(name) }
+    every target in unit.header.ties.imports { result.get(target) is some(all) and all.has(name) }
   }
 
   var importers = Map<Text, List<Text>>()
   for name, unit in @units {
-    for target in unit.header.imports { importers.get_or_insert(target, []).push(name) }
+    for target in unit.header.ties.imports { importers.get_or_insert(target, []).push(name) }
   }
 
   importers
@@ -135,10 +135,10 @@ fn read_unit(name: Text, files: Map<Text, Source>) -> Unit {
 
   source = files[name]
   header = read_header(name, source) catch e {
-    return Unit { source, header: Header { imports: e.imports }, result: :failed(e.reason) }
+    return Unit { source, header: Header { ties: e.ties }, result: :failed(e.reason) }
   }
 
-  if header.imports.first_where(target => not files.has(target)) is some(missing) {
+  if header.ties.imports.first_where(target => not files.has(target)) is some(missing) {
     return Unit { source, header, result: :failed("it imports {missing}, which doesn't exist") }
   }
 
@@ -151,7 +151,7 @@ fn read_header(name: Text, source: Source) -> Header {
   }
 
   match source {
-    :contents(bytes) => sources.parse_header(bytes)
+    :contents(bytes) => sources.parse_header(name, bytes)
     :unreadable(reason) => fail sources.InvalidHeader { reason }
   }
 }
@@ -162,7 +162,7 @@ pub fn Builder.pending(self) -> List<Text> {
 }
 
 pub fn Builder.pending_imports(self) -> Imports {
-  Map.of(@pending(), name => (copy name, copy @units[name].header.imports))
+  Map.of(@pending(), name => (copy name, copy @units[name].header.ties.imports))
 }
 
 // Whether a pending module is only being tried again.
@@ -200,7 +200,7 @@ pub fn Builder.build(self) -> Build {
 
   var build = Build()
   for name, unit in @units {
-    Header { imports, fields } = unit.header
+    (imports, fields) = (unit.header.ties.imports, unit.header.fields)
     build[name] = match unit.result {
       some(:code(code)) => {
         version = version_of(code)
@@ -221,7 +221,7 @@ spec fn is_entry_of(entry: Entry, name: Text, unit: Unit) -> Bool {
       and module.code == code
       and module.declaration.version == version_of(code)
       and declared(name, unit.source) is some(header)
-      and module.declaration.imports == header.imports
+      and module.declaration.imports == header.ties.imports
       and identical(module.declaration.fields, header.fields)
     :broken(imports) => unit.result is some(:failed(_)) and imports == imported(name, unit.source)
     :compiling(imports) => unit.result is none and imports == imported(name, unit.source)

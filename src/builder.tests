@@ -76,8 +76,8 @@ fn compile_pending(edit builder: Builder, files: Map<Text, Source>) {
     for _ in 0..4 {
       some(:contents(bytes)) = files.get(next) else break
       code.extend(bytes)
-      header = sources.parse_header(bytes) catch _ { break }
-      next = header.imports.first() else break
+      header = sources.parse_header(next, bytes) catch _ { break }
+      next = header.ties.imports.first() else break
     }
 
     builder.record(name, :code(code))

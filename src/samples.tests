@@ -9,12 +9,12 @@ pub fn build_of(modules: [Str]) -> Build {
   Map.of(modules, module => {
     parts = module.split(';').map(part => part.trim())
     code = parts[parts.size - 1]
-    header = sources.parse_header("{parts[1..parts.size - 1].join("\n")}\n---")
-    declaration = Declaration { version: code, imports: header.imports, fields: header.fields }
+    header = sources.parse_header(parts[0], "{parts[1..parts.size - 1].join("\n")}\n---")
+    declaration = Declaration { version: code, imports: header.ties.imports, fields: header.fields }
     entry: Entry = if code == "!" {
-      :broken(header.imports)
+      :broken(header.ties.imports)
     } else if code == "?" {
-      :compiling(header.imports)
+      :compiling(header.ties.imports)
     } else {
       :compiled(Module { declaration, code: code.bytes })
     }

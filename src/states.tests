@@ -1,5 +1,5 @@
 fn fields(lines: [Str]) -> Fields {
-  header = sources.parse_header("{lines.map(line => "state {line}\n").join("")}---")
+  header = sources.parse_header("a", "{lines.map(line => "state {line}\n").join("")}---")
   header.fields
 }
 

@@ -881,6 +881,45 @@ test "stand-in games keep their places through a swap, a conversion and a restar
   })
 }
 
+const gold = "state gold: int = 0"
+const coins = "state coins: int = 0"
+const hp = "state hp: float = 0"
+
+// Starts a game, and sets each "MODULE.FIELD VALUE" in it.
+fn start_game_with(name: Str, values: [Str]) -> HostProcess {
+  game = start_game(name)
+  for value in values { expect enter(game, "set {value}") == "ok" }
+  game
+}
+
+test "the values that an update lost are reported after its `done`" with scenarios {
+  with_machine(() => {
+    save("player", "{hp}\n{gold}", "v1")
+    swapper = start_swapper()
+    ann = start_game_with("ann", ["player.gold 940"])
+    expect printed(swapper, () => save("player", coins, "v1")) == [
+      "build: compiled player",
+      "session ann: state conversion of player: waiting for a safe pause",
+      "session ann: state conversion of player: done",
+      "session ann: lost player.gold, player.hp",
+      "session ann: resumed",
+    ]
+    expect enter(ann, "show") == `playtest 1; player runs "v1"; coins = 0`
+  })
+}
+
+test "an update that the game refuses has lost nothing" with scenarios {
+  with_machine(() => {
+    save("player", gold, "v1")
+    swapper = start_swapper()
+    _ = join("ann")
+    remove_file("mods/player.module")
+    expect hear("ann") == [:pause] and the_patch(tell("ann", :paused)).unload == ["player"]
+    expect tell("ann", :rejected(Rejection { reason: "no" })) == [:resume]
+    expect not swapper.stdout().contains("lost")
+  })
+}
+
 const boss_is_compiling = "session ann: boss left alone, because boss is still compiling"
 
 test "a compile that hangs holds back its own module, and no other" with scenarios {

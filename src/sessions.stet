@@ -5,6 +5,7 @@ import tasks
 import ./builds { Build, Snapshot }
 import ./groups { Imports }
 import ./links { Link, Lost, NotUnicode }
+import ./losses
 import ./patches { ConversionFailed }
 import ./plans { Loaded, Step }
 import ./protocol { Rejection, ping_interval }
@@ -223,6 +224,7 @@ fn catch_up(edit link: Link, name: Str, build: Build) {
 
     if not step.unready.is_empty() { continue }
     what = title(step, link.loaded, build)
+    lost = losses.find(step.changed, link.loaded, build)
     spec before = link.loaded
     carry_out(edit link, step, build) catch e {
       match e {
@@ -232,9 +234,9 @@ fn catch_up(edit link: Link, name: Str, build: Build) {
           report(name, "{what}: failed, so the previous code stays: a value has half a character")
         Rejection(rejection) =>
           report(name, "{what}: the game refused, so the previous code stays: {rejection.reason}")
-        Lost(lost) => {
+        Lost(failure) => {
           report(name, "{what}: interrupted, and will be checked when the session returns")
-          fail lost
+          fail failure
         }
       }
 
@@ -249,6 +251,7 @@ fn catch_up(edit link: Link, name: Str, build: Build) {
     }
 
     report(name, "{what}: done")
+    if not lost.is_empty() { report(name, "lost {losses.describe(lost)}") }
   }
 }
 

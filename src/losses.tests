@@ -1,0 +1,24 @@
+import ./samples { build_of, loaded_of }
+
+// What each step of the plan loses.
+fn lost_by(before: [Str], after: [Str]) -> List<Text> {
+  (loaded, build) = (loaded_of(before), build_of(after))
+  plans.plan(loaded, build).map(step => describe(find(step.changed, loaded, build)))
+}
+
+test "a field that's removed or reset is lost, and one that's kept, converted or added isn't" {
+  expect lost_by(
+    ["a; state z: V = 0; state y: int = 0; state kept: V = 0; state hp: int = 0; v1"],
+    ["a; state z: W = 0; state new: int = 0; state kept: V = 1; state hp: text = \"\"; v1"],
+  ) == ["a.y, a.z"]
+}
+
+test "a removed module loses all of its fields, and each group reports its own" {
+  before = [
+    "b; import a; state x: int = 0; v1",
+    "a; state y: int = 0; state x: int = 0; v1",
+    "c; state x: int = 0; v1",
+    "d; v1",
+  ]
+  expect lost_by(before, []) == ["a.x, a.y, b.x", "c.x", ""]
+}

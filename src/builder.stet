@@ -3,8 +3,7 @@ import codec
 import graph
 import sha256
 import ./builds { Build, Declaration, Entry, Module }
-import ./groups { Imports }
-import ./sources { Header }
+import ./sources { Header, Ties }
 
 // What reading one module's file gave.
 pub type Source = contents(List<u8>) | unreadable(reason: Text)
@@ -19,7 +18,7 @@ pub type Builder { units: Map<Text, Unit>, retries: Set<Text> }
 
 // Whether the unit's declarations are its file's, or it has failed because they can't be read.
 spec fn is_faithful(name: Text, unit: Unit) -> Bool {
-  unit.header.ties.imports == imported(name, unit.source) and match declared(name, unit.source) {
+  unit.header.ties == ties_of(name, unit.source) and match declared(name, unit.source) {
     some(header) => identical(unit.header, header)
     none => unit.result is some(:failed(_))
   }
@@ -36,9 +35,9 @@ fn declared(name: Text, source: Source) -> Header? {
   read_header(name, source) catch _ { none }
 }
 
-// What a file imports, even if its other declarations can't be read.
-fn imported(name: Text, source: Source) -> List<Text> {
-  read_header(name, source).ties.imports catch e { e.ties.imports }
+// What a file imports and carries, even if its other declarations can't be read.
+fn ties_of(name: Text, source: Source) -> Ties {
+  read_header(name, source).ties catch e { e.ties }
 }
 
 pub fn Builder.new() -> Builder { Builder { units: Map(), retries: Set() } }
@@ -161,8 +160,8 @@ pub fn Builder.pending(self) -> List<Text> {
   @units.filter_map((name, unit) => if unit.result is none { copy name } else { none })
 }
 
-pub fn Builder.pending_imports(self) -> Imports {
-  Map.of(@pending(), name => (copy name, copy @units[name].header.ties.imports))
+pub fn Builder.pending_ties(self) -> Map<Text, Ties> {
+  Map.of(@pending(), name => (copy name, copy @units[name].header.ties))
 }
 
 // Whether a pending module is only being tried again.
@@ -200,21 +199,21 @@ pub fn Builder.build(self) -> Build {
 
   var build = Build()
   for name, unit in @units {
-    (imports, fields) = (unit.header.ties.imports, unit.header.fields)
+    Header { ties, fields, .. } = unit.header
     build[name] = match unit.result {
       some(:code(code)) => {
-        version = version_of(code)
-        :compiled(Module { declaration: Declaration { version, imports, fields }, code })
+        declaration = Declaration { version: version_of(code), imports: ties.imports, fields }
+        :compiled(Module { declaration, code, carries: ties.carries })
       }
-      some(:failed(_)) => :broken(imports)
-      none => :compiling(imports)
+      some(:failed(_)) => :broken(ties)
+      none => :compiling(ties)
     }
   }
 
   build
 }
 
-// Whether the entry has the compiler's verdict and code, and the imports and fields of the file.
+// Whether the entry has the compiler's verdict and code, and the declarations of the file.
 spec fn is_entry_of(entry: Entry, name: Text, unit: Unit) -> Bool {
   match entry {
     :compiled(module) => unit.result is some(:code(code))
@@ -223,8 +222,9 @@ spec fn is_entry_of(entry: Entry, name: Text, unit: Unit) -> Bool {
       and declared(name, unit.source) is some(header)
       and module.declaration.imports == header.ties.imports
       and identical(module.declaration.fields, header.fields)
-    :broken(imports) => unit.result is some(:failed(_)) and imports == imported(name, unit.source)
-    :compiling(imports) => unit.result is none and imports == imported(name, unit.source)
+      and module.carries == header.ties.carries
+    :broken(ties) => unit.result is some(:failed(_)) and ties == ties_of(name, unit.source)
+    :compiling(ties) => unit.result is none and ties == ties_of(name, unit.source)
   }
 }
 

@@ -29,9 +29,11 @@ test "a module is in the build as compiling until it has a result" {
   var builder = Builder.new()
   builder.set_sources(files_of([("a", "---"), ("b", "import a\n---")]))
   builder.record("a", :code([]))
-  expect builder.build()["a"] is :compiled(_) and builder.build()["b"] == :compiling(["a"])
+  expect builder.build()["a"] is :compiled(_)
+    and builder.build()["b"] == :compiling(Ties { imports: ["a"] })
   builder.record("b", :failed("no"))
-  expect builder.build()["a"] is :compiled(_) and builder.build()["b"] == :broken(["a"])
+  expect builder.build()["a"] is :compiled(_)
+    and builder.build()["b"] == :broken(Ties { imports: ["a"] })
 }
 
 test "a failed compile is tried again at the next save" {

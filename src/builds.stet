@@ -1,16 +1,16 @@
 // What the compiler made of the folder's modules.
 import json { Json }
-import ./groups { Imports }
+import ./sources { Carry, Ties }
 import ./states { Fields }
 
 // All that a session remembers about a module that it has loaded. `version` is a hash of the code.
 pub data Declaration is Json { version: Text, imports: List<Text>, fields: Fields }
 
-pub data Module { declaration: Declaration, code: List<u8> }
+pub data Module { declaration: Declaration, code: List<u8>, carries: List<Carry> }
 
-// A module with no code still has the imports that could be read from its file. One that's
+// A module with no code still has the ties that could be read from its file. One that's
 // `compiling` may also be waiting for its turn.
-pub type Entry = compiled(Module) | broken(imports: List<Text>) | compiling(imports: List<Text>)
+pub type Entry = compiled(Module) | broken(Ties) | compiling(Ties)
 
 // Every module in the folder at one time, by name.
 pub type Build = Map<Text, Entry>
@@ -25,9 +25,9 @@ pub fn Snapshot.recognizes(self, modules: [Text]) -> Bool {
   modules.is_empty() or modules.any(name => @known.has(name))
 }
 
-// Marks these modules as compiling. They keep their earlier imports too, since the other entries
+// Marks these modules as compiling. They keep their earlier ties too, since the other entries
 // are still from before the save, and mustn't be let out of their groups.
-pub fn Snapshot.hold_back(edit self, pending: Imports) {
+pub fn Snapshot.hold_back(edit self, pending: Map<Text, Ties>) {
   claim every name: Text {
     @build.has(name) == ((old @build).has(name) or pending.has(name))
   }
@@ -36,7 +36,7 @@ pub fn Snapshot.hold_back(edit self, pending: Imports) {
     if pending.has(name) { entry is :compiling(_) } else { identical(entry, (old @build)[name]) }
   }
 
-  for name, imports in pending {
+  for name, ties in pending {
     invariant every key, entry in @build {
       if pending.has(key) and not _rest.has(key) {
         entry is :compiling(_)
@@ -45,18 +45,32 @@ pub fn Snapshot.hold_back(edit self, pending: Imports) {
       }
     }
 
-    var all = copy imports
-    if @build.get(name) is some(earlier) { all.extend(earlier.imports()) }
+    var all = copy ties
+    if @build.get(name) is some(earlier) {
+      all.imports.extend(earlier.imports())
+      all.carries.extend(earlier.carries())
+    }
+
     @build[name] = :compiling(all)
   }
 }
 
 pub fn Entry.imports(self) -> [Text] {
   claim if self is :compiled(module) { result == module.declaration.imports }
-  claim if self is :broken(imports) | :compiling(imports) { result == imports }
+  claim if self is :broken(ties) | :compiling(ties) { result == ties.imports }
 
   match self {
     :compiled(module) => module.declaration.imports
-    :broken(imports) | :compiling(imports) => imports
+    :broken(ties) | :compiling(ties) => ties.imports
+  }
+}
+
+pub fn Entry.carries(self) -> [Carry] {
+  claim if self is :compiled(module) { result == module.carries }
+  claim if self is :broken(ties) | :compiling(ties) { result == ties.carries }
+
+  match self {
+    :compiled(module) => module.carries
+    :broken(ties) | :compiling(ties) => ties.carries
   }
 }

@@ -1,7 +1,7 @@
 // Finds the modules that have to be swapped together.
 import graph
 
-// Each module's name, with the names that it imports.
+// Each module's name, with the names that it imports or is otherwise joined to.
 pub type Imports = Map<Text, List<Text>>
 
 // Whether no import leads into the group or out of it.

@@ -920,6 +920,37 @@ test "an update that the game refuses has lost nothing" with scenarios {
   })
 }
 
+test "a carry line keeps its source from the moment that its module is waiting for the compiler"
+    with scenarios {
+  with_machine(() => {
+    save("hero", hp, "v1")
+    _ = start_swapper()
+    _ = join("ann")
+    remove_file("mods/hero.module")
+    expect hear("ann") == [:pause]
+    save("player", "{hp}\ncarry * from hero", "slow")
+    wait(each(200ms, 1s))
+    expect tell("ann", :paused) == [:resume]
+  })
+}
+
+test "a carry line keeps its source while its module has a mistake" with scenarios {
+  with_machine(() => {
+    save("hero", gold, "v1")
+    swapper = start_swapper()
+    _ = join("ann")
+    line = "carry coins from hero.gold"
+    declarations = each(line, "state coins int = 0\n{line}", "import nobody\n{coins}\n{line}")
+    lines = printed(swapper, () => {
+      remove_file("mods/hero.module")
+      save("player", declarations, "v1")
+    })
+
+    expect lines.last() == "session ann: hero, player left alone, because player didn't compile"
+    expect tell("ann", :paused) == [:resume]
+  })
+}
+
 const boss_is_compiling = "session ann: boss left alone, because boss is still compiling"
 
 test "a compile that hangs holds back its own module, and no other" with scenarios {

@@ -106,7 +106,7 @@ fn load_for(name: Text, module: Module, loaded: Loaded, build: Build, saved: Sav
   claim if succeeds { keeps_values(result, name, loaded, saved) }
   claim if succeeds { rounds_nothing(result, name, loaded, saved) }
 
-  Module { declaration, code } = module
+  Module { declaration, code, .. } = module
   if loaded.has(name) and plans.module_action(name, loaded, build) is :swap {
     return Load { declaration, code, state: none }
   }

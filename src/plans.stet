@@ -1,6 +1,7 @@
 // Compares a build with what one session has loaded, and decides what to do about the differences.
 import json { Json }
 import ./builds { Build, Declaration }
+import ./carries
 import ./groups { Imports }
 import ./states { Fields }
 
@@ -119,7 +120,7 @@ pub fn plan(loaded: Loaded, build: Build) -> List<Step> {
   }
 
   var steps = List<Step>()
-  all_groups = groups.find(old_and_new_imports(loaded, build))
+  all_groups = groups.find(with_carries(old_and_new_imports(loaded, build), loaded, build))
   for at, group in all_groups {
     invariant every done in all_groups[..at] {
       every name in done {
@@ -150,6 +151,19 @@ fn old_and_new_imports(loaded: Loaded, build: Build) -> Imports {
   var imports = Imports()
   for name, declaration in loaded { imports[name] = declaration.imports }
   for name, entry in build { imports.get_or_insert(name, []).extend(entry.imports()) }
+  imports
+}
+
+// A `carry` line that applies joins two modules as an import does.
+fn with_carries(take imports: Imports, loaded: Loaded, build: Build) -> Imports {
+  for name, entry in build {
+    for line in entry.carries() {
+      if carries.applies(line, name, loaded) {
+        imports.get_or_insert(name, []).push(line.source_module())
+      }
+    }
+  }
+
   imports
 }
 

@@ -63,3 +63,28 @@ test "a library isn't swapped or removed under old code that still imports it" {
   expect planned(before, [unready, "lib; v2"]) == ["hold a lib"]
   expect planned(before, [unready]) == ["hold a lib"]
 }
+
+test "a carry line holds its source back while its own module is broken or still compiling" {
+  line = each("carry y from a.x", "carry * from a")
+  unready = "b; state y: int = 0; {line}; {each("!", "?")}"
+  expect planned(["a; state x: int = 0; v1", "c; v1"], [unready, "c; v2"]) == ["hold a b", "swap c"]
+}
+
+test "a carry line joins nothing for a session that lacks its source, or has what it fills" {
+  (line, had) = each(
+    ("carry y from a.z", "b; v1"),
+    ("carry y from a.x", "b; state y: V = 0; v1"),
+    ("carry * from a", "b; v1"),
+  )
+  expect planned(["a; state x: int = 0; v1", had], ["b; state y: int = 0; {line}; !"])
+    == ["convert a", "hold b"]
+}
+
+test "a carry line that applies joins its source even if it fills nothing" {
+  expect planned(["a; v1"], ["b; state y: int = 0; carry * from a; v1"]) == ["swap a b"]
+}
+
+test "nothing is planned when only carry and drop lines have changed" {
+  fields = "state x: int = 0; state y: int = 0"
+  expect planned(["a; {fields}; v1"], ["a; {fields}; carry x from y; drop x; v1"]).is_empty()
+}

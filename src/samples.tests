@@ -12,11 +12,11 @@ pub fn build_of(modules: [Str]) -> Build {
     header = sources.parse_header(parts[0], "{parts[1..parts.size - 1].join("\n")}\n---")
     declaration = Declaration { version: code, imports: header.ties.imports, fields: header.fields }
     entry: Entry = if code == "!" {
-      :broken(header.ties.imports)
+      :broken(header.ties)
     } else if code == "?" {
-      :compiling(header.ties.imports)
+      :compiling(header.ties)
     } else {
-      :compiled(Module { declaration, code: code.bytes })
+      :compiled(Module { declaration, code: code.bytes, carries: header.ties.carries })
     }
 
     (copy parts[0], entry)

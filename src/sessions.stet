@@ -3,13 +3,13 @@
 import net
 import tasks
 import ./builds { Build, Snapshot }
-import ./groups { Imports }
 import ./links { Link, Lost, NotUnicode }
 import ./losses
 import ./patches { ConversionFailed }
 import ./plans { Loaded, Step }
 import ./protocol { Rejection, ping_interval }
 import ./reports { Reports }
+import ./sources { Ties }
 
 pub shared port Builds = Latest { publish, hold_back, number, snapshot }
 
@@ -27,7 +27,7 @@ pub fn Latest.publish(edit self, take snapshot: Frozen<Snapshot>) {
 }
 
 // This wakes no session, so a quick save isn't reported until its compiles have ended.
-pub fn Latest.hold_back(edit self, pending: Imports) {
+pub fn Latest.hold_back(edit self, pending: Map<Text, Ties>) {
   if edit @newest is some(newest) { newest.edit_value(snapshot => snapshot.hold_back(pending)) }
 }
 

@@ -19,6 +19,13 @@ pub data FieldId { module: Text, field: Text }
 // A `carry` line, for one field or for `*`.
 pub type Carry = one(field: Text, source: FieldId) | all(source: Text)
 
+pub fn Carry.source_module(self) -> Text {
+  match self {
+    :one(_, source) => source.module
+    :all(source) => source
+  }
+}
+
 // A `drop` line, for one field or for all of a module's.
 pub type Drop = one(FieldId) | all(module: Text)
 

@@ -1,5 +1,6 @@
 // Finds the values that an update loses.
 import ./builds { Build }
+import ./carries
 import ./plans { Loaded }
 import ./sources { FieldId }
 import ./states
@@ -14,6 +15,8 @@ pub fn find(names: [Text], loaded: Loaded, build: Build) -> List<FieldId> {
     }
   }
 
+  carried = carries.carried(names, loaded, build)
+  lost.retain(id => not carried.has(id))
   lost
 }
 

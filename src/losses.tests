@@ -22,3 +22,10 @@ test "a removed module loses all of its fields, and each group reports its own" 
   ]
   expect lost_by(before, []) == ["a.x, a.y, b.x", "c.x", ""]
 }
+
+test "a value that's carried isn't lost, unless its new field starts afresh" {
+  source = each("a; v1", "a; state x: V = 0; v1")
+  (type_name, lost) = each(("int", ""), ("float", ""), ("V", "a.x"))
+  target = "b; state y: {type_name} = 0; carry y from a.x; v1"
+  expect lost_by(["a; state x: int = 0; v1"], [source, target]) == [lost]
+}

@@ -1,7 +1,9 @@
 // Turns one step of a plan into the patch that a game applies, all at once or not at all.
 import json { Json }
 import ./builds { Build, Declaration, Module }
+import ./carries
 import ./plans { Action, Loaded, Step }
+import ./sources { Field, FieldId }
 import ./states { Fields, State, Unconvertible }
 
 pub data Patch is Json { action: Action, load: Map<Text, Load>, unload: List<Text> }
@@ -24,9 +26,16 @@ pub fn ConversionFailed.describe(self) -> Text {
 
 // Returns the modules whose state `prepare` needs from the game.
 pub fn modules_to_save(step: Step, loaded: Loaded, build: Build) -> List<Text> {
-  step.changed.filter(
-    name => build.has(name) and plans.module_action(name, loaded, build) is not :swap
+  converted = step.changed.filter(
+    name => loaded.has(name)
+      and build.has(name)
+      and plans.module_action(name, loaded, build) is not :swap
   )
+  var names =
+    converted + carries.carried(step.changed, loaded, build).map(source => copy source.module)
+  names.sort()
+  names.dedup()
+  names
 }
 
 // Whether the patch changes just the step's modules, and every one of them, to what the build has.
@@ -112,11 +121,31 @@ fn load_for(name: Text, module: Module, loaded: Loaded, build: Build, saved: Sav
   }
 
   before = loaded.get(name)?.fields else Fields()
-  state = states.convert(before, declaration.fields, saved.get(name) else State()) catch reason {
+  var state = states.convert(
+    before,
+    declaration.fields,
+    saved.get(name) else State(),
+  ) catch reason {
     fail ConversionFailed { module: name, reason }
   }
 
+  for field, source in carries.sources_for(name, module, loaded) {
+    state[field] = carried_value(declaration.fields[field], source, loaded, saved)
+  }
+
   Load { declaration, code, state }
+}
+
+fn carried_value(field: Field, source: FieldId, loaded: Loaded, saved: Saved) -> Text {
+  before = loaded[source.module].fields
+  states.new_value(
+    before,
+    source.field,
+    field,
+    saved.get(source.module) else State(),
+  ) catch reason {
+    fail ConversionFailed { module: source.module, reason }
+  }
 }
 
 // Whether a game that had `before` has `after` once it has applied the patch.

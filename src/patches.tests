@@ -47,6 +47,32 @@ test "one value that doesn't fit fails the whole group" {
   ) fails ConversionFailed { module: "b", reason: :does_not_fit("x", "1.5", :float, :int) }
 }
 
+test "a source's module is saved once, even if it's unchanged or removed, and a new module isn't" {
+  source = "a; state x: int = 0; state y: int = 0; v1"
+  target = "b; state x: int = 0; state y: int = 0; carry * from a; v1"
+  loaded = loaded_of([source])
+  build = build_of(if each(true, false) { [source, target] } else { [target] })
+  expect modules_to_save(plans.plan(loaded, build)[0], loaded, build) == ["a"]
+}
+
+test "a carried value is exact, converted or left behind, as its two types allow" {
+  (type_name, expected) = each(("float", "2.00"), ("int", "2"), ("V", "7"))
+  patch = patch_for(
+    ["a; state x: float = 0; v1"],
+    ["a; state y: {type_name} = 7; carry y from x; v1"],
+    saved_of("a", "x", "2.00"),
+  )
+  expect patch.load["a"].state == Map.of_pairs([("y", expected)])
+}
+
+test "a source that the game didn't save is never replaced by the initial value" {
+  expect patch_for(
+    ["a; state x: int = 0; v1"],
+    ["b; state y: int = 0; carry y from a.x; v1"],
+    Saved(),
+  ) fails ConversionFailed { module: "a", reason: :not_saved("x") }
+}
+
 table Name | text: Str {
   a        | "a"
   b        | "b"

@@ -212,8 +212,8 @@ pub fn action_for(names: [Text], loaded: Loaded, build: Build) -> Action {
   names.map(name => module_action(name, loaded, build)).max_by(action => Int(action)) else :swap
 }
 
-// A module that the session doesn't have yet has no state to convert, and one that was removed
-// loses all of its fields.
+// A module that the session doesn't have yet has no state to convert, unless a line carries some to
+// it. One that was removed loses all of its fields.
 pub fn module_action(name: Text, loaded: Loaded, build: Build) -> Action {
   claim if loaded.get(name) is some(was) and build.get(name) is some(:compiled(module)) {
     (result is :swap) == are_same_fields(was.fields, module.declaration.fields)
@@ -225,12 +225,19 @@ pub fn module_action(name: Text, loaded: Loaded, build: Build) -> Action {
     (result is :swap) == was.fields.is_empty()
   }
 
-  was = loaded.get(name) else return :swap
-  if build.get(name) is some(:compiled(module)) {
-    fields_action(was.fields, module.declaration.fields)
-  } else {
-    fields_action(was.fields, Fields())
+  some(:compiled(module)) = build.get(name) else {
+    was = loaded.get(name) else return :swap
+    return fields_action(was.fields, Fields())
   }
+
+  fields = module.declaration.fields
+  filled = carries.sources_for(name, module, loaded)
+  if filled.any((field, source) => carries.is_reset(fields[field], source, loaded)) {
+    return :restart
+  }
+
+  was = loaded.get(name) else return if filled.is_empty() { :swap } else { :convert }
+  fields_action(was.fields, fields)
 }
 
 // Whether every field is still there with the same type, and none was added.

@@ -88,3 +88,16 @@ test "nothing is planned when only carry and drop lines have changed" {
   fields = "state x: int = 0; state y: int = 0"
   expect planned(["a; {fields}; v1"], ["a; {fields}; carry x from y; drop x; v1"]).is_empty()
 }
+
+test "carrying a value is a conversion, or a restart if its type can't be converted" {
+  (from, to, action) = each(
+    ("int", "int", "convert"),
+    ("int", "float", "convert"),
+    ("V", "V", "convert"),
+    ("int", "V", "restart"),
+    ("V", "W", "restart"),
+  )
+  source = "a; state x: {from} = 0; v1"
+  line = each("carry x from a.x", "carry * from a")
+  expect planned([source], [source, "b; state x: {to} = 0; {line}; v1"]) == ["{action} b"]
+}

@@ -210,7 +210,9 @@ fn catch_up(edit link: Link, name: Str, build: Build) {
   claim after carry_out returned _ { report called }
   claim after carry_out failed _ { report called }
 
-  steps = plans.plan(link.loaded, build)
+  // A line's source is what the session had when it paused, and not what an earlier step loaded.
+  at_pause = copy link.loaded
+  steps = plans.plan(at_pause, build)
   for at, step in steps {
     invariant every later in at..steps.size { plans.is_sound(steps[later], link.loaded, build) }
     invariant plans.leaves_nobody_behind(old link.loaded, link.loaded, build)
@@ -223,10 +225,10 @@ fn catch_up(edit link: Link, name: Str, build: Build) {
     }
 
     if not step.unready.is_empty() { continue }
-    what = title(step, link.loaded, build)
-    lost = losses.find(step.changed, link.loaded, build)
+    what = title(step, at_pause, build)
+    lost = losses.find(step.changed, at_pause, build)
     spec before = link.loaded
-    carry_out(edit link, step, build) catch e {
+    carry_out(edit link, step, at_pause, build) catch e {
       match e {
         ConversionFailed(failure) =>
           report(name, "{what}: failed, so the previous code stays: {failure.describe()}")
@@ -255,7 +257,7 @@ fn catch_up(edit link: Link, name: Str, build: Build) {
   }
 }
 
-fn carry_out(edit link: Link, step: Step, build: Build) {
+fn carry_out(edit link: Link, step: Step, at_pause: Loaded, build: Build) {
   // Only a whole group in which everything compiled gets this far.
   proved require plans.is_sound(step, link.loaded, build) and step.unready.is_empty()
 
@@ -286,8 +288,8 @@ fn carry_out(edit link: Link, step: Step, build: Build) {
     plans.is_carried_out(step, old link.loaded, link.loaded, build)
   }
 
-  saved = link.save(patches.modules_to_save(step, link.loaded, build))
-  link.apply(patches.prepare(step, link.loaded, build, saved))
+  saved = link.save(patches.modules_to_save(step, at_pause, build))
+  link.apply(patches.prepare(step, at_pause, build, saved))
 }
 
 fn title(step: Step, loaded: Loaded, build: Build) -> Text {

@@ -95,7 +95,8 @@ pub fn convert(before: Fields, after: Fields, saved: State) -> State {
   state
 }
 
-fn new_value(before: Fields, name: Text, field: Field, saved: State) -> Text {
+// Returns what becomes of the value of `name` in `before`, when it goes to this field.
+pub fn new_value(before: Fields, name: Text, field: Field, saved: State) -> Text {
   match change_of(before, name, field) {
     :added | :reset => field.initial
     :kept => saved.get(name) else fail Unconvertible.not_saved(name)

@@ -199,11 +199,11 @@ pub fn Builder.build(self) -> Build {
 
   var build = Build()
   for name, unit in @units {
-    Header { ties, fields, .. } = unit.header
+    Header { ties, fields, drops } = unit.header
     build[name] = match unit.result {
       some(:code(code)) => {
         declaration = Declaration { version: version_of(code), imports: ties.imports, fields }
-        :compiled(Module { declaration, code, carries: ties.carries })
+        :compiled(Module { declaration, code, carries: ties.carries, drops })
       }
       some(:failed(_)) => :broken(ties)
       none => :compiling(ties)
@@ -223,6 +223,7 @@ spec fn is_entry_of(entry: Entry, name: Text, unit: Unit) -> Bool {
       and module.declaration.imports == header.ties.imports
       and identical(module.declaration.fields, header.fields)
       and module.carries == header.ties.carries
+      and module.drops == header.drops
     :broken(ties) => unit.result is some(:failed(_)) and ties == ties_of(name, unit.source)
     :compiling(ties) => unit.result is none and ties == ties_of(name, unit.source)
   }

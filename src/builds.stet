@@ -1,12 +1,17 @@
 // What the compiler made of the folder's modules.
 import json { Json }
-import ./sources { Carry, Ties }
+import ./sources { Carry, Drop, Ties }
 import ./states { Fields }
 
 // All that a session remembers about a module that it has loaded. `version` is a hash of the code.
 pub data Declaration is Json { version: Text, imports: List<Text>, fields: Fields }
 
-pub data Module { declaration: Declaration, code: List<u8>, carries: List<Carry> }
+pub data Module {
+  declaration: Declaration,
+  code: List<u8>,
+  carries: List<Carry>,
+  drops: List<Drop>,
+}
 
 // A module with no code still has the ties that could be read from its file. One that's
 // `compiling` may also be waiting for its turn.

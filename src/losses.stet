@@ -1,8 +1,8 @@
-// Finds the values that an update loses.
+// Finds the values that an update loses, and those that --protect doesn't let it lose.
 import ./builds { Build }
 import ./carries
 import ./plans { Loaded }
-import ./sources { FieldId }
+import ./sources { Drop, FieldId }
 import ./states
 
 // The fields whose values are lost by updating these modules.
@@ -25,6 +25,26 @@ fn discards(module: Text, field: Text, before: states.Fields, build: Build) -> B
   some(:compiled(now)) = build.get(module) else return not build.has(module)
   declared = now.declaration.fields.get(field) else return true
   states.change_of(before, field, declared) is :reset
+}
+
+// With --protect, a value may only be lost if one of these lines names it.
+pub type Protection = off | on(drops: Set<Drop>)
+
+pub fn Protection.new(is_protected: Bool, build: Build) -> Protection {
+  if not is_protected { return :off }
+  var drops = Set<Drop>()
+  for _, entry in build {
+    if entry is :compiled(module) { drops.extend(module.drops) }
+  }
+
+  :on(drops)
+}
+
+// The losses that stop these modules from being updated.
+pub fn Protection.forbidden(self, names: [Text], loaded: Loaded, build: Build) -> List<FieldId> {
+  :on(drops) = self else return []
+  find(names, loaded, build)
+    .filter(id => not drops.has(:one(id)) and not drops.has(:all(id.module)))
 }
 
 pub fn describe(fields: [FieldId]) -> Text {

@@ -29,3 +29,27 @@ test "a value that's carried isn't lost, unless its new field starts afresh" {
   target = "b; state y: {type_name} = 0; carry y from a.x; v1"
   expect lost_by(["a; state x: int = 0; v1"], [source, target]) == [lost]
 }
+
+// What --protect doesn't let the first step of the plan lose.
+fn forbidden_by(before: [Str], after: [Str]) -> Text {
+  (loaded, build) = (loaded_of(before), build_of(after))
+  step = plans.plan(loaded, build)[0]
+  describe(Protection.new(true, build).forbidden(step.changed, loaded, build))
+}
+
+const two_fields = "a; state x: int = 0; state y: int = 0; v1"
+
+test "a drop line allows the loss of just what it names" {
+  (line, forbidden) = each(
+    ("drop x", "a.y"),
+    ("drop a.y", "a.x"),
+    ("drop a.*", ""),
+    ("drop b.*; drop b.x; drop z", "a.x, a.y"),
+  )
+  expect forbidden_by([two_fields], ["a; {line}; v1"]) == forbidden
+}
+
+test "a drop line counts in any module that has compiled, even one that's held back" {
+  expect forbidden_by([two_fields], ["b; import c; drop a.x; drop y; v1", "c; !"]) == "a.y"
+  expect forbidden_by([two_fields], ["b; drop a.*; {each("!", "?")}"]) == "a.x, a.y"
+}

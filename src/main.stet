@@ -37,6 +37,7 @@ data Watch {
   settle: Timeout = 100ms,        // how long the folder has to be quiet before a build
   compile_timeout: Timeout = 1m,  // the time limit for compiling one module
   reply_timeout: Timeout = 10s,   // how long a paused game may take to answer
+  protect: Bool,                  // lose no value unless a `drop` line names it
 }
 
 Command is cli.Cli
@@ -63,7 +64,7 @@ fn watch(folder: Path, options: Watch) {
         pending => Builds.hold_back(pending),
         snapshot => Builds.publish(Frozen.of(snapshot)),
       ),
-      () => sessions.serve(listener, options.reply_timeout),
+      () => sessions.serve(listener, options.reply_timeout, options.protect),
       reports.keep_printing,
     ) catch e {
       reports.flush()

@@ -1086,6 +1086,137 @@ test "naming a session's module in a line doesn't make this its folder" with sce
   })
 }
 
+const gold_would_be_lost = "session ann: player left alone, because player.gold would be lost"
+
+test "--protect holds back a group that would lose a value, until a line carries it"
+    with scenarios {
+  with_machine(() => {
+    save("player", gold, "v1")
+    for name in ["inventory", "music"] { save(name, "", "v1") }
+    swapper = start_swapper("--protect")
+    ann = start_game_with("ann", ["player.gold 940"])
+    expect printed(swapper, () => save("player", "", "v1"))
+      == ["build: compiled player", gold_would_be_lost]
+    _ = printed(swapper, () => save("music", "", "v2"))
+    expect enter(ann, "show")
+      == `playtest 1; inventory runs "v1"; music runs "v2"; player runs "v1"; gold = 940`
+    bo = start_game("bo")
+    expect enter(bo, "show") == `playtest 1; inventory runs "v1"; music runs "v2"; player runs "v1"`
+
+    moved = "{gold}\ncarry gold from player.gold"
+    lines = printed(swapper, () => save("inventory", moved, "v1"))
+    expect lines.has("session ann: state conversion of inventory, player: done")
+    expect not lines.any(line => line.contains("lost"))
+
+    _ = printed(swapper, () => save("inventory", moved, "error"))
+    _ = printed(swapper, () => save("player", "", "v2"))
+    for (game, value) in [(ann, 940), (bo, 0)] {
+      expect enter(game, "show")
+        == `playtest 1; inventory runs "v1"; `
+          + "gold = {value}"
+          + `; music runs "v2"; player runs "v2"`
+    }
+  })
+}
+
+test "--protect keeps a module whose file has gone, until a drop line names its fields"
+    with scenarios {
+  with_machine(() => {
+    save("player", gold, "v1")
+    save("music", "", "v1")
+    swapper = start_swapper("--protect")
+    ann = start_game_with("ann", ["player.gold 940"])
+    lines =
+      printed(swapper, () => for name in ["player", "music"] { remove_file("mods/{name}.module") })
+
+    expect lines.has(gold_would_be_lost)
+    expect enter(ann, "show") == `playtest 1; player runs "v1"; gold = 940`
+
+    // So it does for a session that has just returned, or that pauses unasked.
+    expect greet("bo", samples.loaded_of(["player; {gold}; v1"])).is_empty()
+    expect tell("bo", :paused) == [:resume]
+    close("bo")
+
+    save("player", gold, "v1")
+    _ = printed(swapper, () => save("music", "", "v1"))
+    expect enter(ann, "show") == `playtest 1; music runs "v1"; player runs "v1"; gold = 940`
+
+    remove_file("mods/player.module")
+    expect printed(swapper, () => save("music", "drop player.*", "v1")).last_items(3) == [
+      "session ann: state conversion of player (removed): done",
+      "session ann: lost player.gold",
+      "session ann: resumed",
+    ]
+    expect enter(ann, "show") == `playtest 1; music runs "v1"`
+  })
+}
+
+test "--protect holds back a restart, and a drop line only gives permission" with scenarios {
+  with_machine(() => {
+    save("player", "{hp}\nstate position: Vec2 = 0 0", "v1")
+    swapper = start_swapper("--protect")
+    ann = start_game_with("ann", ["player.hp 62.50", "player.position 5 6"])
+    (mistyped, position) = ("state hp: flaot = 0", "state position: Vec3 = 0 0 0")
+    expect printed(swapper, () => save("player", "{mistyped}\n{position}", "v1"))[1..]
+      == ["session ann: player left alone, because player.hp, player.position would be lost"]
+    expect printed(
+      swapper,
+      () => save("player", "{mistyped}\n{position}\ndrop position", "v1"),
+    )[1..] == ["session ann: player left alone, because player.hp would be lost"]
+
+    mended = "{hp}\n{position}\ndrop position\ndrop hp"
+    expect printed(swapper, () => save("player", mended, "v1"))[2..] == [
+      "session ann: restart of player: done",
+      "session ann: lost player.position",
+      "session ann: resumed",
+    ]
+    expect enter(ann, "show") == `playtest 2; player runs "v1"; hp = 62.50; position = 0 0 0`
+  })
+}
+
+test "a drop line doesn't rescue a failed conversion" with scenarios {
+  with_machine(() => {
+    save("player", hp, "v1")
+    swapper = start_swapper("--protect")
+    ann = start_game_with("ann", ["player.hp 62.50"])
+    _ = printed(swapper, () => save("player", "state hp: int = 0\ndrop hp", "v2"))
+    expect swapper.stdout().contains("state conversion of player: failed")
+    expect enter(ann, "show") == `playtest 1; player runs "v1"; hp = 62.50`
+  })
+}
+
+test "a loss isn't given as a reason while a module in its group has failed or is compiling"
+    with scenarios {
+  with_machine(() => {
+    save("enemy", "import player", "v1")
+    save("player", gold, "v1")
+    swapper = start_swapper("--protect")
+    _ = join("ann")
+    (script, reason) = each(("error", "didn't compile"), ("hang", "is still compiling"))
+    save("enemy", "import player", script)
+    expect printed(swapper, () => save("player", "", "v1")).filter(line => line.contains("ann"))
+      == ["session ann: enemy, player left alone, because enemy {reason}"]
+  })
+}
+
+test "a drop line counts once its module has compiled, and not after it's taken out"
+    with scenarios {
+  with_machine(() => {
+    save("player", gold, "v1")
+    swapper = start_swapper("--protect")
+    _ = join("ann")
+    remove_file("mods/player.module")
+    save("music", "drop player.gold", "slow")
+    expect hear("ann").is_empty() and swapper.stdout().contains(gold_would_be_lost)
+    wait(3s)
+    expect hear("ann") == [:pause]
+
+    save("music", "", "slow")
+    wait(200ms)
+    expect tell("ann", :paused) == [:resume]
+  })
+}
+
 const boss_is_compiling = "session ann: boss left alone, because boss is still compiling"
 
 test "a compile that hangs holds back its own module, and no other" with scenarios {

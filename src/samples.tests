@@ -16,7 +16,12 @@ pub fn build_of(modules: [Str]) -> Build {
     } else if code == "?" {
       :compiling(header.ties)
     } else {
-      :compiled(Module { declaration, code: code.bytes, carries: header.ties.carries })
+      :compiled(Module {
+        declaration,
+        code: code.bytes,
+        carries: header.ties.carries,
+        drops: header.drops,
+      })
     }
 
     (copy parts[0], entry)

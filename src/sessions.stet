@@ -4,7 +4,7 @@ import net
 import tasks
 import ./builds { Build, Snapshot }
 import ./links { Link, Lost, NotUnicode }
-import ./losses
+import ./losses { Protection }
 import ./patches { ConversionFailed }
 import ./plans { Loaded, Step }
 import ./protocol { Rejection, ping_interval }
@@ -36,12 +36,12 @@ pub fn Latest.number(self) -> Int { @count }
 pub fn Latest.snapshot(self) -> Frozen<Snapshot>? { @newest }
 
 // Serves games until the task is canceled.
-pub fn serve(listener: net.Conn, reply_timeout: Duration) {
+pub fn serve(listener: net.Conn, reply_timeout: Duration, is_protected: Bool) {
   tasks.workers(
     () => listener.next_client(),
     connection => {
       var link = Link.new(connection, reply_timeout)
-      attend(edit link)
+      attend(edit link, is_protected)
       link.close()
     },
   )
@@ -49,21 +49,23 @@ pub fn serve(listener: net.Conn, reply_timeout: Duration) {
 
 // Nothing is remembered about a session once it's gone. When it returns, its hello says what it
 // has.
-fn attend(edit link: Link) {
+fn attend(edit link: Link, is_protected: Bool) {
   name = link.hello() catch e {
     return Reports.add("a connection was dropped, because {e.reason}")
   }
 
   report(name, "connected, with {link.loaded.size.with_noun("module", "modules")} loaded")
-  follow_builds(edit link, name) catch e { report(name, "disconnected, because {e.reason}") }
+  follow_builds(edit link, name, is_protected) catch e {
+    report(name, "disconnected, because {e.reason}")
+  }
 }
 
 // A step asks for one pause after each save, so one that fails doesn't pause the game over and
 // over.
-fn follow_builds(edit link: Link, name: Str) {
+fn follow_builds(edit link: Link, name: Str, is_protected: Bool) {
   // The game's state and code are only touched once it has said that it's paused.
-  claim before use_pause(_, _, _) { last Link.wait_for_pause returned true }
-  claim before use_pause(_, _, _) {
+  claim before use_pause(_, _, _, _) { last Link.wait_for_pause returned true }
+  claim before use_pause(_, _, _, _) {
     after use_pause returned _ { Link.wait_for_pause returned true }
   }
 
@@ -113,14 +115,15 @@ fn follow_builds(edit link: Link, name: Str) {
     var has_work = false
     if Builds.number() != seen and Builds.snapshot() is some(snapshot) {
       seen = Builds.number()
-      news = told.keep_new(outlook(link.loaded, snapshot, arrived_with), snapshot.save_number)
+      notices = outlook(link.loaded, snapshot, arrived_with, is_protected)
+      news = told.keep_new(notices, snapshot.save_number)
       for notice in news { report(name, notice.text) }
       has_work = news.any(notice => notice.needs_pause)
     }
 
     if is_paused {
       is_pause_requested = false
-      use_pause(edit link, name, arrived_with)
+      use_pause(edit link, name, arrived_with, is_protected)
     } else if has_work and not is_pause_requested {
       link.request_pause()
       is_pause_requested = true
@@ -143,7 +146,12 @@ fn Told.keep_new(edit self, notices: [Notice], save_number: Int) -> List<Notice>
   news
 }
 
-fn outlook(loaded: Loaded, snapshot: Snapshot, arrived_with: [Text]) -> List<Notice> {
+fn outlook(
+  loaded: Loaded,
+  snapshot: Snapshot,
+  arrived_with: [Text],
+  is_protected: Bool,
+) -> List<Notice> {
   if not snapshot.recognizes(arrived_with) {
     return [Notice { text: "left alone, because none of its modules is in this folder" }]
   }
@@ -151,12 +159,25 @@ fn outlook(loaded: Loaded, snapshot: Snapshot, arrived_with: [Text]) -> List<Not
   build = snapshot.build
   steps = plans.plan(loaded, build)
   if steps.is_empty() { return [Notice { text: "up to date" }] }
-  steps.flat_map(step => if step.unready.is_empty() {
-    [Notice { text: "{title(step, loaded, build)}: waiting for a safe pause", needs_pause: true }]
-  } else {
-    reasons_to_wait(step, build)
-      .map(reason => Notice { text: "{step.changed.join(", ")} left alone, because {reason}" })
-  })
+  protection = Protection.new(is_protected, build)
+  steps.flat_map(step => notices_for(step, loaded, build, protection))
+}
+
+fn notices_for(step: Step, loaded: Loaded, build: Build, protection: Protection) -> List<Notice> {
+  if not step.unready.is_empty() {
+    return reasons_to_wait(step, build).map(reason => left_alone(step, reason))
+  }
+
+  forbidden = protection.forbidden(step.changed, loaded, build)
+  if not forbidden.is_empty() {
+    return [left_alone(step, "{losses.describe(forbidden)} would be lost")]
+  }
+
+  [Notice { text: "{title(step, loaded, build)}: waiting for a safe pause", needs_pause: true }]
+}
+
+fn left_alone(step: Step, reason: Str) -> Notice {
+  Notice { text: "{step.changed.join(", ")} left alone, because {reason}" }
 }
 
 fn reasons_to_wait(step: Step, build: Build) -> List<Text> {
@@ -175,7 +196,7 @@ fn reasons_to_wait(step: Step, build: Build) -> List<Text> {
 
 // Brings a paused game up to the newest build, which may be later than the one that it was paused
 // for.
-fn use_pause(edit link: Link, name: Str, arrived_with: [Text]) {
+fn use_pause(edit link: Link, name: Str, arrived_with: [Text], is_protected: Bool) {
   // Whatever goes wrong, the game is told to resume.
   claim Link.resume called
 
@@ -184,7 +205,7 @@ fn use_pause(edit link: Link, name: Str, arrived_with: [Text]) {
   claim before Link.apply(_, _) { Link.resume never called }
 
   if Builds.snapshot() is some(snapshot) and snapshot.recognizes(arrived_with) {
-    catch_up(edit link, name, snapshot.build) catch e {
+    catch_up(edit link, name, snapshot.build, is_protected) catch e {
       link.resume() catch _ {}  // The first failure is the one to report.
       fail e
     }
@@ -194,7 +215,7 @@ fn use_pause(edit link: Link, name: Str, arrived_with: [Text]) {
   report(name, "resumed")
 }
 
-fn catch_up(edit link: Link, name: Str, build: Build) {
+fn catch_up(edit link: Link, name: Str, build: Build, is_protected: Bool) {
   // However the pause ends, no module has been changed while one that it imports, or one that
   // imports it, is left out of date.
   claim plans.leaves_nobody_behind(old link.loaded, link.loaded, build)
@@ -213,6 +234,7 @@ fn catch_up(edit link: Link, name: Str, build: Build) {
   // A line's source is what the session had when it paused, and not what an earlier step loaded.
   at_pause = copy link.loaded
   steps = plans.plan(at_pause, build)
+  protection = Protection.new(is_protected, build)
   for at, step in steps {
     invariant every later in at..steps.size { plans.is_sound(steps[later], link.loaded, build) }
     invariant plans.leaves_nobody_behind(old link.loaded, link.loaded, build)
@@ -225,6 +247,7 @@ fn catch_up(edit link: Link, name: Str, build: Build) {
     }
 
     if not step.unready.is_empty() { continue }
+    if not protection.forbidden(step.changed, at_pause, build).is_empty() { continue }
     what = title(step, at_pause, build)
     lost = losses.find(step.changed, at_pause, build)
     spec before = link.loaded

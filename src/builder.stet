@@ -145,10 +145,15 @@ fn read_unit(name: Text, files: Map<Text, Source>) -> Unit {
 }
 
 fn read_header(name: Text, source: Source) -> Header {
-  if not sources.is_name(name) {
-    fail sources.InvalidHeader { reason: "a module's name may only have letters, digits, _ and -" }
-  }
+  if sources.is_name(name) { return parse(name, source) }
 
+  // This may be a module that was renamed, so its sources have to be kept.
+  ties = parse(name, source).ties catch e { e.ties }
+  reason = "a module's name may only have letters, digits, _ and -"
+  fail sources.InvalidHeader { reason, ties: Ties { carries: ties.carries } }
+}
+
+fn parse(name: Text, source: Source) -> Header {
   match source {
     :contents(bytes) => sources.parse_header(name, bytes)
     :unreadable(reason) => fail sources.InvalidHeader { reason }
@@ -160,8 +165,20 @@ pub fn Builder.pending(self) -> List<Text> {
   @units.filter_map((name, unit) => if unit.result is none { copy name } else { none })
 }
 
-pub fn Builder.pending_ties(self) -> Map<Text, Ties> {
-  Map.of(@pending(), name => (copy name, copy @units[name].header.ties))
+// The modules that hold back their groups before the next build is ready: those that are pending,
+// and those that have already failed but may have a value to carry.
+pub fn Builder.held_back(self) -> Build {
+  var held = Build()
+  for name, unit in @units {
+    ties = unit.header.ties
+    if unit.result is none {
+      held[name] = :compiling(ties)
+    } else if unit.result is some(:failed(_)) and not ties.carries.is_empty() {
+      held[name] = :broken(ties)
+    }
+  }
+
+  held
 }
 
 // Whether a pending module is only being tried again.

@@ -61,7 +61,7 @@ fn watch(folder: Path, options: Watch) {
     )
     _ = tasks.all(
       () => watcher.run(
-        pending => Builds.hold_back(pending),
+        unready => Builds.hold_back(unready),
         snapshot => Builds.publish(Frozen.of(snapshot)),
       ),
       () => sessions.serve(listener, options.reply_timeout, options.protect),

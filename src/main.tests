@@ -951,6 +951,21 @@ test "a carry line keeps its source while its module has a mistake" with scenari
   })
 }
 
+test "a mistaken file's carry line counts at once, even if the mistake is its name" with scenarios {
+  with_machine(() => {
+    save("hero", hp, "v1")
+    _ = start_swapper()
+    _ = join("ann")
+    remove_file("mods/hero.module")
+    expect hear("ann") == [:pause]
+    (name, mistake) = each(("player", "oops"), ("new player", ""))
+    save(name, "{hp}\ncarry * from hero\n{mistake}", "v1")
+    save("boss", "", "slow")
+    wait(each(200ms, 1s))
+    expect tell("ann", :paused) == [:resume]
+  })
+}
+
 test "a renamed field keeps its value, and the line then does nothing" with scenarios {
   with_machine(() => {
     save("player", "{gold}\n{hp}", "v1")

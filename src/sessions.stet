@@ -9,7 +9,6 @@ import ./patches { ConversionFailed }
 import ./plans { Loaded, Step }
 import ./protocol { Rejection, ping_interval }
 import ./reports { Reports }
-import ./sources { Ties }
 
 pub shared port Builds = Latest { publish, hold_back, number, snapshot }
 
@@ -27,8 +26,8 @@ pub fn Latest.publish(edit self, take snapshot: Frozen<Snapshot>) {
 }
 
 // This wakes no session, so a quick save isn't reported until its compiles have ended.
-pub fn Latest.hold_back(edit self, pending: Map<Text, Ties>) {
-  if edit @newest is some(newest) { newest.edit_value(snapshot => snapshot.hold_back(pending)) }
+pub fn Latest.hold_back(edit self, unready: Build) {
+  if edit @newest is some(newest) { newest.edit_value(snapshot => snapshot.hold_back(unready)) }
 }
 
 pub fn Latest.number(self) -> Int { @count }

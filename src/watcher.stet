@@ -4,11 +4,10 @@ import io
 import system
 import tasks
 import ./builder { Builder, Source }
-import ./builds { Snapshot }
+import ./builds { Build, Snapshot }
 import ./compiler { Compiler }
 import ./pool { Compiles, Pool }
 import ./progress { Progress }
-import ./sources { Ties }
 
 const extension = ".module"
 
@@ -21,8 +20,8 @@ type Listing = Map<Text, io.Stat?>
 pub data Watcher { folder: Path, compiler: Compiler, jobs: Int, settle: Duration }
 
 // Passes each build to `publish`, until the task is canceled. Before that, `hold_back` is told
-// which modules a save has left waiting for the compiler. It fails if it loses the folder.
-pub fn Watcher.run(self, hold_back: fn(Map<Text, Ties>), publish: fn(take Snapshot)) {
+// which modules a save has left unready. It fails if it loses the folder.
+pub fn Watcher.run(self, hold_back: fn(Build), publish: fn(take Snapshot)) {
   with Compiles = Pool.new() {
     tasks.cancel_when(
       () => @follow_saves(hold_back, publish),
@@ -31,7 +30,7 @@ pub fn Watcher.run(self, hold_back: fn(Map<Text, Ties>), publish: fn(take Snapsh
   }
 }
 
-fn Watcher.follow_saves(self, hold_back: fn(Map<Text, Ties>), publish: fn(take Snapshot)) {
+fn Watcher.follow_saves(self, hold_back: fn(Build), publish: fn(take Snapshot)) {
   // A build only starts after a wait in which nothing was saved.
   claim before Builder.set_sources(_, _) { last Watcher.wait_for_save returned none }
 
@@ -98,7 +97,7 @@ fn Watcher.follow_saves(self, hold_back: fn(Map<Text, Ties>), publish: fn(take S
     files = @read_sources(listed)
     if tasks.is_canceled() { return }
     progress.start(files)
-    hold_back(progress.builder.pending_ties())
+    hold_back(progress.builder.held_back())
     saved = @follow_compiles(edit watch, edit progress, original, listed, publish) else return
     progress.discard(saved)
   }

@@ -5,7 +5,7 @@ import json
 import system
 import tasks
 import unix
-import ./model { FieldType, File, Folder, Name, Playtest, Typo }
+import ./model { FieldType, File, Folder, Line, Name, Playtest, Typo }
 import ./patches { Patch }
 import ./plans { Loaded }
 import ./protocol { FromGame, Hello, Rejection, SaveRequest, SavedState, ToGame }
@@ -1494,12 +1494,8 @@ test "however imports change while compiles run, the last build is what the mode
     var folder = Folder()
     for number, (name, change, ticks) in changes {
       match change {
-        :write(imports, script) => folder[name] = File {
-          imports,
-          field: none,
-          script: "{script.name} {number}",
-        }
-        :spoil(imports) => folder[name] = File { imports, field: none, script: "error" }
+        :write(imports, script) => folder[name] = File { imports, script: "{script.name} {number}" }
+        :spoil(imports) => folder[name] = File { imports, script: "error" }
         :delete => if folder.swap_remove(name) is not none {
           remove_file("mods/{name.name}.module")
         }
@@ -1518,10 +1514,14 @@ test "however imports change while compiles run, the last build is what the mode
 
 type Player = Int where 0 <= it < 2
 
+type Lines = List<Line> where it.size <= 3
+data Tidied { x: FieldType?, y: FieldType?, lines: Lines }
+
 type Event =
   | write(Name, imports: Name?, field: FieldType?)
   | spoil(Name, imports: Name?)
   | mistype(Name, imports: Name?, Typo)
+  | tidy(Name, Tidied)
   | delete(Name)
   | set(Player, Name, is_whole: Bool)
   | toggle_busy(Player)
@@ -1545,9 +1545,16 @@ fn act(
   edit expected: List<Expected>,
 ) {
   match event {
-    :write(name, imports, field) => folder[name] = File { imports, field, script }
-    :spoil(name, imports) => folder[name] = File { imports, field: none, script: "error" }
-    :mistype(name, imports, typo) => folder[name] = File { imports, field: none, script, typo }
+    :write(name, imports, field) => folder[name] = File { imports, x: field, script }
+    :spoil(name, imports) => folder[name] = File { imports, script: "error" }
+    :mistype(name, imports, typo) => folder[name] = File { imports, script, typo }
+    :tidy(name, Tidied { x, y, lines }) => folder[name] = File {
+      imports: none,
+      x,
+      y,
+      lines,
+      script,
+    }
     :delete(name) => if folder.swap_remove(name) is none { return }
     :set(player, name, is_whole) => {
       value = if is_whole { "7" } else { "2.5" }
@@ -1565,7 +1572,11 @@ fn act(
     }
   }
 
-  if event is :write(name, _, _) | :spoil(name, _) | :mistype(name, _, _) | :delete(name) {
+  if event is :write(name, _, _)
+      | :spoil(name, _)
+      | :mistype(name, _, _)
+      | :tidy(name, _)
+      | :delete(name) {
     for edit game in expected { game.is_due = true }
     if folder.get(name) is some(file) {
       save(name.name, file.declarations(), file.script)
@@ -1575,35 +1586,66 @@ fn act(
   }
 }
 
+// Plays the events out, and compares two games with the model after each.
+fn compare_with_model(events: [Event], is_protected: Bool) {
+  swapper = start_swapper(if is_protected { "--protect" } else { "" })
+  names = ["ann", "bo"]
+  games = names.map(name => start_game(name))
+  var folder = Folder(), expected = List.filled(2, Expected {})
+  for at, event in events {
+    act(event, "v{at}", games, edit folder, edit expected)
+    wait(1s)
+    for player, edit game in expected {
+      if game.is_due and not game.is_busy and not game.is_away {
+        game.playtest.catch_up(folder, is_protected)
+        game.is_due = false
+      }
+
+      expect enter(games[player], "show") == game.playtest.shown()
+      prefix = "session {names[player]}: lost "
+      reported = swapper.stdout().lines().filter_map(line => { copy try line.strip_prefix(prefix) })
+      expect reported.sorted() == game.playtest.losses.sorted()
+    }
+  }
+}
+
 test "through any edits, cutscenes and absences, each game runs what a plain model says" (
   events: Events,
 ) with scenarios {
-  with_machine(() => {
-    _ = start_swapper()
-    games = [start_game("ann"), start_game("bo")]
-    var folder = Folder(), expected = List.filled(2, Expected {})
+  // The games begin with a group of two, a module on its own, and values of their own.
+  opening: List<Event> = [
+    :write(:b, none, :float),
+    :write(:a, :b, :int),
+    :write(:c, none, :vec),
+    :set(0, :b, false),
+    :set(1, :a, true),
+  ]
+  with_machine(() => compare_with_model(opening + events, false))
+}
 
-    // The games begin with a group of two, a module on its own, and values of their own.
-    opening: List<Event> = [
-      :write(:b, none, :float),
-      :write(:a, :b, :int),
-      :write(:c, none, :vec),
-      :set(0, :b, false),
-      :set(1, :a, true),
-    ]
-    for at, event in opening + events {
-      act(event, "v{at}", games, edit folder, edit expected)
-      wait(1s)
-      for player, edit game in expected {
-        if game.is_due and not game.is_busy and not game.is_away {
-          game.playtest.catch_up(folder)
-          game.is_due = false
-        }
+// Each is a file that's written, or deleted if it's none, and then perhaps some other event.
+type Tidyings = List<(Name, Tidied?, Event?)> where it.size <= 8
 
-        expect enter(games[player], "show") == game.playtest.shown()
-      }
-    }
-  })
+test "whatever is carried, dropped or protected, each game has and loses what the model says" (
+  tidyings: Tidyings,
+  is_protected: Bool,
+) with scenarios {
+  // No import joins the modules at first, and bo comes back late.
+  var events: List<Event> = [
+    :write(:a, none, :int),
+    :write(:b, none, :float),
+    :set(0, :a, true),
+    :set(0, :b, false),
+    :set(1, :b, true),
+    :toggle_away(1),
+  ]
+  for (name, tidied, other) in tidyings {
+    events.push(if tidied is some(file) { :tidy(name, file) } else { :delete(name) })
+    if other is some(event) { events.push(event) }
+  }
+
+  events.push(:toggle_away(1))
+  with_machine(() => compare_with_model(events, is_protected))
 }
 
 type Seconds = Int where 0 <= it <= 4

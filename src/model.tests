@@ -1,56 +1,179 @@
-// What a game should be running, worked out from SPEC.md and NOTES.md. It shares no code with the
-// swapper. Each module has at most one import, and at most one field, x, which starts at 1.
+// What a game should be running, worked out from SPEC.md, NOTES.md and the tickets. It shares no
+// code with the swapper. Each module has at most one import, and at most two fields, x and y.
 pub type Name = a | b | c
 pub type FieldType = int | float | vec
+
+pub table Field | initial: Str {
+  x             | "1"
+  y             | "3"
+}
+
+// A line with no module names a field of its own.
+pub type Line =
+  | carry(Field, from: Name?, source: Field)
+  | carry_all(from: Name)
+  | drop(Name?, Field)
+  | drop_all(Name)
 
 // Where a line that isn't a declaration is put among those that are.
 pub type Typo = first | last
 
-pub data File { imports: Name?, field: FieldType?, script: Text, typo: Typo? = none }
+pub data File {
+  imports: Name?,
+  x: FieldType? = none,
+  y: FieldType? = none,
+  lines: List<Line> = [],
+  script: Text,
+  typo: Typo? = none,
+}
+
 pub type Folder = Map<Name, File>
 
-data Running { file: File, x: Text }
+data Running { file: File, values: Map<Field, Text> }
 
-pub type Playtest { number: Int = 1, modules: Map<Name, Running> = Map() }
+// `losses` has what each update has lost, as it's reported.
+pub type Playtest {
+  number: Int = 1,
+  modules: Map<Name, Running> = Map(),
+  pub readonly losses: List<Text> = [],
+}
 
 pub fn Playtest.new() -> Playtest { Playtest {} }
 
 pub fn File.declarations(self) -> Text {
   import_line = if @imports is some(target) { "import {target.name}" } else { "" }
-  state_line = if @field is some(field) { "state x: {field.name} = 1" } else { "" }
+  state_lines = Field.all.filter_map(
+    field => "state {field.name}: {(try @type_of(field)).name} = {field.initial}"
+  )
+  lines = "{import_line}\n{(@lines.map(line => line.written()) + state_lines).join("\n")}"
   match @typo {
-    none => "{import_line}\n{state_line}"
-    some(:first) => "oops\n{import_line}\n{state_line}"
-    some(:last) => "{import_line}\n{state_line}\noops"
+    none => lines
+    some(:first) => "oops\n{lines}"
+    some(:last) => "{lines}\noops"
   }
 }
 
+fn Line.written(self) -> Text {
+  match self {
+    :carry(field, from, source) => "carry {field.name} from {qualified(from, source)}"
+    :carry_all(from) => "carry * from {from.name}"
+    :drop(module, field) => "drop {qualified(module, field)}"
+    :drop_all(module) => "drop {module.name}.*"
+  }
+}
+
+fn qualified(module: Name?, field: Field) -> Text {
+  if module is some(name) { "{name.name}.{field.name}" } else { field.name }
+}
+
+fn File.type_of(self, field: Field) -> FieldType? {
+  if field is :x { @x } else { @y }
+}
+
+fn File.compiles(self, folder: Folder) -> Bool {
+  @script != "error"
+    and @typo is none
+    and not (@imports is some(target) and not folder.has(target))
+    and not @lines.any(line => line is :carry(field, _, _) and @type_of(field) is none)
+}
+
 pub fn Playtest.set(edit self, name: Name, value: Str) {
-  if edit @modules.get(name) is some(module) { module.x = value }
+  if edit @modules.get(name) is some(module) and module.file.x is not none {
+    module.values[:x] = value
+  }
 }
 
 // One safe pause.
-pub fn Playtest.catch_up(edit self, folder: Folder) {
+pub fn Playtest.catch_up(edit self, folder: Folder, is_protected: Bool = false) {
   before = copy self
   var restarts = false
   for name in Name.all {
-    if before.group_of(name, folder).any(member => before.fails_in(member, folder)) { continue }
+    group = before.group_of(name, folder)
+    if group.any(member => before.fails_in(member, folder)) { continue }
+    lost = before.lost_in(group, folder)
+    if is_protected and lost.any(((module, field)) => not is_dropped(module, field, folder)) {
+      continue
+    }
+
+    if name == group[0] and not lost.is_empty() {
+      @losses.push(lost.map(((module, field)) => qualified(module, field)).join(", "))
+    }
+
     file = folder.get(name) else {
       @modules.swap_remove(name)
       continue
     }
 
-    var x = "1"
-    if before.modules.get(name) is some(was)
-        and was.file.field is some(from)
-        and file.field is some(to) {
-      if from != to and (from is :vec or to is :vec) { restarts = true } else { x = was.x }
+    var values = Map<Field, Text>()
+    for field in Field.all {
+      to = file.type_of(field) else continue
+      values[field] = field.initial
+      (module, source) = before.origin(name, field, folder) else continue
+      if before.resets(module, source, to) {
+        restarts = true
+      } else {
+        values[field] = before.modules[module].values[source]
+      }
     }
 
-    @modules[name] = Running { file, x }
+    @modules[name] = Running { file, values }
   }
 
   if restarts { @number += 1 }
+}
+
+fn Playtest.type_of(self, name: Name, field: Field) -> FieldType? {
+  (try @modules.get(name)).file.type_of(field)
+}
+
+fn Playtest.has(self, name: Name, field: Field) -> Bool { @type_of(name, field) is not none }
+
+fn Playtest.resets(self, name: Name, field: Field, to: FieldType) -> Bool {
+  (@type_of(name, field) is some(:vec)) != (to is :vec)
+}
+
+// The module that this line of `name` takes from, if it applies.
+fn Playtest.taken_from(self, name: Name, line: Line) -> Name? {
+  match line {
+    :carry(field, from, source) if @has(from else name, source) and not @has(name, field) =>
+      from else name
+    :carry_all(from) if @modules.has(from) and not @modules.has(name) => from
+    else => none
+  }
+}
+
+// The old field that a declared one comes from, which may be itself.
+fn Playtest.origin(self, name: Name, field: Field, folder: Folder) -> (Name, Field)? {
+  if @has(name, field) { return (name, field) }
+  for line in folder[name].lines {
+    module = @taken_from(name, line) else continue
+    if line is :carry(filled, _, source) and filled == field { return (module, source) }
+    if line is :carry_all(_) and @has(module, field) { return (module, field) }
+  }
+
+  none
+}
+
+// The group's old fields that no new field takes its value from.
+fn Playtest.lost_in(self, group: [Name], folder: Folder) -> List<(Name, Field)> {
+  places = group.flat_map(name => Field.all.map(field => (name, field)))
+  places.filter(
+    ((module, source)) => @has(module, source) and not places.any(((name, field)) => {
+      file = folder.get(name) else return false
+      to = file.type_of(field) else return false
+      @origin(name, field, folder) == (module, source) and not @resets(module, source, to)
+    })
+  )
+}
+
+fn is_dropped(module: Name, field: Field, folder: Folder) -> Bool {
+  folder.any(
+    (name, file) => file.compiles(folder) and file.lines.any(line => match line {
+      :drop(named, dropped) => (named else name) == module and dropped == field
+      :drop_all(named) => named == module
+      else => false
+    })
+  )
 }
 
 fn Playtest.group_of(self, name: Name, folder: Folder) -> List<Name> {
@@ -58,9 +181,7 @@ fn Playtest.group_of(self, name: Name, folder: Folder) -> List<Name> {
   for _ in Name.all {
     group = Name.all.filter(
       other => group.any(
-        member => member == other
-          or @imports(member, other, folder)
-          or @imports(other, member, folder)
+        member => member == other or @needs(member, other, folder) or @needs(other, member, folder)
       )
     )
   }
@@ -68,20 +189,21 @@ fn Playtest.group_of(self, name: Name, folder: Folder) -> List<Name> {
   group
 }
 
-fn Playtest.imports(self, from: Name, to: Name, folder: Folder) -> Bool {
-  (folder.get(from) is some(file) and file.imports == to)
-    or (@modules.get(from) is some(module) and module.file.imports == to)
+fn Playtest.needs(self, from: Name, to: Name, folder: Folder) -> Bool {
+  if @modules.get(from) is some(module) and module.file.imports == to { return true }
+  file = folder.get(from) else return false
+  file.imports == to or file.lines.any(line => @taken_from(from, line) == to)
 }
 
-// Whether the module can't be compiled, or its x can't be converted.
+// Whether the module can't be compiled, or one of its values can't be converted.
 fn Playtest.fails_in(self, name: Name, folder: Folder) -> Bool {
   file = folder.get(name) else return false
-  if file.script == "error" or file.typo is not none { return true }
-  if file.imports is some(target) and not folder.has(target) { return true }
-
-  was = @modules.get(name) else return false
-  was.x == "2.5"
-    and (was.file.field, file.field) is (some(:int), some(:float)) | (some(:float), some(:int))
+  not file.compiles(folder) or Field.all.any(field => {
+    (module, source) = @origin(name, field, folder) else return false
+    @modules[module].values[source] == "2.5"
+      and (@type_of(module, source), file.type_of(field)) is (some(:int), some(:float))
+        | (some(:float), some(:int))
+  })
 }
 
 // What the stand-in game prints for `show`, on one line.
@@ -90,7 +212,7 @@ pub fn Playtest.shown(self) -> Text {
   for name in Name.all {
     module = @modules.get(name) else continue
     shown.add("; {name.name} runs \"{module.file.script}\"")
-    if module.file.field is not none { shown.add("; x = {module.x}") }
+    for field, value in module.values { shown.add("; {field.name} = {value}") }
   }
 
   shown

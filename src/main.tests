@@ -1648,6 +1648,35 @@ test "whatever is carried, dropped or protected, each game has and loses what th
   with_machine(() => compare_with_model(events, is_protected))
 }
 
+// Drawn lines seldom compete for a field or rescue a value, so this tries every pair of these.
+const rival_lines: List<Line> = [
+  :carry(:y, none, :x),
+  :carry(:y, :a, :x),
+  :carry(:y, :b, :x),
+  :carry(:y, :b, :y),
+  :carry_all(:b),
+  :drop_all(:b),
+]
+
+test "whichever two lines meet, each game has and loses what the model says" with scenarios {
+  lines = [rival_lines[each(0..rival_lines.size)], rival_lines[each(0..rival_lines.size)]]
+  is_protected = each(false, true)
+
+  // Bo returns to all of the edits at once, in which a is new, b has gone and c has the lines.
+  events: List<Event> = [
+    :tidy(:b, Tidied { x: :float, y: :vec, lines: [] }),
+    :set(0, :b, false),
+    :set(1, :b, true),
+    :toggle_away(1),
+    :write(:a, none, :int),
+    :set(0, :a, true),
+    :tidy(:c, Tidied { x: :int, y: :float, lines }),
+    :delete(:b),
+    :toggle_away(1),
+  ]
+  with_machine(() => compare_with_model(events, is_protected))
+}
+
 type Seconds = Int where 0 <= it <= 4
 type Saves = List<(Name, Script, Seconds)> where it.size <= 8
 

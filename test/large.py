@@ -16,8 +16,8 @@ RING, ALONE, SESSIONS = 1500, 500, 20
 PORT = int(os.environ["PORT"])
 
 
-def save(name, imports, hp_type, script):
-    lines = [f"import {target}" for target in imports]
+def save(name, imports, hp_type, script, carries=()):
+    lines = [f"import {target}" for target in imports] + [f"carry {line}" for line in carries]
     lines += [f"state hp: {hp_type} = 1", 'state diary: text = ""', "---", script]
     with open(f"modules/{name}.module", "w") as file:
         file.write("\n".join(lines))
@@ -59,6 +59,8 @@ class Game:
                     self.code[name] = base64.b64decode(load["code"]).decode()
                     if "state" in load:
                         self.state[name] = load["state"]
+                for name in message["unload"]:
+                    del self.declarations[name], self.code[name], self.state[name]
                 actions.append(message["action"])
                 self.send(type="applied")
             elif message["type"] == "resume":
@@ -70,6 +72,13 @@ def take_first_load(game):
     """Groups go as they're ready, so this may take several pauses."""
     actions = []
     while len(game.code) < RING + ALONE:
+        actions += game.take_one_pause()
+    return actions
+
+
+def take_renames(game):
+    actions = []
+    while any(name.startswith(("ring", "alone")) for name in game.code):
         actions += game.take_one_pause()
     return actions
 
@@ -119,5 +128,30 @@ try:
     swapper.terminate()
     log = swapper.communicate(timeout=30)[0].decode()
     assert log.count(": done\n") == SESSIONS * (ALONE + 3)
+
+    # Every module is renamed. --protect keeps the old ones until their new files are there.
+    swapper = subprocess.Popen([os.environ["PROGRAM"], *command, "--reply-timeout", "1m", "--protect"], stdout=subprocess.PIPE)
+    for game in games:
+        game.leave()
+        game.connect()
+        for name, state in game.state.items():
+            state["diary"] += f"{game.name} in {name}"
+    expected = [{f"new_{name}": state for name, state in game.state.items()} for game in games]
+    while b"up to date" not in swapper.stdout.readline():
+        assert swapper.poll() is None
+
+    for file in os.listdir("modules"):
+        os.remove(f"modules/{file}")
+    while b"would be lost" not in swapper.stdout.readline():
+        assert swapper.poll() is None
+    for n in range(RING):
+        save(f"new_ring{n}", [f"new_ring{(n + 1) % RING}"], "float", "v3", [f"* from ring{n}"])
+    for n in range(ALONE):
+        save(f"new_alone{n}", [], "int", "v3", [f"hp from alone{n}.hp", f"diary from alone{n}.diary"])
+    expect_pause("renaming every module", games, ["convert"] * (ALONE + 1), take_renames)
+    assert [game.state for game in games] == expected
+
+    swapper.terminate()
+    assert ": lost " not in swapper.communicate(timeout=30)[0].decode()
 finally:
     swapper.kill()

@@ -5,19 +5,60 @@ import ./plans { Loaded }
 import ./sources { Drop, FieldId }
 import ./states
 
-// The fields whose values are lost by updating these modules.
-pub fn find(names: [Text], loaded: Loaded, build: Build) -> List<FieldId> {
-  var lost = List<FieldId>()
-  for module in names {
-    was = loaded.get(module) else continue
-    for field, _ in was.fields {
-      if discards(module, field, was.fields, build) { lost.push(FieldId { module, field }) }
-    }
+// Whether the session has this field, and the build removes or resets it.
+spec fn is_discarded(id: FieldId, loaded: Loaded, build: Build) -> Bool {
+  carries.is_loaded(loaded, id.module, id.field) and match build.get(id.module) {
+    some(:compiled(now)) => not now.declaration.fields.has(id.field)
+      or states.is_beyond_converting(
+        loaded[id.module].fields,
+        id.field,
+        now.declaration.fields[id.field],
+      )
+    some(:broken(_) | :compiling(_)) => false
+    none => true
   }
+}
+
+// Whether updating these modules removes or resets the field without carrying it to another.
+pub spec fn is_lost(id: FieldId, names: [Text], loaded: Loaded, build: Build) -> Bool {
+  names.has(id.module)
+    and is_discarded(id, loaded, build)
+    and not any name in names { carries.is_carried_by(name, id, loaded, build) }
+}
+
+// Whether a `drop` line in a module that has compiled names the field.
+pub spec fn is_dropped(id: FieldId, build: Build) -> Bool {
+  has_line(build, :one(id)) or has_line(build, :all(id.module))
+}
+
+spec fn has_line(build: Build, drop: Drop) -> Bool {
+  any _, entry in build { entry is :compiled(module) and module.drops.has(drop) }
+}
+
+pub fn find(names: [Text], loaded: Loaded, build: Build) -> List<FieldId> {
+  claim every id: FieldId { result.has(id) == is_lost(id, names, loaded, build) }
 
   carried = carries.carried(names, loaded, build)
-  lost.retain(id => not carried.has(id))
-  lost
+  names.flat_map(module => discarded(module, loaded, build)).filter(id => not carried.has(id))
+}
+
+fn discarded(module: Text, loaded: Loaded, build: Build) -> List<FieldId> {
+  claim every id: FieldId {
+    result.has(id) == (id.module == module and is_discarded(id, loaded, build))
+  }
+
+  was = loaded.get(module) else return []
+  var found = List<FieldId>()
+  for field, _ in was.fields {
+    invariant every id: FieldId {
+      found.has(id)
+        == (id.module == module and not _rest.has(id.field) and is_discarded(id, loaded, build))
+    }
+
+    if discards(module, field, was.fields, build) { found.push(FieldId { module, field }) }
+  }
+
+  found
 }
 
 // Whether the build removes or resets this field of `before`.
@@ -30,7 +71,16 @@ fn discards(module: Text, field: Text, before: states.Fields, build: Build) -> B
 // With --protect, a value may only be lost if one of these lines names it.
 pub type Protection = off | on(drops: Set<Drop>)
 
+pub spec fn Protection.allows(self, id: FieldId) -> Bool {
+  :on(drops) = self else return true
+  drops.has(:one(id)) or drops.has(:all(id.module))
+}
+
 pub fn Protection.new(is_protected: Bool, build: Build) -> Protection {
+  claim every id: FieldId {
+    result.allows(id) == (not is_protected or is_dropped(id, build))
+  }
+
   if not is_protected { return :off }
   var drops = Set<Drop>()
   for _, entry in build {
@@ -42,6 +92,10 @@ pub fn Protection.new(is_protected: Bool, build: Build) -> Protection {
 
 // The losses that stop these modules from being updated.
 pub fn Protection.forbidden(self, names: [Text], loaded: Loaded, build: Build) -> List<FieldId> {
+  claim every id: FieldId {
+    result.has(id) == (is_lost(id, names, loaded, build) and not @allows(id))
+  }
+
   :on(drops) = self else return []
   find(names, loaded, build)
     .filter(id => not drops.has(:one(id)) and not drops.has(:all(id.module)))

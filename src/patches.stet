@@ -2,6 +2,7 @@
 import json { Json }
 import ./builds { Build, Declaration, Module }
 import ./carries
+import ./losses
 import ./plans { Action, Loaded, Step }
 import ./sources { Field, FieldId }
 import ./states { Fields, State, Unconvertible }
@@ -79,6 +80,61 @@ pub spec fn rounds_nothing(load: Load, module: Text, loaded: Loaded, saved: Save
   }
 }
 
+// Whether `value`, in this field, is what the game saved for `source`.
+spec fn is_value_of(
+  value: Text,
+  field: Field,
+  source: FieldId,
+  loaded: Loaded,
+  saved: Saved,
+) -> Bool {
+  loaded.get(source.module) is some(was)
+    and saved.get(source.module) is some(state)
+    and states.has_saved_value(was.fields, source.field, field, state, value)
+}
+
+spec fn is_filled_from(
+  value: Text,
+  field: Field,
+  source: FieldId,
+  loaded: Loaded,
+  saved: Saved,
+) -> Bool {
+  if carries.starts_afresh(field, source, loaded) { return value == field.initial }
+  is_value_of(value, field, source, loaded, saved)
+}
+
+// Whether each field that a `carry` line fills has its source's value, unless it starts afresh.
+pub spec fn carries_values(
+  load: Load,
+  module: Text,
+  loaded: Loaded,
+  build: Build,
+  saved: Saved,
+) -> Bool {
+  build.get(module) is some(:compiled(now)) and every name, field in now.declaration.fields {
+    if carries.source_of(module, now, name, loaded) is some(source) {
+      load.state is some(state)
+        and state.has(name)
+        and is_filled_from(state[name], field, source, loaded, saved)
+    }
+  }
+}
+
+// Whether the game still has this field's value once it has applied the patch. Either its module's
+// state is left alone, or the value is sent back in some field.
+pub spec fn Patch.spares(self, id: FieldId, loaded: Loaded, saved: Saved) -> Bool {
+  (not @load.has(id.module) and not @unload.has(id.module))
+    or (@load.get(id.module) is some(load)
+      and load.state is none
+      and load.declaration.fields.has(id.field))
+    or any _, load in @load {
+      load.state is some(state) and any name, field in load.declaration.fields {
+        state.has(name) and is_value_of(state[name], field, id, loaded, saved)
+      }
+    }
+}
+
 pub fn prepare(step: Step, loaded: Loaded, build: Build, saved: Saved) -> Patch {
   proved require every name in step.changed { not plans.is_unready(build, name) }
   claim if succeeds { covers(result, step, build) }
@@ -86,6 +142,10 @@ pub fn prepare(step: Step, loaded: Loaded, build: Build, saved: Saved) -> Patch 
     every name, load in result.load {
       keeps_values(load, name, loaded, saved) and rounds_nothing(load, name, loaded, saved)
     }
+  }
+
+  claim if succeeds {
+    every name, load in result.load { carries_values(load, name, loaded, build, saved) }
   }
 
   claim if succeeds {
@@ -110,13 +170,38 @@ pub fn prepare(step: Step, loaded: Loaded, build: Build, saved: Saved) -> Patch 
   Patch { action: plans.action_for(step.changed, loaded, build), load, unload }
 }
 
+// A value that a patch doesn't spare is one that `losses` finds.
+pub proof fn spares_the_rest(
+  patch: Patch,
+  id: FieldId,
+  step: Step,
+  loaded: Loaded,
+  build: Build,
+  saved: Saved,
+) {
+  require covers(patch, step, build), carries.is_loaded(loaded, id.module, id.field)
+  require every name, load in patch.load {
+    keeps_values(load, name, loaded, saved)
+      and rounds_nothing(load, name, loaded, saved)
+      and carries_values(load, name, loaded, build, saved)
+  }
+
+  claim patch.spares(id, loaded, saved) or losses.is_lost(id, step.changed, loaded, build)
+}
+
 fn load_for(name: Text, module: Module, loaded: Loaded, build: Build, saved: Saved) -> Load {
   proved require identical(build.get(name), some(:compiled(module)))
+  claim if succeeds {
+    result.code == module.code and identical(result.declaration, module.declaration)
+  }
+
   claim if succeeds { keeps_values(result, name, loaded, saved) }
   claim if succeeds { rounds_nothing(result, name, loaded, saved) }
+  claim if succeeds { carries_values(result, name, loaded, build, saved) }
+  claim if fails { plans.module_action(name, loaded, build) is not :swap }
 
   Module { declaration, code, .. } = module
-  if loaded.has(name) and plans.module_action(name, loaded, build) is :swap {
+  if plans.module_action(name, loaded, build) is :swap and loaded.has(name) {
     return Load { declaration, code, state: none }
   }
 
@@ -129,21 +214,31 @@ fn load_for(name: Text, module: Module, loaded: Loaded, build: Build, saved: Sav
     fail ConversionFailed { module: name, reason }
   }
 
-  for field, source in carries.sources_for(name, module, loaded) {
-    state[field] = carried_value(declaration.fields[field], source, loaded, saved)
+  spec converted = state
+  filled = carries.sources_for(name, module, loaded)
+  for key, source in filled {
+    invariant every other: Text {
+      filled.has(other) or state.get(other) == converted.get(other)
+    }
+
+    invariant every done, from in filled {
+      _rest.has(done)
+        or (state.has(done)
+          and is_filled_from(state[done], declaration.fields[done], from, loaded, saved))
+    }
+
+    state[key] = carried_value(declaration.fields[key], source, loaded, saved)
   }
 
   Load { declaration, code, state }
 }
 
 fn carried_value(field: Field, source: FieldId, loaded: Loaded, saved: Saved) -> Text {
-  before = loaded[source.module].fields
-  states.new_value(
-    before,
-    source.field,
-    field,
-    saved.get(source.module) else State(),
-  ) catch reason {
+  proved require carries.is_loaded(loaded, source.module, source.field)
+  claim if succeeds { is_filled_from(result, field, source, loaded, saved) }
+
+  (before, state) = (loaded[source.module].fields, saved.get(source.module) else State())
+  states.new_value(before, source.field, field, state) catch reason {
     fail ConversionFailed { module: source.module, reason }
   }
 }

@@ -45,6 +45,20 @@ pub spec fn is_whole(group: Set<Text>, loaded: Loaded, build: Build) -> Bool {
     })
 }
 
+// Whether a `carry` line of `name` applies, and takes from `other`.
+spec fn carries_from(name: Text, other: Text, loaded: Loaded, build: Build) -> Bool {
+  build.get(name) is some(entry)
+    and any line in entry.carries() { carries.takes_from(line, name, other, loaded) }
+}
+
+// Whether no `carry` line that applies crosses the edge of the group. This is apart from
+// `is_sound`, since one step may load what a line in a later one names.
+pub spec fn has_its_sources(group: Set<Text>, loaded: Loaded, build: Build) -> Bool {
+  every name: Text, other: Text {
+    if carries_from(name, other, loaded, build) { group.has(name) == group.has(other) }
+  }
+}
+
 // Whether the step has all that's out of date in a whole group, and knows of all that's unready.
 pub spec fn is_sound(step: Step, loaded: Loaded, build: Build) -> Bool {
   is_whole(step.group, loaded, build)
@@ -69,12 +83,15 @@ pub spec fn is_carried_out(step: Step, before: Loaded, after: Loaded, build: Bui
   }
 }
 
-// Whether one of these modules imports the other, in the old code or in the new.
+// Whether one of these modules imports the other, in the old code or in the new, or carries from
+// it.
 spec fn are_joined(one: Text, other: Text, loaded: Loaded, build: Build) -> Bool {
   (loaded.get(one) is some(was) and was.imports.has(other))
     or (loaded.get(other) is some(was) and was.imports.has(one))
     or (build.get(one) is some(entry) and entry.imports().has(other))
     or (build.get(other) is some(entry) and entry.imports().has(one))
+    or carries_from(one, other, loaded, build)
+    or carries_from(other, one, loaded, build)
 }
 
 // Whether each module that has changed is now up to date, along with all that are joined to it.
@@ -90,6 +107,7 @@ pub spec fn leaves_nobody_behind(before: Loaded, after: Loaded, build: Build) ->
 // Carrying out a step leaves nobody behind, if the steps since `start` haven't.
 pub proof fn goes_together(step: Step, start: Loaded, before: Loaded, after: Loaded, build: Build) {
   require is_sound(step, start, build), is_sound(step, before, build)
+  require has_its_sources(step.group, start, build)
   require leaves_nobody_behind(start, before, build), is_carried_out(step, before, after, build)
 
   claim leaves_nobody_behind(start, after, build)
@@ -110,6 +128,7 @@ pub fn plan(loaded: Loaded, build: Build) -> List<Step> {
     is_sound(step, loaded, build) and not step.changed.is_empty()
   }
 
+  claim every step in result { has_its_sources(step.group, loaded, build) }
   claim every name: Text {
     is_current(loaded, build, name) or any step in result { step.changed.has(name) }
   }
@@ -156,12 +175,16 @@ fn old_and_new_imports(loaded: Loaded, build: Build) -> Imports {
 
 // A `carry` line that applies joins two modules as an import does.
 fn with_carries(take imports: Imports, loaded: Loaded, build: Build) -> Imports {
+  claim every name, targets in old imports {
+    result.has(name) and every target in targets { result[name].has(target) }
+  }
+
+  claim every name: Text, other: Text {
+    if carries_from(name, other, loaded, build) { result.has(name) and result[name].has(other) }
+  }
+
   for name, entry in build {
-    for line in entry.carries() {
-      if carries.applies(line, name, loaded) {
-        imports.get_or_insert(name, []).push(line.source_module())
-      }
-    }
+    imports.get_or_insert(name, []).extend(carries.source_modules(name, entry.carries(), loaded))
   }
 
   imports
@@ -192,13 +215,21 @@ fn differs(loaded: Loaded, build: Build, name: Text) -> Bool {
   was != module.declaration
 }
 
-// Whether the module keeps a field whose type has changed to or from one of the game's own.
+// Whether one of the module's fields changes to or from one of the game's own types, from what it
+// was or from its source.
 pub spec fn needs_restart(module: Text, loaded: Loaded, build: Build) -> Bool {
-  loaded.get(module) is some(was)
-    and build.get(module) is some(:compiled(now))
-    and any name, field in now.declaration.fields {
-      states.is_beyond_converting(was.fields, name, field)
-    }
+  build.get(module) is some(:compiled(now)) and any name, field in now.declaration.fields {
+    (loaded.get(module) is some(was) and states.is_beyond_converting(was.fields, name, field))
+      or (carries.source_of(module, now, name, loaded) is some(source)
+        and carries.starts_afresh(field, source, loaded))
+  }
+}
+
+// Whether a `carry` line fills one of the module's fields.
+pub spec fn is_filled(module: Text, loaded: Loaded, build: Build) -> Bool {
+  build.get(module) is some(:compiled(now)) and any name, _ in now.declaration.fields {
+    carries.source_of(module, now, name, loaded) is not none
+  }
 }
 
 // Returns the most disruptive action that any of these modules needs.
@@ -220,7 +251,12 @@ pub fn module_action(name: Text, loaded: Loaded, build: Build) -> Action {
   }
 
   claim (result is :restart) == needs_restart(name, loaded, build)
-  claim if not loaded.has(name) { result is :swap }
+  claim if is_filled(name, loaded, build) {
+    result is not :swap
+  } else if not loaded.has(name) {
+    result is :swap
+  }
+
   claim if loaded.get(name) is some(was) and not build.has(name) {
     (result is :swap) == was.fields.is_empty()
   }

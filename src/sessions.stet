@@ -3,12 +3,14 @@
 import net
 import tasks
 import ./builds { Build, Snapshot }
+import ./carries
 import ./links { Link, Lost, NotUnicode }
 import ./losses { Protection }
 import ./patches { ConversionFailed }
 import ./plans { Loaded, Step }
 import ./protocol { Rejection, ping_interval }
 import ./reports { Reports }
+import ./sources { FieldId }
 
 pub shared port Builds = Latest { publish, hold_back, number, snapshot }
 
@@ -215,29 +217,49 @@ fn use_pause(edit link: Link, name: Str, arrived_with: [Text], is_protected: Boo
 }
 
 fn catch_up(edit link: Link, name: Str, build: Build, is_protected: Bool) {
-  // However the pause ends, no module has been changed while one that it imports, or one that
-  // imports it, is left out of date.
+  // However the pause ends, no module has been changed while one that's joined to it, by an import
+  // or a `carry` line, is left out of date.
   claim plans.leaves_nobody_behind(old link.loaded, link.loaded, build)
 
-  // Unless something fails, one pause brings a session of any age all the way to the build.
+  // With --protect, a step only loses values that a `drop` line names.
+  claim before carry_out(_, step, had, _) {
+    every id: FieldId {
+      if is_protected and losses.is_lost(id, step.changed, had, build) {
+        losses.is_dropped(id, build)
+      }
+    }
+  }
+
+  // Without it, and unless something fails, one pause brings a session of any age all the way to
+  // the build.
   claim if succeeds
+      and not is_protected
       and carry_out never failed
       and every module, _ in build { not plans.is_unready(build, module) } {
     every module: Text { plans.is_current(link.loaded, build, module) }
   }
 
+  // A line's source is what the session had when it paused, and not what an earlier step loaded.
+  claim before carry_out(_, _, had, _) { identical(had, (old link).loaded) }
+
   // Each step that's tried is followed by a report, however it ends.
   claim after carry_out returned _ { report called }
   claim after carry_out failed _ { report called }
 
-  // A line's source is what the session had when it paused, and not what an earlier step loaded.
   at_pause = copy link.loaded
   steps = plans.plan(at_pause, build)
   protection = Protection.new(is_protected, build)
   for at, step in steps {
     invariant every later in at..steps.size { plans.is_sound(steps[later], link.loaded, build) }
     invariant plans.leaves_nobody_behind(old link.loaded, link.loaded, build)
-    invariant if carry_out never failed
+    invariant every later in at..steps.size {
+      every module in steps[later].group {
+        identical(link.loaded.get(module), at_pause.get(module))
+      }
+    }
+
+    invariant if not is_protected
+        and carry_out never failed
         and every module, _ in build { not plans.is_unready(build, module) } {
       every module: Text {
         plans.is_current(link.loaded, build, module)
@@ -282,6 +304,10 @@ fn catch_up(edit link: Link, name: Str, build: Build, is_protected: Bool) {
 fn carry_out(edit link: Link, step: Step, at_pause: Loaded, build: Build) {
   // Only a whole group in which everything compiled gets this far.
   proved require plans.is_sound(step, link.loaded, build) and step.unready.is_empty()
+  proved require plans.has_its_sources(step.group, at_pause, build)
+
+  // The pause's earlier steps haven't touched it.
+  proved require every name in step.group { identical(link.loaded.get(name), at_pause.get(name)) }
 
   // The game gets one patch for all of the group, or none if a conversion fails.
   claim Link.apply.calls.size <= 1
@@ -292,7 +318,7 @@ fn carry_out(edit link: Link, step: Step, at_pause: Loaded, build: Build) {
   // Nobody loses their place to a restart that a conversion could have spared them.
   claim before Link.apply(_, patch) {
     (patch.action is :restart)
-      == any name in step.changed { plans.needs_restart(name, (old link).loaded, build) }
+      == any name in step.changed { plans.needs_restart(name, at_pause, build) }
   }
 
   // Unchanged and converted fields go back with the values that the game has just saved.
@@ -300,6 +326,23 @@ fn carry_out(edit link: Link, step: Step, at_pause: Loaded, build: Build) {
     last Link.save(_, _) returned saved and every name, load in patch.load {
       patches.keeps_values(load, name, (old link).loaded, saved)
         and patches.rounds_nothing(load, name, (old link).loaded, saved)
+    }
+  }
+
+  // So do carried ones, and that takes at least a conversion.
+  claim before Link.apply(_, patch) {
+    last Link.save(_, _) returned saved and every name, load in patch.load {
+      patches.carries_values(load, name, at_pause, build, saved)
+        and (patch.action is not :swap or not plans.is_filled(name, at_pause, build))
+    }
+  }
+
+  // No value goes missing, apart from those that are reported, and that --protect looks at.
+  claim before Link.apply(_, patch) {
+    last Link.save(_, _) returned saved and every id: FieldId {
+      if carries.is_loaded(at_pause, id.module, id.field) {
+        patch.spares(id, at_pause, saved) or losses.is_lost(id, step.changed, at_pause, build)
+      }
     }
   }
 
@@ -311,7 +354,16 @@ fn carry_out(edit link: Link, step: Step, at_pause: Loaded, build: Build) {
   }
 
   saved = link.save(patches.modules_to_save(step, at_pause, build))
-  link.apply(patches.prepare(step, at_pause, build, saved))
+  patch = patches.prepare(step, at_pause, build, saved)
+  prove every id: FieldId {
+    if carries.is_loaded(at_pause, id.module, id.field) {
+      patch.spares(id, at_pause, saved) or losses.is_lost(id, step.changed, at_pause, build)
+    }
+  } by {
+    patches.spares_the_rest(patch, id, step, at_pause, build, saved)
+  }
+
+  link.apply(patch)
 }
 
 fn title(step: Step, loaded: Loaded, build: Build) -> Text {

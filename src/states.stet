@@ -56,6 +56,20 @@ pub spec fn is_not_rounded(
     and values.is_same(was, from, now, to)
 }
 
+// Whether `value`, in this field, is what the game saved for `name`: exactly if their types are the
+// same, and otherwise the same in another built-in type.
+pub spec fn has_saved_value(
+  before: Fields,
+  name: Text,
+  field: Field,
+  saved: State,
+  value: Text,
+) -> Bool {
+  was = saved.get(name) else return false
+  if is_unchanged(before, name, field) { return value == was }
+  change_of(before, name, field) is :converted(from, to) and values.is_same(was, from, value, to)
+}
+
 pub fn convert(before: Fields, after: Fields, saved: State) -> State {
   // A field whose name and type are unchanged keeps its exact value.
   claim if succeeds {

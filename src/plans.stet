@@ -151,6 +151,7 @@ pub fn plan(loaded: Loaded, build: Build) -> List<Step> {
       every later in at..all_groups.size { groups.are_apart(step.group, all_groups[later]) }
     }
 
+    prove is_whole(group, loaded, build)
     step = step_for(group, loaded, build)
     if not step.changed.is_empty() { steps.push(step) }
   }

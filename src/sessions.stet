@@ -268,7 +268,12 @@ fn catch_up(edit link: Link, name: Str, build: Build, is_protected: Bool) {
     }
 
     if not step.unready.is_empty() { continue }
-    if not protection.forbidden(step.changed, at_pause, build).is_empty() { continue }
+    forbidden = protection.forbidden(step.changed, at_pause, build)
+    if not forbidden.is_empty() {
+      prove forbidden.has(forbidden[0]) and is_protected
+      continue
+    }
+
     what = title(step, at_pause, build)
     lost = losses.find(step.changed, at_pause, build)
     spec before = link.loaded

@@ -11,7 +11,7 @@ A game opens a TCP connection to the swapper. Each message is one line of JSON, 
 | `resume` | Plays on | |
 | `ping` | Nothing. One comes about every 10 seconds | |
 
-A pause has an `apply` for each group of modules that can be updated, which may be none, and a `save` before each one that converts state. A game may also send `paused` unasked, to have a failed update tried again. It should ignore a `pause` that comes while it's paused. If none of the modules in its `hello` has had a file in the swapper's folder, it isn't asked to pause, and `paused` only gets `resume`.
+A pause has an `apply` for each group of modules that can be updated, which may be none, and a `save` before each one that converts state. That may name any loaded module, even one that the patch unloads or doesn't change. A game may also send `paused` unasked, to have a failed update tried again. It should ignore a `pause` that comes while it's paused. If none of the modules in its `hello` has had a file in the swapper's folder, it isn't asked to pause, and `paused` only gets `resume`.
 
 This is a conversion, with the game's lines marked `>`:
 

@@ -33,13 +33,13 @@ A module is a file NAME.module, with its declarations above a line of `---` and 
     ---
     jump 2
 
-The built-in types are `int`, `float`, `bool` and `text`. Any other name is one of the game's own types, so rejecting a mistyped one such as `flaot` is your compiler's job. If it doesn't, the edit is a restart and the field starts afresh. The compiler is run as `PROGRAM FILE`, and has to print the module's code and exit with 0. It mustn't write to a module's file, which counts as a save. If it leaves a process running that holds its output open, it fails at `--compile-timeout`.
+The built-in types are `int`, `float`, `bool` and `text`. Any other name is one of the game's own types, so rejecting a mistyped one such as `flaot` is your compiler's job. If it doesn't, the edit is a restart and the field starts afresh, unless `--protect` holds it back. The compiler is run as `PROGRAM FILE`, and has to print the module's code and exit with 0. It mustn't write to a module's file, which counts as a save. If it leaves a process running that holds its output open, it fails at `--compile-timeout`.
 
 | If an edit | It's a |
 |-|-|
 | leaves every field's name and type alone | code swap |
-| adds or removes a field, or changes one built-in type to another | state conversion |
-| changes a field to or from one of the game's own types | restart |
+| adds or removes a field, carries a value, or changes one built-in type to another | state conversion |
+| changes a field to or from one of the game's own types, even by a `carry` line | restart |
 
 Modules that are joined by imports, in either direction, form a group. A group is updated as one, and its failure doesn't stop any other from being updated.
 
@@ -49,9 +49,29 @@ If a session connects with modules loaded, and none of them has had a file in th
 
 Games don't sign in, so anyone who can reach the address can fetch your compiled scripts. Listen on 127.0.0.1 unless you trust the network.
 
+## Carrying a value
+A `carry` line among a module's declarations keeps a value through a rename or a move. Games never see these lines.
+
+| The line | Fills |
+|-|-|
+| `carry coins from gold` | coins, from a field of the same module |
+| `carry coins from player.gold` | coins, from a field of another |
+| `carry * from hero` | each declared field, from hero's field of that name if it has one |
+
+A line applies to a session that has its source, and doesn't yet have its field (or, for `*`, its module). Otherwise it does nothing, so leave it in for sessions that return late. For each field, the first line that applies wins. Sources are what the session had when it paused, so lines don't chain, and the source's file needn't exist. A source that's still declared keeps its value too.
+
+The value is exact if the two types are the same, and converted if both are built in. Otherwise the field starts afresh in a restart. A line that applies joins its two modules in one group for that session, even while its own module is compiling or has failed.
+
+A line of the wrong form, or a `carry` to a field that isn't declared, fails its module. An unknown source doesn't, so `carry coins from glod` just does nothing.
+
+## Losing a value
+An update that removes or resets a field without carrying it is followed by a report such as `session ann: lost player.gold, player.hp`.
+
+With `watch --protect`, that group is left alone instead, and the report says which values would be lost. Other groups and sessions go ahead. To allow a loss, add `drop gold`, `drop player.gold` or `drop hero.*` to any module that compiles. A `drop` only gives permission. It removes nothing and doesn't rescue a failed conversion, and the loss is still reported.
+
 ## What's proved
 **Builds**
-- A build has a module for every file that was read, even one that failed or is still compiling, and no others. Each has the imports and fields that were parsed from its file, and one whose declarations can't be parsed has failed, but keeps the imports that could be.
+- A build has a module for every file that was read, even one that failed or is still compiling, and no others. One that has compiled has the declarations that were parsed from its file. One whose declarations can't be parsed has failed, but keeps the `import` and `carry` lines that could be.
 - Only what a compiler printed before exiting with 0 is taken for code, and code is only reused for a file that hasn't changed.
 - At most 256 MiB of each of a compiler's streams is read, and 64 KiB of its message is kept.
 - A build only starts after a wait in which no save was seen. It's only published if the files, listed and read again after the compiles that it has, are still the same. So a module is only left out if its file was missing both before that wait and afterward.
@@ -59,15 +79,21 @@ Games don't sign in, so anyone who can reach the address can fetch your compiled
 - A compile that's queued as a retry never starts while an edit's is waiting.
 
 **What a session has loaded**
-- The swapper's record of it starts as what the game says in `hello`. It takes in a patch exactly when the game answers `applied`, and nothing else changes it. Each patch is worked out for the record as it then stands.
+- The swapper's record of it starts as what the game says in `hello`. It takes in a patch exactly when the game answers `applied`, and nothing else changes it. Each patch is worked out for the record as it was when the game paused, which is still how it stands for that patch's group.
 
 **Patches**
 - A patch has every out-of-date module of a group, and no import leads into or out of that group, in the old code or the new. A plan leaves out no module that's out of date.
-- However a pause ends, the record never has a module changed while one that it imports, or that imports it, is left out of date. If every module in the build has compiled and nothing fails during the pause, the record ends as the build, however old it was.
+- However a pause ends, the record never has a module changed while one that it imports, or that imports it, is left out of date. Without `--protect`, if every module in the build has compiled and nothing fails during the pause, the record ends as the build, however old it was.
 - No patch is sent for a group in which a module has failed or is still compiling, or whose conversion has failed.
 - For a field whose name and type are unchanged, a patch either leaves its module's state alone or has exactly the value that was just read from the game. It only leaves the state alone if all of the module's fields have the same names and types.
-- A patch is a restart exactly when one of its fields changes to or from one of the game's own types.
+- A patch is a restart exactly when one of its fields changes to or from one of the game's own types, from what it was or from its `carry` line's source.
 - A message that this program writes reads back as the same message.
+
+**Carried and lost values**
+- A field that a `carry` line fills gets the value that was just read from the game for the first line that applies, exactly or converted, unless its type makes it start afresh. That patch isn't a code swap. No line changes a field whose name and type are unchanged.
+- A `carry` line that applies when the game pauses has both of its modules in one group. So its source is only changed or removed by a patch that brings the line's module up to date.
+- Each of a session's values is left alone by a patch, or sent back in some field, or else is on the list of lost ones. That list has just the fields that are removed or reset without being carried.
+- With `--protect`, no patch is sent if a field on that list isn't named by a `drop` line in a module that has compiled. Passing the option on from the command line is only tested, and so is updating the other groups.
 
 **Pauses**
 - The swapper only asks for state or sends a patch after the game has said `paused`. It ends each pause that it has heard of by trying to send `resume`, unless it crashes or is killed first.
@@ -81,13 +107,13 @@ A conversion never rounds a number. Each converted value is compared with what t
 - Noticing saves and telling them from a file that was only opened, reading the folder and parsing declarations, and that each compile's answer goes to its own module.
 - That the wait before a build lasts for `--settle`, and that an edit recompiles the modules that import it.
 - When outcomes go to sessions, that a quick save takes one pause, that a save leaves other modules' compiles running, which compiles count as retries, that a module never has two at once, and the `--jobs` limit.
-- That a module holds back its group from the moment that it's waiting for the compiler.
-- That a game is asked to pause when there's work, that its pause is used for the newest build, and that a group is no larger than it has to be.
+- That a module holds back its group from the moment that it's waiting for the compiler, or that its file is read if it has both a mistake and a `carry` line.
+- That a game is asked to pause when there's work and not otherwise, that it's asked to save each value that's needed, that its pause is used for the newest build, and that a group is no larger than it has to be.
 - That one group's failure doesn't stop another, and that one session doesn't hold up another.
 - That a saved value is read exactly as the game wrote it, or else its conversion fails.
 - Sending and receiving lines, what the reports say, and the other reports.
 
-The tests run the whole program against a plain model (src/model.tests) and with simulated network faults. Scripts run the built one with 2,000 modules and 20 sessions, with games that stall or flood it, and with compilers that flood it, hang, or open their input for writing.
+The tests run the whole program against a plain model (src/model.tests) and with simulated network faults. Scripts run the built one with 2,000 modules and 20 sessions, renaming them all under `--protect`, with games that stall or flood it, and with compilers that flood it, hang, or open their input for writing.
 
 Two things are taken on trust. A real game has to keep its own half of PROTOCOL.md. And the compiler reads each file for itself, so an edit that's made and undone during a compile is only noticed if the system reports it or the file's time has changed.
 
@@ -98,5 +124,6 @@ Two things are taken on trust. A real game has to keep its own half of PROTOCOL.
 | watcher, builder, builds | From a saved file to a build |
 | progress, pool, compiler, batches | Running compiles, and deciding when their answers go to sessions |
 | groups, plans, patches | From a build to what one session is sent |
+| carries, losses | Which values are carried or lost, and what `--protect` allows |
 | protocol, links, sessions, reports | Talking to games, and to you |
 | game, play | The stand-in game |

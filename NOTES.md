@@ -1,7 +1,7 @@
 # Notes
 
 ## Open questions about the spec
-None.
+- Should `--reset-unfit` be permission enough to lose a value under `--protect`? It's taken not to be, since rule 10 must always hold. With both options, a group whose reset would lose a value is left alone until a `drop` line names it.
 
 ## Rules that must always hold
 1. Modules that import each other are swapped together or left alone, and never as a mix of an older save and a newer one.
@@ -13,9 +13,12 @@ None.
 7. I'm told every outcome.
 8. A swapper that has never seen any of my session's modules doesn't change my session. This comes before rule 5.
 9. While a job is free, another group's compile doesn't hold up my edit.
-10. With `--protect`, no edit loses one of my values unless a `drop` line names it. This comes before rule 5.
+10. With `--protect`, no edit loses one of my values unless a `drop` line names it. This comes before rule 5, and before `--reset-unfit`.
 11. While a `carry` line applies, its source is only removed by the patch that fills the new field.
 12. Neither `carry` nor `drop` changes a field whose name and type are unchanged.
+13. A value that fits its new type is never reset.
+14. Whenever a finished update has started a field afresh because its value didn't fit, I'm told, with that value.
+15. Without `--reset-unfit`, a value that doesn't fit fails its conversion, and is never reset.
 
 ## Other rules
 - A group is the modules that are joined by imports in either direction, in the files or in what a session has loaded, or by a `carry` line that applies to that session. A line joins them even if an earlier line wins its field, or it's a `*` that finds no field to fill.
@@ -41,8 +44,10 @@ None.
 - A game's ints and floats are taken to have 64 bits, and a float to stand for its shortest digits. A conversion fails when in doubt, so the float 4.611686018427388e18 doesn't become an int, since it may stand for either of two. The text 18446744073709552000 becomes a float, as 0.1 does, but text that's also an int has to be held exactly, which 33248859515096130 isn't.
 - Without a `carry` line, a renamed field or module is a removed one and a new one, so it starts from its initial values. Changing an initial value doesn't affect a session that has the field.
 - The first `carry` line that applies wins even if its value can't be carried or converted. A `*` line is passed over for a field that its source doesn't have. A session has a field if it has that name, of any type.
-- When a carried value can't be converted or wasn't saved, the report names its source.
-- A value counts as lost even if it was still the initial one. Lost fields are sorted by the bytes of `module.field`. An update that's interrupted has no `done`, and so no report of what it lost.
+- When a conversion fails because a carried value doesn't fit or wasn't saved, the report names its source. A `starts afresh` report names the field that the line fills, with the source's value and type.
+- `--reset-unfit` resets every value that a conversion refuses. That includes one that's in doubt, and one that isn't a value of its old type, such as an int that the game saved as 2.5.
+- With both `--protect` and `--reset-unfit`, only the saved values show whether a reset would lose one. So the game is paused, and the group's `left alone, because … would be lost` comes during the pause. It's tried again when a failed conversion would be, and as soon as a `drop` line for one of those fields counts. A loss that the declarations show is reported by itself, with no pause, and a failed conversion is reported in place of a reset's loss.
+- A value counts as lost even if it was still the initial one. Lost fields are sorted by the bytes of `module.field`. An update that's interrupted has no `done`, and so no report of what it lost or started afresh.
 - A `drop` line doesn't count while its module is waiting for the compiler, or has failed. It does count if the module has compiled and is being held back.
 - If a game doesn't save a field that's needed, the conversion fails. So it does if any value that the game saves for it has half of a surrogate pair, as when a string is cut inside an emoji. An initial value can't have one either.
 - Loading a new module is a code swap, unless a `carry` line fills one of its fields. Removing one is a state conversion if it had fields.

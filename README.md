@@ -60,6 +60,8 @@ A `carry` line among a module's declarations keeps a value through a rename or a
 
 A line applies to a session that has its source, and doesn't yet have its field (or, for `*`, its module). Otherwise it does nothing, so leave it in for sessions that return late. For each field, the first line that applies wins. Sources are what the session had when it paused, so lines don't chain, and the source's file needn't exist. A source that's still declared keeps its value too.
 
+**The line has to be there before the new field or module first reaches a session.** Added even a moment later, it does nothing for that session, which already has the field with its initial value. That's so with `--protect` too. So save a renamed field together with its line, and put `carry * from hero` in hero's file before you rename the file.
+
 The value is exact if the two types are the same, and converted if both are built in. Otherwise the field starts afresh in a restart. A line that applies joins its two modules in one group for that session, even while its own module is compiling or has failed.
 
 A line of the wrong form, or a `carry` to a field that isn't declared, fails its module. An unknown source doesn't, so `carry coins from glod` just does nothing.

@@ -1043,6 +1043,23 @@ test "a renamed module keeps its values, and stays until its new file compiles" 
   })
 }
 
+test "a line only carries a renamed module's values if it's there before the module arrives"
+    with scenarios {
+  with_machine(() => {
+    is_early = each(true, false)
+    with_line = "{gold}\ncarry * from hero"
+    declarations = if is_early { copy with_line } else { copy gold }
+    save("hero", declarations, "v1")
+    swapper = start_swapper(each("", "--protect"))
+    ann = start_game_with("ann", ["hero.gold 940"])
+    remove_file("mods/hero.module")
+    _ = printed(swapper, () => save("player", declarations, "v1"))
+    _ = printed(swapper, () => save("player", with_line, "v1"))
+    expect enter(ann, "show")
+      .ends_with("player runs \"v1\"; gold = {if is_early { 940 } else { 0 }}")
+  })
+}
+
 test "a source that's still declared keeps its value, and no line changes an unchanged field"
     with scenarios {
   with_machine(() => {

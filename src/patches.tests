@@ -1,10 +1,4 @@
-import ./samples { build_of, loaded_of }
-
-fn saved_of(module: Str, field: Str, value: Str) -> Saved {
-  var saved = Saved()
-  saved.get_or_insert(module, State())[field] = value
-  saved
-}
+import ./samples { build_of, loaded_of, saved_of }
 
 fn patch_for(before: [Str], after: [Str], saved: Saved) -> Patch {
   (loaded, build) = (loaded_of(before), build_of(after))

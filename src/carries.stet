@@ -1,5 +1,6 @@
 // Works out what a build's `carry` lines mean for one session.
 import ./builds { Build, Module }
+import ./misfits { Misfits }
 import ./plans { Loaded }
 import ./sources { Carry, Field, FieldId }
 import ./states
@@ -55,9 +56,17 @@ pub spec fn starts_afresh(field: Field, source: FieldId, loaded: Loaded) -> Bool
 }
 
 // Whether updating this module carries the source's value to one of its fields.
-pub spec fn is_carried_by(name: Text, source: FieldId, loaded: Loaded, build: Build) -> Bool {
+pub spec fn is_carried_by(
+  name: Text,
+  source: FieldId,
+  loaded: Loaded,
+  build: Build,
+  unfit: Misfits,
+) -> Bool {
   build.get(name) is some(:compiled(module)) and any key, field in module.declaration.fields {
-    source_of(name, module, key, loaded) == source and not starts_afresh(field, source, loaded)
+    source_of(name, module, key, loaded) == source
+      and not starts_afresh(field, source, loaded)
+      and not unfit.has(FieldId { module: name, field: key })
   }
 }
 
@@ -139,34 +148,44 @@ pub fn is_reset(field: Field, source: FieldId, loaded: Loaded) -> Bool {
   states.change_of(loaded[source.module].fields, source.field, field) is :reset
 }
 
-// Returns the fields whose values are carried by updating these modules.
-pub fn carried(names: [Text], loaded: Loaded, build: Build) -> Set<FieldId> {
+// Returns the fields whose values are carried by updating these modules. Nothing is carried to a
+// field in `unfit`.
+pub fn carried(
+  names: [Text],
+  loaded: Loaded,
+  build: Build,
+  unfit: Misfits = Misfits(),
+) -> Set<FieldId> {
   claim every source: FieldId {
-    result.has(source) == any name in names { is_carried_by(name, source, loaded, build) }
+    result.has(source) == any name in names { is_carried_by(name, source, loaded, build, unfit) }
   }
 
   var found = Set<FieldId>()
-  for name in names { found.extend(carried_by(name, loaded, build)) }
+  for name in names { found.extend(carried_by(name, loaded, build, unfit)) }
   found
 }
 
-fn carried_by(name: Text, loaded: Loaded, build: Build) -> List<FieldId> {
+fn carried_by(name: Text, loaded: Loaded, build: Build, unfit: Misfits) -> List<FieldId> {
   claim every source: FieldId {
-    result.has(source) == is_carried_by(name, source, loaded, build)
+    result.has(source) == is_carried_by(name, source, loaded, build, unfit)
   }
 
   some(:compiled(module)) = build.get(name) else return []
   filled = sources_for(name, module, loaded)
   var found = List<FieldId>()
   for key, field in module.declaration.fields {
-    invariant every source in found { is_carried_by(name, source, loaded, build) }
+    invariant every source in found { is_carried_by(name, source, loaded, build, unfit) }
     invariant every done, declared in module.declaration.fields {
       if not _rest.has(done) and filled.get(done) is some(source) {
-        found.has(source) or starts_afresh(declared, source, loaded)
+        found.has(source)
+          or starts_afresh(declared, source, loaded)
+          or unfit.has(FieldId { module: name, field: done })
       }
     }
 
-    if filled.get(key) is some(source) and not is_reset(field, source, loaded) {
+    if filled.get(key) is some(source)
+        and not is_reset(field, source, loaded)
+        and not unfit.has(FieldId { module: name, field: key }) {
       found.push(source)
     }
   }

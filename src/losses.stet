@@ -1,14 +1,17 @@
-// Finds the values that an update loses, and those that --protect doesn't let it lose.
+// Finds the values that an update loses, and those that --protect doesn't let it lose. `unfit`
+// isn't known until a game has saved its state, and can only add to them.
 import ./builds { Build }
 import ./carries
+import ./misfits { Misfits }
 import ./plans { Loaded }
 import ./sources { Drop, FieldId }
 import ./states
 
 // Whether the session has this field, and the build removes or resets it.
-spec fn is_discarded(id: FieldId, loaded: Loaded, build: Build) -> Bool {
+spec fn is_discarded(id: FieldId, loaded: Loaded, build: Build, unfit: Misfits) -> Bool {
   carries.is_loaded(loaded, id.module, id.field) and match build.get(id.module) {
     some(:compiled(now)) => not now.declaration.fields.has(id.field)
+      or unfit.has(id)
       or states.is_beyond_converting(
         loaded[id.module].fields,
         id.field,
@@ -20,10 +23,16 @@ spec fn is_discarded(id: FieldId, loaded: Loaded, build: Build) -> Bool {
 }
 
 // Whether updating these modules removes or resets the field without carrying it to another.
-pub spec fn is_lost(id: FieldId, names: [Text], loaded: Loaded, build: Build) -> Bool {
+pub spec fn is_lost(
+  id: FieldId,
+  names: [Text],
+  loaded: Loaded,
+  build: Build,
+  unfit: Misfits,
+) -> Bool {
   names.has(id.module)
-    and is_discarded(id, loaded, build)
-    and not any name in names { carries.is_carried_by(name, id, loaded, build) }
+    and is_discarded(id, loaded, build, unfit)
+    and not any name in names { carries.is_carried_by(name, id, loaded, build, unfit) }
 }
 
 // Whether a `drop` line in a module that has compiled names the field.
@@ -35,16 +44,23 @@ spec fn has_line(build: Build, drop: Drop) -> Bool {
   any _, entry in build { entry is :compiled(module) and module.drops.has(drop) }
 }
 
-pub fn find(names: [Text], loaded: Loaded, build: Build) -> List<FieldId> {
-  claim every id: FieldId { result.has(id) == is_lost(id, names, loaded, build) }
+pub fn find(
+  names: [Text],
+  loaded: Loaded,
+  build: Build,
+  unfit: Misfits = Misfits(),
+) -> List<FieldId> {
+  claim every id: FieldId { result.has(id) == is_lost(id, names, loaded, build, unfit) }
 
-  carried = carries.carried(names, loaded, build)
-  names.flat_map(module => discarded(module, loaded, build)).filter(id => not carried.has(id))
+  carried = carries.carried(names, loaded, build, unfit)
+  names
+    .flat_map(module => discarded(module, loaded, build, unfit))
+    .filter(id => not carried.has(id))
 }
 
-fn discarded(module: Text, loaded: Loaded, build: Build) -> List<FieldId> {
+fn discarded(module: Text, loaded: Loaded, build: Build, unfit: Misfits) -> List<FieldId> {
   claim every id: FieldId {
-    result.has(id) == (id.module == module and is_discarded(id, loaded, build))
+    result.has(id) == (id.module == module and is_discarded(id, loaded, build, unfit))
   }
 
   was = loaded.get(module) else return []
@@ -52,20 +68,28 @@ fn discarded(module: Text, loaded: Loaded, build: Build) -> List<FieldId> {
   for field, _ in was.fields {
     invariant every id: FieldId {
       found.has(id)
-        == (id.module == module and not _rest.has(id.field) and is_discarded(id, loaded, build))
+        == (id.module == module
+          and not _rest.has(id.field)
+          and is_discarded(id, loaded, build, unfit))
     }
 
-    if discards(module, field, was.fields, build) { found.push(FieldId { module, field }) }
+    if discards(module, field, was.fields, build, unfit) { found.push(FieldId { module, field }) }
   }
 
   found
 }
 
 // Whether the build removes or resets this field of `before`.
-fn discards(module: Text, field: Text, before: states.Fields, build: Build) -> Bool {
+fn discards(
+  module: Text,
+  field: Text,
+  before: states.Fields,
+  build: Build,
+  unfit: Misfits,
+) -> Bool {
   some(:compiled(now)) = build.get(module) else return not build.has(module)
   declared = now.declaration.fields.get(field) else return true
-  states.change_of(before, field, declared) is :reset
+  states.change_of(before, field, declared) is :reset or unfit.has(FieldId { module, field })
 }
 
 // With --protect, a value may only be lost if one of these lines names it.
@@ -91,13 +115,19 @@ pub fn Protection.new(is_protected: Bool, build: Build) -> Protection {
 }
 
 // The losses that stop these modules from being updated.
-pub fn Protection.forbidden(self, names: [Text], loaded: Loaded, build: Build) -> List<FieldId> {
+pub fn Protection.forbidden(
+  self,
+  names: [Text],
+  loaded: Loaded,
+  build: Build,
+  unfit: Misfits = Misfits(),
+) -> List<FieldId> {
   claim every id: FieldId {
-    result.has(id) == (is_lost(id, names, loaded, build) and not @allows(id))
+    result.has(id) == (is_lost(id, names, loaded, build, unfit) and not @allows(id))
   }
 
   :on(drops) = self else return []
-  find(names, loaded, build)
+  find(names, loaded, build, unfit)
     .filter(id => not drops.has(:one(id)) and not drops.has(:all(id.module)))
 }
 

@@ -1,4 +1,4 @@
-import ./samples { build_of, loaded_of }
+import ./samples { build_of, loaded_of, saved_of }
 
 // What each step of the plan loses.
 fn lost_by(before: [Str], after: [Str]) -> List<Text> {
@@ -28,6 +28,15 @@ test "a value that's carried isn't lost, unless its new field starts afresh" {
   (type_name, lost) = each(("int", ""), ("float", ""), ("V", "a.x"))
   target = "b; state y: {type_name} = 0; carry y from a.x; v1"
   expect lost_by(["a; state x: int = 0; v1"], [source, target]) == [lost]
+}
+
+test "a value that doesn't fit is lost, unless its own field keeps it or another takes it" {
+  (own, other) = (each("int", "float"), each("int", "float"))
+  loaded = loaded_of(["a; state x: float = 0; v1"])
+  build = build_of(["a; state x: {own} = 0; state y: {other} = 0; carry y from x; v1"])
+  unfit = misfits.find(["a"], loaded, build, saved_of("a", "x", "2.5"))
+  expect describe(find(["a"], loaded, build, unfit))
+    == if own == "int" and other == "int" { "a.x" } else { "" }
 }
 
 // What --protect doesn't let the first step of the plan lose.

@@ -3,6 +3,7 @@ import json { Json }
 import ./builds { Build, Declaration, Module }
 import ./carries
 import ./losses
+import ./misfits { Misfits }
 import ./plans { Action, Loaded, Step }
 import ./sources { Field, FieldId }
 import ./states { Fields, State, Unconvertible }
@@ -66,17 +67,25 @@ pub spec fn keeps_values(load: Load, module: Text, loaded: Loaded, saved: Saved)
   }
 }
 
-// Whether each field that the load converts to another type has the value that was saved.
-pub spec fn rounds_nothing(load: Load, module: Text, loaded: Loaded, saved: Saved) -> Bool {
+// Whether each field that the load converts to another type has the value that was saved, unless
+// it's in `unfit`.
+pub spec fn rounds_nothing(
+  load: Load,
+  module: Text,
+  loaded: Loaded,
+  saved: Saved,
+  unfit: Misfits,
+) -> Bool {
   was = loaded.get(module) else return true
   every name, field in load.declaration.fields {
-    states.is_not_rounded(
-      was.fields,
-      name,
-      field,
-      saved.get(module) else State(),
-      load.state else State(),
-    )
+    unfit.has(FieldId { module, field: name })
+      or states.is_not_rounded(
+        was.fields,
+        name,
+        field,
+        saved.get(module) else State(),
+        load.state else State(),
+      )
   }
 }
 
@@ -111,9 +120,11 @@ pub spec fn carries_values(
   loaded: Loaded,
   build: Build,
   saved: Saved,
+  unfit: Misfits,
 ) -> Bool {
   build.get(module) is some(:compiled(now)) and every name, field in now.declaration.fields {
-    if carries.source_of(module, now, name, loaded) is some(source) {
+    if carries.source_of(module, now, name, loaded) is some(source)
+        and not unfit.has(FieldId { module, field: name }) {
       load.state is some(state)
         and state.has(name)
         and is_filled_from(state[name], field, source, loaded, saved)
@@ -135,17 +146,24 @@ pub spec fn Patch.spares(self, id: FieldId, loaded: Loaded, saved: Saved) -> Boo
     }
 }
 
-pub fn prepare(step: Step, loaded: Loaded, build: Build, saved: Saved) -> Patch {
+// The fields in `unfit` start afresh. Any other value that doesn't fit fails the conversion.
+pub fn prepare(
+  step: Step,
+  loaded: Loaded,
+  build: Build,
+  saved: Saved,
+  unfit: Misfits = Misfits(),
+) -> Patch {
   proved require every name in step.changed { not plans.is_unready(build, name) }
   claim if succeeds { covers(result, step, build) }
   claim if succeeds {
     every name, load in result.load {
-      keeps_values(load, name, loaded, saved) and rounds_nothing(load, name, loaded, saved)
+      keeps_values(load, name, loaded, saved) and rounds_nothing(load, name, loaded, saved, unfit)
     }
   }
 
   claim if succeeds {
-    every name, load in result.load { carries_values(load, name, loaded, build, saved) }
+    every name, load in result.load { carries_values(load, name, loaded, build, saved, unfit) }
   }
 
   claim if succeeds {
@@ -160,7 +178,7 @@ pub fn prepare(step: Step, loaded: Loaded, build: Build, saved: Saved) -> Patch 
   var load = Map<Text, Load>(), unload = List<Text>()
   for name in step.changed {
     match build.get(name) {
-      some(:compiled(module)) => load[name] = load_for(name, module, loaded, build, saved)
+      some(:compiled(module)) => load[name] = load_for(name, module, loaded, build, saved, unfit)
       some(:broken(_) | :compiling(_)) =>
         panic("a step with an unready module is never carried out")
       none => unload.push(name)
@@ -178,26 +196,34 @@ pub proof fn spares_the_rest(
   loaded: Loaded,
   build: Build,
   saved: Saved,
+  unfit: Misfits,
 ) {
   require covers(patch, step, build), carries.is_loaded(loaded, id.module, id.field)
   require every name, load in patch.load {
     keeps_values(load, name, loaded, saved)
-      and rounds_nothing(load, name, loaded, saved)
-      and carries_values(load, name, loaded, build, saved)
+      and rounds_nothing(load, name, loaded, saved, unfit)
+      and carries_values(load, name, loaded, build, saved, unfit)
   }
 
-  claim patch.spares(id, loaded, saved) or losses.is_lost(id, step.changed, loaded, build)
+  claim patch.spares(id, loaded, saved) or losses.is_lost(id, step.changed, loaded, build, unfit)
 }
 
-fn load_for(name: Text, module: Module, loaded: Loaded, build: Build, saved: Saved) -> Load {
+fn load_for(
+  name: Text,
+  module: Module,
+  loaded: Loaded,
+  build: Build,
+  saved: Saved,
+  unfit: Misfits,
+) -> Load {
   proved require identical(build.get(name), some(:compiled(module)))
   claim if succeeds {
     result.code == module.code and identical(result.declaration, module.declaration)
   }
 
   claim if succeeds { keeps_values(result, name, loaded, saved) }
-  claim if succeeds { rounds_nothing(result, name, loaded, saved) }
-  claim if succeeds { carries_values(result, name, loaded, build, saved) }
+  claim if succeeds { rounds_nothing(result, name, loaded, saved, unfit) }
+  claim if succeeds { carries_values(result, name, loaded, build, saved, unfit) }
   claim if fails { plans.module_action(name, loaded, build) is not :swap }
 
   Module { declaration, code, .. } = module
@@ -206,10 +232,13 @@ fn load_for(name: Text, module: Module, loaded: Loaded, build: Build, saved: Sav
   }
 
   before = loaded.get(name)?.fields else Fields()
+  afresh =
+    Set.of(declaration.fields.keys().filter(field => unfit.has(FieldId { module: name, field })))
   var state = states.convert(
     before,
     declaration.fields,
     saved.get(name) else State(),
+    afresh,
   ) catch reason {
     fail ConversionFailed { module: name, reason }
   }
@@ -218,15 +247,17 @@ fn load_for(name: Text, module: Module, loaded: Loaded, build: Build, saved: Sav
   filled = carries.sources_for(name, module, loaded)
   for key, source in filled {
     invariant every other: Text {
-      filled.has(other) or state.get(other) == converted.get(other)
+      (filled.has(other) and not afresh.has(other)) or state.get(other) == converted.get(other)
     }
 
     invariant every done, from in filled {
       _rest.has(done)
+        or afresh.has(done)
         or (state.has(done)
           and is_filled_from(state[done], declaration.fields[done], from, loaded, saved))
     }
 
+    if afresh.has(key) { continue }
     state[key] = carried_value(declaration.fields[key], source, loaded, saved)
   }
 

@@ -67,6 +67,28 @@ test "a source that the game didn't save is never replaced by the initial value"
   ) fails ConversionFailed { module: "a", reason: :not_saved("x") }
 }
 
+// What becomes of module a, if the game saves 2.5 for its x and misfits start afresh.
+fn state_after_resets(before: Str, after: Str) -> State? {
+  (loaded, build, saved) = (loaded_of([before]), build_of([after]), saved_of("a", "x", "2.5"))
+  step = plans.plan(loaded, build)[0]
+  patch = prepare(step, loaded, build, saved, misfits.find(step.changed, loaded, build, saved))
+  patch.load["a"].state
+}
+
+test "a misfit's field takes its new initial value, and the value still goes where it fits" {
+  expect state_after_resets(
+    "a; state x: float = 0; v1",
+    "a; state x: int = 7; state y: int = 8; state z: float = 9; carry y from x; carry z from x; v1",
+  ) == Map.of_pairs([("x", "7"), ("y", "8"), ("z", "2.5")])
+}
+
+test "a value that the game didn't save fails the conversion, even beside a misfit" {
+  expect state_after_resets(
+    "a; state x: float = 0; state y: float = 0; v1",
+    "a; state x: int = 0; state y: int = 0; v1",
+  ) fails ConversionFailed { module: "a", reason: :not_saved("y") }
+}
+
 table Name | text: Str {
   a        | "a"
   b        | "b"

@@ -6,6 +6,7 @@ import ./builds { Build, Snapshot }
 import ./carries
 import ./links { Link, Lost, NotUnicode }
 import ./losses { Protection }
+import ./misfits { Misfits }
 import ./patches { ConversionFailed }
 import ./plans { Loaded, Step }
 import ./protocol { Rejection, ping_interval }
@@ -224,7 +225,7 @@ fn catch_up(edit link: Link, name: Str, build: Build, is_protected: Bool) {
   // With --protect, a step only loses values that a `drop` line names.
   claim before carry_out(_, step, had, _) {
     every id: FieldId {
-      if is_protected and losses.is_lost(id, step.changed, had, build) {
+      if is_protected and losses.is_lost(id, step.changed, had, build, Misfits()) {
         losses.is_dropped(id, build)
       }
     }
@@ -330,14 +331,14 @@ fn carry_out(edit link: Link, step: Step, at_pause: Loaded, build: Build) {
   claim before Link.apply(_, patch) {
     last Link.save(_, _) returned saved and every name, load in patch.load {
       patches.keeps_values(load, name, (old link).loaded, saved)
-        and patches.rounds_nothing(load, name, (old link).loaded, saved)
+        and patches.rounds_nothing(load, name, (old link).loaded, saved, Misfits())
     }
   }
 
   // So do carried ones, and that takes at least a conversion.
   claim before Link.apply(_, patch) {
     last Link.save(_, _) returned saved and every name, load in patch.load {
-      patches.carries_values(load, name, at_pause, build, saved)
+      patches.carries_values(load, name, at_pause, build, saved, Misfits())
         and (patch.action is not :swap or not plans.is_filled(name, at_pause, build))
     }
   }
@@ -346,7 +347,8 @@ fn carry_out(edit link: Link, step: Step, at_pause: Loaded, build: Build) {
   claim before Link.apply(_, patch) {
     last Link.save(_, _) returned saved and every id: FieldId {
       if carries.is_loaded(at_pause, id.module, id.field) {
-        patch.spares(id, at_pause, saved) or losses.is_lost(id, step.changed, at_pause, build)
+        patch.spares(id, at_pause, saved)
+          or losses.is_lost(id, step.changed, at_pause, build, Misfits())
       }
     }
   }
@@ -362,10 +364,11 @@ fn carry_out(edit link: Link, step: Step, at_pause: Loaded, build: Build) {
   patch = patches.prepare(step, at_pause, build, saved)
   prove every id: FieldId {
     if carries.is_loaded(at_pause, id.module, id.field) {
-      patch.spares(id, at_pause, saved) or losses.is_lost(id, step.changed, at_pause, build)
+      patch.spares(id, at_pause, saved)
+        or losses.is_lost(id, step.changed, at_pause, build, Misfits())
     }
   } by {
-    patches.spares_the_rest(patch, id, step, at_pause, build, saved)
+    patches.spares_the_rest(patch, id, step, at_pause, build, saved, Misfits())
   }
 
   link.apply(patch)

@@ -70,7 +70,12 @@ pub spec fn has_saved_value(
   change_of(before, name, field) is :converted(from, to) and values.is_same(was, from, value, to)
 }
 
-pub fn convert(before: Fields, after: Fields, saved: State) -> State {
+// The fields in `unfit` start afresh.
+pub fn convert(before: Fields, after: Fields, saved: State, unfit: Set<Text> = Set()) -> State {
+  proved require every name, field in after {
+    not (unfit.has(name) and is_unchanged(before, name, field))
+  }
+
   // A field whose name and type are unchanged keeps its exact value.
   claim if succeeds {
     every name, field in after {
@@ -78,9 +83,11 @@ pub fn convert(before: Fields, after: Fields, saved: State) -> State {
     }
   }
 
-  // A field that has another built-in type has the same value in it.
+  // A field that has another built-in type has the same value in it, unless it starts afresh.
   claim if succeeds {
-    every name, field in after { is_not_rounded(before, name, field, saved, result) }
+    every name, field in after {
+      unfit.has(name) or is_not_rounded(before, name, field, saved, result)
+    }
   }
 
   // The new code finds exactly the fields that it declares, and a new or reset one has its initial
@@ -91,7 +98,7 @@ pub fn convert(before: Fields, after: Fields, saved: State) -> State {
 
   claim if succeeds {
     every name, field in after {
-      if not before.has(name) or is_beyond_converting(before, name, field) {
+      if not before.has(name) or is_beyond_converting(before, name, field) or unfit.has(name) {
         result.get(name) == field.initial
       }
     }
@@ -105,7 +112,14 @@ pub fn convert(before: Fields, after: Fields, saved: State) -> State {
   }
 
   var state = State()
-  for name, field in after { state[name] = new_value(before, name, field, saved) }
+  for name, field in after {
+    state[name] = if unfit.has(name) {
+      field.initial
+    } else {
+      new_value(before, name, field, saved)
+    }
+  }
+
   state
 }
 

@@ -11,7 +11,7 @@ import ./compiler { Compiler }
 import ./links
 import ./play
 import ./reports { Backlog, Reports }
-import ./sessions { Builds, Latest }
+import ./sessions { Builds, Latest, Policy }
 import ./watcher { Watcher }
 
 // Every patch goes through the function whose claims say what a game may be sent.
@@ -38,6 +38,7 @@ data Watch {
   compile_timeout: Timeout = 1m,  // the time limit for compiling one module
   reply_timeout: Timeout = 10s,   // how long a paused game may take to answer
   protect: Bool,                  // lose no value unless a `drop` line names it
+  reset_unfit: Bool,              // start a value afresh if it doesn't fit its new type
 }
 
 Command is cli.Cli
@@ -53,6 +54,7 @@ type Timeout = Duration where it >= 1ms
 fn watch(folder: Path, options: Watch) {
   compiler = Compiler { program: options.compiler, timeout: options.compile_timeout }
   watcher = Watcher { folder, compiler, jobs: options.jobs, settle: options.settle }
+  policy = Policy { is_protected: options.protect, resets_unfit: options.reset_unfit }
   listener = net.listen(options.listen.host, options.listen.port)
   port = LocalPort.of_conn(listener) else panic("a TCP listener has a port")
   with Reports = Backlog.new(), Builds = Latest.new() {
@@ -64,7 +66,7 @@ fn watch(folder: Path, options: Watch) {
         unready => Builds.hold_back(unready),
         snapshot => Builds.publish(Frozen.of(snapshot)),
       ),
-      () => sessions.serve(listener, options.reply_timeout, options.protect),
+      () => sessions.serve(listener, options.reply_timeout, policy),
       reports.keep_printing,
     ) catch e {
       reports.flush()

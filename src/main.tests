@@ -1249,6 +1249,204 @@ test "a drop line counts once its module has compiled, and not after it's taken 
   })
 }
 
+const int_hp = "state hp: int = 100"
+
+const hp_starts_afresh =
+  `session ann: player.hp starts afresh, because "62.5" can't go from float to int`
+
+// The session's reports from its last pause that was asked for, up to its last `resumed`.
+fn outcomes(swapper: HostProcess, session: Str) -> List<Text> {
+  lines = swapper.stdout()
+    .lines()
+    .map(line => copy line)
+    .filter(line => line.starts_with("session {session}: "))
+  asked = lines.find_last_where(line => line.ends_with("waiting for a safe pause"))
+    else panic("it wasn't asked to pause")
+  expect lines.last() == "session {session}: resumed"
+  copy lines[asked + 1..lines.size - 1]
+}
+
+test "--reset-unfit starts a value afresh, in just the sessions where it doesn't fit"
+    with scenarios {
+  with_machine(() => {
+    save("player", "{hp}\n{gold}", "v1")
+    swapper = start_swapper("--reset-unfit")
+    ann = start_game_with("ann", ["player.hp 62.50", "player.gold 940"])
+    bo = start_game_with("bo", ["player.hp 80.0", "player.gold 7"])
+    edited = "state hp: int = 50\n{gold}"
+    _ = printed(swapper, () => save("player", edited, "v1"))
+    expect outcomes(swapper, "ann") == [
+      "session ann: state conversion of player: done",
+      `session ann: player.hp starts afresh, because "62.50" can't go from float to int`,
+      "session ann: lost player.hp",
+    ]
+    expect outcomes(swapper, "bo") == ["session bo: state conversion of player: done"]
+
+    _ = printed(swapper, () => save("player", edited, "v2"))
+    for name in ["ann", "bo"] {
+      expect outcomes(swapper, name) == ["session {name}: code swap of player: done"]
+    }
+
+    expect enter(ann, "show") == `playtest 1; player runs "v2"; hp = 50; gold = 940`
+    expect enter(bo, "show") == `playtest 1; player runs "v2"; hp = 80; gold = 7`
+  })
+}
+
+test "without --reset-unfit, nothing starts afresh or is lost" with scenarios {
+  with_machine(() => {
+    save("player", "{hp}\n{gold}", "v1")
+    swapper = start_swapper()
+    ann = start_game_with("ann", ["player.hp 62.50", "player.gold 940"])
+    _ = printed(swapper, () => save("player", "state hp: int = 50\n{gold}", "v2"))
+    expect outcomes(swapper, "ann") == [
+      `session ann: state conversion of player: failed, so the previous code stays: player.hp is "62.50", which can't go from float to int`,
+    ]
+    expect enter(ann, "show") == `playtest 1; player runs "v1"; hp = 62.50; gold = 940`
+  })
+}
+
+test "each field of a group that starts afresh has its own report, in order" with scenarios {
+  with_machine(() => {
+    save("player", "{hp}\nstate level: text = \"\"", "v1")
+    save("enemy", "import player\nstate mood: int = 0\nstate name: text = \"\"", "v1")
+    swapper = start_swapper("--reset-unfit")
+    ann = start_game_with("ann", ["player.hp 2.5", "player.level 12", "enemy.mood 2"])
+    save("player", "{int_hp}\nstate level: int = 1", "v1")
+    _ = printed(swapper, () => save("enemy", "import player\nstate mood: bool = false", "v1"))
+    expect outcomes(swapper, "ann") == [
+      "session ann: state conversion of enemy, player: done",
+      `session ann: enemy.mood starts afresh, because "2" can't go from int to bool`,
+      `session ann: player.hp starts afresh, because "2.5" can't go from float to int`,
+      "session ann: lost enemy.mood, enemy.name, player.hp",
+    ]
+    expect enter(ann, "show")
+      == `playtest 1; enemy runs "v1"; mood = false; player runs "v1"; hp = 100; level = 12`
+  })
+}
+
+test "a carried value that doesn't fit isn't carried, and later lines aren't tried" with scenarios {
+  with_machine(() => {
+    save("player", "state gold: float = 0\nstate money: int = 0", "v1")
+    swapper = start_swapper("--reset-unfit")
+    ann = start_game_with("ann", ["player.gold 2.5", "player.money 7"])
+    _ = printed(
+      swapper,
+      () => save("player", "{coins}\ncarry coins from gold\ncarry coins from money", "v1"),
+    )
+    expect outcomes(swapper, "ann") == [
+      "session ann: state conversion of player: done",
+      `session ann: player.coins starts afresh, because "2.5" can't go from float to int`,
+      "session ann: lost player.gold, player.money",
+    ]
+    expect enter(ann, "show") == `playtest 1; player runs "v1"; coins = 0`
+  })
+}
+
+test "a source that keeps its value isn't lost when a field that it fills starts afresh"
+    with scenarios {
+  with_machine(() => {
+    save("player", hp, "v1")
+    swapper = start_swapper("--reset-unfit {each("", "--protect")}")
+    ann = start_game_with("ann", ["player.hp 62.5"])
+    _ = printed(swapper, () => save("ghost", "state hp: int = 1\ncarry hp from player.hp", "v1"))
+    expect outcomes(swapper, "ann") == [
+      "session ann: state conversion of ghost: done",
+      `session ann: ghost.hp starts afresh, because "62.5" can't go from float to int`,
+    ]
+    expect enter(ann, "show") == `playtest 1; ghost runs "v1"; hp = 1; player runs "v1"; hp = 62.5`
+  })
+}
+
+test "a field that starts afresh isn't lost if its value is carried to another" with scenarios {
+  with_machine(() => {
+    save("player", hp, "v1")
+    swapper = start_swapper("--reset-unfit {each("", "--protect")}")
+    ann = start_game_with("ann", ["player.hp 62.5"])
+    _ = printed(
+      swapper,
+      () => save("player", "{int_hp}\nstate old_hp: float = 0\ncarry old_hp from hp", "v1"),
+    )
+    expect outcomes(swapper, "ann")
+      == ["session ann: state conversion of player: done", hp_starts_afresh]
+    expect enter(ann, "show") == `playtest 1; player runs "v1"; hp = 100; old_hp = 62.5`
+  })
+}
+
+test "a refused update starts nothing afresh, and the next try looks at the values again"
+    with scenarios {
+  with_machine(() => {
+    save("player", "{hp}\nstate position: Vec2 = 0 0", "v1")
+    swapper = start_swapper("--reset-unfit")
+    _ = join("ann")
+    save("player", "{int_hp}\nstate position: Vec3 = 0 0 0", "v1")
+    expect hear("ann") == [:pause]
+    refusal = FromGame.rejected(Rejection { reason: "no" })
+    for (value, sent, answer) in [("62.5", "100", refusal), ("3.0", "3", :applied)] {
+      expect tell("ann", :paused) == [:save(SaveRequest { modules: ["player"] })]
+      patch = the_patch(tell("ann", saved("player", [("hp", value), ("position", "5 6")])))
+      expect patch.action is :restart
+      expect patch.load["player"].state == Map.of_pairs([("hp", sent), ("position", "0 0 0")])
+      expect tell("ann", answer) == [:resume]
+    }
+
+    expect outcomes(swapper, "ann") == [
+      "session ann: restart of player: the game refused, so the previous code stays: no",
+      "session ann: resumed",
+      "session ann: restart of player: done",
+      "session ann: lost player.position",
+    ]
+  })
+}
+
+test "--reset-unfit doesn't reset a value for an edit that was missed, or one that wasn't saved"
+    with scenarios {
+  with_machine(() => {
+    save("player", hp, "v1")
+    swapper = start_swapper("--reset-unfit")
+    loaded = join("ann")
+    close("ann")
+    _ = printed(swapper, () => save("player", int_hp, "v1"))
+    _ = printed(swapper, () => save("player", hp, "v2"))
+    expect greet("ann", loaded) == [:pause]
+    patch = the_patch(tell("ann", :paused))
+    expect patch.action is :swap and patch.load["player"].state is none
+    expect tell("ann", :applied) == [:resume]
+
+    save("player", int_hp, "v2")
+    expect hear("ann") == [:pause]
+    expect tell("ann", :paused) == [:save(SaveRequest { modules: ["player"] })]
+    expect tell("ann", saved("player", [])) == [:resume]
+    expect outcomes(swapper, "ann") == [
+      "session ann: state conversion of player: failed, so the previous code stays: the game didn't save player.hp",
+    ]
+  })
+}
+
+const hp_would_be_lost = "session ann: player left alone, because player.hp would be lost"
+
+test "--protect holds back a reset that would lose a value, until a drop line names it"
+    with scenarios {
+  with_machine(() => {
+    save("player", hp, "v1")
+    swapper = start_swapper("--protect --reset-unfit")
+    ann = start_game_with("ann", ["player.hp 62.5"])
+    bo = start_game_with("bo", ["player.hp 80.0"])
+    save("world", "", "v1")
+    _ = printed(swapper, () => save("player", int_hp, "v2"))
+    expect outcomes(swapper, "ann") == [hp_would_be_lost, "session ann: code swap of world: done"]
+    expect enter(ann, "show") == `playtest 1; player runs "v1"; hp = 62.5; world runs "v1"`
+    expect enter(bo, "show") == `playtest 1; player runs "v2"; hp = 80; world runs "v1"`
+
+    _ = printed(swapper, () => save("player", "{int_hp}\ndrop hp", "v2"))
+    expect outcomes(swapper, "ann") == [
+      "session ann: state conversion of player: done",
+      hp_starts_afresh,
+      "session ann: lost player.hp",
+    ]
+    expect enter(ann, "show") == `playtest 1; player runs "v2"; hp = 100; world runs "v1"`
+  })
+}
+
 const boss_is_compiling = "session ann: boss left alone, because boss is still compiling"
 
 test "a compile that hangs holds back its own module, and no other" with scenarios {

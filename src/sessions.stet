@@ -7,7 +7,7 @@ import ./carries
 import ./links { Link, Lost, NotUnicode }
 import ./losses { Protection }
 import ./misfits { Misfits }
-import ./patches { ConversionFailed }
+import ./patches { ConversionFailed, Saved }
 import ./plans { Loaded, Step }
 import ./protocol { Rejection, ping_interval }
 import ./reports { Reports }
@@ -37,13 +37,21 @@ pub fn Latest.number(self) -> Int { @count }
 
 pub fn Latest.snapshot(self) -> Frozen<Snapshot>? { @newest }
 
+// What the command line says about losing values.
+pub data Policy { is_protected: Bool, resets_unfit: Bool }
+
+// Returns the fields that the step starts afresh, because their values don't fit.
+fn Policy.misfits(self, step: Step, loaded: Loaded, build: Build, saved: Saved) -> Misfits {
+  if @resets_unfit { misfits.find(step.changed, loaded, build, saved) } else { Misfits() }
+}
+
 // Serves games until the task is canceled.
-pub fn serve(listener: net.Conn, reply_timeout: Duration, is_protected: Bool) {
+pub fn serve(listener: net.Conn, reply_timeout: Duration, policy: Policy) {
   tasks.workers(
     () => listener.next_client(),
     connection => {
       var link = Link.new(connection, reply_timeout)
-      attend(edit link, is_protected)
+      attend(edit link, policy)
       link.close()
     },
   )
@@ -51,20 +59,20 @@ pub fn serve(listener: net.Conn, reply_timeout: Duration, is_protected: Bool) {
 
 // Nothing is remembered about a session once it's gone. When it returns, its hello says what it
 // has.
-fn attend(edit link: Link, is_protected: Bool) {
+fn attend(edit link: Link, policy: Policy) {
   name = link.hello() catch e {
     return Reports.add("a connection was dropped, because {e.reason}")
   }
 
   report(name, "connected, with {link.loaded.size.with_noun("module", "modules")} loaded")
-  follow_builds(edit link, name, is_protected) catch e {
+  follow_builds(edit link, name, policy) catch e {
     report(name, "disconnected, because {e.reason}")
   }
 }
 
 // A step asks for one pause after each save, so one that fails doesn't pause the game over and
 // over.
-fn follow_builds(edit link: Link, name: Str, is_protected: Bool) {
+fn follow_builds(edit link: Link, name: Str, policy: Policy) {
   // The game's state and code are only touched once it has said that it's paused.
   claim before use_pause(_, _, _, _) { last Link.wait_for_pause returned true }
   claim before use_pause(_, _, _, _) {
@@ -117,7 +125,7 @@ fn follow_builds(edit link: Link, name: Str, is_protected: Bool) {
     var has_work = false
     if Builds.number() != seen and Builds.snapshot() is some(snapshot) {
       seen = Builds.number()
-      notices = outlook(link.loaded, snapshot, arrived_with, is_protected)
+      notices = outlook(link.loaded, snapshot, arrived_with, policy)
       news = told.keep_new(notices, snapshot.save_number)
       for notice in news { report(name, notice.text) }
       has_work = news.any(notice => notice.needs_pause)
@@ -125,7 +133,7 @@ fn follow_builds(edit link: Link, name: Str, is_protected: Bool) {
 
     if is_paused {
       is_pause_requested = false
-      use_pause(edit link, name, arrived_with, is_protected)
+      use_pause(edit link, name, arrived_with, policy)
     } else if has_work and not is_pause_requested {
       link.request_pause()
       is_pause_requested = true
@@ -152,7 +160,7 @@ fn outlook(
   loaded: Loaded,
   snapshot: Snapshot,
   arrived_with: [Text],
-  is_protected: Bool,
+  policy: Policy,
 ) -> List<Notice> {
   if not snapshot.recognizes(arrived_with) {
     return [Notice { text: "left alone, because none of its modules is in this folder" }]
@@ -161,7 +169,7 @@ fn outlook(
   build = snapshot.build
   steps = plans.plan(loaded, build)
   if steps.is_empty() { return [Notice { text: "up to date" }] }
-  protection = Protection.new(is_protected, build)
+  protection = Protection.new(policy.is_protected, build)
   steps.flat_map(step => notices_for(step, loaded, build, protection))
 }
 
@@ -171,15 +179,17 @@ fn notices_for(step: Step, loaded: Loaded, build: Build, protection: Protection)
   }
 
   forbidden = protection.forbidden(step.changed, loaded, build)
-  if not forbidden.is_empty() {
-    return [left_alone(step, "{losses.describe(forbidden)} would be lost")]
-  }
+  if not forbidden.is_empty() { return [would_lose(step, forbidden)] }
 
   [Notice { text: "{title(step, loaded, build)}: waiting for a safe pause", needs_pause: true }]
 }
 
 fn left_alone(step: Step, reason: Str) -> Notice {
   Notice { text: "{step.changed.join(", ")} left alone, because {reason}" }
+}
+
+fn would_lose(step: Step, fields: [FieldId]) -> Notice {
+  left_alone(step, "{losses.describe(fields)} would be lost")
 }
 
 fn reasons_to_wait(step: Step, build: Build) -> List<Text> {
@@ -198,7 +208,7 @@ fn reasons_to_wait(step: Step, build: Build) -> List<Text> {
 
 // Brings a paused game up to the newest build, which may be later than the one that it was paused
 // for.
-fn use_pause(edit link: Link, name: Str, arrived_with: [Text], is_protected: Bool) {
+fn use_pause(edit link: Link, name: Str, arrived_with: [Text], policy: Policy) {
   // Whatever goes wrong, the game is told to resume.
   claim Link.resume called
 
@@ -207,7 +217,7 @@ fn use_pause(edit link: Link, name: Str, arrived_with: [Text], is_protected: Boo
   claim before Link.apply(_, _) { Link.resume never called }
 
   if Builds.snapshot() is some(snapshot) and snapshot.recognizes(arrived_with) {
-    catch_up(edit link, name, snapshot.build, is_protected) catch e {
+    catch_up(edit link, name, snapshot.build, policy) catch e {
       link.resume() catch _ {}  // The first failure is the one to report.
       fail e
     }
@@ -217,7 +227,7 @@ fn use_pause(edit link: Link, name: Str, arrived_with: [Text], is_protected: Boo
   report(name, "resumed")
 }
 
-fn catch_up(edit link: Link, name: Str, build: Build, is_protected: Bool) {
+fn catch_up(edit link: Link, name: Str, build: Build, policy: Policy) {
   // However the pause ends, no module has been changed while one that's joined to it, by an import
   // or a `carry` line, is left out of date.
   claim plans.leaves_nobody_behind(old link.loaded, link.loaded, build)
@@ -225,7 +235,7 @@ fn catch_up(edit link: Link, name: Str, build: Build, is_protected: Bool) {
   // With --protect, a step only loses values that a `drop` line names.
   claim before carry_out(_, step, had, _) {
     every id: FieldId {
-      if is_protected and losses.is_lost(id, step.changed, had, build, Misfits()) {
+      if policy.is_protected and losses.is_lost(id, step.changed, had, build, Misfits()) {
         losses.is_dropped(id, build)
       }
     }
@@ -234,7 +244,7 @@ fn catch_up(edit link: Link, name: Str, build: Build, is_protected: Bool) {
   // Without it, and unless something fails, one pause brings a session of any age all the way to
   // the build.
   claim if succeeds
-      and not is_protected
+      and not policy.is_protected
       and carry_out never failed
       and every module, _ in build { not plans.is_unready(build, module) } {
     every module: Text { plans.is_current(link.loaded, build, module) }
@@ -249,7 +259,7 @@ fn catch_up(edit link: Link, name: Str, build: Build, is_protected: Bool) {
 
   at_pause = copy link.loaded
   steps = plans.plan(at_pause, build)
-  protection = Protection.new(is_protected, build)
+  protection = Protection.new(policy.is_protected, build)
   for at, step in steps {
     invariant every later in at..steps.size { plans.is_sound(steps[later], link.loaded, build) }
     invariant plans.leaves_nobody_behind(old link.loaded, link.loaded, build)
@@ -259,7 +269,7 @@ fn catch_up(edit link: Link, name: Str, build: Build, is_protected: Bool) {
       }
     }
 
-    invariant if not is_protected
+    invariant if not policy.is_protected
         and carry_out never failed
         and every module, _ in build { not plans.is_unready(build, module) } {
       every module: Text {
@@ -271,15 +281,15 @@ fn catch_up(edit link: Link, name: Str, build: Build, is_protected: Bool) {
     if not step.unready.is_empty() { continue }
     forbidden = protection.forbidden(step.changed, at_pause, build)
     if not forbidden.is_empty() {
-      prove forbidden.has(forbidden[0]) and is_protected
+      prove forbidden.has(forbidden[0]) and policy.is_protected
       continue
     }
 
     what = title(step, at_pause, build)
-    lost = losses.find(step.changed, at_pause, build)
     spec before = link.loaded
-    carry_out(edit link, step, at_pause, build) catch e {
+    outcome = carry_out(edit link, step, at_pause, build, policy, protection) catch e {
       match e {
+        WouldLose(loss) => report(name, would_lose(step, loss.fields).text)
         ConversionFailed(failure) =>
           report(name, "{what}: failed, so the previous code stays: {failure.describe()}")
         NotUnicode(_) =>
@@ -302,12 +312,24 @@ fn catch_up(edit link: Link, name: Str, build: Build, is_protected: Bool) {
       plans.stays_sound(step, steps[later], before, link.loaded, build)
     }
 
-    report(name, "{what}: done")
-    if not lost.is_empty() { report(name, "lost {losses.describe(lost)}") }
+    report_done(name, what, outcome)
   }
 }
 
-fn carry_out(edit link: Link, step: Step, at_pause: Loaded, build: Build) {
+// What a finished update did to the session's values.
+data Outcome { unfit: Misfits, lost: List<FieldId> }
+
+// Starting misfits afresh would lose these values, which --protect doesn't allow.
+data WouldLose { fields: List<FieldId> }
+
+fn carry_out(
+  edit link: Link,
+  step: Step,
+  at_pause: Loaded,
+  build: Build,
+  policy: Policy,
+  protection: Protection,
+) -> Outcome {
   // Only a whole group in which everything compiled gets this far.
   proved require plans.is_sound(step, link.loaded, build) and step.unready.is_empty()
   proved require plans.has_its_sources(step.group, at_pause, build)
@@ -329,28 +351,34 @@ fn carry_out(edit link: Link, step: Step, at_pause: Loaded, build: Build) {
 
   // Unchanged and converted fields go back with the values that the game has just saved.
   claim before Link.apply(_, patch) {
-    last Link.save(_, _) returned saved and every name, load in patch.load {
-      patches.keeps_values(load, name, (old link).loaded, saved)
-        and patches.rounds_nothing(load, name, (old link).loaded, saved, Misfits())
-    }
+    last Link.save(_, _) returned saved
+      and last Policy.misfits returned unfit
+      and every name, load in patch.load {
+        patches.keeps_values(load, name, (old link).loaded, saved)
+          and patches.rounds_nothing(load, name, (old link).loaded, saved, unfit)
+      }
   }
 
   // So do carried ones, and that takes at least a conversion.
   claim before Link.apply(_, patch) {
-    last Link.save(_, _) returned saved and every name, load in patch.load {
-      patches.carries_values(load, name, at_pause, build, saved, Misfits())
-        and (patch.action is not :swap or not plans.is_filled(name, at_pause, build))
-    }
+    last Link.save(_, _) returned saved
+      and last Policy.misfits returned unfit
+      and every name, load in patch.load {
+        patches.carries_values(load, name, at_pause, build, saved, unfit)
+          and (patch.action is not :swap or not plans.is_filled(name, at_pause, build))
+      }
   }
 
   // No value goes missing, apart from those that are reported, and that --protect looks at.
   claim before Link.apply(_, patch) {
-    last Link.save(_, _) returned saved and every id: FieldId {
-      if carries.is_loaded(at_pause, id.module, id.field) {
-        patch.spares(id, at_pause, saved)
-          or losses.is_lost(id, step.changed, at_pause, build, Misfits())
+    last Link.save(_, _) returned saved
+      and last Policy.misfits returned unfit
+      and every id: FieldId {
+        if carries.is_loaded(at_pause, id.module, id.field) {
+          patch.spares(id, at_pause, saved)
+            or losses.is_lost(id, step.changed, at_pause, build, unfit)
+        }
       }
-    }
   }
 
   // The record then has all of the group as the build does, or else is as it was.
@@ -361,22 +389,37 @@ fn carry_out(edit link: Link, step: Step, at_pause: Loaded, build: Build) {
   }
 
   saved = link.save(patches.modules_to_save(step, at_pause, build))
-  patch = patches.prepare(step, at_pause, build, saved)
+  unfit = policy.misfits(step, at_pause, build, saved)
+  patch = patches.prepare(step, at_pause, build, saved, unfit)
+
+  // The caller has checked the losses that don't depend on the saved values.
+  if not unfit.is_empty() {
+    forbidden = protection.forbidden(step.changed, at_pause, build, unfit)
+    if not forbidden.is_empty() { fail WouldLose { fields: forbidden } }
+  }
+
   prove every id: FieldId {
     if carries.is_loaded(at_pause, id.module, id.field) {
-      patch.spares(id, at_pause, saved)
-        or losses.is_lost(id, step.changed, at_pause, build, Misfits())
+      patch.spares(id, at_pause, saved) or losses.is_lost(id, step.changed, at_pause, build, unfit)
     }
   } by {
-    patches.spares_the_rest(patch, id, step, at_pause, build, saved, Misfits())
+    patches.spares_the_rest(patch, id, step, at_pause, build, saved, unfit)
   }
 
   link.apply(patch)
+  lost = losses.find(step.changed, at_pause, build, unfit)
+  Outcome { unfit, lost }
 }
 
 fn title(step: Step, loaded: Loaded, build: Build) -> Text {
   modules = step.changed.map(name => if build.has(name) { copy name } else { "{name} (removed)" })
   "{plans.action_for(step.changed, loaded, build).title} of {modules.join(", ")}"
+}
+
+fn report_done(name: Str, what: Str, outcome: Outcome) {
+  report(name, "{what}: done")
+  for line in misfits.describe(outcome.unfit) { report(name, line) }
+  if not outcome.lost.is_empty() { report(name, "lost {losses.describe(outcome.lost)}") }
 }
 
 fn report(name: Str, outcome: Str) { Reports.add("session {name}: {outcome}") }

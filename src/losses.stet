@@ -95,7 +95,7 @@ fn discards(
 // With --protect, a value may only be lost if one of these lines names it.
 pub type Protection = off | on(drops: Set<Drop>)
 
-pub spec fn Protection.allows(self, id: FieldId) -> Bool {
+pub fn Protection.allows(self, id: FieldId) -> Bool {
   :on(drops) = self else return true
   drops.has(:one(id)) or drops.has(:all(id.module))
 }

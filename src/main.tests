@@ -1447,6 +1447,32 @@ test "--protect holds back a reset that would lose a value, until a drop line na
   })
 }
 
+test "a reset that --protect held back is tried again once its drop line's module has compiled"
+    with scenarios {
+  with_machine(() => {
+    save("player", hp, "v1")
+    save("music", "", "slow")
+    swapper = start_swapper("--protect --reset-unfit")
+    wait(3s)
+    ann = start_game_with("ann", ["player.hp 62.5"])
+
+    // music's code doesn't change, so it asks for no pause of its own.
+    is_named = each(true, false)
+    save("player", int_hp, "v2")
+    save("music", if is_named { "drop player.hp" } else { "drop player.gold" }, "slow")
+    wait(2s)
+    expect outcomes(swapper, "ann") == [hp_would_be_lost]
+
+    lines = printed(swapper, () => wait(2s))
+    if is_named {
+      expect lines.has(hp_starts_afresh)
+      expect enter(ann, "show").ends_with(`player runs "v2"; hp = 100`)
+    } else {
+      expect lines == ["build: compiled music"]
+    }
+  })
+}
+
 const boss_is_compiling = "session ann: boss left alone, because boss is still compiling"
 
 test "a compile that hangs holds back its own module, and no other" with scenarios {

@@ -108,6 +108,7 @@ fn follow_builds(edit link: Link, name: Str, policy: Policy) {
   var told = Told {}
   var seen = 0
   var is_pause_requested = false
+  var awaiting_drop = List<FieldId>()
   var next_ping = Clock.monotonic() + ping_interval
   while not tasks.is_canceled() {
     if Clock.monotonic() >= next_ping {
@@ -128,12 +129,15 @@ fn follow_builds(edit link: Link, name: Str, policy: Policy) {
       notices = outlook(link.loaded, snapshot, arrived_with, policy)
       news = told.keep_new(notices, snapshot.save_number)
       for notice in news { report(name, notice.text) }
-      has_work = news.any(notice => notice.needs_pause)
+
+      // A `drop` line that compiles late changes no notice if it's only a reset that needs it.
+      due = if is_any_dropped(awaiting_drop, snapshot.build) { notices } else { news }
+      has_work = due.any(notice => notice.needs_pause)
     }
 
     if is_paused {
       is_pause_requested = false
-      use_pause(edit link, name, arrived_with, policy)
+      awaiting_drop = use_pause(edit link, name, arrived_with, policy)
     } else if has_work and not is_pause_requested {
       link.request_pause()
       is_pause_requested = true
@@ -141,6 +145,12 @@ fn follow_builds(edit link: Link, name: Str, policy: Policy) {
   }
 
   fail links.stopping()
+}
+
+fn is_any_dropped(fields: [FieldId], build: Build) -> Bool {
+  if fields.is_empty() { return false }
+  protection = Protection.new(true, build)
+  fields.any(id => protection.allows(id))
 }
 
 // One line of the report on a session's plan.
@@ -207,8 +217,8 @@ fn reasons_to_wait(step: Step, build: Build) -> List<Text> {
 }
 
 // Brings a paused game up to the newest build, which may be later than the one that it was paused
-// for.
-fn use_pause(edit link: Link, name: Str, arrived_with: [Text], policy: Policy) {
+// for. Returns the values that --protect didn't let a reset lose.
+fn use_pause(edit link: Link, name: Str, arrived_with: [Text], policy: Policy) -> List<FieldId> {
   // Whatever goes wrong, the game is told to resume.
   claim Link.resume called
 
@@ -216,8 +226,9 @@ fn use_pause(edit link: Link, name: Str, arrived_with: [Text], policy: Policy) {
   claim before Link.save(_, _) { Link.resume never called }
   claim before Link.apply(_, _) { Link.resume never called }
 
+  var awaiting_drop = List<FieldId>()
   if Builds.snapshot() is some(snapshot) and snapshot.recognizes(arrived_with) {
-    catch_up(edit link, name, snapshot.build, policy) catch e {
+    awaiting_drop = catch_up(edit link, name, snapshot.build, policy) catch e {
       link.resume() catch _ {}  // The first failure is the one to report.
       fail e
     }
@@ -225,9 +236,10 @@ fn use_pause(edit link: Link, name: Str, arrived_with: [Text], policy: Policy) {
 
   link.resume()
   report(name, "resumed")
+  awaiting_drop
 }
 
-fn catch_up(edit link: Link, name: Str, build: Build, policy: Policy) {
+fn catch_up(edit link: Link, name: Str, build: Build, policy: Policy) -> List<FieldId> {
   // However the pause ends, no module has been changed while one that's joined to it, by an import
   // or a `carry` line, is left out of date.
   claim plans.leaves_nobody_behind(old link.loaded, link.loaded, build)
@@ -260,6 +272,7 @@ fn catch_up(edit link: Link, name: Str, build: Build, policy: Policy) {
   at_pause = copy link.loaded
   steps = plans.plan(at_pause, build)
   protection = Protection.new(policy.is_protected, build)
+  var awaiting_drop = List<FieldId>()
   for at, step in steps {
     invariant every later in at..steps.size { plans.is_sound(steps[later], link.loaded, build) }
     invariant plans.leaves_nobody_behind(old link.loaded, link.loaded, build)
@@ -289,7 +302,10 @@ fn catch_up(edit link: Link, name: Str, build: Build, policy: Policy) {
     spec before = link.loaded
     outcome = carry_out(edit link, step, at_pause, build, policy, protection) catch e {
       match e {
-        WouldLose(loss) => report(name, would_lose(step, loss.fields).text)
+        WouldLose(loss) => {
+          report(name, would_lose(step, loss.fields).text)
+          awaiting_drop.extend(loss.fields)
+        }
         ConversionFailed(failure) =>
           report(name, "{what}: failed, so the previous code stays: {failure.describe()}")
         NotUnicode(_) =>
@@ -314,6 +330,8 @@ fn catch_up(edit link: Link, name: Str, build: Build, policy: Policy) {
 
     report_done(name, what, outcome)
   }
+
+  awaiting_drop
 }
 
 // What a finished update did to the session's values.

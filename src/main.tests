@@ -5,7 +5,7 @@ import json
 import system
 import tasks
 import unix
-import ./model { FieldType, File, Folder, Line, Name, Playtest, Typo }
+import ./model { FieldType, File, Folder, Line, Name, Options, Playtest, Typo }
 import ./patches { Patch }
 import ./plans { Loaded }
 import ./protocol { FromGame, Hello, Rejection, SaveRequest, SavedState, ToGame }
@@ -1828,8 +1828,9 @@ fn act(
 }
 
 // Plays the events out, and compares two games with the model after each.
-fn compare_with_model(events: [Event], is_protected: Bool) {
-  swapper = start_swapper(if is_protected { "--protect" } else { "" })
+fn compare_with_model(events: [Event], options: Options) {
+  protect = if options.protect { "--protect" } else { "" }
+  swapper = start_swapper("{protect} {if options.reset_unfit { "--reset-unfit" } else { "" }}")
   names = ["ann", "bo"]
   games = names.map(name => start_game(name))
   var folder = Folder(), expected = List.filled(2, Expected {})
@@ -1838,7 +1839,7 @@ fn compare_with_model(events: [Event], is_protected: Bool) {
     wait(1s)
     for player, edit game in expected {
       if game.is_due and not game.is_busy and not game.is_away {
-        game.playtest.catch_up(folder, is_protected)
+        game.playtest.catch_up(folder, options)
         game.is_due = false
       }
 
@@ -1846,12 +1847,18 @@ fn compare_with_model(events: [Event], is_protected: Bool) {
       prefix = "session {names[player]}: lost "
       reported = swapper.stdout().lines().filter_map(line => { copy try line.strip_prefix(prefix) })
       expect reported.sorted() == game.playtest.losses.sorted()
+
+      session = "session {names[player]}: "
+      reports = swapper.stdout().lines().filter_map(line => { copy try line.strip_prefix(session) })
+      expect reports.filter(line => line.contains("afresh")).sorted()
+        == game.playtest.misfits.sorted()
     }
   }
 }
 
 test "through any edits, cutscenes and absences, each game runs what a plain model says" (
   events: Events,
+  reset_unfit: Bool,
 ) with scenarios {
   // The games begin with a group of two, a module on its own, and values of their own.
   opening: List<Event> = [
@@ -1861,7 +1868,7 @@ test "through any edits, cutscenes and absences, each game runs what a plain mod
     :set(0, :b, false),
     :set(1, :a, true),
   ]
-  with_machine(() => compare_with_model(opening + events, false))
+  with_machine(() => compare_with_model(opening + events, Options { reset_unfit }))
 }
 
 // Each is a file that's written, or deleted if it's none, and then perhaps some other event.
@@ -1869,7 +1876,7 @@ type Tidyings = List<(Name, Tidied?, Event?)> where it.size <= 8
 
 test "whatever is carried, dropped or protected, each game has and loses what the model says" (
   tidyings: Tidyings,
-  is_protected: Bool,
+  options: Options,
 ) with scenarios {
   // No import joins the modules at first, and bo comes back late.
   var events: List<Event> = [
@@ -1886,7 +1893,7 @@ test "whatever is carried, dropped or protected, each game has and loses what th
   }
 
   events.push(:toggle_away(1))
-  with_machine(() => compare_with_model(events, is_protected))
+  with_machine(() => compare_with_model(events, options))
 }
 
 // Drawn lines seldom compete for a field or rescue a value, so this tries every pair of these.
@@ -1901,7 +1908,7 @@ const rival_lines: List<Line> = [
 
 test "whichever two lines meet, each game has and loses what the model says" with scenarios {
   lines = [rival_lines[each(0..rival_lines.size)], rival_lines[each(0..rival_lines.size)]]
-  is_protected = each(false, true)
+  options = Options { protect: each(false, true) }
 
   // Bo returns to all of the edits at once, in which a is new, b has gone and c has the lines.
   events: List<Event> = [
@@ -1915,7 +1922,29 @@ test "whichever two lines meet, each game has and loses what the model says" wit
     :delete(:b),
     :toggle_away(1),
   ]
-  with_machine(() => compare_with_model(events, is_protected))
+  with_machine(() => compare_with_model(events, options))
+}
+
+test "wherever a value that doesn't fit goes, each game has and loses what the model says"
+    with scenarios {
+  types: List<FieldType?> = [none, :int, :float]
+  (own, other) = (types[each(0..types.size)], each(FieldType.all))
+  var lines: List<Line> = [:carry(:y, :b, :x), :carry(:y, :a, :x)]
+  if each(false, true) { lines.push(:drop(:b, :x)) }
+  options = Options { protect: each(false, true), reset_unfit: true }
+
+  // Both games have 2.5 in b.x. Ann gets the two edits in turn, and bo returns to both at once.
+  events: List<Event> = [
+    :write(:a, none, :int),
+    :write(:b, none, :float),
+    :set(0, :b, false),
+    :set(1, :b, false),
+    :toggle_away(1),
+    :tidy(:c, Tidied { x: none, y: other, lines }),
+    :write(:b, none, own),
+    :toggle_away(1),
+  ]
+  with_machine(() => compare_with_model(events, options))
 }
 
 type Seconds = Int where 0 <= it <= 4

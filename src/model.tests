@@ -31,11 +31,15 @@ pub type Folder = Map<Name, File>
 
 data Running { file: File, values: Map<Field, Text> }
 
-// `losses` has what each update has lost, as it's reported.
+pub data Options { protect: Bool = false, reset_unfit: Bool = false }
+
+// `losses` has what each update has lost, and `misfits` each field that it has started afresh for a
+// value that didn't fit, as they're reported.
 pub type Playtest {
   number: Int = 1,
   modules: Map<Name, Running> = Map(),
   pub readonly losses: List<Text> = [],
+  pub readonly misfits: List<Text> = [],
 }
 
 pub fn Playtest.new() -> Playtest { Playtest {} }
@@ -84,14 +88,14 @@ pub fn Playtest.set(edit self, name: Name, value: Str) {
 }
 
 // One safe pause.
-pub fn Playtest.catch_up(edit self, folder: Folder, is_protected: Bool = false) {
+pub fn Playtest.catch_up(edit self, folder: Folder, options: Options = Options {}) {
   before = copy self
   var restarts = false
   for name in Name.all {
     group = before.group_of(name, folder)
-    if group.any(member => before.fails_in(member, folder)) { continue }
+    if group.any(member => before.fails_in(member, folder, options)) { continue }
     lost = before.lost_in(group, folder)
-    if is_protected and lost.any(((module, field)) => not is_dropped(module, field, folder)) {
+    if options.protect and lost.any(((module, field)) => not is_dropped(module, field, folder)) {
       continue
     }
 
@@ -111,6 +115,11 @@ pub fn Playtest.catch_up(edit self, folder: Folder, is_protected: Bool = false) 
       (module, source) = before.origin(name, field, folder) else continue
       if before.resets(module, source, to) {
         restarts = true
+      } else if before.is_unfit(module, source, to) {
+        types = if to is :int { "float to int" } else { "int to float" }
+        @misfits.push(
+          "{qualified(name, field)} starts afresh, because \"2.5\" can't go from {types}"
+        )
       } else {
         values[field] = before.modules[module].values[source]
       }
@@ -130,6 +139,11 @@ fn Playtest.has(self, name: Name, field: Field) -> Bool { @type_of(name, field) 
 
 fn Playtest.resets(self, name: Name, field: Field, to: FieldType) -> Bool {
   (@type_of(name, field) is some(:vec)) != (to is :vec)
+}
+
+fn Playtest.is_unfit(self, name: Name, field: Field, to: FieldType) -> Bool {
+  @modules[name].values[field] == "2.5"
+    and (@type_of(name, field), to) is (some(:int), :float) | (some(:float), :int)
 }
 
 // The module that this line of `name` takes from, if it applies.
@@ -161,7 +175,9 @@ fn Playtest.lost_in(self, group: [Name], folder: Folder) -> List<(Name, Field)> 
     ((module, source)) => @has(module, source) and not places.any(((name, field)) => {
       file = folder.get(name) else return false
       to = file.type_of(field) else return false
-      @origin(name, field, folder) == (module, source) and not @resets(module, source, to)
+      @origin(name, field, folder) == (module, source)
+        and not @resets(module, source, to)
+        and not @is_unfit(module, source, to)
     })
   )
 }
@@ -195,14 +211,13 @@ fn Playtest.needs(self, from: Name, to: Name, folder: Folder) -> Bool {
   file.imports == to or file.lines.any(line => @taken_from(from, line) == to)
 }
 
-// Whether the module can't be compiled, or one of its values can't be converted.
-fn Playtest.fails_in(self, name: Name, folder: Folder) -> Bool {
+// Whether the module can't be compiled, or one of its values fails the conversion.
+fn Playtest.fails_in(self, name: Name, folder: Folder, options: Options) -> Bool {
   file = folder.get(name) else return false
   not file.compiles(folder) or Field.all.any(field => {
     (module, source) = @origin(name, field, folder) else return false
-    @modules[module].values[source] == "2.5"
-      and (@type_of(module, source), file.type_of(field)) is (some(:int), some(:float))
-        | (some(:float), some(:int))
+    to = file.type_of(field) else return false
+    @is_unfit(module, source, to) and not options.reset_unfit
   })
 }
 

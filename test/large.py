@@ -16,9 +16,9 @@ RING, ALONE, SESSIONS = 1500, 500, 20
 PORT = int(os.environ["PORT"])
 
 
-def save(name, imports, hp_type, script, carries=()):
+def save(name, imports, hp_type, script, carries=(), initial="1"):
     lines = [f"import {target}" for target in imports] + [f"carry {line}" for line in carries]
-    lines += [f"state hp: {hp_type} = 1", 'state diary: text = ""', "---", script]
+    lines += [f"state hp: {hp_type} = {initial}", 'state diary: text = ""', "---", script]
     with open(f"modules/{name}.module", "w") as file:
         file.write("\n".join(lines))
 
@@ -79,6 +79,13 @@ def take_first_load(game):
 def take_renames(game):
     actions = []
     while any(name.startswith(("ring", "alone")) for name in game.code):
+        actions += game.take_one_pause()
+    return actions
+
+
+def take_resets(game):
+    actions = []
+    while not all(code.endswith("v4") for code in game.code.values()):
         actions += game.take_one_pause()
     return actions
 
@@ -153,5 +160,35 @@ try:
 
     swapper.terminate()
     assert ": lost " not in swapper.communicate(timeout=30)[0].decode()
+
+    # Every hp becomes a bool, which only the first game's values fit.
+    swapper = subprocess.Popen([os.environ["PROGRAM"], *command, "--reply-timeout", "1m", "--reset-unfit"], stdout=subprocess.PIPE)
+    for n, game in enumerate(games):
+        game.leave()
+        game.connect()
+        for state in game.state.values():
+            state["hp"] = str(n + 1)
+    expected = [
+        {name: {**state, "hp": "false" if n else "true"} for name, state in game.state.items()}
+        for n, game in enumerate(games)
+    ]
+    while b"up to date" not in swapper.stdout.readline():
+        assert swapper.poll() is None
+
+    for n in range(RING):
+        save(f"new_ring{n}", [f"new_ring{(n + 1) % RING}"], "bool", "v4", initial="false")
+    for n in range(ALONE):
+        save(f"new_alone{n}", [], "bool", "v4", initial="false")
+    expect_pause("resetting every hp", games, ["convert"] * (ALONE + 1), take_resets)
+    assert [game.state for game in games] == expected
+
+    swapper.terminate()
+    log = swapper.communicate(timeout=30)[0].decode()
+    assert sorted(line for line in log.splitlines() if "afresh" in line) == sorted(
+        f'session {game.name}: {name}.hp starts afresh, because "{n + 1}" '
+        f"can't go from {'float' if 'ring' in name else 'int'} to bool"
+        for n, game in enumerate(games) if n
+        for name in game.state
+    )
 finally:
     swapper.kill()

@@ -14,7 +14,30 @@ pub data Misfit { value: Text, from: Builtin, to: Builtin }
 // Each is under the field that it was meant for, and not the source of that field's `carry` line.
 pub type Misfits = Map<FieldId, Misfit>
 
+// Whether the game saved this value for the field, or for the source that fills it, and a
+// conversion between their types refuses it.
+pub spec fn Misfit.is_for(self, id: FieldId, loaded: Loaded, build: Build, saved: Saved) -> Bool {
+  some(:compiled(module)) = build.get(id.module) else return false
+  field = module.declaration.fields.get(id.field) else return false
+  source = carries.source_of(id.module, module, id.field, loaded) else id
+  @is_from(source, field, loaded, saved)
+}
+
+spec fn Misfit.is_from(self, source: FieldId, field: Field, loaded: Loaded, saved: Saved) -> Bool {
+  carries.is_loaded(loaded, source.module, source.field)
+    and loaded[source.module].fields[source.field].type_name == @from.name
+    and field.type_name == @to.name
+    and @from != @to
+    and saved.has(source.module)
+    and saved[source.module].get(source.field) == @value
+    and values.convert(@value, @from, @to) is none
+}
+
 pub fn find(names: [Text], loaded: Loaded, build: Build, saved: Saved) -> Misfits {
+  claim every id, misfit in result {
+    names.has(id.module) and misfit.is_for(id, loaded, build, saved)
+  }
+
   var found = Misfits()
   for name in names {
     some(:compiled(module)) = build.get(name) else continue
@@ -32,6 +55,8 @@ pub fn find(names: [Text], loaded: Loaded, build: Build, saved: Saved) -> Misfit
 
 // A value that wasn't saved isn't a misfit, so it still fails the conversion.
 fn misfit_from(source: FieldId, field: Field, loaded: Loaded, saved: Saved) -> Misfit? {
+  claim if result is some(misfit) { misfit.is_from(source, field, loaded, saved) }
+
   was = try loaded.get(source.module)
   :converted(from, to) = states.change_of(was.fields, source.field, field) else return none
   value = try (try saved.get(source.module)).get(source.field)
@@ -40,6 +65,8 @@ fn misfit_from(source: FieldId, field: Field, loaded: Loaded, saved: Saved) -> M
 
 // Returns a report for each field, sorted as lost fields are.
 pub fn describe(unfit: Misfits) -> List<Text> {
+  claim every id, misfit in unfit { result.has(misfit.describe(id)) }
+
   unfit.keys().sorted_by(id => "{id.module}.{id.field}").map(id => unfit[id].describe(id))
 }
 

@@ -89,6 +89,15 @@ pub spec fn rounds_nothing(
   }
 }
 
+// Whether each of the load's fields that's in `unfit` has its initial value.
+pub spec fn resets_misfits(load: Load, module: Text, unfit: Misfits) -> Bool {
+  every name, field in load.declaration.fields {
+    if unfit.has(FieldId { module, field: name }) {
+      load.state is some(state) and state.get(name) == field.initial
+    }
+  }
+}
+
 // Whether `value`, in this field, is what the game saved for `source`.
 spec fn is_value_of(
   value: Text,
@@ -155,6 +164,7 @@ pub fn prepare(
   unfit: Misfits = Misfits(),
 ) -> Patch {
   proved require every name in step.changed { not plans.is_unready(build, name) }
+  proved require every id, misfit in unfit { misfit.is_for(id, loaded, build, saved) }
   claim if succeeds { covers(result, step, build) }
   claim if succeeds {
     every name, load in result.load {
@@ -163,7 +173,9 @@ pub fn prepare(
   }
 
   claim if succeeds {
-    every name, load in result.load { carries_values(load, name, loaded, build, saved, unfit) }
+    every name, load in result.load {
+      carries_values(load, name, loaded, build, saved, unfit) and resets_misfits(load, name, unfit)
+    }
   }
 
   claim if succeeds {
@@ -217,6 +229,7 @@ fn load_for(
   unfit: Misfits,
 ) -> Load {
   proved require identical(build.get(name), some(:compiled(module)))
+  proved require every id, misfit in unfit { misfit.is_for(id, loaded, build, saved) }
   claim if succeeds {
     result.code == module.code and identical(result.declaration, module.declaration)
   }
@@ -224,6 +237,7 @@ fn load_for(
   claim if succeeds { keeps_values(result, name, loaded, saved) }
   claim if succeeds { rounds_nothing(result, name, loaded, saved, unfit) }
   claim if succeeds { carries_values(result, name, loaded, build, saved, unfit) }
+  claim if succeeds { resets_misfits(result, name, unfit) }
   claim if fails { plans.module_action(name, loaded, build) is not :swap }
 
   Module { declaration, code, .. } = module

@@ -253,6 +253,13 @@ fn catch_up(edit link: Link, name: Str, build: Build, policy: Policy) -> List<Fi
     }
   }
 
+  // That goes for the values that it starts afresh too.
+  claim before carry_out(_, _, _, used, given, allowed) {
+    identical(used, build) and given == policy and every id: FieldId {
+      allowed.allows(id) == (not policy.is_protected or losses.is_dropped(id, build))
+    }
+  }
+
   // Without it, and unless something fails, one pause brings a session of any age all the way to
   // the build.
   claim if succeeds
@@ -268,6 +275,9 @@ fn catch_up(edit link: Link, name: Str, build: Build, policy: Policy) -> List<Fi
   // Each step that's tried is followed by a report, however it ends.
   claim after carry_out returned _ { report called }
   claim after carry_out failed _ { report called }
+
+  // A finished one's is of its own outcome.
+  claim after carry_out returned finished { report_done(outcome: finished) called }
 
   at_pause = copy link.loaded
   steps = plans.plan(at_pause, build)
@@ -355,6 +365,11 @@ fn carry_out(
   // The pause's earlier steps haven't touched it.
   proved require every name in step.group { identical(link.loaded.get(name), at_pause.get(name)) }
 
+  // Nor does --protect forbid a loss that the declarations show.
+  proved require every id: FieldId {
+    if losses.is_lost(id, step.changed, at_pause, build, Misfits()) { protection.allows(id) }
+  }
+
   // The game gets one patch for all of the group, or none if a conversion fails.
   claim Link.apply.calls.size <= 1
   claim before Link.apply(_, patch) {
@@ -399,6 +414,38 @@ fn carry_out(
       }
   }
 
+  // A field only starts afresh with --reset-unfit, and if the value that was just saved doesn't
+  // fit.
+  claim before Link.apply(_, _) {
+    last Link.save(_, _) returned saved
+      and last Policy.misfits returned unfit
+      and every id, misfit in unfit {
+        policy.resets_unfit
+          and step.changed.has(id.module)
+          and misfit.is_for(id, at_pause, build, saved)
+      }
+  }
+
+  // It then has its initial value.
+  claim before Link.apply(_, patch) {
+    last Policy.misfits returned unfit
+      and every name, load in patch.load { patches.resets_misfits(load, name, unfit) }
+  }
+
+  // Whatever the game has saved, --protect allows each loss.
+  claim before Link.apply(_, _) {
+    last Policy.misfits returned unfit and every id: FieldId {
+      if losses.is_lost(id, step.changed, at_pause, build, unfit) { protection.allows(id) }
+    }
+  }
+
+  // The outcome has just what started afresh, and just what was lost.
+  claim if succeeds {
+    last Policy.misfits returned unfit and identical(result.unfit, unfit) and every id: FieldId {
+      result.lost.has(id) == losses.is_lost(id, step.changed, at_pause, build, unfit)
+    }
+  }
+
   // The record then has all of the group as the build does, or else is as it was.
   claim succeeds == (Link.apply returned _)
   claim if fails { identical(link.loaded, old link.loaded) }
@@ -435,8 +482,17 @@ fn title(step: Step, loaded: Loaded, build: Build) -> Text {
 }
 
 fn report_done(name: Str, what: Str, outcome: Outcome) {
+  claim report called
+  claim every id, misfit in outcome.unfit { report(name, misfit.describe(id)) called }
+
   report(name, "{what}: done")
-  for line in misfits.describe(outcome.unfit) { report(name, line) }
+  lines = misfits.describe(outcome.unfit)
+  for at, line in lines {
+    invariant every done in lines[..at] { report(name, done) called }
+
+    report(name, line)
+  }
+
   if not outcome.lost.is_empty() { report(name, "lost {losses.describe(outcome.lost)}") }
 }
 

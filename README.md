@@ -16,7 +16,7 @@ Type `set player.hp 62.50` into a game, and then edit demo/modules/player.module
 | Edit | What happens |
 |-|-|
 | `jump 2` to `jump 3` | A code swap. hp is still 62.50 |
-| `hp: float` to `hp: int` | A state conversion. It fails in this game, which plays on with its old code, and works in the others |
+| `hp: float` to `hp: int` | A state conversion. It fails in this game, which plays on with its old code, and works in the others. With `--reset-unfit`, this game's hp would start afresh instead |
 | That back again, and `Vec2 = 0 0` to `Vec3 = 0 0 0` | A restart. position starts afresh, and hp is still 62.50 |
 | `jump 3` to `jump (` | A failed compile. player and enemy are left alone, but edits to music still arrive |
 
@@ -71,6 +71,16 @@ An update that removes or resets a field without carrying it is followed by a re
 
 With `watch --protect`, that group is left alone instead, and the report says which values would be lost. Other groups and sessions go ahead. To allow a loss, add `drop gold`, `drop player.gold` or `drop hero.*` to any module that compiles. A `drop` only gives permission. It removes nothing and doesn't rescue a failed conversion, and the loss is still reported.
 
+## Starting a value afresh
+A value that doesn't fit its new built-in type, such as 62.5 for an int, fails its session's conversion. With `watch --reset-unfit`, the field takes its new initial value instead, in that session alone. Nothing is rounded, that doesn't make the update a restart, and any other failure is still one. After `done`, each such field has a report:
+
+    session ann: player.hp starts afresh, because "62.5" can't go from float to int
+    session ann: lost player.hp
+
+The same goes for a field that a `carry` line fills, and later lines aren't tried. The value isn't lost if its source keeps it, or a line carries it to a field where it fits.
+
+With `--protect` as well, a reset that would lose a value still needs a `drop` line. The game is paused to read its values, and without the line its group is left alone.
+
 ## What's proved
 **Builds**
 - A build has a module for every file that was read, even one that failed or is still compiling, and no others. One that has compiled has the declarations that were parsed from its file. One whose declarations can't be parsed has failed, but keeps the `import` and `carry` lines that could be.
@@ -92,10 +102,15 @@ With `watch --protect`, that group is left alone instead, and the report says wh
 - A message that this program writes reads back as the same message.
 
 **Carried and lost values**
-- A field that a `carry` line fills gets the value that was just read from the game for the first line that applies, exactly or converted, unless its type makes it start afresh. That patch isn't a code swap. No line changes a field whose name and type are unchanged.
+- A field that a `carry` line fills gets the value that was just read from the game for the first line that applies, exactly or converted, unless its type or `--reset-unfit` makes it start afresh. That patch isn't a code swap. No line changes a field whose name and type are unchanged.
 - A `carry` line that applies when the game pauses has both of its modules in one group. So its source is only changed or removed by a patch that brings the line's module up to date.
 - Each of a session's values is left alone by a patch, or sent back in some field, or else is on the list of lost ones. That list has just the fields that are removed or reset without being carried.
-- With `--protect`, no patch is sent if a field on that list isn't named by a `drop` line in a module that has compiled. Passing the option on from the command line is only tested, and so is updating the other groups.
+- With `--protect`, no patch is sent if a field on that list isn't named by a `drop` line in a module that has compiled, even with `--reset-unfit`. Passing the option on from the command line is only tested, and so is updating the other groups.
+
+**Values that don't fit**
+- A field that goes from one built-in type to another, in place or by a `carry` line, only starts afresh if the conversion refused the value that was just read from the game. It then gets its new initial value. That a number which fits isn't refused is only tested.
+- Without `--reset-unfit`, no such field starts afresh. Passing the option on from the command line is only tested.
+- A finished update is followed by a report for each of those fields, made from the value that didn't fit. The wording and order of the reports are only tested.
 
 **Pauses**
 - The swapper only asks for state or sends a patch after the game has said `paused`. It ends each pause that it has heard of by trying to send `resume`, unless it crashes or is killed first.
@@ -112,10 +127,11 @@ A conversion never rounds a number. Each converted value is compared with what t
 - That a module holds back its group from the moment that it's waiting for the compiler, or that its file is read if it has both a mistake and a `carry` line.
 - That a game is asked to pause when there's work and not otherwise, that it's asked to save each value that's needed, that its pause is used for the newest build, and that a group is no larger than it has to be.
 - That one group's failure doesn't stop another, and that one session doesn't hold up another.
+- That with `--reset-unfit` a value that doesn't fit never fails a conversion, and that a reset which `--protect` held back is tried again once it's allowed.
 - That a saved value is read exactly as the game wrote it, or else its conversion fails.
 - Sending and receiving lines, what the reports say, and the other reports.
 
-The tests run the whole program against a plain model (src/model.tests) and with simulated network faults. Scripts run the built one with 2,000 modules and 20 sessions, renaming them all under `--protect`, with games that stall or flood it, and with compilers that flood it, hang, or open their input for writing.
+The tests run the whole program against a plain model (src/model.tests) and with simulated network faults. Scripts run the built one with 2,000 modules and 20 sessions, renaming them all under `--protect` and resetting a field in each, with games that stall or flood it, and with compilers that flood it, hang, or open their input for writing.
 
 Two things are taken on trust. A real game has to keep its own half of PROTOCOL.md. And the compiler reads each file for itself, so an edit that's made and undone during a compile is only noticed if the system reports it or the file's time has changed.
 
@@ -126,6 +142,6 @@ Two things are taken on trust. A real game has to keep its own half of PROTOCOL.
 | watcher, builder, builds | From a saved file to a build |
 | progress, pool, compiler, batches | Running compiles, and deciding when their answers go to sessions |
 | groups, plans, patches | From a build to what one session is sent |
-| carries, losses | Which values are carried or lost, and what `--protect` allows |
+| carries, misfits, losses | Which values are carried, started afresh or lost, and what `--protect` allows |
 | protocol, links, sessions, reports | Talking to games, and to you |
 | game, play | The stand-in game |

@@ -82,58 +82,70 @@ The same goes for a field that a `carry` line fills, and later lines aren't trie
 With `--protect` as well, a reset that would lose a value still needs a `drop` line. The game is paused to read its values, and without the line its group is left alone.
 
 ## What's proved
+A *build* is what the swapper made of the folder at one time. A *patch* is the message that updates one group in one game.
+
+Three limits apply to all of these rules:
+- **They go by the build that a pause uses, which can be behind your files.** A game that pauses just after a save may get the build from before it, for `--settle` and up to 0.7 seconds more. A `carry` line that you've just added, a `drop` line that you've just removed or a file that you've just put back may not count yet, and values can be lost (REVIEWS.md, bug 1).
+- They go by the declarations that were parsed and the messages that were read. Parsing and reading are only tested. A `carry` line that can't be parsed keeps nothing.
+- For a report, it's only proved that one is made. What it says, including any value in it, is only tested, and so is printing it.
+
 **Builds**
-- A build has a module for every file that was read, even one that failed or is still compiling, and no others. One that has compiled has the declarations that were parsed from its file. One whose declarations can't be parsed has failed, but keeps the `import` and `carry` lines that could be.
+- A build has a module for every file that was read, even one that failed or is still compiling, and no others. One that has compiled has its file's declarations. One with a mistake in them has failed, and keeps whichever `import` and `carry` lines were parsed.
 - Only what a compiler printed before exiting with 0 is taken for code, and code is only reused for a file that hasn't changed.
-- At most 256 MiB of each of a compiler's streams is read, and 64 KiB of its message is kept.
-- A build only starts after a wait in which no save was seen. It's only published if the files, listed and read again after the compiles that it has, are still the same. So a module is only left out if its file was missing both before that wait and afterward.
-- Each save that the watcher is told of stops the compiles of its modules and of all that import them, directly or not, and drops their answers that aren't in a build yet. A stopped compile's answer is never kept.
-- A compile that's queued as a retry never starts while an edit's is waiting.
+- Only so much of a compiler's output is read, or kept to report. The limits are set to 256 MiB for each stream and 64 KiB for a message.
+- A build only starts after a wait in which no save was seen. It's only offered to sessions if the files, read again after its compiles, are still the same. So it only leaves out a module whose file was missing both before that wait and after it.
+- Each save that's noticed cancels the compiles of the saved modules and of all that import them, directly or not. Their answers are thrown away, unless they're already in a build. Ending the compiler's process is only tested.
+- A failed compile isn't tried again while an edit is waiting for a job. Telling the two apart is only tested.
 
 **What a session has loaded**
-- The swapper's record of it starts as what the game says in `hello`. It takes in a patch exactly when the game answers `applied`, and nothing else changes it. Each patch is worked out for the record as it was when the game paused, which is still how it stands for that patch's group.
+- The swapper's record of it starts as what the game says when it connects. After that, it changes exactly when the game says that it has applied a patch. Each patch is worked out from that record.
 
 **Patches**
-- A patch has every out-of-date module of a group, and no import leads into or out of that group, in the old code or the new. A plan leaves out no module that's out of date.
-- However a pause ends, the record never has a module changed while one that it imports, or that imports it, is left out of date. Without `--protect`, if every module in the build has compiled and nothing fails during the pause, the record ends as the build, however old it was.
+- A patch has every out-of-date module of a group, and no import leads into or out of that group, in the old code or the new.
+- However a pause ends, the record never has one module updated while another that it imports, or that imports it, is left out of date.
+- One pause brings a session of any age up to the build, if every module has compiled, nothing fails and `--protect` is off.
 - No patch is sent for a group in which a module has failed or is still compiling, or whose conversion has failed.
-- For a field whose name and type are unchanged, a patch either leaves its module's state alone or has exactly the value that was just read from the game. It only leaves the state alone if all of the module's fields have the same names and types.
-- A patch is a restart exactly when one of its fields changes to or from one of the game's own types, from what it was or from its `carry` line's source.
+- A field whose name and type are unchanged keeps its value. Either the patch has exactly what the game just saved, or none of the module's fields has changed and its state is left alone.
+- A patch is a restart exactly when one of its fields changes to or from one of the game's own types, in place or by a `carry` line.
 - A message that this program writes reads back as the same message.
 
 **Carried and lost values**
-- A field that a `carry` line fills gets the value that was just read from the game for the first line that applies, exactly or converted, unless its type or `--reset-unfit` makes it start afresh. That patch isn't a code swap. No line changes a field whose name and type are unchanged.
-- A `carry` line that applies when the game pauses has both of its modules in one group. So its source is only changed or removed by a patch that brings the line's module up to date.
-- Each of a session's values is left alone by a patch, or sent back in some field, or else is on the list of lost ones. That list has just the fields that are removed or reset without being carried.
-- With `--protect`, no patch is sent if a field on that list isn't named by a `drop` line in a module that has compiled, even with `--reset-unfit`. Passing the option on from the command line is only tested, and so is updating the other groups.
+- A field that a `carry` line fills gets what the game just saved for the first line that applies, exactly or converted, unless its type or `--reset-unfit` makes it start afresh. That patch isn't a code swap. No line changes a field whose name and type are unchanged.
+- While a `carry` line applies, its source is only changed or removed by a patch that also brings the line's module up to date.
+- A patch leaves each value alone, sends it back in some field, or counts it as lost. It counts just the fields that are removed or reset without being carried. That the `lost` report follows is only tested.
+- With `--protect`, no patch loses a value unless a `drop` line in a module that has compiled names it, even with `--reset-unfit`. That the other groups go ahead is only tested.
 
 **Values that don't fit**
-- A field that goes from one built-in type to another, in place or by a `carry` line, only starts afresh if the conversion refused the value that was just read from the game. It then gets its new initial value. That a number which fits isn't refused is only tested.
-- Without `--reset-unfit`, no such field starts afresh. Passing the option on from the command line is only tested.
-- A finished update is followed by a report for each of those fields, made from the value that didn't fit. The wording and order of the reports are only tested.
+- A field that goes from one built-in type to another, in place or by a `carry` line, only starts afresh with `--reset-unfit`, and only if the conversion refused what the game just saved. It then gets its new initial value. Which values are refused is only tested, and NOTES.md gives the rules.
+- Once the game says that it has applied the patch, each such field gets a report. If it answers too late, or the connection or the swapper stops first, values may have been reset or lost, and no report names them.
 
 **Pauses**
-- The swapper only asks for state or sends a patch after the game has said `paused`. It ends each pause that it has heard of by trying to send `resume`, unless it crashes or is killed first.
+- The swapper only asks for state or sends a patch after the game has said that it's paused. It tries to resume the game after each pause that it has heard of, unless it crashes or is killed first.
 - A session that connected with modules loaded isn't asked to pause or sent a patch, unless one of them is on the list of modules that have had a file. Keeping that list is only tested, and so is serving the other sessions.
 - Each swap, conversion or restart that it tries is followed by a report, whether it works or not.
 
 ## What's checked as it runs
-A conversion never rounds a number. Each converted value is compared with what the game wrote, digit for digit, and the conversion fails if they're different numbers. It's proved that no patch has a converted value that didn't pass this check. The check itself is only tested, and so is the fact that a number which fits is accepted.
+A conversion never rounds a number. Each converted value is compared with what the game wrote, digit for digit, and is refused if they're different numbers. It's proved that no patch has a converted value that didn't pass this check. The check itself is only tested.
 
 ## What's only tested
-- Noticing saves and telling them from a file that was only opened, reading the folder and parsing declarations, and that each compile's answer goes to its own module.
+Besides what's named above:
+- Noticing saves and telling them from a file that was only opened, reading the folder, and that each compile's answer goes to its own module.
+- That `--protect` and `--reset-unfit` get from the command line to the code that's proved.
 - That the wait before a build lasts for `--settle`, and that an edit recompiles the modules that import it.
-- When outcomes go to sessions, that a quick save takes one pause, that a save leaves other modules' compiles running, which compiles count as retries, that a module never has two at once, and the `--jobs` limit.
-- That a module holds back its group from the moment that it's waiting for the compiler, or that its file is read if it has both a mistake and a `carry` line.
+- When outcomes go to sessions, that a quick save takes one pause, that a save leaves other modules' compiles running, that a module never has two at once, and the `--jobs` limit.
+- That once `--settle` is up, a saved module holds back its group straight away if it's waiting for the compiler, or has both a mistake and a `carry` line.
 - That a game is asked to pause when there's work and not otherwise, that it's asked to save each value that's needed, that its pause is used for the newest build, and that a group is no larger than it has to be.
 - That one group's failure doesn't stop another, and that one session doesn't hold up another.
 - That with `--reset-unfit` a value that doesn't fit never fails a conversion, and that a reset which `--protect` held back is tried again once it's allowed.
 - That a saved value is read exactly as the game wrote it, or else its conversion fails.
-- Sending and receiving lines, what the reports say, and the other reports.
+- Sending and receiving lines, and the other reports.
 
 The tests run the whole program against a plain model (src/model.tests) and with simulated network faults. Scripts run the built one with 2,000 modules and 20 sessions, renaming them all under `--protect` and resetting a field in each, with games that stall or flood it, and with compilers that flood it, hang, or open their input for writing.
 
-Two things are taken on trust. A real game has to keep its own half of PROTOCOL.md. And the compiler reads each file for itself, so an edit that's made and undone during a compile is only noticed if the system reports it or the file's time has changed.
+Three things are taken on trust:
+- A real game keeps its own half of PROTOCOL.md.
+- Its ints and floats have 64 bits. One with smaller numbers may round a converted value itself.
+- An edit is either reported by the system, or changes its file's size or time. Otherwise it's missed until the next build (REVIEWS.md, bug 2). The compiler reads each file for itself, so if such an edit is made and undone during a compile, its code may be used.
 
 ## The code
 | In src/ | What it has |

@@ -1473,6 +1473,116 @@ test "a reset that --protect held back is tried again once its drop line's modul
   })
 }
 
+// Ways to save a module so that its declarations can't be read.
+type Mishap = typo | cut_short | empty | utf16 | link_out
+
+fn save_badly(name: Str, declarations: Str, mishap: Mishap) {
+  (path, whole) = ("mods/{name}.module", "{declarations}\n---\nv1\n")
+  match mishap {
+    :typo => write_file(path, whole.replace(" from ", " form "))
+    :cut_short => write_file(path, whole.cut('\n').0)
+    :empty => write_file(path, "")
+    :utf16 => write_file(path, [0xff, 0xfe] + whole.bytes.flat_map(byte => [byte, 0]))
+    :link_out => {
+      write_file("outside", whole)
+      make_link("../outside", "mods/{name}.module")
+    }
+  }
+}
+
+fn while_unreadable(name: Str) -> Text { " while {name}'s declarations can't be read" }
+
+test "a value is kept while the file that's to carry it can't be read, and other groups go ahead"
+    with scenarios {
+  with_machine(() => {
+    save("hero", gold, "v1")
+    save("music", "", "v1")
+    is_protected = each(false, true)
+    swapper = start_swapper(if is_protected { "--protect" } else { "" })
+    ann = start_game_with("ann", ["hero.gold 940"])
+    renamed = "{gold}\ncarry * from hero"
+    lines = printed(swapper, () => {
+      remove_file("mods/hero.module")
+      save_badly("player", renamed, each(Mishap.all))
+      save("music", "", "v2")
+    })
+
+    expect enter(ann, "show") == `playtest 1; hero runs "v1"; gold = 940; music runs "v2"`
+    held = "session ann: hero left alone, because hero.gold would be lost"
+    expect lines.has(if is_protected { copy held } else { held + while_unreadable("player") })
+
+    remove_file("mods/player.module")
+    _ = printed(swapper, () => save("player", renamed, "v1"))
+    expect outcomes(swapper, "ann")
+      == ["session ann: state conversion of hero (removed), player: done"]
+    expect enter(ann, "show") == `playtest 1; music runs "v2"; player runs "v1"; gold = 940`
+  })
+}
+
+test "a field moves to a file that's half written at first" with scenarios {
+  with_machine(() => {
+    save("player", gold, "v1")
+    save("bag", "", "v1")
+    swapper = start_swapper()
+    ann = start_game_with("ann", ["player.gold 940"])
+    moved = "{gold}\ncarry gold from player.gold"
+    save("player", "", "v1")
+    save_badly("bag", moved, :cut_short)
+    wait(500ms)
+    expect swapper.stdout().contains(gold_would_be_lost + while_unreadable("bag"))
+
+    _ = printed(swapper, () => save("bag", moved, "v1"))
+    expect outcomes(swapper, "ann") == ["session ann: state conversion of bag, player: done"]
+    expect enter(ann, "show") == `playtest 1; bag runs "v1"; gold = 940; player runs "v1"`
+  })
+}
+
+type Release = delete | drop_line | failed_script | missing_import
+
+test "a loss waits until all declarations can be read, or a drop line allows it" with scenarios {
+  with_machine(() => {
+    save("player", gold, "v1")
+    swapper = start_swapper()
+    ann = start_game_with("ann", ["player.gold 940"])
+    for name in ["zoo", "bag"] { save_badly(name, "", :empty) }
+    expect printed(swapper, () => save("player", "", "v1"))
+      .has(gold_would_be_lost + while_unreadable("bag"))
+
+    match each(Release.all) {
+      :delete => {
+        expect printed(swapper, () => remove_file("mods/bag.module"))
+          .has(gold_would_be_lost + while_unreadable("zoo"))
+        expect enter(ann, "show") == `playtest 1; player runs "v1"; gold = 940`
+        remove_file("mods/zoo.module")
+      }
+      :drop_line => save("player", "drop gold", "v1")
+      :failed_script => for name in ["zoo", "bag"] { save(name, "", "error") }
+      :missing_import => for name in ["zoo", "bag"] { save(name, "import nobody", "v1") }
+    }
+
+    wait(1s)
+    expect outcomes(swapper, "ann").last_items(2)
+      == ["session ann: state conversion of player: done", "session ann: lost player.gold"]
+  })
+}
+
+test "a reset that would lose a value waits for declarations that can't be read" with scenarios {
+  with_machine(() => {
+    save("player", hp, "v1")
+    swapper = start_swapper("--reset-unfit")
+    ann = start_game_with("ann", ["player.hp 62.5"])
+
+    // bag comes first by its name, though not by its file's.
+    for name in ["bag-2", "bag"] { save_badly(name, "", :empty) }
+    _ = printed(swapper, () => save("player", int_hp, "v2"))
+    expect outcomes(swapper, "ann").last() == hp_would_be_lost + while_unreadable("bag")
+    expect enter(ann, "show") == `playtest 1; player runs "v1"; hp = 62.5`
+
+    remove_file("mods/bag.module")
+    expect printed(swapper, () => remove_file("mods/bag-2.module")).has(hp_starts_afresh)
+  })
+}
+
 const boss_is_compiling = "session ann: boss left alone, because boss is still compiling"
 
 test "a compile that hangs holds back its own module, and no other" with scenarios {

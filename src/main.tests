@@ -50,6 +50,11 @@ fn make_link(target: Path, at: Path) {
   main_host().run_function(() => file_details.make_symlink(target, at) catch e { panic("{e}") })
 }
 
+// Unlike `remove_file`, this removes a link too.
+fn unlink(name: Str) {
+  main_host().run_function(() => io.remove("mods/{name}.module") catch e { panic("{e}") })
+}
+
 fn with_machine(scene: fn()) {
   scenarios.run(
     main,
@@ -1511,7 +1516,7 @@ test "a value is kept while the file that's to carry it can't be read, and other
     held = "session ann: hero left alone, because hero.gold would be lost"
     expect lines.has(if is_protected { copy held } else { held + while_unreadable("player") })
 
-    remove_file("mods/player.module")
+    unlink("player")
     _ = printed(swapper, () => save("player", renamed, "v1"))
     expect outcomes(swapper, "ann")
       == ["session ann: state conversion of hero (removed), player: done"]
@@ -1580,6 +1585,54 @@ test "a reset that would lose a value waits for declarations that can't be read"
 
     remove_file("mods/bag.module")
     expect printed(swapper, () => remove_file("mods/bag-2.module")).has(hp_starts_afresh)
+  })
+}
+
+const heir = "state coins: float = 0\ncarry coins from hero.gold\n---"
+
+type Place = Int where 0 <= it < heir.size
+type Damage = cut_at(Place) | garble(Place) | mishap(Mishap)
+type Damages = List<Damage> where 1 <= it.size <= 3
+
+// What the same save does to hero.gold.
+type Fate = unloaded | removed | restarted | unfit
+
+test "however a file is damaged on its way, it carries its value once it's whole" (
+  damages: Damages,
+  fate: Fate,
+  has_compiled: Bool,
+) with scenarios {
+  with_machine(() => {
+    save("hero", "state gold: float = 0", "v1")
+    swapper = start_swapper("--reset-unfit")
+    ann = start_game_with("ann", ["hero.gold 2.5"])
+    if has_compiled { expect enter(ann, "leave") == "ok" }
+    match fate {
+      :unloaded => remove_file("mods/hero.module")
+      :removed => save("hero", "", "v1")
+      :restarted => save("hero", "state gold: Purse = 0", "v1")
+      :unfit => save("hero", gold, "v1")
+    }
+
+    path = "mods/player.module"
+    write_file(path, "{heir}\nv1")
+    if has_compiled { wait(1s) }
+    for damage in damages {
+      unlink("player")
+      match damage {
+        :cut_at(at) => write_file(path, heir[..at])
+        :garble(at) => write_file(path, "{heir[..at]}?{heir[at + 1..]}\nv1")
+        :mishap(mishap) => save_badly("player", heir.trim_suffix("\n---"), mishap)
+      }
+
+      wait(1s)
+      _ = enter(ann, "return")
+    }
+
+    unlink("player")
+    _ = printed(swapper, () => write_file(path, "{heir}\nv1"))
+    expect enter(ann, "show").ends_with(`player runs "v1"; coins = 2.5`)
+    expect not swapper.stdout().contains(": lost ")
   })
 }
 

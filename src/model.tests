@@ -74,11 +74,14 @@ fn File.type_of(self, field: Field) -> FieldType? {
   if field is :x { @x } else { @y }
 }
 
+fn File.has_mistake(self) -> Bool {
+  @typo is not none or @lines.any(line => line is :carry(field, _, _) and @type_of(field) is none)
+}
+
 fn File.compiles(self, folder: Folder) -> Bool {
   @script != "error"
-    and @typo is none
+    and not @has_mistake()
     and not (@imports is some(target) and not folder.has(target))
-    and not @lines.any(line => line is :carry(field, _, _) and @type_of(field) is none)
 }
 
 pub fn Playtest.set(edit self, name: Name, value: Str) {
@@ -90,12 +93,13 @@ pub fn Playtest.set(edit self, name: Name, value: Str) {
 // One safe pause.
 pub fn Playtest.catch_up(edit self, folder: Folder, options: Options = Options {}) {
   before = copy self
+  holds_losses = options.protect or folder.any((_, file) => file.has_mistake())
   var restarts = false
   for name in Name.all {
     group = before.group_of(name, folder)
     if group.any(member => before.fails_in(member, folder, options)) { continue }
     lost = before.lost_in(group, folder)
-    if options.protect and lost.any(((module, field)) => not is_dropped(module, field, folder)) {
+    if holds_losses and lost.any(((module, field)) => not is_dropped(module, field, folder)) {
       continue
     }
 

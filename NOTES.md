@@ -1,7 +1,7 @@
 # Notes
 
 ## Open questions about the spec
-- Should `--reset-unfit` be permission enough to lose a value under `--protect`? It's taken not to be, since rule 10 must always hold. With both options, a group whose reset would lose a value is left alone until a `drop` line names it.
+- Should a file whose name isn't allowed, such as `player copy.module`, hold back losses (rule 16)? It's taken not to if its declarations are sound, since all of its `carry` lines are then known, and keep their sources.
 
 ## Rules that must always hold
 1. Modules that import each other are swapped together or left alone, and never as a mix of an older save and a newer one.
@@ -19,15 +19,16 @@
 13. A value that fits its new type is never reset.
 14. Whenever a finished update has started a field afresh because its value didn't fit, I'm told, with that value.
 15. Without `--reset-unfit`, a value that doesn't fit fails its conversion, and is never reset.
+16. While a module's declarations can't be read, no edit loses one of my values unless a `drop` line names it. This comes before rule 5, and before `--reset-unfit`.
 
 ## Other rules
 - A group is the modules that are joined by imports in either direction, in the files or in what a session has loaded, or by a `carry` line that applies to that session. A line joins them even if an earlier line wins its field, or it's a `*` that finds no field to fill.
 - A failed compile or conversion leaves its whole group on the previous code, and other groups go ahead.
-- Only a field whose type changes to or from one of the game's own types, in place or through a `carry` line, forces a restart. It happens at the next safe pause, unless `--protect` holds it back, and unchanged fields keep their values through it.
-- Deleting a module's file makes sessions unload the module and lose the values that aren't carried, unless `--protect` holds it back. If another module still imports it, that one fails instead, and their group is left alone.
+- Only a field whose type changes to or from one of the game's own types, in place or through a `carry` line, forces a restart. It happens at the next safe pause, unless rule 10 or 16 holds it back, and unchanged fields keep their values through it.
+- Deleting a module's file makes sessions unload the module and lose the values that aren't carried, unless rule 10 or 16 holds it back. If another module still imports it, that one fails instead, and their group is left alone.
 - Only the folder's own `.module` files count. Hidden files and subfolders are ignored, and a link that leaves the folder is a failed module. An edit that the system doesn't report, such as one to the file behind a link, is seen within a second.
 - Names of modules, fields and types have only ASCII letters, digits, `_` and `-`.
-- A file with no `---` is a failed module, so one that's half written can't drop anyone's fields.
+- A file with no `---` is a failed module.
 - A module with a mistake in its declarations stays in the group of each `import` line that can be read, and of each such `carry` line that applies. That includes a `carry` to a field that isn't declared, and one in a file whose name isn't allowed.
 - A `carry` line may come before its field's `state` line. One to a field that isn't declared is only reported if the declarations have no other mistake, since that may be the field's own line.
 - Opening a file without changing its contents or its time isn't a save. Writing the same text again is, and so is changing its mode.
@@ -46,7 +47,7 @@
 - The first `carry` line that applies wins even if its value can't be carried or converted. A `*` line is passed over for a field that its source doesn't have. A session has a field if it has that name, of any type.
 - When a conversion fails because a carried value doesn't fit or wasn't saved, the report names its source. A `starts afresh` report names the field that the line fills, with the source's value and type.
 - `--reset-unfit` resets every value that a conversion refuses. That includes one that's in doubt, and one that isn't a value of its old type, such as an int that the game saved as 2.5.
-- With both `--protect` and `--reset-unfit`, only the saved values show whether a reset would lose one. So the game is paused, and the group's `left alone, because … would be lost` comes during the pause. It's tried again when a failed conversion would be, and as soon as a `drop` line for one of those fields counts. A loss that the declarations show is reported by itself, with no pause, and a failed conversion is reported in place of a reset's loss.
+- With `--reset-unfit`, while rule 10 or 16 holds back losses, only the saved values show whether a reset would lose one. So the game is paused, and the group's `left alone, because … would be lost` comes during the pause. It's tried again when a failed conversion would be, and as soon as a `drop` line for one of those fields counts. A loss that the declarations show is reported by itself, with no pause, and a failed conversion is reported in place of a reset's loss.
 - A value counts as lost even if it was still the initial one. Lost fields are sorted by the bytes of `module.field`. An update that's interrupted has no `done`, and so no report of what it lost or started afresh.
 - A `drop` line doesn't count while its module is waiting for the compiler, or has failed. It does count if the module has compiled and is being held back.
 - If a game doesn't save a field that's needed, the conversion fails. So it does if any value that the game saves for it has half of a surrogate pair, as when a string is cut inside an emoji. An initial value can't have one either.

@@ -71,6 +71,12 @@ An update that removes or resets a field without carrying it is followed by a re
 
 With `watch --protect`, that group is left alone instead, and the report says which values would be lost. Other groups and sessions go ahead. To allow a loss, add `drop gold`, `drop player.gold` or `drop hero.*` to any module that compiles. A `drop` only gives permission. It removes nothing and doesn't rescue a failed conversion, and the loss is still reported.
 
+**While any module's declarations can't be read in full, losses are held back in the same way, even without `--protect`.** That's so if they have a mistake or no `---`, or the file can't be read, since a `carry` line may be hidden there. A `drop` line still allows a loss, and groups that lose nothing go ahead. The report names the first such module, by bytes:
+
+    session ann: hero left alone, because hero.gold would be lost while player's declarations can't be read
+
+The hold ends once they're all mended or deleted, and whatever no line carries is then lost. A failed script or a missing import doesn't start it. Nor does a mistake that can be read, such as `carry coins from glod`, or a file that you haven't saved yet. Only `--protect` keeps a value through those.
+
 ## Starting a value afresh
 A value that doesn't fit its new built-in type, such as 62.5 for an int, fails its session's conversion. With `watch --reset-unfit`, the field takes its new initial value instead, in that session alone. Nothing is rounded, that doesn't make the update a restart, and any other failure is still one. After `done`, each such field has a report:
 
@@ -79,7 +85,7 @@ A value that doesn't fit its new built-in type, such as 62.5 for an int, fails i
 
 The same goes for a field that a `carry` line fills, and later lines aren't tried. The value isn't lost if its source keeps it, or a line carries it to a field where it fits.
 
-With `--protect` as well, a reset that would lose a value still needs a `drop` line. The game is paused to read its values, and without the line its group is left alone.
+With `--protect` as well, or while any declarations can't be read, a reset that would lose a value still needs a `drop` line. The game is paused to read its values, and without the line its group is left alone.
 
 ## What's proved
 A *build* is what the swapper made of the folder at one time. A *patch* is the message that updates one group in one game.
@@ -113,7 +119,7 @@ Three limits apply to all of these rules:
 - A field that a `carry` line fills gets what the game just saved for the first line that applies, exactly or converted, unless its type or `--reset-unfit` makes it start afresh. That patch isn't a code swap. No line changes a field whose name and type are unchanged.
 - While a `carry` line applies, its source is only changed or removed by a patch that also brings the line's module up to date.
 - A patch leaves each value alone, sends it back in some field, or counts it as lost. It counts just the fields that are removed or reset without being carried. That the `lost` report follows is only tested.
-- With `--protect`, no patch loses a value unless a `drop` line in a module that has compiled names it, even with `--reset-unfit`. That the other groups go ahead is only tested.
+- With `--protect`, or while any of the build's files couldn't be read or parsed, no patch loses a value unless a `drop` line in a module that has compiled names it, even with `--reset-unfit`. That the other groups go ahead is only tested.
 
 **Values that don't fit**
 - A field that goes from one built-in type to another, in place or by a `carry` line, only starts afresh with `--reset-unfit`, and only if the conversion refused what the game just saved. It then gets its new initial value. Which values are refused is only tested, and NOTES.md gives the rules.

@@ -2,7 +2,7 @@
 import codec
 import graph
 import sha256
-import ./builds { Build, Declaration, Entry, Module }
+import ./builds { Build, Declaration, Entry, Flaw, Module }
 import ./sources { Header, Ties }
 
 // What reading one module's file gave.
@@ -38,6 +38,16 @@ fn declared(name: Text, source: Source) -> Header? {
 // What a file imports and carries, even if its other declarations can't be read.
 fn ties_of(name: Text, source: Source) -> Ties {
   read_header(name, source).ties catch e { e.ties }
+}
+
+// A name that isn't allowed doesn't stop a file's declarations from being read.
+fn flaw_of(name: Text, source: Source) -> Flaw {
+  if can_parse(name, source) { :other } else { :unreadable_declarations }
+}
+
+fn can_parse(name: Text, source: Source) -> Bool {
+  _ = parse(name, source) catch _ { return false }
+  true
 }
 
 pub fn Builder.new() -> Builder { Builder { units: Map(), retries: Set() } }
@@ -174,7 +184,7 @@ pub fn Builder.held_back(self) -> Build {
     if unit.result is none {
       held[name] = :compiling(ties)
     } else if unit.result is some(:failed(_)) and not ties.carries.is_empty() {
-      held[name] = :broken(ties)
+      held[name] = :broken(ties, flaw_of(name, unit.source))
     }
   }
 
@@ -214,6 +224,11 @@ pub fn Builder.build(self) -> Build {
     @units.get(name) is some(unit) and is_entry_of(entry, name, unit)
   }
 
+  // These are the modules that hold back losses.
+  claim every name, entry in result {
+    @units.get(name) is some(unit) and entry.is_unreadable() == not can_parse(name, unit.source)
+  }
+
   var build = Build()
   for name, unit in @units {
     Header { ties, fields, drops } = unit.header
@@ -222,7 +237,7 @@ pub fn Builder.build(self) -> Build {
         declaration = Declaration { version: version_of(code), imports: ties.imports, fields }
         :compiled(Module { declaration, code, carries: ties.carries, drops })
       }
-      some(:failed(_)) => :broken(ties)
+      some(:failed(_)) => :broken(ties, flaw_of(name, unit.source))
       none => :compiling(ties)
     }
   }
@@ -241,7 +256,7 @@ spec fn is_entry_of(entry: Entry, name: Text, unit: Unit) -> Bool {
       and identical(module.declaration.fields, header.fields)
       and module.carries == header.ties.carries
       and module.drops == header.drops
-    :broken(ties) => unit.result is some(:failed(_)) and ties == ties_of(name, unit.source)
+    :broken(ties, _) => unit.result is some(:failed(_)) and ties == ties_of(name, unit.source)
     :compiling(ties) => unit.result is none and ties == ties_of(name, unit.source)
   }
 }

@@ -33,7 +33,7 @@ test "a module is in the build as compiling until it has a result" {
     and builder.build()["b"] == :compiling(Ties { imports: ["a"] })
   builder.record("b", :failed("no"))
   expect builder.build()["a"] is :compiled(_)
-    and builder.build()["b"] == :broken(Ties { imports: ["a"] })
+    and builder.build()["b"] == :broken(Ties { imports: ["a"] }, :other)
 }
 
 test "a failed compile is tried again at the next save" {
@@ -66,6 +66,7 @@ test "a bad name, bad declarations and an unreadable file fail without the compi
     ("b", "the declarations have to end with a line of ---"),
     ("c", "permission denied"),
   ]
+  expect builder.build().map((_, entry) => entry.is_unreadable()) == [false, true, true]
 }
 
 type Node = Int where 0 <= it < 4

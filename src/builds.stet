@@ -15,7 +15,10 @@ pub data Module {
 
 // A module with no code still has the ties that could be read from its file. One that's
 // `compiling` may also be waiting for its turn.
-pub type Entry = compiled(Module) | broken(Ties) | compiling(Ties)
+pub type Entry = compiled(Module) | broken(Ties, Flaw) | compiling(Ties)
+
+// Why a module has failed. Declarations that can't be read in full may hide a `carry` line.
+pub type Flaw = unreadable_declarations | other
 
 // Every module in the folder at one time, by name.
 pub type Build = Map<Text, Entry>
@@ -60,31 +63,33 @@ pub fn Snapshot.hold_back(edit self, unready: Build) {
       ties.carries.extend(earlier.carries())
     }
 
-    @build[name] = if held is :broken(_) { :broken(ties) } else { :compiling(ties) }
+    @build[name] = if held is :broken(_, flaw) { :broken(ties, flaw) } else { :compiling(ties) }
   }
 }
 
 spec fn is_held_as(entry: Entry, held: Entry) -> Bool {
-  (if held is :broken(_) { entry is :broken(_) } else { entry is :compiling(_) })
+  (if held is :broken(_, _) { entry is :broken(_, _) } else { entry is :compiling(_) })
     and every line in held.carries() { entry.carries().has(line) }
 }
 
+pub fn Entry.is_unreadable(self) -> Bool { self is :broken(_, :unreadable_declarations) }
+
 pub fn Entry.imports(self) -> [Text] {
   claim if self is :compiled(module) { result == module.declaration.imports }
-  claim if self is :broken(ties) | :compiling(ties) { result == ties.imports }
+  claim if self is :broken(ties, _) | :compiling(ties) { result == ties.imports }
 
   match self {
     :compiled(module) => module.declaration.imports
-    :broken(ties) | :compiling(ties) => ties.imports
+    :broken(ties, _) | :compiling(ties) => ties.imports
   }
 }
 
 pub fn Entry.carries(self) -> [Carry] {
   claim if self is :compiled(module) { result == module.carries }
-  claim if self is :broken(ties) | :compiling(ties) { result == ties.carries }
+  claim if self is :broken(ties, _) | :compiling(ties) { result == ties.carries }
 
   match self {
     :compiled(module) => module.carries
-    :broken(ties) | :compiling(ties) => ties.carries
+    :broken(ties, _) | :compiling(ties) => ties.carries
   }
 }

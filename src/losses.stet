@@ -1,5 +1,5 @@
-// Finds the values that an update loses, and those that --protect doesn't let it lose. `unfit`
-// isn't known until a game has saved its state, and can only add to them.
+// Finds the values that an update loses, and those that it isn't allowed to lose. `unfit` isn't
+// known until a game has saved its state, and can only add to them.
 import ./builds { Build }
 import ./carries
 import ./misfits { Misfits }
@@ -17,7 +17,7 @@ spec fn is_discarded(id: FieldId, loaded: Loaded, build: Build, unfit: Misfits) 
         id.field,
         now.declaration.fields[id.field],
       )
-    some(:broken(_) | :compiling(_)) => false
+    some(:broken(_, _) | :compiling(_)) => false
     none => true
   }
 }
@@ -92,26 +92,39 @@ fn discards(
   states.change_of(before, field, declared) is :reset or unfit.has(FieldId { module, field })
 }
 
-// With --protect, a value may only be lost if one of these lines names it.
-pub type Protection = off | on(drops: Set<Drop>)
+// Whether a loss needs a `drop` line.
+pub spec fn are_held_back(is_protected: Bool, build: Build) -> Bool {
+  is_protected or any _, entry in build { entry.is_unreadable() }
+}
+
+// While it's on, a value may only be lost if one of `drops` names it. Unless that's for --protect,
+// `unreadable` is the first module whose declarations can't be read.
+pub type Protection = off | on(drops: Set<Drop>, unreadable: Text?)
 
 pub fn Protection.allows(self, id: FieldId) -> Bool {
-  :on(drops) = self else return true
+  :on(drops, _) = self else return true
   drops.has(:one(id)) or drops.has(:all(id.module))
 }
 
 pub fn Protection.new(is_protected: Bool, build: Build) -> Protection {
   claim every id: FieldId {
-    result.allows(id) == (not is_protected or is_dropped(id, build))
+    result.allows(id) == (not are_held_back(is_protected, build) or is_dropped(id, build))
   }
 
-  if not is_protected { return :off }
+  unreadable = build.keys().filter(name => build[name].is_unreadable())
+  if not is_protected and unreadable.is_empty() { return :off }
+  :on(drop_lines(build), if is_protected { none } else { unreadable.min() })
+}
+
+fn drop_lines(build: Build) -> Set<Drop> {
+  claim every drop: Drop { result.has(drop) == has_line(build, drop) }
+
   var drops = Set<Drop>()
   for _, entry in build {
     if entry is :compiled(module) { drops.extend(module.drops) }
   }
 
-  :on(drops)
+  drops
 }
 
 // The losses that stop these modules from being updated.
@@ -126,7 +139,7 @@ pub fn Protection.forbidden(
     result.has(id) == (is_lost(id, names, loaded, build, unfit) and not @allows(id))
   }
 
-  :on(drops) = self else return []
+  :on(drops, _) = self else return []
   find(names, loaded, build, unfit)
     .filter(id => not drops.has(:one(id)) and not drops.has(:all(id.module)))
 }

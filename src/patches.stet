@@ -191,7 +191,7 @@ pub fn prepare(
   for name in step.changed {
     match build.get(name) {
       some(:compiled(module)) => load[name] = load_for(name, module, loaded, build, saved, unfit)
-      some(:broken(_) | :compiling(_)) =>
+      some(:broken(_, _) | :compiling(_)) =>
         panic("a step with an unready module is never carried out")
       none => unload.push(name)
     }

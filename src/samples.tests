@@ -14,7 +14,7 @@ pub fn build_of(modules: [Str]) -> Build {
     header = sources.parse_header(parts[0], "{parts[1..parts.size - 1].join("\n")}\n---")
     declaration = Declaration { version: code, imports: header.ties.imports, fields: header.fields }
     entry: Entry = if code == "!" {
-      :broken(header.ties)
+      :broken(header.ties, :other)
     } else if code == "?" {
       :compiling(header.ties)
     } else {

@@ -189,7 +189,7 @@ fn notices_for(step: Step, loaded: Loaded, build: Build, protection: Protection)
   }
 
   forbidden = protection.forbidden(step.changed, loaded, build)
-  if not forbidden.is_empty() { return [would_lose(step, forbidden)] }
+  if not forbidden.is_empty() { return [would_lose(step, forbidden, protection)] }
 
   [Notice { text: "{title(step, loaded, build)}: waiting for a safe pause", needs_pause: true }]
 }
@@ -198,12 +198,17 @@ fn left_alone(step: Step, reason: Str) -> Notice {
   Notice { text: "{step.changed.join(", ")} left alone, because {reason}" }
 }
 
-fn would_lose(step: Step, fields: [FieldId]) -> Notice {
-  left_alone(step, "{losses.describe(fields)} would be lost")
+fn would_lose(step: Step, fields: [FieldId], protection: Protection) -> Notice {
+  var reason = "{losses.describe(fields)} would be lost"
+  if protection is :on(_, some(module)) {
+    reason.add(" while {module}'s declarations can't be read")
+  }
+
+  left_alone(step, reason)
 }
 
 fn reasons_to_wait(step: Step, build: Build) -> List<Text> {
-  broken = step.unready.filter(module => build[module] is :broken(_))
+  broken = step.unready.filter(module => build[module] is :broken(_, _))
   compiling = step.unready.filter(module => build[module] is :compiling(_))
   var reasons = List<Text>()
   if not broken.is_empty() { reasons.push("{broken.join(", ")} didn't compile") }
@@ -217,7 +222,7 @@ fn reasons_to_wait(step: Step, build: Build) -> List<Text> {
 }
 
 // Brings a paused game up to the newest build, which may be later than the one that it was paused
-// for. Returns the values that --protect didn't let a reset lose.
+// for. Returns the values that a reset wasn't allowed to lose.
 fn use_pause(edit link: Link, name: Str, arrived_with: [Text], policy: Policy) -> List<FieldId> {
   // Whatever goes wrong, the game is told to resume.
   claim Link.resume called
@@ -244,10 +249,12 @@ fn catch_up(edit link: Link, name: Str, build: Build, policy: Policy) -> List<Fi
   // or a `carry` line, is left out of date.
   claim plans.leaves_nobody_behind(old link.loaded, link.loaded, build)
 
-  // With --protect, a step only loses values that a `drop` line names.
+  // With --protect, or while any declarations can't be read, a step only loses values that a `drop`
+  // line names.
   claim before carry_out(_, step, had, _) {
     every id: FieldId {
-      if policy.is_protected and losses.is_lost(id, step.changed, had, build, Misfits()) {
+      if losses.are_held_back(policy.is_protected, build)
+          and losses.is_lost(id, step.changed, had, build, Misfits()) {
         losses.is_dropped(id, build)
       }
     }
@@ -256,12 +263,13 @@ fn catch_up(edit link: Link, name: Str, build: Build, policy: Policy) -> List<Fi
   // That goes for the values that it starts afresh too.
   claim before carry_out(_, _, _, used, given, allowed) {
     identical(used, build) and given == policy and every id: FieldId {
-      allowed.allows(id) == (not policy.is_protected or losses.is_dropped(id, build))
+      allowed.allows(id)
+        == (not losses.are_held_back(policy.is_protected, build) or losses.is_dropped(id, build))
     }
   }
 
-  // Without it, and unless something fails, one pause brings a session of any age all the way to
-  // the build.
+  // Without --protect, and unless something fails, one pause brings a session of any age all the
+  // way to the build.
   claim if succeeds
       and not policy.is_protected
       and carry_out never failed
@@ -304,7 +312,7 @@ fn catch_up(edit link: Link, name: Str, build: Build, policy: Policy) -> List<Fi
     if not step.unready.is_empty() { continue }
     forbidden = protection.forbidden(step.changed, at_pause, build)
     if not forbidden.is_empty() {
-      prove forbidden.has(forbidden[0]) and policy.is_protected
+      prove forbidden.has(forbidden[0]) and losses.are_held_back(policy.is_protected, build)
       continue
     }
 
@@ -313,7 +321,7 @@ fn catch_up(edit link: Link, name: Str, build: Build, policy: Policy) -> List<Fi
     outcome = carry_out(edit link, step, at_pause, build, policy, protection) catch e {
       match e {
         WouldLose(loss) => {
-          report(name, would_lose(step, loss.fields).text)
+          report(name, would_lose(step, loss.fields, protection).text)
           awaiting_drop.extend(loss.fields)
         }
         ConversionFailed(failure) =>
@@ -347,7 +355,7 @@ fn catch_up(edit link: Link, name: Str, build: Build, policy: Policy) -> List<Fi
 // What a finished update did to the session's values.
 data Outcome { unfit: Misfits, lost: List<FieldId> }
 
-// Starting misfits afresh would lose these values, which --protect doesn't allow.
+// Starting misfits afresh would lose these values, which the protection doesn't allow.
 data WouldLose { fields: List<FieldId> }
 
 fn carry_out(
@@ -365,7 +373,7 @@ fn carry_out(
   // The pause's earlier steps haven't touched it.
   proved require every name in step.group { identical(link.loaded.get(name), at_pause.get(name)) }
 
-  // Nor does --protect forbid a loss that the declarations show.
+  // Nor does the protection forbid a loss that the declarations show.
   proved require every id: FieldId {
     if losses.is_lost(id, step.changed, at_pause, build, Misfits()) { protection.allows(id) }
   }
@@ -402,7 +410,7 @@ fn carry_out(
       }
   }
 
-  // No value goes missing, apart from those that are reported, and that --protect looks at.
+  // No value goes missing, apart from those that are reported, and that the protection looks at.
   claim before Link.apply(_, patch) {
     last Link.save(_, _) returned saved
       and last Policy.misfits returned unfit
@@ -432,7 +440,7 @@ fn carry_out(
       and every name, load in patch.load { patches.resets_misfits(load, name, unfit) }
   }
 
-  // Whatever the game has saved, --protect allows each loss.
+  // Whatever the game has saved, the protection allows each loss.
   claim before Link.apply(_, _) {
     last Policy.misfits returned unfit and every id: FieldId {
       if losses.is_lost(id, step.changed, at_pause, build, unfit) { protection.allows(id) }

@@ -225,6 +225,64 @@ test "opening a file for writing doesn't start the --settle wait again" with sce
   })
 }
 
+// This is what the watcher hears when files are written faster than it can be told of them.
+fn lose_events() {
+  main_host().run_function(() => unix.FakeWatch.new().emit(-1, :events_lost, false, 0, []))
+}
+
+type Noise = log | hidden_file | subfolder | removal | lost_events
+type Noises = List<Noise> where 1 <= it.size <= 4
+
+// Goes on for half a second, and is never quiet for as long as the default --settle.
+fn make_noise(noises: [Noise]) {
+  for number in 0..10 {
+    for noise in noises {
+      match noise {
+        :log => write_file("mods/a.module.log", "{number}")
+        :hidden_file => write_file("mods/.a.module", "{number}")
+        :subfolder => write_file("mods/{number}/a.module", "")
+        :removal => {
+          write_file("mods/a.tmp", "")
+          remove_file("mods/a.tmp")
+        }
+        :lost_events => lose_events()
+      }
+    }
+
+    wait(50ms)
+  }
+}
+
+test "whatever else goes on in the folder, an edit is built on time, and nothing else is" (
+  noises: Noises,
+) with scenarios {
+  with_machine(() => {
+    // Every save tries b again.
+    for (name, script) in [("a", "v1"), ("b", "error"), ("c", "hang")] { save(name, "", script) }
+    swapper = start_swapper()
+    expect printed(swapper, () => make_noise(noises)).is_empty()
+
+    before = swapper.stdout().size
+    save("a", "", "v2")
+    make_noise(noises)
+    expect swapper.stdout()[before..].starts_with("build: compiled a\n")
+    wait(1s)
+    expect compiles() == ["a", "b", "c", "a", "b"]
+  })
+}
+
+test "a save whose events were lost is found at once" with scenarios {
+  with_machine(() => {
+    write_file("mods/a.module", "---\nv1")
+    swapper = start_swapper()
+    name = each("a", "new")
+    main_host().edit_disk(disk => { disk.files["mods/{name}.module"] = "---\nv2".bytes })
+    lose_events()
+    wait(150ms)
+    expect compiles() == ["a", name] and swapper.stdout().ends_with("build: compiled {name}\n")
+  })
+}
+
 test "modules are compiled several at a time" with scenarios {
   with_machine(() => {
     for name in ["a", "b", "c", "d"] { save(name, "", "slow") }

@@ -31,7 +31,7 @@
 - A file with no `---` is a failed module.
 - A module with a mistake in its declarations stays in the group of each `import` line that can be read, and of each such `carry` line that applies. That includes a `carry` to a field that isn't declared, and one in a file whose name isn't allowed.
 - A `carry` line may come before its field's `state` line. One to a field that isn't declared is only reported if the declarations have no other mistake, since that may be the field's own line.
-- Opening a file without changing its contents or its time isn't a save. Writing the same text again is, and so is changing its mode.
+- Opening a file without changing its contents or its time isn't a save. Writing the same text again is, and so is changing its mode. But if the system loses events, as when other files are written very fast, a module only counts as saved if its file has come, gone, or changed its size, time or contents.
 - A build, even the first, starts once the folder has been quiet for `--settle`, and no outcome goes to sessions until it's quiet. A file that's missing for longer than that counts as deleted.
 - A save's outcomes wait up to 0.7 seconds for the rest of its compiles. Later ones go within 0.7 seconds of their own, so a long build may take several pauses.
 - The newest save's compiles get the next free jobs. No save stops another module's compile to free one. A module's new compile waits for its stopped one to end.

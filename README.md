@@ -43,7 +43,7 @@ The built-in types are `int`, `float`, `bool` and `text`. Any other name is one 
 
 Modules that are joined by imports, in either direction, form a group. A group is updated as one, and its failure doesn't stop any other from being updated.
 
-Nor does a slow compile. Once a group's compiles have ended and the folder has been quiet for `--settle`, its outcome goes to sessions within a second. A module that's still compiling only holds back its own group, and a save only stops the compiles of the modules that were saved and of those that import them. At most `--jobs` compilers run at once, so an edit may wait for a free one. A save whose compiles all end within half a second takes one pause.
+Nor does a slow compile. Once a group's compiles have ended and the folder has been quiet for `--settle`, its outcome goes to sessions within a second. A module that's still compiling only holds back its own group, and a save only stops the compiles of the modules that were saved and of those that import them. At most `--jobs` compilers run at once, so an edit may wait for a free one. A save whose compiles all end within half a second takes one pause. Writes to the folder's other files aren't saves, though reading past hundreds of thousands a second can add a second or so to an edit.
 
 If a session connects with modules loaded, and none of them has had a file in the folder since this swapper started, it's left alone, in case that's the wrong folder. It stays connected, and catches up once one of them has a file. This can't spot every wrong folder: one shared name is enough to pass, and the session's other modules are then unloaded.
 
@@ -135,7 +135,7 @@ A conversion never rounds a number. Each converted value is compared with what t
 
 ## What's only tested
 Besides what's named above:
-- Noticing saves and telling them from a file that was only opened, reading the folder, and that each compile's answer goes to its own module.
+- Noticing saves and telling them from a file that was only opened or from writes to other files, reading the folder, and that each compile's answer goes to its own module.
 - That `--protect` and `--reset-unfit` get from the command line to the code that's proved.
 - That the wait before a build lasts for `--settle`, and that an edit recompiles the modules that import it.
 - When outcomes go to sessions, that a quick save takes one pause, that a save leaves other modules' compiles running, that a module never has two at once, and the `--jobs` limit.
@@ -146,7 +146,7 @@ Besides what's named above:
 - That a saved value is read exactly as the game wrote it, or else its conversion fails.
 - Sending and receiving lines, and the other reports.
 
-The tests run the whole program against a plain model (src/model.tests) and with simulated network faults. Scripts run the built one with 2,000 modules and 20 sessions, renaming them all under `--protect` and resetting a field in each, with games that stall or flood it, and with compilers that flood it, hang, or open their input for writing.
+The tests run the whole program against a plain model (src/model.tests) and with simulated network faults. Scripts run the built one with 2,000 modules and 20 sessions, renaming them all under `--protect` and resetting a field in each, with games that stall or flood it, and with compilers that flood it or its folder, hang, or open their input for writing.
 
 Three things are taken on trust:
 - A real game keeps its own half of PROTOCOL.md.

@@ -14,6 +14,10 @@ const extension = ".module"
 // How often the watcher looks for changes that the system doesn't report.
 const poll_interval = 1s
 
+// How long the watch is left unread once it has lost events. One read of a flood can take longer
+// than this, and no session or compile is served during it.
+const flood_rest = 100ms
+
 // Each module, with its file's size and time. A link has those of the file behind it, if any.
 type Listing = Map<Text, io.Stat?>
 
@@ -83,11 +87,12 @@ fn Watcher.follow_saves(self, hold_back: fn(Build), publish: fn(take Snapshot)) 
 
     // Saving may take several steps, or several files. Those make one build. The first build waits
     // too, since a save may be under way as we start.
-    quiet_at = Clock.monotonic() + @settle
     next_save = @wait_for_save(
       edit watch,
+      listed,
       name => not @is_as_listed(name, listed),
-      () => { _ = tasks.sleep(quiet_at - Clock.monotonic()) },
+      Clock.monotonic() + @settle,
+      timeout => { _ = tasks.sleep(timeout) },
     )
     if next_save is some(saved) {
       progress.discard(saved)
@@ -115,12 +120,13 @@ fn Watcher.follow_compiles(
 ) -> List<Text>? {
   var next_poll = Clock.monotonic() + poll_interval, due = progress.collect(Clock.monotonic())
   loop {
-    deadline = min(due else next_poll, next_poll)
     saved = @wait_for_save(
       edit watch,
+      listed,
       name => not (@is_as_listed(name, listed)
         and progress.builder.has_source(name, @source_of(name))),
-      () => pool.wait_for_answers(deadline - Clock.monotonic()),
+      min(due else next_poll, next_poll),
+      pool.wait_for_answers,
     )
     if saved is not none { return saved }
     if tasks.is_canceled() { return none }
@@ -150,25 +156,47 @@ fn is_ignored(name: [u8], is_folder: Bool) -> Bool {
   is_folder or name.starts_with(".") or not name.ends_with(extension)
 }
 
-// Returns the modules that were saved, or none if `stop` returns or the task is canceled first.
-// Closing a file that was open for writing is only a save if `has_changed` says so. It usually
-// follows a write that has been reported, but one through a memory map isn't.
+// Returns the modules that were saved, or none if the deadline passes, `stop` returns or the task
+// is canceled first. `stop` is given the time that's left.
 fn Watcher.wait_for_save(
   self,
   edit watch: TreeWatch,
+  listed: Listing,
   has_changed: fn(Text) -> Bool,
-  stop: concurrent fn(),
+  deadline: MonotonicTime,
+  stop: concurrent fn(Duration),
 ) -> List<Text>? {
-  var saved = List<Text>()
-  while saved.is_empty() {
-    for change in try tasks.cancel_when(() => watch.next_skipping(is_ignored), stop) {
-      if change.kind is :watch_ended { fail io.error(@folder, :missing) }
+  loop {
+    changes = try tasks.cancel_when(
+      () => watch.next_skipping(is_ignored),
+      () => stop(deadline - Clock.monotonic()),
+    )
+    var saved = List<Text>()
+    for change in changes {
       name = copy change.name.utf8_lossy().trim_suffix(extension)
-      if change.kind is not :closed_after_write or has_changed(name) { saved.push(name) }
-    }
-  }
+      match change.kind {
+        :watch_ended => fail io.error(@folder, :missing)
 
-  saved
+        // Writes to any file can cause this, so only the modules' own files say if one was saved.
+        :events_lost => for module in @old_and_new_modules(listed) {
+          if has_changed(module) { saved.push(module) }
+        }
+
+        // This usually follows a write that has been reported, but one through a memory map isn't.
+        :closed_after_write => if has_changed(name) { saved.push(name) }
+        else => saved.push(name)
+      }
+    }
+
+    if not saved.is_empty() { return saved }
+    if changes.any(change => change.kind is :events_lost) { _ = tasks.sleep(flood_rest) }
+    if Clock.monotonic() >= deadline { return none }
+  }
+}
+
+fn Watcher.old_and_new_modules(self, listed: Listing) -> Set<Text> {
+  entries = io.list(@folder).filter(entry => not is_ignored(entry.name, entry.stat.kind is :folder))
+  Set.of(listed.keys() + entries.map(entry => copy entry.name.trim_suffix(extension)))
 }
 
 fn Watcher.is_as_listed(self, name: Text, listed: Listing) -> Bool {

@@ -1694,6 +1694,62 @@ test "however a file is damaged on its way, it carries its value once it's whole
   })
 }
 
+test "a game that returns or pauses while a save is settling doesn't get the files from before it"
+    with scenarios {
+  with_machine(() => {
+    save("player", gold, "v1")
+    swapper = start_swapper("--settle 3s")
+    wait(3s)
+    loaded = join("ann")
+    close("ann")
+    save("player", coins, "v1")
+    wait(4s)
+
+    renamed = "{coins}\ncarry coins from gold"
+    save("player", renamed, "v1")
+    wait(2s)
+    connect_to("ann", 7340)
+    hello = json.encode(FromGame.hello(Hello { name: "ann", modules: loaded }))
+    expect write_bytes("ann", "{hello}\n", 500ms).body == ""
+    expect hear("ann") == [:pause]
+    expect tell("ann", :paused) == [:save(SaveRequest { modules: ["player"] })]
+    patch = the_patch(tell("ann", saved("player", [("gold", "940")])))
+    expect patch.load["player"].state == Map.of_pairs([("coins", "940")])
+    expect tell("ann", :applied) == [:resume]
+
+    remove_file("mods/player.module")
+    wait(3s)
+    expect hear("ann") == [:pause]
+    save("player", renamed, "v1")
+    wait(500ms)
+    expect tell("ann", :paused) == [:resume]
+    wait(3s)
+    expect hear("ann").is_empty() and swapper.stdout().ends_with("session ann: up to date\n")
+    expect not swapper.stdout().contains("lost")
+  })
+}
+
+test "a drop line stops counting once its file's removal is noticed" with scenarios {
+  with_machine(() => {
+    save("player", gold, "v1")
+    save("music", "", "v1")
+    swapper = start_swapper("--protect")
+    ann = start_game_with("ann", ["player.gold 940"])
+    expect enter(ann, "busy") == "ok"
+    save("player", "", "v1")
+    expect printed(swapper, () => save("tidy", "drop player.gold", "v1"))
+      .has("session ann: state conversion of player: waiting for a safe pause")
+
+    remove_file("mods/tidy.module")
+    save("music", "", "slow")
+    wait(500ms)
+    _ = enter(ann, "free")
+    wait(3s)
+    expect enter(ann, "show") == `playtest 1; music runs "slow"; player runs "v1"; gold = 940`
+    expect swapper.stdout().contains("{gold_would_be_lost}\n")
+  })
+}
+
 const boss_is_compiling = "session ann: boss left alone, because boss is still compiling"
 
 test "a compile that hangs holds back its own module, and no other" with scenarios {

@@ -2000,6 +2000,53 @@ test "whatever is saved or compiling, a group arrives whole, within a second of 
   })
 }
 
+// A file is given this script, or is removed. The game is free so many fifths of a second later.
+type QuickSaves = List<(Name, Script?, Ticks?)> where it.size <= 8
+
+test "however soon after a save a game pauses, it's only given what the files hold" (
+  saves: QuickSaves,
+  is_away: Bool,
+) with scenarios {
+  with_machine(() => {
+    var scripts = Map.of(Name.all, name => (name, Text("v0")))
+    for name, script in scripts { save(name.name, "", script) }
+    _ = start_swapper("--settle 500ms")
+    ann = start_game("ann")
+    (hold, release) = if is_away { ("leave", "return") } else { ("busy", "free") }
+    for number, (saved, script, ticks) in saves {
+      ann.type_text("{hold}\n")
+      wait(10ms)
+      before = Name.all.map(name => script_in(ann, name))
+      if script is some(written) {
+        scripts[saved] = "{written.name} {number}"
+        save(saved.name, "", scripts[saved])
+      } else if scripts.swap_remove(saved) is not none {
+        remove_file("mods/{saved.name}.module")
+      }
+
+      // If it's none, this save is built while the game can't have it.
+      wait(10ms + 200ms * (ticks else 20))
+      if ticks is not none { ann.type_text("{release}\n") }
+      wait(50ms)
+      for name in Name.all {
+        running = script_in(ann, name)
+        expect running == before[Int(name)] or running == scripts.get(name)
+      }
+    }
+
+    ann.type_text("{release}\n")
+    wait(5s)
+    for name in Name.all { expect script_in(ann, name) == scripts.get(name) }
+  })
+}
+
+// The module's script when the game last resumed.
+fn script_in(game: HostProcess, name: Name) -> Text? {
+  output = game.stdout()
+  shown = try output.split_text("resumed ").last()
+  copy (try shown.cut_text("{name.name} runs \"").1).cut('"').0
+}
+
 type Change = write(imports: Name?, Script) | spoil(imports: Name?) | delete
 type Changes = List<(Name, Change, Ticks)> where it.size <= 10
 

@@ -20,6 +20,7 @@
 14. Whenever a finished update has started a field afresh because its value didn't fit, I'm told, with that value.
 15. Without `--reset-unfit`, a value that doesn't fit fails its conversion, and is never reset.
 16. While a module's declarations can't be read, no edit loses one of my values unless a `drop` line names it. This comes before rule 5, and before `--reset-unfit`.
+17. My game is never changed by files older than the last save that was noticed before it paused.
 
 ## Other rules
 - A group is the modules that are joined by imports in either direction, in the files or in what a session has loaded, or by a `carry` line that applies to that session. A line joins them even if an earlier line wins its field, or it's a `*` that finds no field to fill.

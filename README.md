@@ -45,6 +45,8 @@ Modules that are joined by imports, in either direction, form a group. A group i
 
 Nor does a slow compile. Once a group's compiles have ended and the folder has been quiet for `--settle`, its outcome goes to sessions within a second. A module that's still compiling only holds back its own group, and a save only stops the compiles of the modules that were saved and of those that import them. At most `--jobs` compilers run at once, so an edit may wait for a free one. A save whose compiles all end within half a second takes one pause. Writes to the folder's other files aren't saves, though reading past hundreds of thousands a second can add a second or so to an edit.
 
+Once a save has been noticed, no new pause goes by the files from before it. A game that pauses before the save's outcome is ready is resumed at once, with no change to any group, and is asked again when there's work. A pause that had already begun may finish.
+
 If a session connects with modules loaded, and none of them has had a file in the folder since this swapper started, it's left alone, in case that's the wrong folder. It stays connected, and catches up once one of them has a file. This can't spot every wrong folder: one shared name is enough to pass, and the session's other modules are then unloaded.
 
 Games don't sign in, so anyone who can reach the address can fetch your compiled scripts. Listen on 127.0.0.1 unless you trust the network.
@@ -91,8 +93,8 @@ With `--protect` as well, or while any declarations can't be read, a reset that 
 A *build* is what the swapper made of the folder at one time. A *patch* is the message that updates one group in one game.
 
 Three limits apply to all of these rules:
-- **They go by the build that a pause uses, which can be behind your files.** A game that pauses just after a save may get the build from before it, for `--settle` and up to 0.7 seconds more. A `carry` line that you've just added, a `drop` line that you've just removed or a file that you've just put back may not count yet, and values can be lost (REVIEWS.md, bug 1).
-- They go by the declarations that were parsed and the messages that were read. Parsing and reading are only tested. A `carry` line that can't be parsed keeps nothing.
+- They go by the build that a pause uses. It's only tested that this is never from before a save that had been noticed when the pause began.
+- They go by the declarations that were parsed and the messages that were read. Parsing and reading are only tested.
 - For a report, it's only proved that one is made. What it says, including any value in it, is only tested, and so is printing it.
 
 **Builds**
@@ -139,7 +141,6 @@ Besides what's named above:
 - That `--protect` and `--reset-unfit` get from the command line to the code that's proved.
 - That the wait before a build lasts for `--settle`, and that an edit recompiles the modules that import it.
 - When outcomes go to sessions, that a quick save takes one pause, that a save leaves other modules' compiles running, that a module never has two at once, and the `--jobs` limit.
-- That once `--settle` is up, a saved module holds back its group straight away if it's waiting for the compiler, or has both a mistake and a `carry` line.
 - That a game is asked to pause when there's work and not otherwise, that it's asked to save each value that's needed, that its pause is used for the newest build, and that a group is no larger than it has to be.
 - That one group's failure doesn't stop another, and that one session doesn't hold up another.
 - That with `--reset-unfit` a value that doesn't fit never fails a conversion, and that a reset which `--protect` held back is tried again once it's allowed.

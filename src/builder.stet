@@ -175,22 +175,6 @@ pub fn Builder.pending(self) -> List<Text> {
   @units.filter_map((name, unit) => if unit.result is none { copy name } else { none })
 }
 
-// The modules that hold back their groups before the next build is ready: those that are pending,
-// and those that have already failed but may have a value to carry.
-pub fn Builder.held_back(self) -> Build {
-  var held = Build()
-  for name, unit in @units {
-    ties = unit.header.ties
-    if unit.result is none {
-      held[name] = :compiling(ties)
-    } else if unit.result is some(:failed(_)) and not ties.carries.is_empty() {
-      held[name] = :broken(ties, flaw_of(name, unit.source))
-    }
-  }
-
-  held
-}
-
 // Whether a pending module is only being tried again.
 pub fn Builder.is_retry(self, name: Text) -> Bool { @retries.has(name) }
 

@@ -33,45 +33,6 @@ pub fn Snapshot.recognizes(self, modules: [Text]) -> Bool {
   modules.is_empty() or modules.any(name => @known.has(name))
 }
 
-// Marks these modules as broken or compiling. They keep their earlier ties too, since the other
-// entries are still from before the save, and mustn't be let out of their groups.
-pub fn Snapshot.hold_back(edit self, unready: Build) {
-  claim every name: Text {
-    @build.has(name) == ((old @build).has(name) or unready.has(name))
-  }
-
-  claim every name, entry in @build {
-    if unready.get(name) is some(held) {
-      is_held_as(entry, held)
-    } else {
-      identical(entry, (old @build)[name])
-    }
-  }
-
-  for name, held in unready {
-    invariant every key, entry in @build {
-      if unready.has(key) and not _rest.has(key) {
-        is_held_as(entry, unready[key])
-      } else {
-        (old @build).get(key) is some(was) and identical(entry, was)
-      }
-    }
-
-    var ties = Ties { imports: held.imports(), carries: held.carries() }
-    if @build.get(name) is some(earlier) {
-      ties.imports.extend(earlier.imports())
-      ties.carries.extend(earlier.carries())
-    }
-
-    @build[name] = if held is :broken(_, flaw) { :broken(ties, flaw) } else { :compiling(ties) }
-  }
-}
-
-spec fn is_held_as(entry: Entry, held: Entry) -> Bool {
-  (if held is :broken(_, _) { entry is :broken(_, _) } else { entry is :compiling(_) })
-    and every line in held.carries() { entry.carries().has(line) }
-}
-
 pub fn Entry.is_unreadable(self) -> Bool { self is :broken(_, :unreadable_declarations) }
 
 pub fn Entry.imports(self) -> [Text] {

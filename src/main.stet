@@ -62,10 +62,7 @@ fn watch(folder: Path, options: Watch) {
       "watching {folder.display()}, and listening on {options.listen.line_with_port(port)}"
     )
     _ = tasks.all(
-      () => watcher.run(
-        unready => Builds.hold_back(unready),
-        snapshot => Builds.publish(Frozen.of(snapshot)),
-      ),
+      () => watcher.run(() => Builds.withdraw(), snapshot => Builds.publish(Frozen.of(snapshot))),
       () => sessions.serve(listener, options.reply_timeout, policy),
       reports.keep_printing,
     ) catch e {

@@ -13,9 +13,10 @@ import ./protocol { Rejection, ping_interval }
 import ./reports { Reports }
 import ./sources { FieldId }
 
-pub shared port Builds = Latest { publish, hold_back, number, snapshot }
+pub shared port Builds = Latest { publish, withdraw, has_news, number, snapshot }
 
-// Builds are numbered from 1, so `count` is 0 until the first is ready.
+// Builds are numbered from 1, so `count` is 0 until the first is ready. There's no `newest` from
+// when a save is noticed until its first build is ready.
 pub type Latest { count: Int, newest: Frozen<Snapshot>? }
 
 const published = tasks.Notify.new()
@@ -28,10 +29,9 @@ pub fn Latest.publish(edit self, take snapshot: Frozen<Snapshot>) {
   published.wake_all()
 }
 
-// This wakes no session, so a quick save isn't reported until its compiles have ended.
-pub fn Latest.hold_back(edit self, unready: Build) {
-  if edit @newest is some(newest) { newest.edit_value(snapshot => snapshot.hold_back(unready)) }
-}
+pub fn Latest.withdraw(edit self) { @newest = none }
+
+pub fn Latest.has_news(self, seen: Int) -> Bool { @newest is not none and @count != seen }
 
 pub fn Latest.number(self) -> Int { @count }
 
@@ -119,12 +119,12 @@ fn follow_builds(edit link: Link, name: Str, policy: Policy) {
     is_paused = tasks.cancel_when(
       () => link.wait_for_pause(),
       () => {
-        _ = published.wait_until(next_ping - Clock.monotonic(), () => Builds.number() != seen)
+        _ = published.wait_until(next_ping - Clock.monotonic(), () => Builds.has_news(seen))
       },
     )
 
     var has_work = false
-    if Builds.number() != seen and Builds.snapshot() is some(snapshot) {
+    if Builds.has_news(seen) and Builds.snapshot() is some(snapshot) {
       seen = Builds.number()
       notices = outlook(link.loaded, snapshot, arrived_with, policy)
       news = told.keep_new(notices, snapshot.save_number)
@@ -222,7 +222,8 @@ fn reasons_to_wait(step: Step, build: Build) -> List<Text> {
 }
 
 // Brings a paused game up to the newest build, which may be later than the one that it was paused
-// for. Returns the values that a reset wasn't allowed to lose.
+// for. If there's none, the game is just resumed, and the next build asks again if it has work.
+// Returns the values that a reset wasn't allowed to lose.
 fn use_pause(edit link: Link, name: Str, arrived_with: [Text], policy: Policy) -> List<FieldId> {
   // Whatever goes wrong, the game is told to resume.
   claim Link.resume called

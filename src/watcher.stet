@@ -4,7 +4,7 @@ import io
 import system
 import tasks
 import ./builder { Builder, Source }
-import ./builds { Build, Snapshot }
+import ./builds { Snapshot }
 import ./compiler { Compiler }
 import ./pool { Compiles, Pool }
 import ./progress { Progress }
@@ -23,18 +23,18 @@ type Listing = Map<Text, io.Stat?>
 
 pub data Watcher { folder: Path, compiler: Compiler, jobs: Int, settle: Duration }
 
-// Passes each build to `publish`, until the task is canceled. Before that, `hold_back` is told
-// which modules a save has left unready. It fails if it loses the folder.
-pub fn Watcher.run(self, hold_back: fn(Build), publish: fn(take Snapshot)) {
+// Passes each build to `publish`, until the task is canceled, and calls `withdraw` as soon as a
+// save makes the last one out of date. It fails if it loses the folder.
+pub fn Watcher.run(self, withdraw: fn(), publish: fn(take Snapshot)) {
   with Compiles = Pool.new() {
     tasks.cancel_when(
-      () => @follow_saves(hold_back, publish),
+      () => @follow_saves(withdraw, publish),
       () => pool.work(@jobs, name => @compiler.compile(@file_of(name))),
     )
   }
 }
 
-fn Watcher.follow_saves(self, hold_back: fn(Build), publish: fn(take Snapshot)) {
+fn Watcher.follow_saves(self, withdraw: fn(), publish: fn(take Snapshot)) {
   // A build only starts after a wait in which nothing was saved.
   claim before Builder.set_sources(_, _) { last Watcher.wait_for_save returned none }
 
@@ -81,6 +81,8 @@ fn Watcher.follow_saves(self, hold_back: fn(Build), publish: fn(take Snapshot)) 
   original = io.stat(@folder) else fail io.error(@folder, :missing)
   var listed = Listing()
   loop {
+    // Each round after the first follows a save, with no wait in which a pause could begin.
+    withdraw()
     earlier = replace(edit listed, @list_modules(original))
     progress.note_files(listed.keys())
     progress.discard(differences(earlier, listed))
@@ -102,7 +104,6 @@ fn Watcher.follow_saves(self, hold_back: fn(Build), publish: fn(take Snapshot)) 
     files = @read_sources(listed)
     if tasks.is_canceled() { return }
     progress.start(files)
-    hold_back(progress.builder.held_back())
     saved = @follow_compiles(edit watch, edit progress, original, listed, publish) else return
     progress.discard(saved)
   }

@@ -1750,6 +1750,41 @@ test "a drop line stops counting once its file's removal is noticed" with scenar
   })
 }
 
+type Interruption = silence | hang_up | sigint
+
+fn interrupt(swapper: HostProcess, game: Str, how: Interruption) {
+  match how {
+    :silence => wait(10s)
+    :hang_up => close(game)
+    :sigint => swapper.signal(:int)
+  }
+}
+
+test "an interrupted update says what it may have cost, once its patch has been sent"
+    with scenarios {
+  with_machine(() => {
+    save("player", "{hp}\n{gold}", "v1")
+    swapper = start_swapper("--reset-unfit")
+    _ = join("ann")
+    save("player", int_hp, "v1")
+    expect hear("ann") == [:pause]
+    expect tell("ann", :paused) == [:save(SaveRequest { modules: ["player"] })]
+    var expected: List<Text> = [
+      "session ann: state conversion of player: interrupted, and will be checked when the session returns",
+    ]
+    if each(true, false) {
+      _ = the_patch(tell("ann", saved("player", [("hp", "62.5"), ("gold", "940")])))
+      expected += [
+        `session ann: player.hp may have started afresh, because "62.5" can't go from float to int`,
+        "session ann: may have lost player.gold, player.hp",
+      ]
+    }
+
+    lines = printed(swapper, () => interrupt(swapper, "ann", each(Interruption.all)))
+    expect lines.filter(line => not line.contains("disconnected")) == expected
+  })
+}
+
 const boss_is_compiling = "session ann: boss left alone, because boss is still compiling"
 
 test "a compile that hangs holds back its own module, and no other" with scenarios {

@@ -1750,13 +1750,17 @@ test "a drop line stops counting once its file's removal is noticed" with scenar
   })
 }
 
-type Interruption = silence | hang_up | sigint
+type Interruption = silence | hang_up | nonsense | out_of_turn | sigint | lost_folder
 
 fn interrupt(swapper: HostProcess, game: Str, how: Interruption) {
   match how {
     :silence => wait(10s)
     :hang_up => close(game)
+    :nonsense => _ = say(game, "nonsense\n")
+    :out_of_turn => _ = tell(game, :paused)
     :sigint => swapper.signal(:int)
+    :lost_folder =>
+      main_host().run_function(() => io.rename("mods", "moved") catch e { panic("{e}") })
   }
 }
 
@@ -1782,6 +1786,39 @@ test "an interrupted update says what it may have cost, once its patch has been 
 
     lines = printed(swapper, () => interrupt(swapper, "ann", each(Interruption.all)))
     expect lines.filter(line => not line.contains("disconnected")) == expected
+  })
+}
+
+test "however an update is interrupted, it reports all that a finished one does" (
+  edited: Tidied,
+  is_whole: Bool,
+  how: Interruption,
+) with scenarios {
+  with_machine(() => {
+    file = File { imports: none, x: edited.x, y: edited.y, lines: edited.lines, script: "v2" }
+    save("a", file.declarations(), file.script)
+    swapper = start_swapper("--reset-unfit")
+    if swapper.stdout().contains("build: a failed") { return }
+
+    // Ann and bo are sent the same patch, and only bo's game says that it has applied it.
+    for game in ["ann", "bo"] {
+      _ = greet(game, samples.loaded_of(["a; state x: float = 1; state y: float = 3; v1"]))
+      var answer = tell(game, :paused)
+      if answer is [:save(_)] {
+        answer = tell(game, saved("a", [("x", if is_whole { "7" } else { "7.5" }), ("y", "2.5")]))
+      }
+
+      _ = the_patch(answer)
+    }
+
+    finished = printed(swapper, () => { _ = tell("bo", :applied) })
+    interrupted = printed(swapper, () => interrupt(swapper, "ann", how))
+      .filter(line => not line.contains("disconnected"))
+    expect finished[0].ends_with(": done") and interrupted[0].contains(": interrupted")
+    expect interrupted[1..] == finished[1..finished.size - 1].map(line => {
+      hedged = line.replace("starts", "may have started").replace("lost", "may have lost")
+      hedged.replace("session bo", "session ann")
+    })
   })
 }
 

@@ -21,6 +21,7 @@
 15. Without `--reset-unfit`, a value that doesn't fit fails its conversion, and is never reset.
 16. While a module's declarations can't be read, no edit loses one of my values unless a `drop` line names it. This comes before rule 5, and before `--reset-unfit`.
 17. My game is never changed by files older than the last save that was noticed before it paused.
+18. If an interrupted update may have lost or reset a value, I'm told which.
 
 ## Other rules
 - A group is the modules that are joined by imports in either direction, in the files or in what a session has loaded, or by a `carry` line that applies to that session. A line joins them even if an earlier line wins its field, or it's a `*` that finds no field to fill.
@@ -49,7 +50,8 @@
 - When a conversion fails because a carried value doesn't fit or wasn't saved, the report names its source. A `starts afresh` report names the field that the line fills, with the source's value and type.
 - `--reset-unfit` resets every value that a conversion refuses. That includes one that's in doubt, and one that isn't a value of its old type, such as an int that the game saved as 2.5.
 - With `--reset-unfit`, while rule 10 or 16 holds back losses, only the saved values show whether a reset would lose one. So the game is paused, and the group's `left alone, because … would be lost` comes during the pause. It's tried again when a failed conversion would be, and as soon as a `drop` line for one of those fields counts. A loss that the declarations show is reported by itself, with no pause, and a failed conversion is reported in place of a reset's loss.
-- A value counts as lost even if it was still the initial one. Lost fields are sorted by the bytes of `module.field`. An update that's interrupted has no `done`, and so no report of what it lost or started afresh.
+- A value counts as lost even if it was still the initial one. Lost fields are sorted by the bytes of `module.field`.
+- A patch may have reached the game once the swapper has tried to send it, even if sending fails. The swapper doesn't say later whether it was applied.
 - A `drop` line doesn't count while its module is waiting for the compiler, or has failed. It does count if the module has compiled and is being held back.
 - If a game doesn't save a field that's needed, the conversion fails. So it does if any value that the game saves for it has half of a surrogate pair, as when a string is cut inside an emoji. An initial value can't have one either.
 - Loading a new module is a code swap, unless a `carry` line fills one of its fields. Removing one is a state conversion if it had fields.

@@ -89,6 +89,12 @@ The same goes for a field that a `carry` line fills, and later lines aren't trie
 
 With `--protect` as well, or while any declarations can't be read, a reset that would lose a value still needs a `drop` line. The game is paused to read its values, and without the line its group is left alone.
 
+## An interrupted update
+An update is `interrupted` if the game answers late or wrongly, its connection closes or the swapper is stopped. If the patch may have reached the game by then, the reports that `done` would have had follow, in these words:
+
+    session ann: player.hp may have started afresh, because "62.5" can't go from float to int
+    session ann: may have lost player.gold, player.hp
+
 ## What's proved
 A *build* is what the swapper made of the folder at one time. A *patch* is the message that updates one group in one game.
 
@@ -120,12 +126,12 @@ Three limits apply to all of these rules:
 **Carried and lost values**
 - A field that a `carry` line fills gets what the game just saved for the first line that applies, exactly or converted, unless its type or `--reset-unfit` makes it start afresh. That patch isn't a code swap. No line changes a field whose name and type are unchanged.
 - While a `carry` line applies, its source is only changed or removed by a patch that also brings the line's module up to date.
-- A patch leaves each value alone, sends it back in some field, or counts it as lost. It counts just the fields that are removed or reset without being carried. That the `lost` report follows is only tested.
+- A patch leaves each value alone, sends it back in some field, or counts it as lost. It counts just the fields that are removed or reset without being carried. That the `lost` or `may have lost` report follows is only tested.
 - With `--protect`, or while any of the build's files couldn't be read or parsed, no patch loses a value unless a `drop` line in a module that has compiled names it, even with `--reset-unfit`. That the other groups go ahead is only tested.
 
 **Values that don't fit**
 - A field that goes from one built-in type to another, in place or by a `carry` line, only starts afresh with `--reset-unfit`, and only if the conversion refused what the game just saved. It then gets its new initial value. Which values are refused is only tested, and NOTES.md gives the rules.
-- Once the game says that it has applied the patch, each such field gets a report. If it answers too late, or the connection or the swapper stops first, values may have been reset or lost, and no report names them.
+- Once the game says that it has applied the patch, each such field gets a report. So it does if the update is interrupted once the patch is on its way, unless the swapper crashes or is killed.
 
 **Pauses**
 - The swapper only asks for state or sends a patch after the game has said that it's paused. It tries to resume the game after each pause that it has heard of, unless it crashes or is killed first.

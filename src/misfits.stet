@@ -64,13 +64,13 @@ fn misfit_from(source: FieldId, field: Field, loaded: Loaded, saved: Saved) -> M
 }
 
 // Returns a report for each field, sorted as lost fields are.
-pub fn describe(unfit: Misfits) -> List<Text> {
-  claim every id, misfit in unfit { result.has(misfit.describe(id)) }
+pub fn describe(unfit: Misfits, verb: Str) -> List<Text> {
+  claim every id, misfit in unfit { result.has(misfit.describe(id, verb)) }
 
-  unfit.keys().sorted_by(id => "{id.module}.{id.field}").map(id => unfit[id].describe(id))
+  unfit.keys().sorted_by(id => "{id.module}.{id.field}").map(id => unfit[id].describe(id, verb))
 }
 
-pub fn Misfit.describe(self, id: FieldId) -> Text {
+pub fn Misfit.describe(self, id: FieldId, verb: Str) -> Text {
   reason = "{json.quote(@value)} can't go from {@from.name} to {@to.name}"
-  "{id.module}.{id.field} starts afresh, because {reason}"
+  "{id.module}.{id.field} {verb} afresh, because {reason}"
 }

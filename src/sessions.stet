@@ -286,7 +286,14 @@ fn catch_up(edit link: Link, name: Str, build: Build, policy: Policy) -> List<Fi
   claim after carry_out failed _ { report called }
 
   // A finished one's is of its own outcome.
-  claim after carry_out returned finished { report_done(outcome: finished) called }
+  claim after carry_out returned finished {
+    report_outcome(outcome: finished, ending: :done) called
+  }
+
+  // So is that of one that was interrupted after its patch was sent.
+  claim after carry_out failed Unconfirmed(sent) {
+    report_outcome(outcome: sent.outcome, ending: :interrupted) called
+  }
 
   at_pause = copy link.loaded
   steps = plans.plan(at_pause, build)
@@ -332,8 +339,12 @@ fn catch_up(edit link: Link, name: Str, build: Build, policy: Policy) -> List<Fi
         Rejection(rejection) =>
           report(name, "{what}: the game refused, so the previous code stays: {rejection.reason}")
         Lost(failure) => {
-          report(name, "{what}: interrupted, and will be checked when the session returns")
+          report(name, "{what}: {interruption}")
           fail failure
+        }
+        Unconfirmed(sent) => {
+          report_outcome(name, what, sent.outcome, :interrupted)
+          fail sent.cause
         }
       }
 
@@ -347,14 +358,17 @@ fn catch_up(edit link: Link, name: Str, build: Build, policy: Policy) -> List<Fi
       plans.stays_sound(step, steps[later], before, link.loaded, build)
     }
 
-    report_done(name, what, outcome)
+    report_outcome(name, what, outcome, :done)
   }
 
   awaiting_drop
 }
 
-// What a finished update did to the session's values.
+// What a patch does to the session's values.
 data Outcome { unfit: Misfits, lost: List<FieldId> }
+
+// The connection was lost after the patch may have reached the game.
+data Unconfirmed { outcome: Outcome, cause: Lost }
 
 // Starting misfits afresh would lose these values, which the protection doesn't allow.
 data WouldLose { fields: List<FieldId> }
@@ -455,6 +469,16 @@ fn carry_out(
     }
   }
 
+  // So it does if there's no telling whether the game applied the patch.
+  claim (Link.apply failed Lost(_)) == (fails Unconfirmed(_))
+  claim if fails Unconfirmed(sent) {
+    last Policy.misfits returned unfit
+      and identical(sent.outcome.unfit, unfit)
+      and every id: FieldId {
+        sent.outcome.lost.has(id) == losses.is_lost(id, step.changed, at_pause, build, unfit)
+      }
+  }
+
   // The record then has all of the group as the build does, or else is as it was.
   claim succeeds == (Link.apply returned _)
   claim if fails { identical(link.loaded, old link.loaded) }
@@ -480,9 +504,10 @@ fn carry_out(
     patches.spares_the_rest(patch, id, step, at_pause, build, saved, unfit)
   }
 
-  link.apply(patch)
   lost = losses.find(step.changed, at_pause, build, unfit)
-  Outcome { unfit, lost }
+  outcome = Outcome { unfit, lost }
+  link.apply(patch) catch Lost(cause) { fail Unconfirmed { outcome, cause } }
+  outcome
 }
 
 fn title(step: Step, loaded: Loaded, build: Build) -> Text {
@@ -490,19 +515,30 @@ fn title(step: Step, loaded: Loaded, build: Build) -> Text {
   "{plans.action_for(step.changed, loaded, build).title} of {modules.join(", ")}"
 }
 
-fn report_done(name: Str, what: Str, outcome: Outcome) {
-  claim report called
-  claim every id, misfit in outcome.unfit { report(name, misfit.describe(id)) called }
+table Ending  | verdict: Str | starts: Str        | lost: Str {
+  done        | "done"       | "starts"           | "lost"
+  interrupted | interruption | "may have started" | "may have lost"
+}
 
-  report(name, "{what}: done")
-  lines = misfits.describe(outcome.unfit)
+const interruption = "interrupted, and will be checked when the session returns"
+
+fn report_outcome(name: Str, what: Str, outcome: Outcome, ending: Ending) {
+  claim report called
+  claim every id, misfit in outcome.unfit {
+    report(name, misfit.describe(id, ending.starts)) called
+  }
+
+  report(name, "{what}: {ending.verdict}")
+  lines = misfits.describe(outcome.unfit, ending.starts)
   for at, line in lines {
     invariant every done in lines[..at] { report(name, done) called }
 
     report(name, line)
   }
 
-  if not outcome.lost.is_empty() { report(name, "lost {losses.describe(outcome.lost)}") }
+  if not outcome.lost.is_empty() {
+    report(name, "{ending.lost} {losses.describe(outcome.lost)}")
+  }
 }
 
 fn report(name: Str, outcome: Str) { Reports.add("session {name}: {outcome}") }

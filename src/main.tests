@@ -1822,6 +1822,26 @@ test "however an update is interrupted, it reports all that a finished one does"
   })
 }
 
+test "a number that the swapper can't read still becomes text, as it was written" with scenarios {
+  with_machine(() => {
+    written: List<(Text, Text)> = [
+      ("a", "inf"),
+      ("b", "-inf"),
+      ("c", "NaN"),
+      ("d", "18446744073709551615"),
+    ]
+    save("player", written.map(((name, _)) => "state {name}: text = \"\"").join("\n"), "v2")
+    swapper = start_swapper(each("", "--reset-unfit"))
+    numbers = "state a: float = 0; state b: float = 0; state c: float = 0; state d: int = 0"
+    expect greet("ann", samples.loaded_of(["player; {numbers}; v1"])) == [:pause]
+    expect tell("ann", :paused) == [:save(SaveRequest { modules: ["player"] })]
+    patch = the_patch(tell("ann", saved("player", written)))
+    expect patch.load["player"].state == Map.of_pairs(written)
+    expect tell("ann", :applied) == [:resume]
+    expect outcomes(swapper, "ann") == ["session ann: state conversion of player: done"]
+  })
+}
+
 const boss_is_compiling = "session ann: boss left alone, because boss is still compiling"
 
 test "a compile that hangs holds back its own module, and no other" with scenarios {

@@ -14,6 +14,7 @@ test "a value that the new type can hold is converted" {
 
 test "a value that would be rounded or guessed isn't" {
   expect convert("2.5", :float, :int) is none
+  expect convert(each("inf", "-inf", "NaN"), :float, each(Builtin.int, Builtin.bool)) is none
   expect convert("9223372036854775808", :float, :int) is none
   expect convert("9007199254740993", :int, :float) is none
   expect convert("9223372036854775807", :int, :float) is none

@@ -18,7 +18,7 @@ pub fn Builtin.accepts(self, value: Str) -> Bool {
 // rounded, and false and true stand for 0 and 1.
 pub fn convert(value: Str, from: Builtin, to: Builtin) -> Text? {
   claim if result is some(converted) { is_same(value, from, converted, to) }
-  claim if to is :text and from.accepts(value) { result == value }
+  claim if to is :text { result == value }
 
   // Nor will a game round a whole number when it reads it as a float.
   claim if to is :float and result is not none and value.to_int() is some(number) {

@@ -49,6 +49,7 @@
 - The first `carry` line that applies wins even if its value can't be carried or converted. A `*` line is passed over for a field that its source doesn't have. A session has a field if it has that name, of any type.
 - When a conversion fails because a carried value doesn't fit or wasn't saved, the report names its source. A `starts afresh` report names the field that the line fills, with the source's value and type.
 - `--reset-unfit` resets every value that a conversion refuses. That includes one that's in doubt, and one that isn't a value of its old type, such as an int that the game saved as 2.5.
+- A value that isn't of its old type, such as a float saved as `inf`, can become text but no other type.
 - With `--reset-unfit`, while rule 10 or 16 holds back losses, only the saved values show whether a reset would lose one. So the game is paused, and the group's `left alone, because … would be lost` comes during the pause. It's tried again when a failed conversion would be, and as soon as a `drop` line for one of those fields counts. A loss that the declarations show is reported by itself, with no pause, and a failed conversion is reported in place of a reset's loss.
 - A value counts as lost even if it was still the initial one. Lost fields are sorted by the bytes of `module.field`.
 - A patch may have reached the game once the swapper has tried to send it, even if sending fails. The swapper doesn't say later whether it was applied.

@@ -31,7 +31,7 @@ A refusal is `{"type":"rejected","reason":"…"}`.
 - Keep each `declaration`, and send it back in `hello`. A game that has nothing loaded sends `"modules":{}`.
 - `code` is what the compiler printed, in base64.
 - `state` replaces the module's whole state. If it's missing, keep the state that's there.
-- Every value is a JSON string, so that no JSON library can round it. An int or a float is in decimal, a bool is `true` or `false`, and a value of one of your own types is whatever text you like. It has to be Unicode: if `saved` has half of a surrogate pair, such as a lone `\ud83d`, that conversion fails.
+- Every value is a JSON string, so that no JSON library can round it. An int or a float is in decimal, a bool is `true` or `false`, and a value of one of your own types is whatever text you like. A number or a bool that's written another way, such as `inf`, can be kept or become text, but no other type. Each value has to be Unicode: if `saved` has half of a surrogate pair, such as a lone `\ud83d`, that conversion fails.
 - `action` is `swap`, `convert` or `restart`. All three are applied in the same way. After a `restart`, begin the playtest again when you resume, keeping the values of the state fields.
 
 ## When things go wrong

@@ -130,7 +130,7 @@ Three limits apply to all of these rules:
 - With `--protect`, or while any of the build's files couldn't be read or parsed, no patch loses a value unless a `drop` line in a module that has compiled names it, even with `--reset-unfit`. That the other groups go ahead is only tested.
 
 **Values that don't fit**
-- A field that goes from one built-in type to another, in place or by a `carry` line, only starts afresh with `--reset-unfit`, and only if the conversion refused what the game just saved. It then gets its new initial value. Which values are refused is only tested, and NOTES.md gives the rules.
+- A field that goes from one built-in type to another, in place or by a `carry` line, only starts afresh with `--reset-unfit`, and only if the conversion refused what the game just saved. It then gets its new initial value. A conversion to text is never refused, and gives exactly what the game saved. Which other values are refused is only tested, and NOTES.md gives the rules.
 - Once the game says that it has applied the patch, each such field gets a report. So it does if the update is interrupted once the patch is on its way, unless the swapper crashes or is killed.
 
 **Pauses**
@@ -149,7 +149,7 @@ Besides what's named above:
 - When outcomes go to sessions, that a quick save takes one pause, that a save leaves other modules' compiles running, that a module never has two at once, and the `--jobs` limit.
 - That a game is asked to pause when there's work and not otherwise, that it's asked to save each value that's needed, that its pause is used for the newest build, and that a group is no larger than it has to be.
 - That one group's failure doesn't stop another, and that one session doesn't hold up another.
-- That with `--reset-unfit` a value that doesn't fit never fails a conversion, and that a reset which `--protect` held back is tried again once it's allowed.
+- That with `--reset-unfit` a value that doesn't fit never fails a conversion, and that a reset which was held back is tried again once it's allowed.
 - That a saved value is read exactly as the game wrote it, or else its conversion fails.
 - Sending and receiving lines, and the other reports.
 
@@ -167,6 +167,6 @@ Three things are taken on trust:
 | watcher, builder, builds | From a saved file to a build |
 | progress, pool, compiler, batches | Running compiles, and deciding when their answers go to sessions |
 | groups, plans, patches | From a build to what one session is sent |
-| carries, misfits, losses | Which values are carried, started afresh or lost, and what `--protect` allows |
+| carries, misfits, losses | Which values are carried, started afresh or lost, and which losses are held back |
 | protocol, links, sessions, reports | Talking to games, and to you |
 | game, play | The stand-in game |

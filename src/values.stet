@@ -25,7 +25,7 @@ pub fn convert(value: Str, from: Builtin, to: Builtin) -> Text? {
     F64(number).to_int() == number
   }
 
-  if not from.accepts(value) { return none }
+  if to is not :text and not from.accepts(value) { return none }
   converted = try nearest(value, from, to)
   if is_same(value, from, converted, to) { converted } else { none }
 }

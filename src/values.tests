@@ -58,8 +58,9 @@ test "a float becomes an int just when all of its places are zeros" (
   expect convert(written, :float, :int) == if has_more { none } else { some("{whole}") }
 }
 
-test "a value that doesn't fit its old type isn't converted" {
-  expect convert("lots", each(Builtin.int, Builtin.float, Builtin.bool), each(Builtin.all)) is none
+test "a value that doesn't fit its old type only becomes text" {
+  (from, to) = (each(Builtin.int, Builtin.float, Builtin.bool), each(Builtin.all))
+  expect convert("lots", from, to) == if to is :text { some("lots") } else { none }
 }
 
 test "an int that's converted can be converted back" (number: Int, to: Builtin) {

@@ -1,5 +1,7 @@
 # Reviews
 
+Bugs 1, 3 and 4 and gaps 1, 2 and 9 have since been fixed. The other findings stand.
+
 ## 2027-01-07, at dcdba8a
 I ran the built program against games written from PROTOCOL.md. I tried the demo, odd file names, links, pipes and a replaced folder, and compilers that hang, are missing or write beside their input. I compared 18,636 conversions under `--reset-unfit` with exact arithmetic. Forty random playtests mixed saves, undos, removals, slow and failing compiles, and busy and returning games, and none mixed versions or lost a value under `--protect`. 10,000 modules, 200 MB of code, 300 sessions and 1,200 silent connections each took a few seconds at most.
 

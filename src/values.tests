@@ -69,7 +69,7 @@ test "an int that's converted can be converted back" (number: Int, to: Builtin) 
   expect convert(converted, to, :int) == "{number}"
 }
 
-test "a float that's converted can be converted back, unless that would round it" (
+test "a float that's converted can be converted back, if it's finite and wouldn't be rounded" (
   number: F64,
   to: Builtin,
 ) {
@@ -78,7 +78,7 @@ test "a float that's converted can be converted back, unless that would round it
   back = convert(converted, to, :float)
 
   // Past 2^53, a float's shortest digits may spell a whole number that no float holds.
-  if converted.to_int() is some(whole) and number.to_int() != whole {
+  if not number.is_finite() or (converted.to_int() is some(whole) and number.to_int() != whole) {
     expect back is none
   } else {
     expect (back else "").to_float() == number

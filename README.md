@@ -130,7 +130,7 @@ Three limits apply to all of these rules:
 - With `--protect`, or while any of the build's files couldn't be read or parsed, no patch loses a value unless a `drop` line in a module that has compiled names it, even with `--reset-unfit`. That the other groups go ahead is only tested.
 
 **Values that don't fit**
-- A field that goes from one built-in type to another, in place or by a `carry` line, only starts afresh with `--reset-unfit`, and only if the conversion refused what the game just saved. It then gets its new initial value. A conversion to text is never refused, and gives exactly what the game saved. Which other values are refused is only tested, and NOTES.md gives the rules.
+- A field that goes from one built-in type to another, in place or by a `carry` line, only starts afresh with `--reset-unfit`, and only if the conversion refused what the game just saved. It then gets its new initial value. Whatever was read for an int, a float or a bool fits a text, which gets exactly that. Half of a surrogate pair can't be read, so it still fails. Which other values are refused is only tested, and NOTES.md gives the rules.
 - Once the game says that it has applied the patch, each such field gets a report. So it does if the update is interrupted once the patch is on its way, unless the swapper crashes or is killed.
 
 **Pauses**

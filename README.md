@@ -95,6 +95,14 @@ An update is `interrupted` if the game answers late or wrongly, its connection c
     session ann: player.hp may have started afresh, because "62.5" can't go from float to int
     session ann: may have lost player.gold, player.hp
 
+## Limits
+- An edit that the system doesn't report, such as one to the file behind a link, is seen within a second if it changes the file's size or time. If it keeps both, it's missed until the next build.
+- Every save tries failed compiles again, so ones that hang can take every job. Your next edit then waits, for up to `--compile-timeout`.
+- A field that the same save brought can be a `carry` line's source, if its module compiles sooner and so reaches the session first.
+- Renaming a file changes what its older `carry` lines mean. After hero's file is renamed, its `carry coins from gold` needs `carry coins from hero.gold` beside it, for the sessions that still have hero's gold.
+- A report shows U+FFFD in place of a direction mark and of some control characters, so a value that has one can't be copied back exactly.
+- Reports that nobody reads within five seconds of stopping the swapper are dropped. That can happen if its output goes to a pager.
+
 ## What's proved
 A *build* is what the swapper made of the folder at one time. A *patch* is the message that updates one group in one game.
 
@@ -158,7 +166,7 @@ The tests run the whole program against a plain model (src/model.tests) and with
 Three things are taken on trust:
 - A real game keeps its own half of PROTOCOL.md.
 - Its ints and floats have 64 bits. One with smaller numbers may round a converted value itself.
-- An edit is either reported by the system, or changes its file's size or time. Otherwise it's missed until the next build (REVIEWS.md, bug 2). The compiler reads each file for itself, so if such an edit is made and undone during a compile, its code may be used.
+- An edit is either reported by the system, or changes its file's size or time. The compiler reads each file for itself, so if any other edit is made and undone during a compile, its code may be used.
 
 ## The code
 | In src/ | What it has |

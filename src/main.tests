@@ -3,59 +3,29 @@ import file_details
 import io
 import json
 import system
-import tasks
 import unix
-import ./model { FieldType, File, Folder, Line, Name, Options, Playtest, Typo }
-import ./patches { Patch }
-import ./plans { Loaded }
-import ./protocol { FromGame, Hello, Rejection, SaveRequest, SavedState, ToGame }
-import ./samples
 import server/scenarios {
-  HostProcess, becomes_true, close, connect_to, heal_network, host, main_host, partition, read_file,
+  HostProcess, becomes_true, close, connect_to, heal_network, host, main_host, partition,
   remove_file, run_command, start_command, wait, write_bytes, write_file,
 }
-
-table Speed | time: Duration {
-  quick     | 0ms
-  brief     | 400ms
-  slow      | 3s
-  hang      | 1h
+import ./model { FieldType, File, Folder, Line, Name, Options, Playtest, Typo }
+import ./patches { Patch }
+import ./protocol { FromGame, Hello, Rejection, SaveRequest }
+import ./samples
+import ./scenes/games {
+  enter, greet, hear, join, resumed_with, saved, say, script_in, start_game, start_game_with, tell,
+  the_patch,
+}
+import ./scenes/machine {
+  Mishap, Script, Speed, Ticks, compiles, fake_compiler, make_link, outcomes, printed, save,
+  save_badly, start_swapper, unlink,
+}
+import ./scenes/phrases {
+  coins, gold, gold_would_be_lost, hp, hp_starts_afresh, hp_would_be_lost, int_hp, left_alone,
+  while_unreadable,
 }
 
-// Stands in for a compiler. A module's code is its script, whose first word may make it fail or
-// take a while.
-fn fake_compiler() -> u8 {
-  [file] = Env.args() else panic("the compiler is given one file")
-  source = io.read_text("{file}") catch e { return io.report(2, "{e}") }
-  script = (source.cut_text("---\n").1 else "").trim()
-  name = (file.cut_last('/').1 else "").trim_suffix(".module")
-  io.append_lines("compiles", "{name}\n") catch e { return io.report(2, "{e}") }
-  word = script.cut(' ').0
-  if word == "error" { return io.report(1, "syntax error") }
-  if Speed.from_name(word) is some(speed) { _ = tasks.sleep(speed.time) }
-  io.write_stdout(script) catch _ { return 3 }
-  0
-}
-
-// The module of each compile that has started, in order.
-fn compiles() -> List<Text> {
-  (read_file("compiles") else "").lines().map(name => copy name)
-}
-
-fn save(name: Str, declarations: Str, script: Str) {
-  write_file("mods/{name}.module", "{declarations}\n---\n{script}\n")
-}
-
-fn make_link(target: Path, at: Path) {
-  main_host().run_function(() => file_details.make_symlink(target, at) catch e { panic("{e}") })
-}
-
-// Unlike `remove_file`, this removes a link too.
-fn unlink(name: Str) {
-  main_host().run_function(() => io.remove("mods/{name}.module") catch e { panic("{e}") })
-}
-
-fn with_machine(scene: fn()) {
+pub fn with_machine(scene: fn()) {
   scenarios.run(
     main,
     autostart: false,
@@ -63,20 +33,6 @@ fn with_machine(scene: fn()) {
     other_programs: _ => fake_compiler(),
     scene,
   )
-}
-
-fn start_swapper(options: Str = "", address: Str = "127.0.0.1") -> HostProcess {
-  swapper = start_command("watch mods --compiler cc --listen {address}:7340 {options}")
-  wait(1s)
-  swapper
-}
-
-// Returns what the process prints while `steps` runs, and in the second after that.
-fn printed(process: HostProcess, steps: fn()) -> List<Text> {
-  before = process.stdout().size
-  steps()
-  wait(1s)
-  process.stdout()[before..].lines().map(line => copy line)
 }
 
 test "modules are compiled at the start, and again when they or their imports are saved"
@@ -300,40 +256,6 @@ test "a missing folder and a bad option end the program" with scenarios {
     expect run_command("watch mods").exit_code == 2
     expect run_command("watch mods --compiler cc --listen 127.0.0.1:7340 --jobs 0").exit_code == 2
   })
-}
-
-// Sends a line as the game with this name, and returns what the swapper sends next, apart from
-// pings.
-fn say(game: Str, line: Str) -> List<ToGame> {
-  messages = write_bytes(game, line, 1s).body.lines().map(message => json.decode<ToGame>(message))
-  messages.filter(message => message is not :ping)
-}
-
-fn hear(game: Str) -> List<ToGame> { say(game, "") }
-
-fn tell(game: Str, message: FromGame) -> List<ToGame> { say(game, "{json.encode(message)}\n") }
-
-fn greet(game: Str, loaded: Loaded = Loaded()) -> List<ToGame> {
-  connect_to(game, 7340)
-  tell(game, :hello(Hello { name: game, modules: loaded }))
-}
-
-fn the_patch(messages: [ToGame]) -> Patch {
-  [:apply(patch)] = messages else panic("expected one patch, and got {messages}")
-  patch
-}
-
-// Connects a new game, loads the one group that there is, and returns what the game then has.
-fn join(game: Str) -> Loaded {
-  expect greet(game) == [:pause]
-  var loaded = Loaded()
-  the_patch(tell(game, :paused)).record_in(edit loaded)
-  expect tell(game, :applied) == [:resume]
-  loaded
-}
-
-fn saved(module: Str, values: List<(Text, Text)>) -> FromGame {
-  :saved(SavedState { state: Map.of_pairs([(module, Map.of_pairs(values))]) })
 }
 
 test "an edit is sent only once the game has paused, and each outcome is reported" with scenarios {
@@ -584,8 +506,6 @@ test "a file that's missing for longer than --settle is unloaded" with scenarios
   })
 }
 
-// Tenths of a second, against a --settle of five.
-type Ticks = Int where 0 <= it <= 6
 type Moves = List<(Name, Ticks)> where it.size <= 12
 
 test "however files come and go, a module is only unloaded after its file was gone for --settle" (
@@ -660,8 +580,6 @@ test "a returning session goes straight to the newest code, even from a new swap
   })
 }
 
-const left_alone = "session ann: left alone, because none of its modules is in this folder"
-
 test "a swapper on the wrong folder leaves a session alone, until one of its modules has a file"
     with scenarios {
   with_machine(() => {
@@ -707,8 +625,6 @@ test "a module whose file was deleted while its session was away is unloaded" wi
     expect the_patch(tell("ann", :paused)).unload == ["player"]
   })
 }
-
-type Script = v1 | v2 | slow
 
 // Each writes a module's file with this script, or else removes it.
 type FileChanges = List<(Name, Script?)> where it.size <= 4
@@ -909,16 +825,6 @@ test "stopping the swapper resumes a paused game, and reports it" with scenarios
   })
 }
 
-fn start_game(name: Str) -> HostProcess {
-  game = start_command("play {name} --connect 127.0.0.1:7340")
-  wait(1s)
-  game
-}
-
-fn enter(game: HostProcess, line: Str) -> Text {
-  printed(game, () => game.type_text("{line}\n")).map(shown => shown.trim()).join("; ")
-}
-
 test "stand-in games keep their places through a swap, a conversion and a restart" with scenarios {
   with_machine(() => {
     save("a", "state hp: int = 9\nstate at: Vec2 = 0 0", "v1")
@@ -942,17 +848,6 @@ test "stand-in games keep their places through a swap, a conversion and a restar
     expect enter(bo, "free") == "ok; resumed {last}"
     expect enter(cy, "return") == "ok; connected; resumed {last}"
   })
-}
-
-const gold = "state gold: int = 0"
-const coins = "state coins: int = 0"
-const hp = "state hp: float = 0"
-
-// Starts a game, and sets each "MODULE.FIELD VALUE" in it.
-fn start_game_with(name: Str, values: [Str]) -> HostProcess {
-  game = start_game(name)
-  for value in values { expect enter(game, "set {value}") == "ok" }
-  game
 }
 
 test "the values that an update lost are reported after its `done`" with scenarios {
@@ -1181,8 +1076,6 @@ test "naming a session's module in a line doesn't make this its folder" with sce
   })
 }
 
-const gold_would_be_lost = "session ann: player left alone, because player.gold would be lost"
-
 test "--protect holds back a group that would lose a value, until a line carries it"
     with scenarios {
   with_machine(() => {
@@ -1310,23 +1203,6 @@ test "a drop line counts once its module has compiled, and not after it's taken 
     wait(200ms)
     expect tell("ann", :paused) == [:resume]
   })
-}
-
-const int_hp = "state hp: int = 100"
-
-const hp_starts_afresh =
-  `session ann: player.hp starts afresh, because "62.5" can't go from float to int`
-
-// The session's reports from its last pause that was asked for, up to its last `resumed`.
-fn outcomes(swapper: HostProcess, session: Str) -> List<Text> {
-  lines = swapper.stdout()
-    .lines()
-    .map(line => copy line)
-    .filter(line => line.starts_with("session {session}: "))
-  asked = lines.find_last_where(line => line.ends_with("waiting for a safe pause"))
-    else panic("it wasn't asked to pause")
-  expect lines.last() == "session {session}: resumed"
-  copy lines[asked + 1..lines.size - 1]
 }
 
 test "--reset-unfit starts a value afresh, in just the sessions where it doesn't fit"
@@ -1485,8 +1361,6 @@ test "--reset-unfit doesn't reset a value for an edit that was missed, or one th
   })
 }
 
-const hp_would_be_lost = "session ann: player left alone, because player.hp would be lost"
-
 test "--protect holds back a reset that would lose a value, until a drop line names it"
     with scenarios {
   with_machine(() => {
@@ -1535,25 +1409,6 @@ test "a reset that --protect held back is tried again once its drop line's modul
     }
   })
 }
-
-// Ways to save a module so that its declarations can't be read.
-type Mishap = typo | cut_short | empty | utf16 | link_out
-
-fn save_badly(name: Str, declarations: Str, mishap: Mishap) {
-  (path, whole) = ("mods/{name}.module", "{declarations}\n---\nv1\n")
-  match mishap {
-    :typo => write_file(path, whole.replace(" from ", " form "))
-    :cut_short => write_file(path, whole.cut('\n').0)
-    :empty => write_file(path, "")
-    :utf16 => write_file(path, [0xff, 0xfe] + whole.bytes.flat_map(byte => [byte, 0]))
-    :link_out => {
-      write_file("outside", whole)
-      make_link("../outside", "mods/{name}.module")
-    }
-  }
-}
-
-fn while_unreadable(name: Str) -> Text { " while {name}'s declarations can't be read" }
 
 test "a value is kept while the file that's to carry it can't be read, and other groups go ahead"
     with scenarios {
@@ -2032,12 +1887,6 @@ test "an edit behind a link is noticed while another module is compiling" with s
   })
 }
 
-// The script of each module, each time that the game has resumed.
-fn resumed_with(game: HostProcess) -> List<List<Text>> {
-  game.stdout().split_text("resumed ").list()[1..].map(shown => shown.lines()
-    .filter_map(line => { copy (try line.cut_text(" runs ").1).trim_chars("\"") }))
-}
-
 // Each is followed by a wait of so many fifths of a second.
 type TimedSaves = List<(Name, Speed, Ticks)> where it.size <= 8
 
@@ -2130,13 +1979,6 @@ test "however soon after a save a game pauses, it's only given what the files ho
     wait(5s)
     for name in Name.all { expect script_in(ann, name) == scripts.get(name) }
   })
-}
-
-// The module's script when the game last resumed.
-fn script_in(game: HostProcess, name: Name) -> Text? {
-  output = game.stdout()
-  shown = try output.split_text("resumed ").last()
-  copy (try shown.cut_text("{name.name} runs \"").1).cut('"').0
 }
 
 type Change = write(imports: Name?, Script) | spoil(imports: Name?) | delete

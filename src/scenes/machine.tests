@@ -1,0 +1,99 @@
+// Helpers for the simulated machine's compiler, its folder of modules and its swapper.
+import file_details
+import io
+import tasks
+import server/scenarios { HostProcess, main_host, read_file, start_command, wait, write_file }
+
+// The compiler
+
+pub table Speed | time: Duration {
+  quick         | 0ms
+  brief         | 400ms
+  slow          | 3s
+  hang          | 1h
+}
+
+pub type Script = v1 | v2 | slow
+
+// Stands in for a compiler. A module's code is its script, whose first word may make it fail or
+// take a while.
+pub fn fake_compiler() -> u8 {
+  [file] = Env.args() else panic("the compiler is given one file")
+  source = io.read_text("{file}") catch e { return io.report(2, "{e}") }
+  script = (source.cut_text("---\n").1 else "").trim()
+  name = (file.cut_last('/').1 else "").trim_suffix(".module")
+  io.append_lines("compiles", "{name}\n") catch e { return io.report(2, "{e}") }
+  word = script.cut(' ').0
+  if word == "error" { return io.report(1, "syntax error") }
+  if Speed.from_name(word) is some(speed) { _ = tasks.sleep(speed.time) }
+  io.write_stdout(script) catch _ { return 3 }
+  0
+}
+
+// The module of each compile that has started, in order.
+pub fn compiles() -> List<Text> {
+  (read_file("compiles") else "").lines().map(name => copy name)
+}
+
+// The folder
+
+pub fn save(name: Str, declarations: Str, script: Str) {
+  write_file("mods/{name}.module", "{declarations}\n---\n{script}\n")
+}
+
+// Ways to save a module so that its declarations can't be read.
+pub type Mishap = typo | cut_short | empty | utf16 | link_out
+
+pub fn save_badly(name: Str, declarations: Str, mishap: Mishap) {
+  (path, whole) = ("mods/{name}.module", "{declarations}\n---\nv1\n")
+  match mishap {
+    :typo => write_file(path, whole.replace(" from ", " form "))
+    :cut_short => write_file(path, whole.cut('\n').0)
+    :empty => write_file(path, "")
+    :utf16 => write_file(path, [0xff, 0xfe] + whole.bytes.flat_map(byte => [byte, 0]))
+    :link_out => {
+      write_file("outside", whole)
+      make_link("../outside", "mods/{name}.module")
+    }
+  }
+}
+
+pub fn make_link(target: Path, at: Path) {
+  main_host().run_function(() => file_details.make_symlink(target, at) catch e { panic("{e}") })
+}
+
+// Unlike `remove_file`, this removes a link too.
+pub fn unlink(name: Str) {
+  main_host().run_function(() => io.remove("mods/{name}.module") catch e { panic("{e}") })
+}
+
+// Tenths of a second, against a --settle of five.
+pub type Ticks = Int where 0 <= it <= 6
+
+// The swapper
+
+pub fn start_swapper(options: Str = "", address: Str = "127.0.0.1") -> HostProcess {
+  swapper = start_command("watch mods --compiler cc --listen {address}:7340 {options}")
+  wait(1s)
+  swapper
+}
+
+// Returns what the process prints while `steps` runs, and in the second after that.
+pub fn printed(process: HostProcess, steps: fn()) -> List<Text> {
+  before = process.stdout().size
+  steps()
+  wait(1s)
+  process.stdout()[before..].lines().map(line => copy line)
+}
+
+// The session's reports from its last pause that was asked for, up to its last `resumed`.
+pub fn outcomes(swapper: HostProcess, session: Str) -> List<Text> {
+  lines = swapper.stdout()
+    .lines()
+    .map(line => copy line)
+    .filter(line => line.starts_with("session {session}: "))
+  asked = lines.find_last_where(line => line.ends_with("waiting for a safe pause"))
+    else panic("it wasn't asked to pause")
+  expect lines.last() == "session {session}: resumed"
+  copy lines[asked + 1..lines.size - 1]
+}

@@ -34,7 +34,7 @@ test "a value that doesn't fit is lost, unless its own field keeps it or another
   (own, other) = (each("int", "float"), each("int", "float"))
   loaded = loaded_of(["a; state x: float = 0; v1"])
   build = build_of(["a; state x: {own} = 0; state y: {other} = 0; carry y from x; v1"])
-  unfit = misfits.find(["a"], loaded, build, saved_of("a", "x", "2.5"))
+  unfit = misfits.find(["a"], loaded, build, saved_of("a", [("x", "2.5")]))
   expect describe(find(["a"], loaded, build, unfit))
     == if own == "int" and other == "int" { "a.x" } else { "" }
 }

@@ -11,14 +11,13 @@ import server/scenarios {
 import ./model { FieldType, File, Folder, Line, Name, Options, Playtest, Typo }
 import ./patches { Patch }
 import ./protocol { FromGame, Hello, Rejection, SaveRequest }
-import ./samples
+import ./samples { loaded_of, saved_of }
 import ./scenes/games {
-  enter, greet, hear, join, resumed_with, saved, say, script_in, start_game, start_game_with, tell,
-  the_patch,
+  enter, greet, hear, join, resumed_with, say, start_game, tell, tell_saved, the_patch,
 }
 import ./scenes/machine {
-  Mishap, Script, Speed, Ticks, compiles, fake_compiler, make_link, outcomes, printed, save,
-  save_badly, start_swapper, unlink,
+  Mishap, Script, Speed, Ticks, compiles, delete, fake_compiler, make_link, on_machine, outcomes,
+  printed, save, save_badly, start_swapper,
 }
 import ./scenes/phrases {
   coins, gold, gold_would_be_lost, hp, hp_starts_afresh, hp_would_be_lost, int_hp, left_alone,
@@ -45,8 +44,7 @@ test "modules are compiled at the start, and again when they or their imports ar
     expect printed(swapper, () => save("player", "import world", "v2"))
       == ["build: compiled player"]
     expect printed(swapper, () => save("world", "", "v2")) == ["build: compiled player, world"]
-    expect printed(swapper, () => remove_file("mods/player.module"))
-      == ["build: nothing to compile"]
+    expect printed(swapper, () => delete("player")) == ["build: nothing to compile"]
   })
 }
 
@@ -128,23 +126,16 @@ type Touches = List<(Name, Touch)> where it.size <= 8
 
 fn touch(name: Name, how: Touch, number: Int) {
   path: Path = "mods/{name.name}.module"
-  main_host()
-    .run_function(
-      () => {
-        match how {
-          :open_to_read => _ = io.open(path)
-          :open_to_write => _ = io.open_to_write(path)
-          :write_same_text => io.open_to_write(path).write_at(0, io.read(path))
-          :write_new_text => io.open_to_write(path).add(" {number}")
-          :set_time => {
-            time = system.FileTime.from_seconds(number)
-            file_details.set_times(path, time, time)
-          }
-        }
-      } catch e {
-        panic("{e}")
-      }
-    )
+  on_machine(() => match how {
+    :open_to_read => _ = io.open(path)
+    :open_to_write => _ = io.open_to_write(path)
+    :write_same_text => io.open_to_write(path).write_at(0, io.read(path))
+    :write_new_text => io.open_to_write(path).add(" {number}")
+    :set_time => {
+      time = system.FileTime.from_seconds(number)
+      file_details.set_times(path, time, time)
+    }
+  })
 }
 
 test "whatever is done to a file, it's a save only if it's written or its time changes" (
@@ -297,11 +288,11 @@ test "one edit converts each session's own state, and fails only where a value d
       expect tell(game, :paused) == [:save(SaveRequest { modules: ["player"] })]
     }
 
-    patch = the_patch(tell("ann", saved("player", [("hp", "7.0"), ("x", "0.10")])))
+    patch = the_patch(tell_saved("ann", saved_of("player", [("hp", "7.0"), ("x", "0.10")])))
     expect patch.action is :convert
     expect patch.load["player"].state == Map.of_pairs([("hp", "7"), ("x", "0.10")])
     expect printed(swapper, () => {
-      expect tell("bo", saved("player", [("hp", "7.5"), ("x", "0")])) == [:resume]
+      expect tell_saved("bo", saved_of("player", [("hp", "7.5"), ("x", "0")])) == [:resume]
     })
       == [
         `session bo: state conversion of player: failed, so the previous code stays: player.hp is "7.5", which can't go from float to int`,
@@ -341,8 +332,7 @@ test "a module with a mistake in its declarations still holds back the ones that
     save("player", "import shop\nstate gold int = 0", "v2")
     save("shop", "", "v2")
     swapper = start_swapper()
-    expect greet("ann", samples.loaded_of(["player; v1", "shop; state gold: int = 0; v1"]))
-      .is_empty()
+    expect greet("ann", loaded_of(["player; v1", "shop; state gold: int = 0; v1"])).is_empty()
     expect swapper.stdout().ends_with("player, shop left alone, because player didn't compile\n")
   })
 }
@@ -442,7 +432,7 @@ test "a file that an editor removes and writes again within --settle keeps its m
     swapper = start_swapper("--settle 500ms")
     _ = join("ann")
     lines = printed(swapper, () => {
-      remove_file("mods/a.module")
+      delete("a")
       wait(400ms)
       save("a", "state x: int = 0", "v2")
     })
@@ -464,7 +454,7 @@ test "a file that's removed just as the --settle wait ends still has --settle to
     lines = printed(swapper, () => {
       save("a", "state x: int = 0", "v1")
       wait(Duration.from_ms(each(499, 500, 501)))
-      remove_file("mods/a.module")
+      delete("a")
       wait(30ms)
       save("a", "state x: int = 0", "v1")
     })
@@ -478,7 +468,7 @@ test "a file that's missing as the swapper starts is given --settle to come back
     with scenarios {
   with_machine(() => {
     _ = start_swapper("--settle 5s")
-    expect greet("ann", samples.loaded_of(["a; state x: int = 0; v1"])).is_empty()
+    expect greet("ann", loaded_of(["a; state x: int = 0; v1"])).is_empty()
     save("a", "state x: int = 0", "v2")
     wait(5s)
     expect hear("ann") == [:pause]
@@ -492,7 +482,7 @@ test "a file that's missing for longer than --settle is unloaded" with scenarios
     save("a", "state x: int = 0", "v1")
     swapper = start_swapper("--settle 500ms")
     _ = join("ann")
-    remove_file("mods/a.module")
+    delete("a")
     wait(600ms)
     expect swapper.stdout().ends_with("state conversion of a (removed): waiting for a safe pause\n")
     expect hear("ann") == [:pause]
@@ -506,6 +496,7 @@ test "a file that's missing for longer than --settle is unloaded" with scenarios
   })
 }
 
+// A tick is a tenth of a second, against a --settle of five.
 type Moves = List<(Name, Ticks)> where it.size <= 12
 
 test "however files come and go, a module is only unloaded after its file was gone for --settle" (
@@ -514,13 +505,13 @@ test "however files come and go, a module is only unloaded after its file was go
   with_machine(() => {
     for name in Name.all { save(name.name, "", "v1") }
     swapper = start_swapper("--settle 500ms")
-    _ = greet("ann", samples.loaded_of(["a; v0", "b; v0", "c; v0"]))
+    _ = greet("ann", loaded_of(["a; v0", "b; v0", "c; v0"]))
 
     // Each move removes a file or brings it back.
     var gone_for = Map<Name, Int>(), deleted = Set<Name>()
     for (moved, ticks) in moves {
       if gone_for.swap_remove(moved) is none {
-        remove_file("mods/{moved.name}.module")
+        delete(moved.name)
         gone_for[moved] = 0
       } else {
         save(moved.name, "", "v1")
@@ -548,7 +539,7 @@ test "a file that can't be read, such as a link out of the folder, isn't taken f
     write_file("outside", "---\nv2")
     make_link("../outside", "mods/a.module")
     swapper = start_swapper()
-    expect greet("ann", samples.loaded_of(["a; state x: int = 0; v1"])).is_empty()
+    expect greet("ann", loaded_of(["a; state x: int = 0; v1"])).is_empty()
     expect tell("ann", :paused) == [:resume]
     expect swapper.stdout().contains("session ann: a left alone, because a didn't compile")
   })
@@ -589,7 +580,7 @@ test "a swapper on the wrong folder leaves a session alone, until one of its mod
     expect enter(ann, "set player.gold 940") == "ok"
     first.signal(:kill)
 
-    remove_file("mods/player.module")
+    delete("player")
     save("music", "", "v1")
     second = start_swapper()
     wait(2s)
@@ -607,7 +598,7 @@ test "a session that's left alone is only ever resumed, and the others are serve
     has_music = each(true, false)
     if has_music { save("music", "", "v1") }
     swapper = start_swapper()
-    expect greet("ann", samples.loaded_of(["player; state gold: int = 0; v1"])).is_empty()
+    expect greet("ann", loaded_of(["player; state gold: int = 0; v1"])).is_empty()
     expect swapper.stdout().ends_with("{left_alone}\n")
     expect tell("ann", :paused) == [:resume]
     if has_music { expect join("bo").keys() == ["music"] }
@@ -620,7 +611,7 @@ test "a module whose file was deleted while its session was away is unloaded" wi
     swapper = start_swapper()
     loaded = join("ann")
     close("ann")
-    _ = printed(swapper, () => remove_file("mods/player.module"))
+    _ = printed(swapper, () => delete("player"))
     expect greet("ann", loaded) == [:pause]
     expect the_patch(tell("ann", :paused)).unload == ["player"]
   })
@@ -640,7 +631,7 @@ test "whatever a folder has held, a session is changed only if it has held one o
     var present = Set<Name>(), has_had_file = false
     for at, (name, script) in before_connecting + after_connecting {
       if at == before_connecting.size {
-        _ = greet("ann", samples.loaded_of(modules.map(module => old_versions[Int(module)])))
+        _ = greet("ann", loaded_of(modules.map(module => old_versions[Int(module)])))
       }
 
       if script is some(written) {
@@ -648,7 +639,7 @@ test "whatever a folder has held, a session is changed only if it has held one o
         present.add(name)
         if modules.has(name) { has_had_file = true }
       } else if present.swap_remove(name) {
-        remove_file("mods/{name.name}.module")
+        delete(name.name)
       }
 
       wait(1s)
@@ -670,7 +661,7 @@ test "a session that arrives before the first build isn't told to unload anythin
   with_machine(() => {
     save("a", "", "slow")
     _ = start_swapper()
-    expect greet("ann", samples.loaded_of(["a; v0"])).is_empty()
+    expect greet("ann", loaded_of(["a; v0"])).is_empty()
     expect tell("ann", :paused) == [:resume]
     wait(2s)
     expect hear("ann") == [:pause]
@@ -700,11 +691,15 @@ test "a game that can't save its state is resumed on its previous code" with sce
   with_machine(() => {
     save("a", "state x: int = 0\nstate y: int = 0", "v2")
     _ = start_swapper()
-    expect greet("ann", samples.loaded_of(["a; state x: int = 0; v1"])) == [:pause]
+    expect greet("ann", loaded_of(["a; state x: int = 0; v1"])) == [:pause]
     expect tell("ann", :paused) == [:save(SaveRequest { modules: ["a"] })]
-    answer =
-      each(FromGame.rejected(Rejection { reason: "no" }), saved("a", []), saved("b", [("x", "1")]))
-    expect tell("ann", answer) == [:resume]
+    answer = if each(true, false) {
+      tell("ann", :rejected(Rejection { reason: "no" }))
+    } else {
+      tell_saved("ann", each(saved_of("a", []), saved_of("b", [("x", "1")])))
+    }
+
+    expect answer == [:resume]
   })
 }
 
@@ -714,7 +709,7 @@ test "a saved value that's cut inside an emoji fails its conversion, and the nex
     save("a", "state nick: text = \"\"\nstate hp: int = 9", "v2")
     save("b", "", "v1")
     swapper = start_swapper()
-    _ = greet("ann", samples.loaded_of([`a; state nick: text = ""; v1`]))
+    _ = greet("ann", loaded_of([`a; state nick: text = ""; v1`]))
     expect tell("ann", :paused) == [:save(SaveRequest { modules: ["a"] })]
     answer = say("ann", `{"type":"saved","state":{"a":{"nick":"Ann \ud83d"}}}` + "\n")
     expect the_patch(answer).load.keys() == ["b"]
@@ -749,7 +744,7 @@ test "whatever string a game saves, it gets the same one back, or else no patch"
   with_machine(() => {
     save("a", "state kept: Blob = -\nstate added: int = 0", "v2")
     _ = start_swapper()
-    _ = greet("ann", samples.loaded_of(["a; state kept: Blob = -; v1"]))
+    _ = greet("ann", loaded_of(["a; state kept: Blob = -; v1"]))
     _ = tell("ann", :paused)
     escaped = units.map(unit => "\\u{unit.hex}").join("")
     answer = say("ann", `{"type":"saved","state":{"a":{"kept":"` + escaped + `"}}}` + "\n")
@@ -786,7 +781,7 @@ test "only `paused` begins a pause, and only `saved` is taken for a game's state
   with_machine(() => {
     save("a", "state x: float = 0", "v2")
     swapper = start_swapper()
-    expect greet("ann", samples.loaded_of(["a; state x: int = 0; v1"])) == [:pause]
+    expect greet("ann", loaded_of(["a; state x: int = 0; v1"])) == [:pause]
     if each(false, true) {
       expect tell("ann", :paused) == [:save(SaveRequest { modules: ["a"] })]
       expect tell("ann", :applied) == [:resume]
@@ -854,7 +849,7 @@ test "the values that an update lost are reported after its `done`" with scenari
   with_machine(() => {
     save("player", "{hp}\n{gold}", "v1")
     swapper = start_swapper()
-    ann = start_game_with("ann", ["player.gold 940"])
+    ann = start_game("ann", ["player.gold 940"])
     expect printed(swapper, () => save("player", coins, "v1")) == [
       "build: compiled player",
       "session ann: state conversion of player: waiting for a safe pause",
@@ -871,7 +866,7 @@ test "an update that the game refuses has lost nothing" with scenarios {
     save("player", gold, "v1")
     swapper = start_swapper()
     _ = join("ann")
-    remove_file("mods/player.module")
+    delete("player")
     expect hear("ann") == [:pause] and the_patch(tell("ann", :paused)).unload == ["player"]
     expect tell("ann", :rejected(Rejection { reason: "no" })) == [:resume]
     expect not swapper.stdout().contains("lost")
@@ -884,7 +879,7 @@ test "a carry line keeps its source from the moment that its module is waiting f
     save("hero", hp, "v1")
     _ = start_swapper()
     _ = join("ann")
-    remove_file("mods/hero.module")
+    delete("hero")
     expect hear("ann") == [:pause]
     save("player", "{hp}\ncarry * from hero", "slow")
     wait(each(200ms, 1s))
@@ -900,7 +895,7 @@ test "a carry line keeps its source while its module has a mistake" with scenari
     line = "carry coins from hero.gold"
     declarations = each(line, "state coins int = 0\n{line}", "import nobody\n{coins}\n{line}")
     lines = printed(swapper, () => {
-      remove_file("mods/hero.module")
+      delete("hero")
       save("player", declarations, "v1")
     })
 
@@ -914,7 +909,7 @@ test "a mistaken file's carry line counts at once, even if the mistake is its na
     save("hero", hp, "v1")
     _ = start_swapper()
     _ = join("ann")
-    remove_file("mods/hero.module")
+    delete("hero")
     expect hear("ann") == [:pause]
     (name, mistake) = each(("player", "oops"), ("new player", ""))
     save(name, "{hp}\ncarry * from hero\n{mistake}", "v1")
@@ -928,7 +923,7 @@ test "a renamed field keeps its value, and the line then does nothing" with scen
   with_machine(() => {
     save("player", "{gold}\n{hp}", "v1")
     swapper = start_swapper()
-    ann = start_game_with("ann", ["player.gold 940", "player.hp 62.50"])
+    ann = start_game("ann", ["player.gold 940", "player.hp 62.50"])
     renamed = "{coins}\n{hp}\ncarry coins from gold"
     expect printed(swapper, () => save("player", renamed, "v1"))[1..] == [
       "session ann: state conversion of player: waiting for a safe pause",
@@ -957,7 +952,7 @@ test "each returning session's value comes from the first line that applies to i
     ]
     games = older.map(((name, fields, values)) => {
       save("player", fields, "v1")
-      game = start_game_with(name, values)
+      game = start_game(name, values)
       expect enter(game, "leave") == "ok"
       game
     })
@@ -986,10 +981,10 @@ test "a renamed module keeps its values, and stays until its new file compiles" 
   with_machine(() => {
     save("hero", "{hp}\n{gold}", "v1")
     swapper = start_swapper()
-    ann = start_game_with("ann", ["hero.hp 62.50", "hero.gold 940"])
+    ann = start_game("ann", ["hero.hp 62.50", "hero.gold 940"])
     renamed = "{hp}\n{coins}\ncarry * from hero\ncarry coins from hero.gold"
     lines = printed(swapper, () => {
-      remove_file("mods/hero.module")
+      delete("hero")
       save("player", renamed, "error")
     })
 
@@ -1009,8 +1004,8 @@ test "a line only carries a renamed module's values if it's there before the mod
     declarations = if is_early { copy with_line } else { copy gold }
     save("hero", declarations, "v1")
     swapper = start_swapper(each("", "--protect"))
-    ann = start_game_with("ann", ["hero.gold 940"])
-    remove_file("mods/hero.module")
+    ann = start_game("ann", ["hero.gold 940"])
+    delete("hero")
     _ = printed(swapper, () => save("player", declarations, "v1"))
     _ = printed(swapper, () => save("player", with_line, "v1"))
     expect enter(ann, "show")
@@ -1024,7 +1019,7 @@ test "a source that's still declared keeps its value, and no line changes an unc
     fields = "{hp}\n{gold}\nstate money: int = 0"
     save("player", fields, "v1")
     swapper = start_swapper()
-    ann = start_game_with("ann", ["player.hp 62.50", "player.gold 1", "player.money 2"])
+    ann = start_game("ann", ["player.hp 62.50", "player.gold 1", "player.money 2"])
     expect printed(swapper, () => save("ghost", "{hp}\ncarry hp from player.hp", "v1"))
       .has("session ann: state conversion of ghost: done")
     shown =
@@ -1042,7 +1037,7 @@ test "a line of the wrong form fails its module, and an unknown source doesn't" 
   with_machine(() => {
     save("player", gold, "v1")
     swapper = start_swapper()
-    ann = start_game_with("ann", ["player.gold 940"])
+    ann = start_game("ann", ["player.gold 940"])
     for line in ["carry coinz from gold", "carry coins gold", "carry * from hero.gold", "drop"] {
       [failure, outcome] = printed(swapper, () => save("player", "{coins}\n{line}", "v1"))
         else panic("expected two reports")
@@ -1071,7 +1066,7 @@ test "naming a session's module in a line doesn't make this its folder" with sce
   with_machine(() => {
     save("player", "{gold}\ncarry * from hero\ndrop hero.*", "v1")
     swapper = start_swapper()
-    expect greet("ann", samples.loaded_of(["hero; {gold}; v1"])).is_empty()
+    expect greet("ann", loaded_of(["hero; {gold}; v1"])).is_empty()
     expect swapper.stdout().ends_with("{left_alone}\n")
   })
 }
@@ -1082,7 +1077,7 @@ test "--protect holds back a group that would lose a value, until a line carries
     save("player", gold, "v1")
     for name in ["inventory", "music"] { save(name, "", "v1") }
     swapper = start_swapper("--protect")
-    ann = start_game_with("ann", ["player.gold 940"])
+    ann = start_game("ann", ["player.gold 940"])
     expect printed(swapper, () => save("player", "", "v1"))
       == ["build: compiled player", gold_would_be_lost]
     _ = printed(swapper, () => save("music", "", "v2"))
@@ -1113,15 +1108,14 @@ test "--protect keeps a module whose file has gone, until a drop line names its 
     save("player", gold, "v1")
     save("music", "", "v1")
     swapper = start_swapper("--protect")
-    ann = start_game_with("ann", ["player.gold 940"])
-    lines =
-      printed(swapper, () => for name in ["player", "music"] { remove_file("mods/{name}.module") })
+    ann = start_game("ann", ["player.gold 940"])
+    lines = printed(swapper, () => for name in ["player", "music"] { delete(name) })
 
     expect lines.has(gold_would_be_lost)
     expect enter(ann, "show") == `playtest 1; player runs "v1"; gold = 940`
 
     // So it does for a session that has just returned, or that pauses unasked.
-    expect greet("bo", samples.loaded_of(["player; {gold}; v1"])).is_empty()
+    expect greet("bo", loaded_of(["player; {gold}; v1"])).is_empty()
     expect tell("bo", :paused) == [:resume]
     close("bo")
 
@@ -1129,7 +1123,7 @@ test "--protect keeps a module whose file has gone, until a drop line names its 
     _ = printed(swapper, () => save("music", "", "v1"))
     expect enter(ann, "show") == `playtest 1; music runs "v1"; player runs "v1"; gold = 940`
 
-    remove_file("mods/player.module")
+    delete("player")
     expect printed(swapper, () => save("music", "drop player.*", "v1")).last_items(3) == [
       "session ann: state conversion of player (removed): done",
       "session ann: lost player.gold",
@@ -1143,7 +1137,7 @@ test "--protect holds back a restart, and a drop line only gives permission" wit
   with_machine(() => {
     save("player", "{hp}\nstate position: Vec2 = 0 0", "v1")
     swapper = start_swapper("--protect")
-    ann = start_game_with("ann", ["player.hp 62.50", "player.position 5 6"])
+    ann = start_game("ann", ["player.hp 62.50", "player.position 5 6"])
     (mistyped, position) = ("state hp: flaot = 0", "state position: Vec3 = 0 0 0")
     expect printed(swapper, () => save("player", "{mistyped}\n{position}", "v1"))[1..]
       == ["session ann: player left alone, because player.hp, player.position would be lost"]
@@ -1166,7 +1160,7 @@ test "a drop line doesn't rescue a failed conversion" with scenarios {
   with_machine(() => {
     save("player", hp, "v1")
     swapper = start_swapper("--protect")
-    ann = start_game_with("ann", ["player.hp 62.50"])
+    ann = start_game("ann", ["player.hp 62.50"])
     _ = printed(swapper, () => save("player", "state hp: int = 0\ndrop hp", "v2"))
     expect swapper.stdout().contains("state conversion of player: failed")
     expect enter(ann, "show") == `playtest 1; player runs "v1"; hp = 62.50`
@@ -1193,7 +1187,7 @@ test "a drop line counts once its module has compiled, and not after it's taken 
     save("player", gold, "v1")
     swapper = start_swapper("--protect")
     _ = join("ann")
-    remove_file("mods/player.module")
+    delete("player")
     save("music", "drop player.gold", "slow")
     expect hear("ann").is_empty() and swapper.stdout().contains(gold_would_be_lost)
     wait(3s)
@@ -1210,8 +1204,8 @@ test "--reset-unfit starts a value afresh, in just the sessions where it doesn't
   with_machine(() => {
     save("player", "{hp}\n{gold}", "v1")
     swapper = start_swapper("--reset-unfit")
-    ann = start_game_with("ann", ["player.hp 62.50", "player.gold 940"])
-    bo = start_game_with("bo", ["player.hp 80.0", "player.gold 7"])
+    ann = start_game("ann", ["player.hp 62.50", "player.gold 940"])
+    bo = start_game("bo", ["player.hp 80.0", "player.gold 7"])
     edited = "state hp: int = 50\n{gold}"
     _ = printed(swapper, () => save("player", edited, "v1"))
     expect outcomes(swapper, "ann") == [
@@ -1235,7 +1229,7 @@ test "without --reset-unfit, nothing starts afresh or is lost" with scenarios {
   with_machine(() => {
     save("player", "{hp}\n{gold}", "v1")
     swapper = start_swapper()
-    ann = start_game_with("ann", ["player.hp 62.50", "player.gold 940"])
+    ann = start_game("ann", ["player.hp 62.50", "player.gold 940"])
     _ = printed(swapper, () => save("player", "state hp: int = 50\n{gold}", "v2"))
     expect outcomes(swapper, "ann") == [
       `session ann: state conversion of player: failed, so the previous code stays: player.hp is "62.50", which can't go from float to int`,
@@ -1249,7 +1243,7 @@ test "each field of a group that starts afresh has its own report, in order" wit
     save("player", "{hp}\nstate level: text = \"\"", "v1")
     save("enemy", "import player\nstate mood: int = 0\nstate name: text = \"\"", "v1")
     swapper = start_swapper("--reset-unfit")
-    ann = start_game_with("ann", ["player.hp 2.5", "player.level 12", "enemy.mood 2"])
+    ann = start_game("ann", ["player.hp 2.5", "player.level 12", "enemy.mood 2"])
     save("player", "{int_hp}\nstate level: int = 1", "v1")
     _ = printed(swapper, () => save("enemy", "import player\nstate mood: bool = false", "v1"))
     expect outcomes(swapper, "ann") == [
@@ -1267,7 +1261,7 @@ test "a carried value that doesn't fit isn't carried, and later lines aren't tri
   with_machine(() => {
     save("player", "state gold: float = 0\nstate money: int = 0", "v1")
     swapper = start_swapper("--reset-unfit")
-    ann = start_game_with("ann", ["player.gold 2.5", "player.money 7"])
+    ann = start_game("ann", ["player.gold 2.5", "player.money 7"])
     _ = printed(
       swapper,
       () => save("player", "{coins}\ncarry coins from gold\ncarry coins from money", "v1"),
@@ -1286,7 +1280,7 @@ test "a source that keeps its value isn't lost when a field that it fills starts
   with_machine(() => {
     save("player", hp, "v1")
     swapper = start_swapper("--reset-unfit {each("", "--protect")}")
-    ann = start_game_with("ann", ["player.hp 62.5"])
+    ann = start_game("ann", ["player.hp 62.5"])
     _ = printed(swapper, () => save("ghost", "state hp: int = 1\ncarry hp from player.hp", "v1"))
     expect outcomes(swapper, "ann") == [
       "session ann: state conversion of ghost: done",
@@ -1300,7 +1294,7 @@ test "a field that starts afresh isn't lost if its value is carried to another" 
   with_machine(() => {
     save("player", hp, "v1")
     swapper = start_swapper("--reset-unfit {each("", "--protect")}")
-    ann = start_game_with("ann", ["player.hp 62.5"])
+    ann = start_game("ann", ["player.hp 62.5"])
     _ = printed(
       swapper,
       () => save("player", "{int_hp}\nstate old_hp: float = 0\ncarry old_hp from hp", "v1"),
@@ -1322,7 +1316,7 @@ test "a refused update starts nothing afresh, and the next try looks at the valu
     refusal = FromGame.rejected(Rejection { reason: "no" })
     for (value, sent, answer) in [("62.5", "100", refusal), ("3.0", "3", :applied)] {
       expect tell("ann", :paused) == [:save(SaveRequest { modules: ["player"] })]
-      patch = the_patch(tell("ann", saved("player", [("hp", value), ("position", "5 6")])))
+      patch = the_patch(tell_saved("ann", saved_of("player", [("hp", value), ("position", "5 6")])))
       expect patch.action is :restart
       expect patch.load["player"].state == Map.of_pairs([("hp", sent), ("position", "0 0 0")])
       expect tell("ann", answer) == [:resume]
@@ -1354,7 +1348,7 @@ test "--reset-unfit doesn't reset a value for an edit that was missed, or one th
     save("player", int_hp, "v2")
     expect hear("ann") == [:pause]
     expect tell("ann", :paused) == [:save(SaveRequest { modules: ["player"] })]
-    expect tell("ann", saved("player", [])) == [:resume]
+    expect tell_saved("ann", saved_of("player", [])) == [:resume]
     expect outcomes(swapper, "ann") == [
       "session ann: state conversion of player: failed, so the previous code stays: the game didn't save player.hp",
     ]
@@ -1366,8 +1360,8 @@ test "--protect holds back a reset that would lose a value, until a drop line na
   with_machine(() => {
     save("player", hp, "v1")
     swapper = start_swapper("--protect --reset-unfit")
-    ann = start_game_with("ann", ["player.hp 62.5"])
-    bo = start_game_with("bo", ["player.hp 80.0"])
+    ann = start_game("ann", ["player.hp 62.5"])
+    bo = start_game("bo", ["player.hp 80.0"])
     save("world", "", "v1")
     _ = printed(swapper, () => save("player", int_hp, "v2"))
     expect outcomes(swapper, "ann") == [hp_would_be_lost, "session ann: code swap of world: done"]
@@ -1391,7 +1385,7 @@ test "a reset that --protect held back is tried again once its drop line's modul
     save("music", "", "slow")
     swapper = start_swapper("--protect --reset-unfit")
     wait(3s)
-    ann = start_game_with("ann", ["player.hp 62.5"])
+    ann = start_game("ann", ["player.hp 62.5"])
 
     // music's code doesn't change, so it asks for no pause of its own.
     is_named = each(true, false)
@@ -1417,10 +1411,10 @@ test "a value is kept while the file that's to carry it can't be read, and other
     save("music", "", "v1")
     is_protected = each(false, true)
     swapper = start_swapper(if is_protected { "--protect" } else { "" })
-    ann = start_game_with("ann", ["hero.gold 940"])
+    ann = start_game("ann", ["hero.gold 940"])
     renamed = "{gold}\ncarry * from hero"
     lines = printed(swapper, () => {
-      remove_file("mods/hero.module")
+      delete("hero")
       save_badly("player", renamed, each(Mishap.all))
       save("music", "", "v2")
     })
@@ -1429,7 +1423,7 @@ test "a value is kept while the file that's to carry it can't be read, and other
     held = "session ann: hero left alone, because hero.gold would be lost"
     expect lines.has(if is_protected { copy held } else { held + while_unreadable("player") })
 
-    unlink("player")
+    delete("player")
     _ = printed(swapper, () => save("player", renamed, "v1"))
     expect outcomes(swapper, "ann")
       == ["session ann: state conversion of hero (removed), player: done"]
@@ -1442,7 +1436,7 @@ test "a field moves to a file that's half written at first" with scenarios {
     save("player", gold, "v1")
     save("bag", "", "v1")
     swapper = start_swapper()
-    ann = start_game_with("ann", ["player.gold 940"])
+    ann = start_game("ann", ["player.gold 940"])
     moved = "{gold}\ncarry gold from player.gold"
     save("player", "", "v1")
     save_badly("bag", moved, :cut_short)
@@ -1461,17 +1455,17 @@ test "a loss waits until all declarations can be read, or a drop line allows it"
   with_machine(() => {
     save("player", gold, "v1")
     swapper = start_swapper()
-    ann = start_game_with("ann", ["player.gold 940"])
+    ann = start_game("ann", ["player.gold 940"])
     for name in ["zoo", "bag"] { save_badly(name, "", :empty) }
     expect printed(swapper, () => save("player", "", "v1"))
       .has(gold_would_be_lost + while_unreadable("bag"))
 
     match each(Release.all) {
       :delete => {
-        expect printed(swapper, () => remove_file("mods/bag.module"))
+        expect printed(swapper, () => delete("bag"))
           .has(gold_would_be_lost + while_unreadable("zoo"))
         expect enter(ann, "show") == `playtest 1; player runs "v1"; gold = 940`
-        remove_file("mods/zoo.module")
+        delete("zoo")
       }
       :drop_line => save("player", "drop gold", "v1")
       :failed_script => for name in ["zoo", "bag"] { save(name, "", "error") }
@@ -1488,7 +1482,7 @@ test "a reset that would lose a value waits for declarations that can't be read"
   with_machine(() => {
     save("player", hp, "v1")
     swapper = start_swapper("--reset-unfit")
-    ann = start_game_with("ann", ["player.hp 62.5"])
+    ann = start_game("ann", ["player.hp 62.5"])
 
     // bag comes first by its name, though not by its file's.
     for name in ["bag-2", "bag"] { save_badly(name, "", :empty) }
@@ -1496,8 +1490,8 @@ test "a reset that would lose a value waits for declarations that can't be read"
     expect outcomes(swapper, "ann").last() == hp_would_be_lost + while_unreadable("bag")
     expect enter(ann, "show") == `playtest 1; player runs "v1"; hp = 62.5`
 
-    remove_file("mods/bag.module")
-    expect printed(swapper, () => remove_file("mods/bag-2.module")).has(hp_starts_afresh)
+    delete("bag")
+    expect printed(swapper, () => delete("bag-2")).has(hp_starts_afresh)
   })
 }
 
@@ -1518,10 +1512,10 @@ test "however a file is damaged on its way, it carries its value once it's whole
   with_machine(() => {
     save("hero", "state gold: float = 0", "v1")
     swapper = start_swapper("--reset-unfit")
-    ann = start_game_with("ann", ["hero.gold 2.5"])
+    ann = start_game("ann", ["hero.gold 2.5"])
     if has_compiled { expect enter(ann, "leave") == "ok" }
     match fate {
-      :unloaded => remove_file("mods/hero.module")
+      :unloaded => delete("hero")
       :removed => save("hero", "", "v1")
       :restarted => save("hero", "state gold: Purse = 0", "v1")
       :unfit => save("hero", gold, "v1")
@@ -1531,7 +1525,7 @@ test "however a file is damaged on its way, it carries its value once it's whole
     write_file(path, "{heir}\nv1")
     if has_compiled { wait(1s) }
     for damage in damages {
-      unlink("player")
+      delete("player")
       match damage {
         :cut_at(at) => write_file(path, heir[..at])
         :garble(at) => write_file(path, "{heir[..at]}?{heir[at + 1..]}\nv1")
@@ -1542,7 +1536,7 @@ test "however a file is damaged on its way, it carries its value once it's whole
       _ = enter(ann, "return")
     }
 
-    unlink("player")
+    delete("player")
     _ = printed(swapper, () => write_file(path, "{heir}\nv1"))
     expect enter(ann, "show").ends_with(`player runs "v1"; coins = 2.5`)
     expect not swapper.stdout().contains(": lost ")
@@ -1568,11 +1562,11 @@ test "a game that returns or pauses while a save is settling doesn't get the fil
     expect write_bytes("ann", "{hello}\n", 500ms).body == ""
     expect hear("ann") == [:pause]
     expect tell("ann", :paused) == [:save(SaveRequest { modules: ["player"] })]
-    patch = the_patch(tell("ann", saved("player", [("gold", "940")])))
+    patch = the_patch(tell_saved("ann", saved_of("player", [("gold", "940")])))
     expect patch.load["player"].state == Map.of_pairs([("coins", "940")])
     expect tell("ann", :applied) == [:resume]
 
-    remove_file("mods/player.module")
+    delete("player")
     wait(3s)
     expect hear("ann") == [:pause]
     save("player", renamed, "v1")
@@ -1589,13 +1583,13 @@ test "a drop line stops counting once its file's removal is noticed" with scenar
     save("player", gold, "v1")
     save("music", "", "v1")
     swapper = start_swapper("--protect")
-    ann = start_game_with("ann", ["player.gold 940"])
+    ann = start_game("ann", ["player.gold 940"])
     expect enter(ann, "busy") == "ok"
     save("player", "", "v1")
     expect printed(swapper, () => save("tidy", "drop player.gold", "v1"))
       .has("session ann: state conversion of player: waiting for a safe pause")
 
-    remove_file("mods/tidy.module")
+    delete("tidy")
     save("music", "", "slow")
     wait(500ms)
     _ = enter(ann, "free")
@@ -1614,8 +1608,7 @@ fn interrupt(swapper: HostProcess, game: Str, how: Interruption) {
     :nonsense => _ = say(game, "nonsense\n")
     :out_of_turn => _ = tell(game, :paused)
     :sigint => swapper.signal(:int)
-    :lost_folder =>
-      main_host().run_function(() => io.rename("mods", "moved") catch e { panic("{e}") })
+    :lost_folder => on_machine(() => io.rename("mods", "moved"))
   }
 }
 
@@ -1632,7 +1625,7 @@ test "an interrupted update says what it may have cost, once its patch has been 
       "session ann: state conversion of player: interrupted, and will be checked when the session returns",
     ]
     if each(true, false) {
-      _ = the_patch(tell("ann", saved("player", [("hp", "62.5"), ("gold", "940")])))
+      _ = the_patch(tell_saved("ann", saved_of("player", [("hp", "62.5"), ("gold", "940")])))
       expected += [
         `session ann: player.hp may have started afresh, because "62.5" can't go from float to int`,
         "session ann: may have lost player.gold, player.hp",
@@ -1657,10 +1650,11 @@ test "however an update is interrupted, it reports all that a finished one does"
 
     // Ann and bo are sent the same patch, and only bo's game says that it has applied it.
     for game in ["ann", "bo"] {
-      _ = greet(game, samples.loaded_of(["a; state x: float = 1; state y: float = 3; v1"]))
+      _ = greet(game, loaded_of(["a; state x: float = 1; state y: float = 3; v1"]))
       var answer = tell(game, :paused)
       if answer is [:save(_)] {
-        answer = tell(game, saved("a", [("x", if is_whole { "7" } else { "7.5" }), ("y", "2.5")]))
+        answer =
+          tell_saved(game, saved_of("a", [("x", if is_whole { "7" } else { "7.5" }), ("y", "2.5")]))
       }
 
       _ = the_patch(answer)
@@ -1688,9 +1682,9 @@ test "a number that the swapper can't read still becomes text, as it was written
     save("player", written.map(((name, _)) => "state {name}: text = \"\"").join("\n"), "v2")
     swapper = start_swapper(each("", "--reset-unfit"))
     numbers = "state a: float = 0; state b: float = 0; state c: float = 0; state d: int = 0"
-    expect greet("ann", samples.loaded_of(["player; {numbers}; v1"])) == [:pause]
+    expect greet("ann", loaded_of(["player; {numbers}; v1"])) == [:pause]
     expect tell("ann", :paused) == [:save(SaveRequest { modules: ["player"] })]
-    patch = the_patch(tell("ann", saved("player", written)))
+    patch = the_patch(tell_saved("ann", saved_of("player", written)))
     expect patch.load["player"].state == Map.of_pairs(written)
     expect tell("ann", :applied) == [:resume]
     expect outcomes(swapper, "ann") == ["session ann: state conversion of player: done"]
@@ -1784,7 +1778,7 @@ test "a save whose compiles all end within half a second takes one pause" with s
     lines = printed(swapper, () => {
       save("a", "", "quick")
       save("b", "", "brief")
-      remove_file("mods/c.module")
+      delete("c")
     })
 
     expect lines.count(line => line.ends_with(": done")) == 3
@@ -1799,7 +1793,7 @@ test "a module holds back its group from the moment that it's waiting for the co
     swapper = start_swapper()
     save("boss", "import lib", "slow")
     wait(200ms)
-    loaded = samples.loaded_of(if each(true, false) { ["boss; v0"] } else { ["lib; v0"] })
+    loaded = loaded_of(if each(true, false) { ["boss; v0"] } else { ["lib; v0"] })
     expect greet("ann", loaded).is_empty()
     expect swapper.stdout().ends_with("boss, lib left alone, because boss is still compiling\n")
   })
@@ -1923,7 +1917,7 @@ test "whatever is saved or compiling, a group arrives whole, within a second of 
         running = resumed_with(ann).last() else panic("ann has had the first build")
         for group in groups {
           if group.all(at => ends[at] + 1s <= now) {
-            expect group.all(at => running[at] == scripts[at])
+            expect group.all(at => running[Name.all[at]] == scripts[at])
           }
         }
       }
@@ -1931,7 +1925,7 @@ test "whatever is saved or compiling, a group arrives whole, within a second of 
 
     for running in resumed_with(ann) {
       for group in groups {
-        expect history.any(held => group.all(at => running[at] == held[at]))
+        expect history.any(held => group.all(at => running[Name.all[at]] == held[at]))
       }
     }
 
@@ -1957,27 +1951,27 @@ test "however soon after a save a game pauses, it's only given what the files ho
     for number, (saved, script, ticks) in saves {
       ann.type_text("{hold}\n")
       wait(10ms)
-      before = Name.all.map(name => script_in(ann, name))
+      before = resumed_with(ann).last() else panic("ann has had the first build")
       if script is some(written) {
         scripts[saved] = "{written.name} {number}"
         save(saved.name, "", scripts[saved])
       } else if scripts.swap_remove(saved) is not none {
-        remove_file("mods/{saved.name}.module")
+        delete(saved.name)
       }
 
       // If it's none, this save is built while the game can't have it.
       wait(10ms + 200ms * (ticks else 20))
       if ticks is not none { ann.type_text("{release}\n") }
       wait(50ms)
+      after = resumed_with(ann).last() else panic("ann has had the first build")
       for name in Name.all {
-        running = script_in(ann, name)
-        expect running == before[Int(name)] or running == scripts.get(name)
+        expect after.get(name) == before.get(name) or after.get(name) == scripts.get(name)
       }
     }
 
     ann.type_text("{release}\n")
     wait(5s)
-    for name in Name.all { expect script_in(ann, name) == scripts.get(name) }
+    expect resumed_with(ann).last() == scripts
   })
 }
 
@@ -1995,9 +1989,7 @@ test "however imports change while compiles run, the last build is what the mode
       match change {
         :write(imports, script) => folder[name] = File { imports, script: "{script.name} {number}" }
         :spoil(imports) => folder[name] = File { imports, script: "error" }
-        :delete => if folder.swap_remove(name) is not none {
-          remove_file("mods/{name.name}.module")
-        }
+        :delete => if folder.swap_remove(name) is not none { delete(name.name) }
       }
 
       if folder.get(name) is some(file) { save(name.name, file.declarations(), file.script) }
@@ -2080,7 +2072,7 @@ fn act(
     if folder.get(name) is some(file) {
       save(name.name, file.declarations(), file.script)
     } else {
-      remove_file("mods/{name.name}.module")
+      delete(name.name)
     }
   }
 }

@@ -3,7 +3,7 @@ import ./samples { build_of, loaded_of, saved_of }
 // The reports for the first step of the plan, if the game saves this value for a.x and no other.
 fn reports_for(before: [Str], after: [Str], value: Str) -> List<Text> {
   (loaded, build) = (loaded_of(before), build_of(after))
-  unfit = find(plans.plan(loaded, build)[0].changed, loaded, build, saved_of("a", "x", value))
+  unfit = find(plans.plan(loaded, build)[0].changed, loaded, build, saved_of("a", [("x", value)]))
   describe(unfit, "starts")
 }
 

@@ -27,7 +27,7 @@ test "a restart keeps unchanged fields too" {
   patch = patch_for(
     ["a; state x: float = 0; state at: Vec2 = 0 0; v1"],
     ["a; state x: float = 0; state at: Vec3 = 0 0 0; v1"],
-    saved_of("a", "x", "1.50"),
+    saved_of("a", [("x", "1.50")]),
   )
   expect patch.action is :restart
   expect patch.load["a"].state == Map.of_pairs([("x", "1.50"), ("at", "0 0 0")])
@@ -37,7 +37,7 @@ test "one value that doesn't fit fails the whole group" {
   expect patch_for(
     ["a; import b; v1", "b; state x: float = 0; v1"],
     ["a; import b; v2", "b; state x: int = 0; v2"],
-    saved_of("b", "x", "1.5"),
+    saved_of("b", [("x", "1.5")]),
   ) fails ConversionFailed { module: "b", reason: :does_not_fit("x", "1.5", :float, :int) }
 }
 
@@ -54,7 +54,7 @@ test "a carried value is exact, converted or left behind, as its two types allow
   patch = patch_for(
     ["a; state x: float = 0; v1"],
     ["a; state y: {type_name} = 7; carry y from x; v1"],
-    saved_of("a", "x", "2.00"),
+    saved_of("a", [("x", "2.00")]),
   )
   expect patch.load["a"].state == Map.of_pairs([("y", expected)])
 }
@@ -69,7 +69,7 @@ test "a source that the game didn't save is never replaced by the initial value"
 
 // What becomes of module a, if the game saves 2.5 for its x and misfits start afresh.
 fn state_after_resets(before: Str, after: Str) -> State? {
-  (loaded, build, saved) = (loaded_of([before]), build_of([after]), saved_of("a", "x", "2.5"))
+  (loaded, build, saved) = (loaded_of([before]), build_of([after]), saved_of("a", [("x", "2.5")]))
   step = plans.plan(loaded, build)[0]
   patch = prepare(step, loaded, build, saved, misfits.find(step.changed, loaded, build, saved))
   patch.load["a"].state

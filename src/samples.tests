@@ -3,7 +3,6 @@ import ./builds { Build, Declaration, Entry, Module }
 import ./patches { Saved }
 import ./plans { Loaded }
 import ./sources
-import ./states { State }
 
 // Each module is written as "name; declaration; ...; code". The code `!` stands for a module that
 // doesn't compile, and `?` for one that's still compiling.
@@ -39,8 +38,6 @@ pub fn loaded_of(modules: [Str]) -> Loaded {
   loaded
 }
 
-pub fn saved_of(module: Str, field: Str, value: Str) -> Saved {
-  var saved = Saved()
-  saved.get_or_insert(module, State())[field] = value
-  saved
+pub fn saved_of(module: Str, values: List<(Text, Text)>) -> Saved {
+  Map.of_pairs([(module, Map.of_pairs(values))])
 }

@@ -2,7 +2,7 @@
 import json
 import server/scenarios { HostProcess, connect_to, start_command, wait, write_bytes }
 import ../model { Name }
-import ../patches { Patch }
+import ../patches { Patch, Saved }
 import ../plans { Loaded }
 import ../protocol { FromGame, Hello, SavedState, ToGame }
 import ./machine { printed }
@@ -19,6 +19,10 @@ pub fn say(game: Str, line: Str) -> List<ToGame> {
 pub fn hear(game: Str) -> List<ToGame> { say(game, "") }
 
 pub fn tell(game: Str, message: FromGame) -> List<ToGame> { say(game, "{json.encode(message)}\n") }
+
+pub fn tell_saved(game: Str, state: Saved) -> List<ToGame> {
+  tell(game, :saved(SavedState { state }))
+}
 
 pub fn greet(game: Str, loaded: Loaded = Loaded()) -> List<ToGame> {
   connect_to(game, 7340)
@@ -39,38 +43,29 @@ pub fn the_patch(messages: [ToGame]) -> Patch {
   patch
 }
 
-pub fn saved(module: Str, values: List<(Text, Text)>) -> FromGame {
-  :saved(SavedState { state: Map.of_pairs([(module, Map.of_pairs(values))]) })
-}
-
 // The stand-in game
 
-pub fn start_game(name: Str) -> HostProcess {
+// Starts a game, and sets each "MODULE.FIELD VALUE" in it.
+pub fn start_game(name: Str, values: [Str] = []) -> HostProcess {
   game = start_command("play {name} --connect 127.0.0.1:7340")
   wait(1s)
-  game
-}
-
-// Starts a game, and sets each "MODULE.FIELD VALUE" in it.
-pub fn start_game_with(name: Str, values: [Str]) -> HostProcess {
-  game = start_game(name)
   for value in values { expect enter(game, "set {value}") == "ok" }
   game
 }
 
+// Types a line into the game, and returns what it prints, on one line.
 pub fn enter(game: HostProcess, line: Str) -> Text {
   printed(game, () => game.type_text("{line}\n")).map(shown => shown.trim()).join("; ")
 }
 
 // The script of each module, each time that the game has resumed.
-pub fn resumed_with(game: HostProcess) -> List<List<Text>> {
-  game.stdout().split_text("resumed ").list()[1..].map(shown => shown.lines()
-    .filter_map(line => { copy (try line.cut_text(" runs ").1).trim_chars("\"") }))
-}
+pub fn resumed_with(game: HostProcess) -> List<Map<Name, Text>> {
+  game.stdout().split_text("resumed ").list()[1..].map(shown => {
+    var scripts = Map<Name, Text>()
+    for name in Name.all {
+      if shown.cut_text("{name.name} runs \"").1 is some(rest) { scripts[name] = rest.cut('"').0 }
+    }
 
-// The module's script when the game last resumed.
-pub fn script_in(game: HostProcess, name: Name) -> Text? {
-  output = game.stdout()
-  shown = try output.split_text("resumed ").last()
-  copy (try shown.cut_text("{name.name} runs \"").1).cut('"').0
+    scripts
+  })
 }

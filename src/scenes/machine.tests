@@ -2,7 +2,9 @@
 import file_details
 import io
 import tasks
-import server/scenarios { HostProcess, main_host, read_file, start_command, wait, write_file }
+import server/scenarios {
+  HostProcess, main_host, read_file, remove_file, start_command, wait, write_file,
+}
 
 // The compiler
 
@@ -58,16 +60,22 @@ pub fn save_badly(name: Str, declarations: Str, mishap: Mishap) {
   }
 }
 
-pub fn make_link(target: Path, at: Path) {
-  main_host().run_function(() => file_details.make_symlink(target, at) catch e { panic("{e}") })
+// Removes the module's file or link, if it has one. Only a link needs a real file call, which takes
+// a few milliseconds that a test of --settle can't spare.
+pub fn delete(name: Str) {
+  path = "mods/{name}.module"
+  if main_host().edit_disk(disk => disk.files.has(path)) { return remove_file(path) }
+  on_machine(() => io.remove("mods/{name}.module"))
 }
 
-// Unlike `remove_file`, this removes a link too.
-pub fn unlink(name: Str) {
-  main_host().run_function(() => io.remove("mods/{name}.module") catch e { panic("{e}") })
+pub fn make_link(target: Path, at: Path) { on_machine(() => file_details.make_symlink(target, at)) }
+
+// Makes real file calls, for what `write_file` can't do.
+pub fn on_machine(calls: fn() fails io.Error) {
+  main_host().run_function(() => calls() catch e { panic("{e}") })
 }
 
-// Tenths of a second, against a --settle of five.
+// A drawn wait between two changes to the folder. Each test says how long a tick is.
 pub type Ticks = Int where 0 <= it <= 6
 
 // The swapper

@@ -16,8 +16,8 @@ import ./scenes/games {
   enter, greet, hear, join, resumed_with, say, start_game, tell, tell_saved, the_patch,
 }
 import ./scenes/machine {
-  Mishap, Script, Speed, Ticks, compiles, delete, fake_compiler, make_link, on_machine, outcomes,
-  printed, save, save_badly, start_swapper,
+  Mishap, Script, ShortScript, Ticks, compiles, delete, fake_compiler, make_link, on_machine,
+  outcomes, printed, save, save_badly, start_swapper,
 }
 import ./scenes/phrases {
   coins, gold, gold_would_be_lost, hp, hp_starts_afresh, hp_would_be_lost, int_hp, left_alone,
@@ -618,7 +618,7 @@ test "a module whose file was deleted while its session was away is unloaded" wi
 }
 
 // Each writes a module's file with this script, or else removes it.
-type FileChanges = List<(Name, Script?)> where it.size <= 4
+type FileChanges = List<(Name, ShortScript?)> where it.size <= 4
 
 test "whatever a folder has held, a session is changed only if it has held one of its modules" (
   modules: Set<Name>,
@@ -1776,7 +1776,7 @@ test "a save whose compiles all end within half a second takes one pause" with s
     _ = start_game("ann")
     if each(false, true) { _ = printed(swapper, () => save("d", "", "hang")) }
     lines = printed(swapper, () => {
-      save("a", "", "quick")
+      save("a", "", "v2")
       save("b", "", "brief")
       delete("c")
     })
@@ -1882,7 +1882,7 @@ test "an edit behind a link is noticed while another module is compiling" with s
 }
 
 // Each is followed by a wait of so many fifths of a second.
-type TimedSaves = List<(Name, Speed, Ticks)> where it.size <= 8
+type TimedSaves = List<(Name, Script, Ticks)> where it.size <= 8
 
 test "whatever is saved or compiling, a group arrives whole, within a second of its own compiles" (
   a_imports_b: Bool,
@@ -1898,10 +1898,10 @@ test "whatever is saved or compiling, a group arrives whole, within a second of 
 
     // There are more jobs than modules, so each compile starts as soon as --settle has passed.
     var now = 0ms, times = [0ms; 3], ends = [0ms; 3], max_compiles = [1; 3]
-    for number, (name, speed, ticks) in saves {
+    for number, (name, script, ticks) in saves {
       saved_at = Int(name)
-      scripts[saved_at] = "{speed.name} {number}"
-      times[saved_at] = speed.time
+      scripts[saved_at] = "{script.name} {number}"
+      times[saved_at] = script.time
       history.push(copy scripts)
       save(name.name, declarations[saved_at], scripts[saved_at])
       for at in 0..3 {
@@ -1936,7 +1936,7 @@ test "whatever is saved or compiling, a group arrives whole, within a second of 
 }
 
 // A file is given this script, or is removed. The game is free so many fifths of a second later.
-type QuickSaves = List<(Name, Script?, Ticks?)> where it.size <= 8
+type QuickSaves = List<(Name, ShortScript?, Ticks?)> where it.size <= 8
 
 test "however soon after a save a game pauses, it's only given what the files hold" (
   saves: QuickSaves,
@@ -1975,24 +1975,19 @@ test "however soon after a save a game pauses, it's only given what the files ho
   })
 }
 
-type Change = write(imports: Name?, Script) | spoil(imports: Name?) | delete
-type Changes = List<(Name, Change, Ticks)> where it.size <= 10
+// The events that write, spoil or delete a module that may have an import.
+type ImportEdit = Event where it is :write(_, _, _) | :spoil(_, _) | :delete(_)
+type TimedEdits = List<(ImportEdit, ShortScript, Ticks)> where it.size <= 10
 
 test "however imports change while compiles run, the last build is what the model makes of the folder" (
-  changes: Changes,
+  edits: TimedEdits,
   has_one_job: Bool,
 ) with scenarios {
   with_machine(() => {
     _ = start_swapper(if has_one_job { "--jobs 1" } else { "" })
     var folder = Folder()
-    for number, (name, change, ticks) in changes {
-      match change {
-        :write(imports, script) => folder[name] = File { imports, script: "{script.name} {number}" }
-        :spoil(imports) => folder[name] = File { imports, script: "error" }
-        :delete => if folder.swap_remove(name) is not none { delete(name.name) }
-      }
-
-      if folder.get(name) is some(file) { save(name.name, file.declarations(), file.script) }
+    for number, (event, script, ticks) in edits {
+      _ = edit_folder(event, "{script.name} {number}", edit folder)
       wait(300ms * ticks)
     }
 
@@ -2027,6 +2022,25 @@ data Expected {
   is_away: Bool = false,
 }
 
+// Makes the event's edit, in the real folder and in the model's. Returns whether that was a save.
+fn edit_folder(event: Event, script: Str, edit folder: Folder) -> Bool {
+  (name, file) = match event {
+    :write(name, imports, x) => (name, File { imports, x, script })
+    :spoil(name, imports) => (name, File { imports, script: "error" })
+    :mistype(name, imports, typo) => (name, File { imports, script, typo })
+    :tidy(name, Tidied { x, y, lines }) => (name, File { imports: none, x, y, lines, script })
+    :delete(name) => {
+      delete(name.name)
+      return folder.swap_remove(name) is not none
+    }
+    :set(_, _, _) | :toggle_busy(_) | :toggle_away(_) => return false
+  }
+
+  save(name.name, file.declarations(), file.script)
+  folder[name] = file
+  true
+}
+
 // Makes the event happen, and notes it in the model. `script` is new each time.
 fn act(
   event: Event,
@@ -2036,17 +2050,6 @@ fn act(
   edit expected: List<Expected>,
 ) {
   match event {
-    :write(name, imports, field) => folder[name] = File { imports, x: field, script }
-    :spoil(name, imports) => folder[name] = File { imports, script: "error" }
-    :mistype(name, imports, typo) => folder[name] = File { imports, script, typo }
-    :tidy(name, Tidied { x, y, lines }) => folder[name] = File {
-      imports: none,
-      x,
-      y,
-      lines,
-      script,
-    }
-    :delete(name) => if folder.swap_remove(name) is none { return }
     :set(player, name, is_whole) => {
       value = if is_whole { "7" } else { "2.5" }
       games[player].type_text("set {name.name}.x {value}\n")
@@ -2061,18 +2064,8 @@ fn act(
       expected[player].is_away = not expected[player].is_away
       expected[player].is_due = true
     }
-  }
-
-  if event is :write(name, _, _)
-      | :spoil(name, _)
-      | :mistype(name, _, _)
-      | :tidy(name, _)
-      | :delete(name) {
-    for edit game in expected { game.is_due = true }
-    if folder.get(name) is some(file) {
-      save(name.name, file.declarations(), file.script)
-    } else {
-      delete(name.name)
+    else => if edit_folder(event, script, edit folder) {
+      for edit game in expected { game.is_due = true }
     }
   }
 }
@@ -2198,7 +2191,7 @@ test "wherever a value that doesn't fit goes, each game has and loses what the m
 }
 
 type Seconds = Int where 0 <= it <= 4
-type Saves = List<(Name, Script, Seconds)> where it.size <= 8
+type Saves = List<(Name, ShortScript, Seconds)> where it.size <= 8
 
 test "whenever files are saved, directly or behind links, a game ends up running what they hold" (
   saves: Saves,

@@ -8,14 +8,17 @@ import server/scenarios {
 
 // The compiler
 
-pub table Speed | time: Duration {
-  quick         | 0ms
-  brief         | 400ms
-  slow          | 3s
-  hang          | 1h
+// A script that begins with one of these words takes that long to compile.
+pub table Script | time: Duration {
+  v1             | 0ms
+  v2             | 0ms
+  brief          | 400ms
+  slow           | 3s
+  hang           | 1h
 }
 
-pub type Script = v1 | v2 | slow
+// What a test draws if it has to wait for every compile to end.
+pub type ShortScript = Script where it is :v1 | :v2 | :slow
 
 // Stands in for a compiler. A module's code is its script, whose first word may make it fail or
 // take a while.
@@ -27,7 +30,7 @@ pub fn fake_compiler() -> u8 {
   io.append_lines("compiles", "{name}\n") catch e { return io.report(2, "{e}") }
   word = script.cut(' ').0
   if word == "error" { return io.report(1, "syntax error") }
-  if Speed.from_name(word) is some(speed) { _ = tasks.sleep(speed.time) }
+  if Script.from_name(word) is some(known) { _ = tasks.sleep(known.time) }
   io.write_stdout(script) catch _ { return 3 }
   0
 }

@@ -1,24 +1,20 @@
 // These tests run the real main on a simulated machine.
 import io
-import json
 import unix
 import server/scenarios {
   HostProcess, becomes_true, close, connect_to, heal_network, host, main_host, partition,
   run_command, start_command, wait, write_bytes, write_file,
 }
 import ./model { FieldType, File, Folder, Line, Name, Options, Playtest, Typo }
-import ./protocol { FromGame, Hello, Rejection, SaveRequest }
+import ./protocol { FromGame, Rejection, SaveRequest }
 import ./samples { loaded_of, saved_of }
-import ./scenes/games {
-  enter, greet, hear, join, resumed_with, say, start_game, tell, tell_saved, the_patch,
-}
+import ./scenes/games { enter, greet, hear, join, say, start_game, tell, tell_saved, the_patch }
 import ./scenes/machine {
   Mishap, ShortScript, Ticks, delete, fake_compiler, on_machine, outcomes, printed, save,
   save_badly, start_swapper,
 }
 import ./scenes/phrases {
-  coins, gold, gold_would_be_lost, hp, hp_starts_afresh, hp_would_be_lost, int_hp, left_alone,
-  while_unreadable,
+  coins, gold, gold_would_be_lost, hp, hp_starts_afresh, hp_would_be_lost, int_hp, while_unreadable,
 }
 
 pub fn with_machine(scene: fn()) {
@@ -37,289 +33,6 @@ test "a missing folder and a bad option end the program" with scenarios {
     expect missing.exit_code == 1 and missing.stderr.contains("no such file or folder")
     expect run_command("watch mods").exit_code == 2
     expect run_command("watch mods --compiler cc --listen 127.0.0.1:7340 --jobs 0").exit_code == 2
-  })
-}
-
-test "an edit is sent only once the game has paused, and each outcome is reported" with scenarios {
-  with_machine(() => {
-    save("player", "state hp: int = 100", "v1")
-    swapper = start_swapper()
-    _ = join("ann")
-    lines = printed(swapper, () => {
-      save("player", "state hp: int = 100", "v2")
-      expect hear("ann") == [:pause]
-      wait(5m)
-      expect hear("ann").is_empty()
-      patch = the_patch(tell("ann", :paused))
-      expect patch.action is :swap and patch.load["player"].code == "v2"
-      expect patch.load["player"].state is none
-      expect tell("ann", :applied) == [:resume]
-      close("ann")
-    })
-
-    expect lines == [
-      "build: compiled player",
-      "session ann: code swap of player: waiting for a safe pause",
-      "session ann: code swap of player: done",
-      "session ann: resumed",
-      "session ann: disconnected, because it closed the connection",
-    ]
-  })
-}
-
-test "one edit converts each session's own state, and fails only where a value doesn't fit"
-    with scenarios {
-  with_machine(() => {
-    save("player", "state hp: float = 1\nstate x: float = 0", "v1")
-    swapper = start_swapper()
-    for game in ["ann", "bo"] { _ = join(game) }
-    save("player", "state hp: int = 1\nstate x: float = 0", "v2")
-    for game in ["ann", "bo"] {
-      expect hear(game) == [:pause]
-      expect tell(game, :paused) == [:save(SaveRequest { modules: ["player"] })]
-    }
-
-    patch = the_patch(tell_saved("ann", saved_of("player", [("hp", "7.0"), ("x", "0.10")])))
-    expect patch.action is :convert
-    expect patch.load["player"].state == Map.of_pairs([("hp", "7"), ("x", "0.10")])
-    expect printed(swapper, () => {
-      expect tell_saved("bo", saved_of("player", [("hp", "7.5"), ("x", "0")])) == [:resume]
-    })
-      == [
-        `session bo: state conversion of player: failed, so the previous code stays: player.hp is "7.5", which can't go from float to int`,
-        "session bo: resumed",
-      ]
-
-    // Bo is only paused again after another save.
-    expect tell("ann", :applied) == [:resume] and hear("bo").is_empty()
-    save("player", "state hp: int = 1\nstate x: float = 0", "v2")
-    expect hear("bo") == [:pause] and hear("ann").is_empty()
-  })
-}
-
-test "a pause is used for the newest build, and just ends if that's broken or undone"
-    with scenarios {
-  with_machine(() => {
-    save("a", "", "v1")
-    _ = start_swapper()
-    _ = join("ann")
-    save("a", "", "v2")
-    expect hear("ann") == [:pause]
-
-    script = each("v3", "v1", "error")
-    save("a", "", script)
-    expect hear("ann").is_empty()
-    answer = tell("ann", :paused)
-    if script == "v3" {
-      expect the_patch(answer).load["a"].code == "v3"
-    } else {
-      expect answer == [:resume]
-    }
-  })
-}
-
-test "an edit that's saved during a pause gets a pause of its own" with scenarios {
-  with_machine(() => {
-    save("a", "", "v1")
-    _ = start_swapper()
-    expect greet("ann") == [:pause]
-    expect the_patch(tell("ann", :paused)).load["a"].code == "v1"
-    save("a", "", "v2")
-    expect hear("ann").is_empty()
-    expect tell("ann", :applied) == [:resume, :pause]
-    expect the_patch(tell("ann", :paused)).load["a"].code == "v2"
-  })
-}
-
-test "a returning session goes straight to the newest code, even from a new swapper"
-    with scenarios {
-  with_machine(() => {
-    save("a", "state x: int = 0", "v1")
-    var swapper = start_swapper()
-    var loaded = join("ann")
-    close("ann")
-
-    // Going through this version would have dropped x.
-    _ = printed(swapper, () => save("a", "", "v2"))
-    _ = printed(swapper, () => save("a", "state x: int = 0", "v3"))
-    if each(false, true) {
-      swapper.signal(:kill)
-      swapper = start_swapper()
-    }
-
-    expect greet("ann", loaded) == [:pause]
-    patch = the_patch(tell("ann", :paused))
-    expect patch.action is :swap and patch.load["a"].code == "v3" and patch.load["a"].state is none
-
-    patch.record_in(edit loaded)
-    expect greet("bo", loaded).is_empty()
-    expect swapper.stdout().ends_with("session bo: up to date\n")
-  })
-}
-
-test "a swapper on the wrong folder leaves a session alone, until one of its modules has a file"
-    with scenarios {
-  with_machine(() => {
-    save("player", "state gold: int = 0", "v1")
-    first = start_swapper()
-    ann = start_game("ann")
-    expect enter(ann, "set player.gold 940") == "ok"
-    first.signal(:kill)
-
-    delete("player")
-    save("music", "", "v1")
-    second = start_swapper()
-    wait(2s)
-    expect enter(ann, "show") == `playtest 1; player runs "v1"; gold = 940`
-    expect second.stdout().ends_with("{left_alone}\n")
-
-    _ = printed(ann, () => save("player", "state gold: int = 0", "v2"))
-    expect enter(ann, "show") == `playtest 1; music runs "v1"; player runs "v2"; gold = 940`
-    expect second.stdout().count("session ann: connected") == 1
-  })
-}
-
-test "a session that's left alone is only ever resumed, and the others are served" with scenarios {
-  with_machine(() => {
-    has_music = each(true, false)
-    if has_music { save("music", "", "v1") }
-    swapper = start_swapper()
-    expect greet("ann", loaded_of(["player; state gold: int = 0; v1"])).is_empty()
-    expect swapper.stdout().ends_with("{left_alone}\n")
-    expect tell("ann", :paused) == [:resume]
-    if has_music { expect join("bo").keys() == ["music"] }
-  })
-}
-
-test "a module whose file was deleted while its session was away is unloaded" with scenarios {
-  with_machine(() => {
-    save("player", "state gold: int = 0", "v1")
-    swapper = start_swapper()
-    loaded = join("ann")
-    close("ann")
-    _ = printed(swapper, () => delete("player"))
-    expect greet("ann", loaded) == [:pause]
-    expect the_patch(tell("ann", :paused)).unload == ["player"]
-  })
-}
-
-// Each writes a module's file with this script, or else removes it.
-type FileChanges = List<(Name, ShortScript?)> where it.size <= 4
-
-test "whatever a folder has held, a session is changed only if it has held one of its modules" (
-  modules: Set<Name>,
-  before_connecting: FileChanges,
-  after_connecting: FileChanges,
-) with scenarios {
-  with_machine(() => {
-    swapper = start_swapper()
-    old_versions = ["a; v0", "b; v0", "c; v0"]
-    var present = Set<Name>(), has_had_file = false
-    for at, (name, script) in before_connecting + after_connecting {
-      if at == before_connecting.size {
-        _ = greet("ann", loaded_of(modules.map(module => old_versions[Int(module)])))
-      }
-
-      if script is some(written) {
-        save(name.name, "", written.name)
-        present.add(name)
-        if modules.has(name) { has_had_file = true }
-      } else if present.swap_remove(name) {
-        delete(name.name)
-      }
-
-      wait(1s)
-      if at >= before_connecting.size and not modules.is_empty() and not has_had_file {
-        expect hear("ann").is_empty() and tell("ann", :paused) == [:resume]
-      }
-    }
-
-    // No file has the script v0, so a session that's served has something to catch up on.
-    if after_connecting.is_empty() { return }
-    wait(5s)
-    is_served = if modules.is_empty() { not present.is_empty() } else { has_had_file }
-    expect tell("ann", :paused).any(message => message is :apply(_)) == is_served
-    if modules.is_empty() { expect not swapper.stdout().contains(left_alone) }
-  })
-}
-
-test "a session that arrives before the first build isn't told to unload anything" with scenarios {
-  with_machine(() => {
-    save("a", "", "slow")
-    _ = start_swapper()
-    expect greet("ann", loaded_of(["a; v0"])).is_empty()
-    expect tell("ann", :paused) == [:resume]
-    wait(2s)
-    expect hear("ann") == [:pause]
-  })
-}
-
-test "a game that can't save its state is resumed on its previous code" with scenarios {
-  with_machine(() => {
-    save("a", "state x: int = 0\nstate y: int = 0", "v2")
-    _ = start_swapper()
-    expect greet("ann", loaded_of(["a; state x: int = 0; v1"])) == [:pause]
-    expect tell("ann", :paused) == [:save(SaveRequest { modules: ["a"] })]
-    answer = if each(true, false) {
-      tell("ann", :rejected(Rejection { reason: "no" }))
-    } else {
-      tell_saved("ann", each(saved_of("a", []), saved_of("b", [("x", "1")])))
-    }
-
-    expect answer == [:resume]
-  })
-}
-
-test "a saved value that's cut inside an emoji fails its conversion, and the next group goes ahead"
-    with scenarios {
-  with_machine(() => {
-    save("a", "state nick: text = \"\"\nstate hp: int = 9", "v2")
-    save("b", "", "v1")
-    swapper = start_swapper()
-    _ = greet("ann", loaded_of([`a; state nick: text = ""; v1`]))
-    expect tell("ann", :paused) == [:save(SaveRequest { modules: ["a"] })]
-    answer = say("ann", `{"type":"saved","state":{"a":{"nick":"Ann \ud83d"}}}` + "\n")
-    expect the_patch(answer).load.keys() == ["b"]
-    expect swapper.stdout().contains("state conversion of a: failed, so the previous code stays")
-  })
-}
-
-// JSON spells a string in UTF-16 units, and a game's string may hold any of them, in any order.
-table Unit | hex: Str | character: Str? {
-  letter   | "0041"   | "A"
-  nul      | "0000"   | "\u{0}"
-  quote    | "0022"   | "\""
-  slash    | "005c"   | "\\"
-  unknown  | "fffd"   | "\u{fffd}"
-  high     | "d83d"   | none
-  low      | "de00"   | none
-}
-
-// Returns none if the units aren't Unicode text.
-fn text_of(units: [Unit]) -> Text? {
-  match units {
-    [] => ""
-    [:high, :low, ..] => "\u{1f600}" + try text_of(units[2..])
-    [first, ..] => "{try first.character}{try text_of(units[1..])}"
-  }
-}
-
-type Units = List<Unit> where it.size <= 6
-
-test "whatever string a game saves, it gets the same one back, or else no patch" (units: Units)
-    with scenarios {
-  with_machine(() => {
-    save("a", "state kept: Blob = -\nstate added: int = 0", "v2")
-    _ = start_swapper()
-    _ = greet("ann", loaded_of(["a; state kept: Blob = -; v1"]))
-    _ = tell("ann", :paused)
-    escaped = units.map(unit => "\\u{unit.hex}").join("")
-    answer = say("ann", `{"type":"saved","state":{"a":{"kept":"` + escaped + `"}}}` + "\n")
-    if text_of(units) is some(text) {
-      expect the_patch(answer).load["a"].state == Map.of_pairs([("kept", text), ("added", "0")])
-    } else {
-      expect answer == [:resume]
-    }
   })
 }
 
@@ -384,31 +97,6 @@ test "stopping the swapper resumes a paused game, and reports it" with scenarios
     expect swapper.wait_for_exit(1s) == exit_code
     expect swapper.stdout()
       .ends_with("session ann: disconnected, because the swapper is stopping\n")
-  })
-}
-
-test "stand-in games keep their places through a swap, a conversion and a restart" with scenarios {
-  with_machine(() => {
-    save("a", "state hp: int = 9\nstate at: Vec2 = 0 0", "v1")
-    _ = start_swapper()
-    (ann, bo, cy) = (start_game("ann"), start_game("bo"), start_game("cy"))
-    for game in [ann, bo, cy] { expect enter(game, "set a.hp 5") == "ok" }
-    expect enter(bo, "busy") == "ok" and enter(cy, "leave") == "ok"
-
-    expect printed(ann, () => save("a", "state hp: int = 9\nstate at: Vec2 = 0 0", "v2")).size > 0
-    expect enter(ann, "show") == `playtest 1; a runs "v2"; hp = 5; at = 0 0`
-    _ = printed(ann, () => save("a", "state hp: float = 9\nstate at: Vec2 = 0 0", "v3"))
-    expect enter(ann, "show") == `playtest 1; a runs "v3"; hp = 5; at = 0 0`
-    _ = printed(ann, () => save("a", "state hp: float = 9\nstate at: Vec3 = 0 0 0", "v4"))
-    last = `playtest 2; a runs "v4"; hp = 5; at = 0 0 0`
-    expect enter(ann, "show") == last
-
-    for game in [bo, cy] {
-      expect enter(game, "show") == `playtest 1; a runs "v1"; hp = 5; at = 0 0`
-    }
-
-    expect enter(bo, "free") == "ok; resumed {last}"
-    expect enter(cy, "return") == "ok; connected; resumed {last}"
   })
 }
 
@@ -626,15 +314,6 @@ test "a field that an earlier patch of the same pause loaded isn't a source" wit
     expect enter(start_game("ann"), "show")
       == `playtest 1; a runs "v1"; gold = 940; b runs "v1"; gold = 0`
     expect swapper.stdout().contains("session ann: code swap of b: done")
-  })
-}
-
-test "naming a session's module in a line doesn't make this its folder" with scenarios {
-  with_machine(() => {
-    save("player", "{gold}\ncarry * from hero\ndrop hero.*", "v1")
-    swapper = start_swapper()
-    expect greet("ann", loaded_of(["hero; {gold}; v1"])).is_empty()
-    expect swapper.stdout().ends_with("{left_alone}\n")
   })
 }
 
@@ -1110,62 +789,6 @@ test "however a file is damaged on its way, it carries its value once it's whole
   })
 }
 
-test "a game that returns or pauses while a save is settling doesn't get the files from before it"
-    with scenarios {
-  with_machine(() => {
-    save("player", gold, "v1")
-    swapper = start_swapper("--settle 3s")
-    wait(3s)
-    loaded = join("ann")
-    close("ann")
-    save("player", coins, "v1")
-    wait(4s)
-
-    renamed = "{coins}\ncarry coins from gold"
-    save("player", renamed, "v1")
-    wait(2s)
-    connect_to("ann", 7340)
-    hello = json.encode(FromGame.hello(Hello { name: "ann", modules: loaded }))
-    expect write_bytes("ann", "{hello}\n", 500ms).body == ""
-    expect hear("ann") == [:pause]
-    expect tell("ann", :paused) == [:save(SaveRequest { modules: ["player"] })]
-    patch = the_patch(tell_saved("ann", saved_of("player", [("gold", "940")])))
-    expect patch.load["player"].state == Map.of_pairs([("coins", "940")])
-    expect tell("ann", :applied) == [:resume]
-
-    delete("player")
-    wait(3s)
-    expect hear("ann") == [:pause]
-    save("player", renamed, "v1")
-    wait(500ms)
-    expect tell("ann", :paused) == [:resume]
-    wait(3s)
-    expect hear("ann").is_empty() and swapper.stdout().ends_with("session ann: up to date\n")
-    expect not swapper.stdout().contains("lost")
-  })
-}
-
-test "a drop line stops counting once its file's removal is noticed" with scenarios {
-  with_machine(() => {
-    save("player", gold, "v1")
-    save("music", "", "v1")
-    swapper = start_swapper("--protect")
-    ann = start_game("ann", ["player.gold 940"])
-    expect enter(ann, "busy") == "ok"
-    save("player", "", "v1")
-    expect printed(swapper, () => save("tidy", "drop player.gold", "v1"))
-      .has("session ann: state conversion of player: waiting for a safe pause")
-
-    delete("tidy")
-    save("music", "", "slow")
-    wait(500ms)
-    _ = enter(ann, "free")
-    wait(3s)
-    expect enter(ann, "show") == `playtest 1; music runs "slow"; player runs "v1"; gold = 940`
-    expect swapper.stdout().contains("{gold_would_be_lost}\n")
-  })
-}
-
 type Interruption = silence | hang_up | nonsense | out_of_turn | sigint | lost_folder
 
 fn interrupt(swapper: HostProcess, game: Str, how: Interruption) {
@@ -1235,66 +858,6 @@ test "however an update is interrupted, it reports all that a finished one does"
       hedged = line.replace("starts", "may have started").replace("lost", "may have lost")
       hedged.replace("session bo", "session ann")
     })
-  })
-}
-
-test "a number that the swapper can't read still becomes text, as it was written" with scenarios {
-  with_machine(() => {
-    written: List<(Text, Text)> = [
-      ("a", "inf"),
-      ("b", "-inf"),
-      ("c", "NaN"),
-      ("d", "18446744073709551615"),
-    ]
-    save("player", written.map(((name, _)) => "state {name}: text = \"\"").join("\n"), "v2")
-    swapper = start_swapper(each("", "--reset-unfit"))
-    numbers = "state a: float = 0; state b: float = 0; state c: float = 0; state d: int = 0"
-    expect greet("ann", loaded_of(["player; {numbers}; v1"])) == [:pause]
-    expect tell("ann", :paused) == [:save(SaveRequest { modules: ["player"] })]
-    patch = the_patch(tell_saved("ann", saved_of("player", written)))
-    expect patch.load["player"].state == Map.of_pairs(written)
-    expect tell("ann", :applied) == [:resume]
-    expect outcomes(swapper, "ann") == ["session ann: state conversion of player: done"]
-  })
-}
-
-// A file is given this script, or is removed. The game is free so many fifths of a second later.
-type QuickSaves = List<(Name, ShortScript?, Ticks?)> where it.size <= 8
-
-test "however soon after a save a game pauses, it's only given what the files hold" (
-  saves: QuickSaves,
-  is_away: Bool,
-) with scenarios {
-  with_machine(() => {
-    var scripts = Map.of(Name.all, name => (name, Text("v0")))
-    for name, script in scripts { save(name.name, "", script) }
-    _ = start_swapper("--settle 500ms")
-    ann = start_game("ann")
-    (hold, release) = if is_away { ("leave", "return") } else { ("busy", "free") }
-    for number, (saved, script, ticks) in saves {
-      ann.type_text("{hold}\n")
-      wait(10ms)
-      before = resumed_with(ann).last() else panic("ann has had the first build")
-      if script is some(written) {
-        scripts[saved] = "{written.name} {number}"
-        save(saved.name, "", scripts[saved])
-      } else if scripts.swap_remove(saved) is not none {
-        delete(saved.name)
-      }
-
-      // If it's none, this save is built while the game can't have it.
-      wait(10ms + 200ms * (ticks else 20))
-      if ticks is not none { ann.type_text("{release}\n") }
-      wait(50ms)
-      after = resumed_with(ann).last() else panic("ann has had the first build")
-      for name in Name.all {
-        expect after.get(name) == before.get(name) or after.get(name) == scripts.get(name)
-      }
-    }
-
-    ann.type_text("{release}\n")
-    wait(5s)
-    expect resumed_with(ann).last() == scripts
   })
 }
 

@@ -27,6 +27,10 @@ pub data File {
   typo: Typo? = none,
 }
 
+// A file's fields and lines, for a test to draw.
+pub data Tidied { x: FieldType?, y: FieldType?, lines: Lines }
+pub type Lines = List<Line> where it.size <= 3
+
 pub type Folder = Map<Name, File>
 
 data Running { file: File, values: Map<Field, Text> }

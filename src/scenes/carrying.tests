@@ -101,6 +101,26 @@ test "a line only carries a renamed module's values if it's there before the mod
   })
 }
 
+test "a renamed file's older line only carries a value if one beside it names the old module"
+    with scenarios {
+  with_machine(() => {
+    save("hero", gold, "v1")
+    swapper = start_swapper()
+    ann = start_game("ann", ["hero.gold 940"])
+    expect enter(ann, "leave") == "ok"
+    (line, value) = each(("", 0), ("carry coins from hero.gold", 940))
+    _ = printed(swapper, () => {
+      delete("hero")
+      save("player", "{coins}\ncarry coins from gold\ncarry * from hero\n{line}", "v1")
+    })
+
+    lost =
+      printed(swapper, () => ann.type_text("return\n")).filter(report => report.contains("lost"))
+    expect lost == if line.is_empty() { ["session ann: lost hero.gold"] } else { [] }
+    expect enter(ann, "show") == "playtest 1; player runs \"v1\"; coins = {value}"
+  })
+}
+
 test "a source that's still declared keeps its value, and no line changes an unchanged field"
     with scenarios {
   with_machine(() => {

@@ -15,6 +15,25 @@ test "a failed compile is reported with the compiler's message" with scenarios {
   })
 }
 
+test "a warning isn't shown, and a failure is, with its message from either stream" with scenarios {
+  with_machine(() => {
+    swapper = start_swapper()
+    ann = start_game("ann")
+    _ = printed(swapper, () => save("a", "", "warning"))
+    expect enter(ann, "show") == `playtest 1; a runs "warning"`
+    expect not swapper.stdout().contains("warning") and swapper.stderr().is_empty()
+
+    exited: List<Text> = ["build: a failed: the compiler exited with 2", "    bad token"]
+    killed: List<Text> = ["build: a failed: the compiler was killed by signal 9"]
+    failures = [("error_on_stdout", exited), ("error_partway", exited), ("killed", killed)]
+    for (script, report) in failures {
+      expect printed(swapper, () => save("a", "", script))
+        == report + ["session ann: a left alone, because a didn't compile"]
+      expect enter(ann, "show") == `playtest 1; a runs "warning"`
+    }
+  })
+}
+
 test "a compiler that hangs is stopped at its time limit" with scenarios {
   with_machine(() => {
     swapper = start_swapper("--compile-timeout 5s")

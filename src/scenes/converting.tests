@@ -5,6 +5,7 @@ import ../protocol { Rejection, SaveRequest }
 import ../samples { loaded_of, saved_of }
 import ./games { enter, greet, hear, join, say, start_game, tell, tell_saved, the_patch }
 import ./machine { outcomes, printed, save, start_swapper }
+import ./phrases { coins, gold }
 
 // Keeping and converting values
 
@@ -60,6 +61,18 @@ test "one edit converts each session's own state, and fails only where a value d
     expect tell("ann", :applied) == [:resume] and hear("bo").is_empty()
     save("player", "state hp: int = 1\nstate x: float = 0", "v2")
     expect hear("bo") == [:pause] and hear("ann").is_empty()
+  })
+}
+
+test "two sessions with the same name each keep their own values" with scenarios {
+  with_machine(() => {
+    save("player", gold, "v1")
+    swapper = start_swapper()
+    (first, second) = (start_game("ann", ["player.gold 940"]), start_game("ann", ["player.gold 7"]))
+    lines = printed(swapper, () => save("player", "{coins}\ncarry coins from gold", "v1"))
+    expect lines.count(line => line == "session ann: state conversion of player: done") == 2
+    expect enter(first, "show") == `playtest 1; player runs "v1"; coins = 940`
+    expect enter(second, "show") == `playtest 1; player runs "v1"; coins = 7`
   })
 }
 

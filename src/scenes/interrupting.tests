@@ -7,10 +7,12 @@ import server/scenarios {
 }
 import ../main { with_machine }
 import ../model { File, Tidied }
-import ../protocol { SaveRequest }
+import ../patches { Patch }
+import ../plans { Loaded }
+import ../protocol { SaveRequest, ToGame }
 import ../samples { loaded_of, saved_of }
 import ./games { enter, greet, hear, join, say, tell, tell_saved, the_patch }
-import ./machine { on_machine, printed, save, start_swapper }
+import ./machine { on_machine, outcomes, printed, save, start_swapper }
 import ./phrases { gold, hp, int_hp }
 
 // Games that break the protocol
@@ -116,6 +118,57 @@ test "an interrupted update says what it may have cost, once its patch has been 
 
     lines = printed(swapper, () => interrupt(swapper, "ann", each(Interruption.all)))
     expect lines.filter(line => not line.contains("disconnected")) == expected
+  })
+}
+
+// Answers a request for this module's state, and returns the patch for it that follows.
+fn patch_without_gold(module: Str, request: [ToGame]) -> Patch {
+  expect request == [:save(SaveRequest { modules: [module] })]
+  patch = the_patch(tell_saved("ann", saved_of(module, [("gold", "940")])))
+  expect patch.load.keys() == [module]
+  patch
+}
+
+test "a pause that's interrupted between its patches reports each that was sent, and no other"
+    with scenarios {
+  with_machine(() => {
+    for name in ["a", "b", "c"] { save(name, gold, "v1") }
+    swapper = start_swapper()
+    var loaded = Loaded()
+
+    expect greet("ann") == [:pause]
+    var answer = tell("ann", :paused)
+    for _ in 0..3 {
+      the_patch(answer).record_in(edit loaded)
+      answer = tell("ann", :applied)
+    }
+
+    for name in ["a", "b", "c"] { save(name, "", "v1") }
+    expect hear("ann") == [:pause]
+    lines = printed(swapper, () => {
+      patch_without_gold("a", tell("ann", :paused)).record_in(edit loaded)
+      _ = patch_without_gold("b", tell("ann", :applied))
+      close("ann")
+    })
+
+    expect lines == [
+      "session ann: state conversion of a: done",
+      "session ann: lost a.gold",
+      "session ann: state conversion of b: interrupted, and will be checked when the session returns",
+      "session ann: may have lost b.gold",
+      "session ann: disconnected, because it closed the connection",
+    ]
+
+    expect greet("ann", loaded) == [:pause]
+    _ = patch_without_gold("b", tell("ann", :paused))
+    _ = patch_without_gold("c", tell("ann", :applied))
+    expect tell("ann", :applied) == [:resume]
+    expect outcomes(swapper, "ann") == [
+      "session ann: state conversion of b: done",
+      "session ann: lost b.gold",
+      "session ann: state conversion of c: done",
+      "session ann: lost c.gold",
+    ]
   })
 }
 

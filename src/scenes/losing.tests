@@ -243,6 +243,31 @@ test "a loss waits until all declarations can be read, or a drop line allows it"
   })
 }
 
+test "a file whose name isn't allowed only holds back losses if its declarations can't be read"
+    with scenarios {
+  with_machine(() => {
+    save("player", gold, "v1")
+    swapper = start_swapper()
+    ann = start_game("ann", ["player.gold 940"])
+    is_sound = each(true, false)
+    lines = printed(swapper, () => {
+      save("player", "", "v1")
+      if is_sound { save("player copy", gold, "v1") } else { save_badly("player copy", "", :empty) }
+    })
+
+    expect lines.has(
+      "build: player copy failed: a module's name may only have letters, digits, _ and -"
+    )
+    if is_sound {
+      expect outcomes(swapper, "ann").last_items(2)
+        == ["session ann: state conversion of player: done", "session ann: lost player.gold"]
+    } else {
+      expect lines.has(gold_would_be_lost + while_unreadable("player copy"))
+      expect enter(ann, "show") == `playtest 1; player runs "v1"; gold = 940`
+    }
+  })
+}
+
 const heir = "state coins: float = 0\ncarry coins from hero.gold\n---"
 
 type Place = Int where 0 <= it < heir.size

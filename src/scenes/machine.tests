@@ -20,8 +20,8 @@ pub table Script | time: Duration {
 // What a test draws if it has to wait for every compile to end.
 pub type ShortScript = Script where it is :v1 | :v2 | :slow
 
-// Stands in for a compiler. A module's code is its script, whose first word may make it fail or
-// take a while.
+// Stands in for a compiler. A module's code is its script, whose first word may make it fail, warn
+// or take a while.
 pub fn fake_compiler() -> u8 {
   [file] = Env.args() else panic("the compiler is given one file")
   source = io.read_text("{file}") catch e { return io.report(2, "{e}") }
@@ -29,8 +29,24 @@ pub fn fake_compiler() -> u8 {
   name = (file.cut_last('/').1 else "").trim_suffix(".module")
   io.append_lines("compiles", "{name}\n") catch e { return io.report(2, "{e}") }
   word = script.cut(' ').0
-  if word == "error" { return io.report(1, "syntax error") }
-  if Script.from_name(word) is some(known) { _ = tasks.sleep(known.time) }
+  match word {
+    "error" => return io.report(1, "syntax error")
+    "warning" => io.print_error("warning")
+    "error_on_stdout" => {
+      Console.print("bad token")
+      return 2
+    }
+    "error_partway" => {
+      Console.print("partial")
+      return io.report(2, "bad token")
+    }
+    "killed" => {
+      Signals.exit_with_signal(:kill)  // It takes effect on returning.
+      return 0
+    }
+    else => if Script.from_name(word) is some(known) { _ = tasks.sleep(known.time) }
+  }
+
   io.write_stdout(script) catch _ { return 3 }
   0
 }

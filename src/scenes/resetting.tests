@@ -1,11 +1,13 @@
 // --reset-unfit (NOTES.md, rules 7, 10 and 12).
 import server/scenarios { close, wait }
 import ../main { with_machine }
-import ../protocol { FromGame, Rejection, SaveRequest }
+import ../protocol { FromGame, Rejection, SaveRequest, ToGame }
 import ../samples { saved_of }
 import ./games { enter, greet, hear, join, start_game, tell, tell_saved, the_patch }
 import ./machine { delete, outcomes, printed, save, save_badly, start_swapper }
-import ./phrases { coins, gold, hp, hp_starts_afresh, hp_would_be_lost, int_hp, while_unreadable }
+import ./phrases {
+  coins, gold, gold_would_be_lost, hp, hp_starts_afresh, hp_would_be_lost, int_hp, while_unreadable,
+}
 
 // Which values start afresh
 
@@ -45,6 +47,29 @@ test "without --reset-unfit, nothing starts afresh or is lost" with scenarios {
       `session ann: state conversion of player: failed, so the previous code stays: player.hp is "62.50", which can't go from float to int`,
     ]
     expect enter(ann, "show") == `playtest 1; player runs "v1"; hp = 62.50; gold = 940`
+  })
+}
+
+test "the text inf doesn't fit a float" with scenarios {
+  with_machine(() => {
+    save("player", `state best: text = ""`, "v1")
+    resets = each(false, true)
+    swapper = start_swapper(if resets { "--reset-unfit" } else { "" })
+    ann = start_game("ann", ["player.best inf"])
+    _ = printed(swapper, () => save("player", "state best: float = 0", "v1"))
+    if resets {
+      expect outcomes(swapper, "ann") == [
+        "session ann: state conversion of player: done",
+        `session ann: player.best starts afresh, because "inf" can't go from text to float`,
+        "session ann: lost player.best",
+      ]
+      expect enter(ann, "show") == `playtest 1; player runs "v1"; best = 0`
+    } else {
+      expect outcomes(swapper, "ann") == [
+        `session ann: state conversion of player: failed, so the previous code stays: player.best is "inf", which can't go from text to float`,
+      ]
+      expect enter(ann, "show") == `playtest 1; player runs "v1"; best = inf`
+    }
   })
 }
 
@@ -189,6 +214,34 @@ test "--protect holds back a reset that would lose a value, until a drop line na
       "session ann: lost player.hp",
     ]
     expect enter(ann, "show") == `playtest 1; player runs "v2"; hp = 100; world runs "v1"`
+  })
+}
+
+test "--protect names a loss that the declarations show, and only then a reset's" with scenarios {
+  with_machine(() => {
+    save("player", "{gold}\n{hp}", "v1")
+    swapper = start_swapper("--protect --reset-unfit")
+    _ = join("ann")
+    expect printed(swapper, () => save("player", int_hp, "v1"))
+      == ["build: compiled player", gold_would_be_lost]
+    expect hear("ann").is_empty()
+
+    request = ToGame.save(SaveRequest { modules: ["player"] })
+    state = saved_of("player", [("gold", "940"), ("hp", "62.5")])
+    save("player", "{int_hp}\ndrop gold", "v1")
+    expect hear("ann") == [:pause] and tell("ann", :paused) == [request]
+    expect tell_saved("ann", state) == [:resume]
+    expect outcomes(swapper, "ann") == [hp_would_be_lost]
+
+    save("player", "{int_hp}\ndrop gold\ndrop hp", "v1")
+    expect hear("ann") == [:pause] and tell("ann", :paused) == [request]
+    expect the_patch(tell_saved("ann", state)).load["player"].state == Map.of_pairs([("hp", "100")])
+    expect tell("ann", :applied) == [:resume]
+    expect outcomes(swapper, "ann") == [
+      "session ann: state conversion of player: done",
+      hp_starts_afresh,
+      "session ann: lost player.gold, player.hp",
+    ]
   })
 }
 

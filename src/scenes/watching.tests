@@ -82,6 +82,18 @@ test "whatever is done to a file, it's a save only if it's written or its time c
   })
 }
 
+test "changing a file's mode is a save, which retries a failure and compiles nothing else"
+    with scenarios {
+  with_machine(() => {
+    save("a", "", "v1")
+    save("b", "", "error")
+    swapper = start_swapper()
+    expect printed(swapper, () => on_machine(() => file_details.chmod("mods/a.module", 0o600)))
+      == ["build: b failed: the compiler exited with 1", "    syntax error"]
+    expect compiles() == ["a", "b", "b"]
+  })
+}
+
 test "opening a file for writing doesn't start the --settle wait again" with scenarios {
   with_machine(() => {
     save("a", "", "v1")

@@ -1,5 +1,5 @@
-// Finds the fields that --reset-unfit starts afresh, because their values don't fit their new
-// types.
+// Values that don't fit their new built-in types. Each fails its conversion, unless --reset-unfit
+// starts its field afresh. "Reset" and "afresh" mean only that, throughout the code.
 import json
 import ./builds { Build }
 import ./carries
@@ -11,7 +11,8 @@ import ./values { Builtin }
 
 pub data Misfit { value: Text, from: Builtin, to: Builtin }
 
-// Each is under the field that it was meant for, and not the source of that field's `carry` line.
+// The fields to start afresh. Each misfit is under the field that it was meant for, and not the
+// source of that field's `carry` line.
 pub type Misfits = Map<FieldId, Misfit>
 
 // Whether the game saved this value for the field, or for the source that fills it, and a
@@ -64,13 +65,20 @@ fn misfit_from(source: FieldId, field: Field, loaded: Loaded, saved: Saved) -> M
 }
 
 // Returns a report for each field, sorted as lost fields are.
-pub fn describe(unfit: Misfits, verb: Str) -> List<Text> {
-  claim every id, misfit in unfit { result.has(misfit.describe(id, verb)) }
+pub fn describe_resets(unfit: Misfits, verb: Str) -> List<Text> {
+  claim every id, misfit in unfit { result.has(misfit.describe_reset(id, verb)) }
 
-  unfit.keys().sorted_by(id => "{id.module}.{id.field}").map(id => unfit[id].describe(id, verb))
+  unfit.keys()
+    .sorted_by(id => "{id.module}.{id.field}")
+    .map(id => unfit[id].describe_reset(id, verb))
 }
 
-pub fn Misfit.describe(self, id: FieldId, verb: Str) -> Text {
-  reason = "{json.quote(@value)} can't go from {@from.name} to {@to.name}"
-  "{id.module}.{id.field} {verb} afresh, because {reason}"
+pub fn Misfit.describe_reset(self, id: FieldId, verb: Str) -> Text {
+  "{id.module}.{id.field} {verb} afresh, because {json.quote(@value)} {@refusal()}"
 }
+
+pub fn Misfit.describe_failure(self, id: FieldId) -> Text {
+  "{id.module}.{id.field} is {json.quote(@value)}, which {@refusal()}"
+}
+
+fn Misfit.refusal(self) -> Text { "can't go from {@from.name} to {@to.name}" }

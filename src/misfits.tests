@@ -4,7 +4,7 @@ import ./samples { build_of, loaded_of, saved_of }
 fn reports_for(before: [Str], after: [Str], value: Str) -> List<Text> {
   (loaded, build) = (loaded_of(before), build_of(after))
   unfit = find(plans.plan(loaded, build)[0].changed, loaded, build, saved_of("a", [("x", value)]))
-  describe(unfit, "starts")
+  describe_resets(unfit, "starts")
 }
 
 const float_x = "a; state x: float = 0; v1"

@@ -6,7 +6,7 @@ import ./losses
 import ./misfits { Misfits }
 import ./plans { Action, Loaded, Step }
 import ./sources { Field, FieldId }
-import ./states { Fields, State, Unconvertible }
+import ./states { Fields, State }
 
 pub data Patch is Json { action: Action, load: Map<Text, Load>, unload: List<Text> }
 
@@ -15,16 +15,6 @@ pub data Load { declaration: Declaration, code: List<u8>, state: State? }
 
 // The state of some of a game's modules, by name.
 pub type Saved = Map<Text, State>
-
-pub data ConversionFailed { module: Text, reason: Unconvertible }
-
-pub fn ConversionFailed.describe(self) -> Text {
-  match @reason {
-    :not_saved(field) => "the game didn't save {@module}.{field}"
-    :does_not_fit(field, value, from, to) =>
-      "{@module}.{field} is {json.quote(value)}, which can't go from {from.name} to {to.name}"
-  }
-}
 
 // Returns the modules whose state `prepare` needs from the game.
 pub fn modules_to_save(step: Step, loaded: Loaded, build: Build) -> List<Text> {
@@ -246,32 +236,23 @@ fn load_for(
   }
 
   before = loaded.get(name)?.fields else Fields()
-  afresh =
-    Set.of(declaration.fields.keys().filter(field => unfit.has(FieldId { module: name, field })))
-  var state = states.convert(
-    before,
-    declaration.fields,
-    saved.get(name) else State(),
-    afresh,
-  ) catch reason {
-    fail ConversionFailed { module: name, reason }
-  }
-
+  var state = states.convert(name, before, declaration.fields, saved.get(name) else State(), unfit)
   spec converted = state
   filled = carries.sources_for(name, module, loaded)
   for key, source in filled {
     invariant every other: Text {
-      (filled.has(other) and not afresh.has(other)) or state.get(other) == converted.get(other)
+      (filled.has(other) and not unfit.has(FieldId { module: name, field: other }))
+        or state.get(other) == converted.get(other)
     }
 
     invariant every done, from in filled {
       _rest.has(done)
-        or afresh.has(done)
+        or unfit.has(FieldId { module: name, field: done })
         or (state.has(done)
           and is_filled_from(state[done], declaration.fields[done], from, loaded, saved))
     }
 
-    if afresh.has(key) { continue }
+    if unfit.has(FieldId { module: name, field: key }) { continue }
     state[key] = carried_value(declaration.fields[key], source, loaded, saved)
   }
 
@@ -283,9 +264,7 @@ fn carried_value(field: Field, source: FieldId, loaded: Loaded, saved: Saved) ->
   claim if succeeds { is_filled_from(result, field, source, loaded, saved) }
 
   (before, state) = (loaded[source.module].fields, saved.get(source.module) else State())
-  states.new_value(before, source.field, field, state) catch reason {
-    fail ConversionFailed { module: source.module, reason }
-  }
+  states.new_value(before, source, field, state)
 }
 
 // Whether a game that had `before` has `after` once it has applied the patch.

@@ -1,3 +1,4 @@
+import ./misfits { Misfit }
 import ./samples { build_of, loaded_of, saved_of }
 
 fn patch_for(before: [Str], after: [Str], saved: Saved) -> Patch {
@@ -38,7 +39,10 @@ test "one value that doesn't fit fails the whole group" {
     ["a; import b; v1", "b; state x: float = 0; v1"],
     ["a; import b; v2", "b; state x: int = 0; v2"],
     saved_of("b", [("x", "1.5")]),
-  ) fails ConversionFailed { module: "b", reason: :does_not_fit("x", "1.5", :float, :int) }
+  ) fails :does_not_fit(
+    FieldId { module: "b", field: "x" },
+    Misfit { value: "1.5", from: :float, to: :int },
+  )
 }
 
 test "a source's module is saved once, even if it's unchanged or removed, and a new module isn't" {
@@ -64,7 +68,7 @@ test "a source that the game didn't save is never replaced by the initial value"
     ["a; state x: int = 0; v1"],
     ["b; state y: int = 0; carry y from a.x; v1"],
     Saved(),
-  ) fails ConversionFailed { module: "a", reason: :not_saved("x") }
+  ) fails :not_saved(FieldId { module: "a", field: "x" })
 }
 
 // What becomes of module a, if the game saves 2.5 for its x and misfits start afresh.
@@ -86,7 +90,7 @@ test "a value that the game didn't save fails the conversion, even beside a misf
   expect state_after_resets(
     "a; state x: float = 0; state y: float = 0; v1",
     "a; state x: int = 0; state y: int = 0; v1",
-  ) fails ConversionFailed { module: "a", reason: :not_saved("y") }
+  ) fails :not_saved(FieldId { module: "a", field: "y" })
 }
 
 table Name | text: Str {

@@ -7,11 +7,12 @@ import ./carries
 import ./links { Link, Lost, NotUnicode }
 import ./losses { Protection }
 import ./misfits { Misfits }
-import ./patches { ConversionFailed, Saved }
+import ./patches { Saved }
 import ./plans { Loaded, Step }
 import ./protocol { Rejection, ping_interval }
 import ./reports { Reports }
 import ./sources { FieldId }
+import ./states { ConversionFailed }
 
 pub shared port Builds = Latest { publish, withdraw, has_news, number, snapshot }
 
@@ -525,11 +526,11 @@ const interruption = "interrupted, and will be checked when the session returns"
 fn report_outcome(name: Str, what: Str, outcome: Outcome, ending: Ending) {
   claim report called
   claim every id, misfit in outcome.unfit {
-    report(name, misfit.describe(id, ending.starts)) called
+    report(name, misfit.describe_reset(id, ending.starts)) called
   }
 
   report(name, "{what}: {ending.verdict}")
-  lines = misfits.describe(outcome.unfit, ending.starts)
+  lines = misfits.describe_resets(outcome.unfit, ending.starts)
   for at, line in lines {
     invariant every done in lines[..at] { report(name, done) called }
 

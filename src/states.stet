@@ -1,5 +1,6 @@
 // Carries one module's saved state over to its new fields.
-import ./sources { Field }
+import ./misfits { Misfit, Misfits }
+import ./sources { Field, FieldId }
 import ./values { Builtin }
 
 pub type Fields = Map<Text, Field>
@@ -10,9 +11,15 @@ pub type State = Map<Text, Text>
 // What an edit does to a field that the new code declares.
 pub type FieldChange = kept | added | converted(Builtin, Builtin) | reset
 
-pub type Unconvertible =
-  | not_saved(field: Text)
-  | does_not_fit(field: Text, value: Text, from: Builtin, to: Builtin)
+// Names the field whose saved value couldn't be used, which for a `carry` line is its source.
+pub type ConversionFailed = not_saved(FieldId) | does_not_fit(FieldId, Misfit)
+
+pub fn ConversionFailed.describe(self) -> Text {
+  match self {
+    :not_saved(id) => "the game didn't save {id.module}.{id.field}"
+    :does_not_fit(id, misfit) => misfit.describe_failure(id)
+  }
+}
 
 // Whether `before` has a field with this name and type.
 pub spec fn is_unchanged(before: Fields, name: Text, field: Field) -> Bool {
@@ -71,9 +78,15 @@ pub spec fn has_saved_value(
 }
 
 // The fields in `unfit` start afresh.
-pub fn convert(before: Fields, after: Fields, saved: State, unfit: Set<Text> = Set()) -> State {
+pub fn convert(
+  module: Text,
+  before: Fields,
+  after: Fields,
+  saved: State,
+  unfit: Misfits = Misfits(),
+) -> State {
   proved require every name, field in after {
-    not (unfit.has(name) and is_unchanged(before, name, field))
+    not (unfit.has(FieldId { module, field: name }) and is_unchanged(before, name, field))
   }
 
   // A field whose name and type are unchanged keeps its exact value.
@@ -86,7 +99,8 @@ pub fn convert(before: Fields, after: Fields, saved: State, unfit: Set<Text> = S
   // A field that has another built-in type has the same value in it, unless it starts afresh.
   claim if succeeds {
     every name, field in after {
-      unfit.has(name) or is_not_rounded(before, name, field, saved, result)
+      unfit.has(FieldId { module, field: name })
+        or is_not_rounded(before, name, field, saved, result)
     }
   }
 
@@ -98,7 +112,9 @@ pub fn convert(before: Fields, after: Fields, saved: State, unfit: Set<Text> = S
 
   claim if succeeds {
     every name, field in after {
-      if not before.has(name) or is_beyond_converting(before, name, field) or unfit.has(name) {
+      if not before.has(name)
+          or is_beyond_converting(before, name, field)
+          or unfit.has(FieldId { module, field: name }) {
         result.get(name) == field.initial
       }
     }
@@ -113,24 +129,23 @@ pub fn convert(before: Fields, after: Fields, saved: State, unfit: Set<Text> = S
 
   var state = State()
   for name, field in after {
-    state[name] = if unfit.has(name) {
-      field.initial
-    } else {
-      new_value(before, name, field, saved)
-    }
+    id = FieldId { module, field: name }
+    state[name] = if unfit.has(id) { field.initial } else { new_value(before, id, field, saved) }
   }
 
   state
 }
 
-// Returns what becomes of the value of `name` in `before`, when it goes to this field.
-pub fn new_value(before: Fields, name: Text, field: Field, saved: State) -> Text {
-  match change_of(before, name, field) {
+// Returns what becomes of the source's value when it goes to this field. `before` and `saved` are
+// those of the source's module.
+pub fn new_value(before: Fields, source: FieldId, field: Field, saved: State) -> Text {
+  match change_of(before, source.field, field) {
     :added | :reset => field.initial
-    :kept => saved.get(name) else fail Unconvertible.not_saved(name)
+    :kept => saved.get(source.field) else fail ConversionFailed.not_saved(source)
     :converted(from, to) => {
-      value = saved.get(name) else fail Unconvertible.not_saved(name)
-      values.convert(value, from, to) else fail Unconvertible.does_not_fit(name, value, from, to)
+      value = saved.get(source.field) else fail ConversionFailed.not_saved(source)
+      values.convert(value, from, to)
+        else fail ConversionFailed.does_not_fit(source, Misfit { value, from, to })
     }
   }
 }

@@ -49,8 +49,8 @@ pub spec fn source_of(name: Text, module: Module, field: Text, loaded: Loaded) -
   first_offer(module.carries, name, field, loaded)
 }
 
-// Whether the field starts afresh, because its source's value can't go to its type.
-pub spec fn starts_afresh(field: Field, source: FieldId, loaded: Loaded) -> Bool {
+// Whether going from the source to the field is a change to or from one of the game's own types.
+pub spec fn is_beyond_converting(field: Field, source: FieldId, loaded: Loaded) -> Bool {
   loaded.get(source.module) is some(was)
     and states.is_beyond_converting(was.fields, source.field, field)
 }
@@ -65,7 +65,7 @@ pub spec fn is_carried_by(
 ) -> Bool {
   build.get(name) is some(:compiled(module)) and any key, field in module.declaration.fields {
     source_of(name, module, key, loaded) == source
-      and not starts_afresh(field, source, loaded)
+      and not is_beyond_converting(field, source, loaded)
       and not unfit.has(FieldId { module: name, field: key })
   }
 }
@@ -142,10 +142,10 @@ pub fn sources_for(name: Text, module: Module, loaded: Loaded) -> Map<Text, Fiel
   found
 }
 
-pub fn is_reset(field: Field, source: FieldId, loaded: Loaded) -> Bool {
-  claim result == starts_afresh(field, source, loaded)
+pub fn is_incompatible(field: Field, source: FieldId, loaded: Loaded) -> Bool {
+  claim result == is_beyond_converting(field, source, loaded)
 
-  states.change_of(loaded[source.module].fields, source.field, field) is :reset
+  states.change_of(loaded[source.module].fields, source.field, field) is :incompatible
 }
 
 // Returns the fields whose values are carried by updating these modules. Nothing is carried to a
@@ -178,13 +178,13 @@ fn carried_by(name: Text, loaded: Loaded, build: Build, unfit: Misfits) -> List<
     invariant every done, declared in module.declaration.fields {
       if not _rest.has(done) and filled.get(done) is some(source) {
         found.has(source)
-          or starts_afresh(declared, source, loaded)
+          or is_beyond_converting(declared, source, loaded)
           or unfit.has(FieldId { module: name, field: done })
       }
     }
 
     if filled.get(key) is some(source)
-        and not is_reset(field, source, loaded)
+        and not is_incompatible(field, source, loaded)
         and not unfit.has(FieldId { module: name, field: key }) {
       found.push(source)
     }

@@ -7,7 +7,8 @@ import ./plans { Loaded }
 import ./sources { Drop, FieldId }
 import ./states
 
-// Whether the session has this field, and the build removes or resets it.
+// Whether the session has this field, and the update discards its value. That's so if it's removed,
+// if its new type is incompatible, or if it's in `unfit`.
 spec fn is_discarded(id: FieldId, loaded: Loaded, build: Build, unfit: Misfits) -> Bool {
   carries.is_loaded(loaded, id.module, id.field) and match build.get(id.module) {
     some(:compiled(now)) => not now.declaration.fields.has(id.field)
@@ -22,7 +23,7 @@ spec fn is_discarded(id: FieldId, loaded: Loaded, build: Build, unfit: Misfits) 
   }
 }
 
-// Whether updating these modules removes or resets the field without carrying it to another.
+// Whether updating these modules discards the field's value without carrying it to another.
 pub spec fn is_lost(
   id: FieldId,
   names: [Text],
@@ -79,7 +80,7 @@ fn discarded(module: Text, loaded: Loaded, build: Build, unfit: Misfits) -> List
   found
 }
 
-// Whether the build removes or resets this field of `before`.
+// Whether the update discards the value of this field of `before`.
 fn discards(
   module: Text,
   field: Text,
@@ -89,7 +90,7 @@ fn discards(
 ) -> Bool {
   some(:compiled(now)) = build.get(module) else return not build.has(module)
   declared = now.declaration.fields.get(field) else return true
-  states.change_of(before, field, declared) is :reset or unfit.has(FieldId { module, field })
+  states.change_of(before, field, declared) is :incompatible or unfit.has(FieldId { module, field })
 }
 
 // Whether a loss needs a `drop` line.

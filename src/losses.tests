@@ -6,7 +6,7 @@ fn lost_by(before: [Str], after: [Str]) -> List<Text> {
   plans.plan(loaded, build).map(step => describe(find(step.changed, loaded, build)))
 }
 
-test "a field that's removed or reset is lost, and one that's kept, converted or added isn't" {
+test "a field that's removed or incompatible is lost, and one that's kept, converted or added isn't" {
   expect lost_by(
     ["a; state z: V = 0; state y: int = 0; state kept: V = 0; state hp: int = 0; v1"],
     ["a; state z: W = 0; state new: int = 0; state kept: V = 1; state hp: text = \"\"; v1"],
@@ -23,7 +23,7 @@ test "a removed module loses all of its fields, and each group reports its own" 
   expect lost_by(before, []) == ["a.x, a.y, b.x", "c.x", ""]
 }
 
-test "a value that's carried isn't lost, unless its new field starts afresh" {
+test "a value that's carried isn't lost, unless its new field's type is incompatible" {
   source = each("a; v1", "a; state x: V = 0; v1")
   (type_name, lost) = each(("int", ""), ("float", ""), ("V", "a.x"))
   target = "b; state y: {type_name} = 0; carry y from a.x; v1"

@@ -121,7 +121,7 @@ pub fn Playtest.catch_up(edit self, folder: Folder, options: Options = Options {
       to = file.type_of(field) else continue
       values[field] = field.initial
       (module, source) = before.origin(name, field, folder) else continue
-      if before.resets(module, source, to) {
+      if before.needs_restart(module, source, to) {
         restarts = true
       } else if before.is_unfit(module, source, to) {
         types = if to is :int { "float to int" } else { "int to float" }
@@ -145,7 +145,7 @@ fn Playtest.type_of(self, name: Name, field: Field) -> FieldType? {
 
 fn Playtest.has(self, name: Name, field: Field) -> Bool { @type_of(name, field) is not none }
 
-fn Playtest.resets(self, name: Name, field: Field, to: FieldType) -> Bool {
+fn Playtest.needs_restart(self, name: Name, field: Field, to: FieldType) -> Bool {
   (@type_of(name, field) is some(:vec)) != (to is :vec)
 }
 
@@ -184,7 +184,7 @@ fn Playtest.lost_in(self, group: [Name], folder: Folder) -> List<(Name, Field)> 
       file = folder.get(name) else return false
       to = file.type_of(field) else return false
       @origin(name, field, folder) == (module, source)
-        and not @resets(module, source, to)
+        and not @needs_restart(module, source, to)
         and not @is_unfit(module, source, to)
     })
   )

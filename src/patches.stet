@@ -108,11 +108,12 @@ spec fn is_filled_from(
   loaded: Loaded,
   saved: Saved,
 ) -> Bool {
-  if carries.starts_afresh(field, source, loaded) { return value == field.initial }
+  if carries.is_beyond_converting(field, source, loaded) { return value == field.initial }
   is_value_of(value, field, source, loaded, saved)
 }
 
-// Whether each field that a `carry` line fills has its source's value, unless it starts afresh.
+// Whether each field that a `carry` line fills has its source's value, unless their types are
+// incompatible or it's in `unfit`.
 pub spec fn carries_values(
   load: Load,
   module: Text,

@@ -222,7 +222,7 @@ pub spec fn needs_restart(module: Text, loaded: Loaded, build: Build) -> Bool {
   build.get(module) is some(:compiled(now)) and any name, field in now.declaration.fields {
     (loaded.get(module) is some(was) and states.is_beyond_converting(was.fields, name, field))
       or (carries.source_of(module, now, name, loaded) is some(source)
-        and carries.starts_afresh(field, source, loaded))
+        and carries.is_beyond_converting(field, source, loaded))
   }
 }
 
@@ -269,7 +269,7 @@ pub fn module_action(name: Text, loaded: Loaded, build: Build) -> Action {
 
   fields = module.declaration.fields
   filled = carries.sources_for(name, module, loaded)
-  if filled.any((field, source) => carries.is_reset(fields[field], source, loaded)) {
+  if filled.any((field, source) => carries.is_incompatible(fields[field], source, loaded)) {
     return :restart
   }
 
@@ -288,7 +288,10 @@ fn fields_action(before: Fields, after: Fields) -> Action {
   claim (result is :restart)
     == any name, field in after { states.is_beyond_converting(before, name, field) }
 
-  if after.any((name, field) => states.change_of(before, name, field) is :reset) { return :restart }
+  if after.any((name, field) => states.change_of(before, name, field) is :incompatible) {
+    return :restart
+  }
+
   keeps_types = after.all((name, field) => states.change_of(before, name, field) is :kept)
   if keeps_types and before.all((name, _) => after.has(name)) { :swap } else { :convert }
 }

@@ -8,8 +8,9 @@ pub type Fields = Map<Text, Field>
 // Each field's value, by the field's name.
 pub type State = Map<Text, Text>
 
-// What an edit does to a field that the new code declares.
-pub type FieldChange = kept | added | converted(Builtin, Builtin) | reset
+// What an edit does to a field that the new code declares. A change to or from one of the game's
+// own types is `incompatible`, so the field takes its initial value in a restart.
+pub type FieldChange = kept | added | converted(Builtin, Builtin) | incompatible
 
 // Names the field whose saved value couldn't be used, which for a `carry` line is its source.
 pub type ConversionFailed = not_saved(FieldId) | does_not_fit(FieldId, Misfit)
@@ -37,7 +38,7 @@ spec fn is_built_in(type_name: Text) -> Bool { type_name is "int" | "float" | "b
 
 pub fn change_of(before: Fields, name: Text, field: Field) -> FieldChange {
   claim (result is :kept) == is_unchanged(before, name, field)
-  claim (result is :reset) == is_beyond_converting(before, name, field)
+  claim (result is :incompatible) == is_beyond_converting(before, name, field)
   claim (result is :added) == not before.has(name)
   claim if result is :converted(from, to) {
     before.get(name) is some(was) and from.name == was.type_name and to.name == field.type_name
@@ -45,8 +46,8 @@ pub fn change_of(before: Fields, name: Text, field: Field) -> FieldChange {
 
   was = before.get(name) else return :added
   if was.type_name == field.type_name { return :kept }
-  from = Builtin.from_name(was.type_name) else return :reset
-  to = Builtin.from_name(field.type_name) else return :reset
+  from = Builtin.from_name(was.type_name) else return :incompatible
+  to = Builtin.from_name(field.type_name) else return :incompatible
   :converted(from, to)
 }
 
@@ -104,8 +105,8 @@ pub fn convert(
     }
   }
 
-  // The new code finds exactly the fields that it declares, and a new or reset one has its initial
-  // value.
+  // The new code finds exactly the fields that it declares, and a new, incompatible or reset one
+  // has its initial value.
   claim if succeeds {
     every name: Text { result.has(name) == after.has(name) }
   }
@@ -140,7 +141,7 @@ pub fn convert(
 // those of the source's module.
 pub fn new_value(before: Fields, source: FieldId, field: Field, saved: State) -> Text {
   match change_of(before, source.field, field) {
-    :added | :reset => field.initial
+    :added | :incompatible => field.initial
     :kept => saved.get(source.field) else fail ConversionFailed.not_saved(source)
     :converted(from, to) => {
       value = saved.get(source.field) else fail ConversionFailed.not_saved(source)

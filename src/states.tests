@@ -3,7 +3,7 @@ fn fields(lines: [Str]) -> Fields {
   header.fields
 }
 
-test "fields are kept, converted, reset, added and dropped" {
+test "fields are kept, converted, incompatible, added and dropped" {
   before = fields(["kept: float = 0", "hp: int = 0", "at: Vec2 = (0, 0)", "gone: int = 0"])
   after = fields(["new: int = 7", "at: Vec3 = (0, 0, 0)", "hp: text = \"\"", "kept: float = 9"])
   saved: State = Map.of_pairs([("kept", "0.10"), ("hp", "42"), ("at", "(3, 4)"), ("gone", "1")])

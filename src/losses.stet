@@ -98,13 +98,17 @@ pub spec fn are_held_back(is_protected: Bool, build: Build) -> Bool {
   is_protected or any _, entry in build { entry.is_unreadable() }
 }
 
-// While it's on, a value may only be lost if one of `drops` names it. Unless that's for --protect,
-// `unreadable` is the first module whose declarations can't be read.
-pub type Protection = off | on(drops: Set<Drop>, unreadable: Text?)
+// Unless it's off, a value may only be lost if one of `drops` names it. The case says why.
+pub type Protection =
+  | off
+  | by_option(drops: Set<Drop>)                       // --protect
+  | while_unreadable(drops: Set<Drop>, module: Text)  // the first whose declarations can't be read
 
 pub fn Protection.allows(self, id: FieldId) -> Bool {
-  :on(drops, _) = self else return true
-  drops.has(:one(id)) or drops.has(:all(id.module))
+  match self {
+    :off => true
+    :by_option(drops) | :while_unreadable(drops, _) => is_named(id, drops)
+  }
 }
 
 pub fn Protection.new(is_protected: Bool, build: Build) -> Protection {
@@ -112,9 +116,20 @@ pub fn Protection.new(is_protected: Bool, build: Build) -> Protection {
     result.allows(id) == (not are_held_back(is_protected, build) or is_dropped(id, build))
   }
 
+  if is_protected { return :by_option(drop_lines(build)) }
   unreadable = build.keys().filter(name => build[name].is_unreadable())
-  if not is_protected and unreadable.is_empty() { return :off }
-  :on(drop_lines(build), if is_protected { none } else { unreadable.min() })
+  first = unreadable.min() else return :off
+  :while_unreadable(drop_lines(build), first)
+}
+
+pub fn is_any_dropped(fields: [FieldId], build: Build) -> Bool {
+  if fields.is_empty() { return false }
+  drops = drop_lines(build)
+  fields.any(id => is_named(id, drops))
+}
+
+fn is_named(id: FieldId, drops: Set<Drop>) -> Bool {
+  drops.has(:one(id)) or drops.has(:all(id.module))
 }
 
 fn drop_lines(build: Build) -> Set<Drop> {
@@ -140,9 +155,8 @@ pub fn Protection.forbidden(
     result.has(id) == (is_lost(id, names, loaded, build, unfit) and not @allows(id))
   }
 
-  :on(drops, _) = self else return []
-  find(names, loaded, build, unfit)
-    .filter(id => not drops.has(:one(id)) and not drops.has(:all(id.module)))
+  if self is :off { return [] }
+  find(names, loaded, build, unfit).filter(id => not @allows(id))
 }
 
 pub fn describe(fields: [FieldId]) -> Text {

@@ -132,7 +132,7 @@ fn follow_builds(edit link: Link, name: Str, policy: Policy) {
       for notice in news { report(name, notice.text) }
 
       // A `drop` line that compiles late changes no notice if it's only a reset that needs it.
-      due = if is_any_dropped(awaiting_drop, snapshot.build) { notices } else { news }
+      due = if losses.is_any_dropped(awaiting_drop, snapshot.build) { notices } else { news }
       has_work = due.any(notice => notice.needs_pause)
     }
 
@@ -146,12 +146,6 @@ fn follow_builds(edit link: Link, name: Str, policy: Policy) {
   }
 
   fail links.stopping()
-}
-
-fn is_any_dropped(fields: [FieldId], build: Build) -> Bool {
-  if fields.is_empty() { return false }
-  protection = Protection.new(true, build)
-  fields.any(id => protection.allows(id))
 }
 
 // One line of the report on a session's plan.
@@ -201,7 +195,7 @@ fn left_alone(step: Step, reason: Str) -> Notice {
 
 fn would_lose(step: Step, fields: [FieldId], protection: Protection) -> Notice {
   var reason = "{losses.describe(fields)} would be lost"
-  if protection is :on(_, some(module)) {
+  if protection is :while_unreadable(_, module) {
     reason.add(" while {module}'s declarations can't be read")
   }
 

@@ -2,11 +2,11 @@
 import codec
 import graph
 import sha256
-import ./builds { Build, Declaration, Entry, Flaw, Module }
+import ./builds { Build, Declaration, Entry, Holdup, Module }
 import ./sources { Header, Ties }
 
 // What reading one module's file gave.
-pub type Source = contents(List<u8>) | unreadable(reason: Text)
+pub type Source = contents(List<u8>) | read_failed(reason: Text)
 
 pub type Compiled = code(List<u8>) | failed(reason: Text)
 
@@ -41,8 +41,8 @@ fn ties_of(name: Text, source: Source) -> Ties {
 }
 
 // A name that isn't allowed doesn't stop a file's declarations from being read.
-fn flaw_of(name: Text, source: Source) -> Flaw {
-  if can_parse(name, source) { :other } else { :unreadable_declarations }
+fn flaw_of(name: Text, source: Source) -> Holdup {
+  if can_parse(name, source) { :failed_to_compile } else { :unreadable_declarations }
 }
 
 fn can_parse(name: Text, source: Source) -> Bool {
@@ -166,7 +166,7 @@ fn read_header(name: Text, source: Source) -> Header {
 fn parse(name: Text, source: Source) -> Header {
   match source {
     :contents(bytes) => sources.parse_header(name, bytes)
-    :unreadable(reason) => fail sources.InvalidHeader { reason }
+    :read_failed(reason) => fail sources.InvalidHeader { reason }
   }
 }
 
@@ -210,7 +210,8 @@ pub fn Builder.build(self) -> Build {
 
   // These are the modules that hold back losses.
   claim every name, entry in result {
-    @units.get(name) is some(unit) and entry.is_unreadable() == not can_parse(name, unit.source)
+    @units.get(name) is some(unit)
+      and entry.has_unreadable_declarations() == not can_parse(name, unit.source)
   }
 
   var build = Build()
@@ -221,8 +222,8 @@ pub fn Builder.build(self) -> Build {
         declaration = Declaration { version: version_of(code), imports: ties.imports, fields }
         :compiled(Module { declaration, code, carries: ties.carries, drops })
       }
-      some(:failed(_)) => :broken(ties, flaw_of(name, unit.source))
-      none => :compiling(ties)
+      some(:failed(_)) => :unready(ties, flaw_of(name, unit.source))
+      none => :unready(ties, :compiling)
     }
   }
 
@@ -240,8 +241,8 @@ spec fn is_entry_of(entry: Entry, name: Text, unit: Unit) -> Bool {
       and identical(module.declaration.fields, header.fields)
       and module.carries == header.ties.carries
       and module.drops == header.drops
-    :broken(ties, _) => unit.result is some(:failed(_)) and ties == ties_of(name, unit.source)
-    :compiling(ties) => unit.result is none and ties == ties_of(name, unit.source)
+    :unready(ties, :compiling) => unit.result is none and ties == ties_of(name, unit.source)
+    :unready(ties, _) => unit.result is some(:failed(_)) and ties == ties_of(name, unit.source)
   }
 }
 

@@ -30,10 +30,10 @@ test "a module is in the build as compiling until it has a result" {
   builder.set_sources(files_of([("a", "---"), ("b", "import a\n---")]))
   builder.record("a", :code([]))
   expect builder.build()["a"] is :compiled(_)
-    and builder.build()["b"] == :compiling(Ties { imports: ["a"] })
+    and builder.build()["b"] == :unready(Ties { imports: ["a"] }, :compiling)
   builder.record("b", :failed("no"))
   expect builder.build()["a"] is :compiled(_)
-    and builder.build()["b"] == :broken(Ties { imports: ["a"] }, :other)
+    and builder.build()["b"] == :unready(Ties { imports: ["a"] }, :failed_to_compile)
 }
 
 test "a failed compile is tried again at the next save" {
@@ -58,7 +58,7 @@ test "removing a module breaks the one that imports it, until it's back" {
 
 test "a bad name, bad declarations and an unreadable file fail without the compiler" {
   var builder = Builder.new(), files = files_of([("a copy", "---"), ("b", "")])
-  files["c"] = :unreadable("permission denied")
+  files["c"] = :read_failed("permission denied")
   builder.set_sources(files)
   expect builder.pending().is_empty()
   expect builder.failures() == [
@@ -66,7 +66,8 @@ test "a bad name, bad declarations and an unreadable file fail without the compi
     ("b", "the declarations have to end with a line of ---"),
     ("c", "permission denied"),
   ]
-  expect builder.build().map((_, entry) => entry.is_unreadable()) == [false, true, true]
+  expect builder.build().map((_, entry) => entry.has_unreadable_declarations())
+    == [false, true, true]
 }
 
 type Node = Int where 0 <= it < 4

@@ -13,12 +13,14 @@ pub data Module {
   drops: List<Drop>,
 }
 
-// A module with no code still has the ties that could be read from its file. One that's
-// `compiling` may also be waiting for its turn.
-pub type Entry = compiled(Module) | broken(Ties, Flaw) | compiling(Ties)
+// A module with no code still has the ties that could be read from its file.
+pub type Entry = compiled(Module) | unready(Ties, Holdup)
 
-// Why a module has failed. Declarations that can't be read in full may hide a `carry` line.
-pub type Flaw = unreadable_declarations | other
+// Why a module has no code.
+pub type Holdup =
+  | compiling  // or waiting for its turn
+  | failed_to_compile  // its script, its name or an import is wrong, but its declarations are sound
+  | unreadable_declarations  // it has failed too, and may hide a `carry` line
 
 // Every module in the folder at one time, by name.
 pub type Build = Map<Text, Entry>
@@ -33,24 +35,26 @@ pub fn Snapshot.recognizes(self, modules: [Text]) -> Bool {
   modules.is_empty() or modules.any(name => @known.has(name))
 }
 
-pub fn Entry.is_unreadable(self) -> Bool { self is :broken(_, :unreadable_declarations) }
+pub fn Entry.has_unreadable_declarations(self) -> Bool {
+  self is :unready(_, :unreadable_declarations)
+}
 
 pub fn Entry.imports(self) -> [Text] {
   claim if self is :compiled(module) { result == module.declaration.imports }
-  claim if self is :broken(ties, _) | :compiling(ties) { result == ties.imports }
+  claim if self is :unready(ties, _) { result == ties.imports }
 
   match self {
     :compiled(module) => module.declaration.imports
-    :broken(ties, _) | :compiling(ties) => ties.imports
+    :unready(ties, _) => ties.imports
   }
 }
 
 pub fn Entry.carries(self) -> [Carry] {
   claim if self is :compiled(module) { result == module.carries }
-  claim if self is :broken(ties, _) | :compiling(ties) { result == ties.carries }
+  claim if self is :unready(ties, _) { result == ties.carries }
 
   match self {
     :compiled(module) => module.carries
-    :broken(ties, _) | :compiling(ties) => ties.carries
+    :unready(ties, _) => ties.carries
   }
 }

@@ -18,7 +18,7 @@ spec fn is_discarded(id: FieldId, loaded: Loaded, build: Build, unfit: Misfits) 
         id.field,
         now.declaration.fields[id.field],
       )
-    some(:broken(_, _) | :compiling(_)) => false
+    some(:unready(_, _)) => false
     none => true
   }
 }
@@ -95,7 +95,7 @@ fn discards(
 
 // Whether a loss needs a `drop` line.
 pub spec fn are_held_back(is_protected: Bool, build: Build) -> Bool {
-  is_protected or any _, entry in build { entry.is_unreadable() }
+  is_protected or any _, entry in build { entry.has_unreadable_declarations() }
 }
 
 // Unless it's off, a value may only be lost if one of `drops` names it. The case says why.
@@ -117,7 +117,7 @@ pub fn Protection.new(is_protected: Bool, build: Build) -> Protection {
   }
 
   if is_protected { return :by_option(drop_lines(build)) }
-  unreadable = build.keys().filter(name => build[name].is_unreadable())
+  unreadable = build.keys().filter(name => build[name].has_unreadable_declarations())
   first = unreadable.min() else return :off
   :while_unreadable(drop_lines(build), first)
 }

@@ -182,8 +182,7 @@ pub fn prepare(
   for name in step.changed {
     match build.get(name) {
       some(:compiled(module)) => load[name] = load_for(name, module, loaded, build, saved, unfit)
-      some(:broken(_, _) | :compiling(_)) =>
-        panic("a step with an unready module is never carried out")
+      some(:unready(_, _)) => panic("a step with an unready module is never carried out")
       none => unload.push(name)
     }
   }

@@ -22,15 +22,13 @@ pub Action is Json
 pub data Step { group: Set<Text>, changed: List<Text>, unready: List<Text> }
 
 // Whether the module has failed, or is still compiling.
-pub spec fn is_unready(build: Build, name: Text) -> Bool {
-  build.get(name) is some(:broken(_, _) | :compiling(_))
-}
+pub spec fn is_unready(build: Build, name: Text) -> Bool { build.get(name) is some(:unready(_, _)) }
 
 // Whether the session has this module as the build does, or neither has it.
 pub spec fn is_current(loaded: Loaded, build: Build, name: Text) -> Bool {
   match build.get(name) {
     some(:compiled(module)) => loaded.get(name) == module.declaration
-    some(:broken(_, _) | :compiling(_)) => false
+    some(:unready(_, _)) => false
     none => not loaded.has(name)
   }
 }
@@ -205,7 +203,7 @@ fn step_for(group: Set<Text>, loaded: Loaded, build: Build) -> Step {
   Step {
     group,
     changed: names.filter(name => differs(loaded, build, name)),
-    unready: names.filter(name => build.get(name) is some(:broken(_, _) | :compiling(_))),
+    unready: names.filter(name => build.get(name) is some(:unready(_, _))),
   }
 }
 

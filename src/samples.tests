@@ -13,9 +13,9 @@ pub fn build_of(modules: [Str]) -> Build {
     header = sources.parse_header(parts[0], "{parts[1..parts.size - 1].join("\n")}\n---")
     declaration = Declaration { version: code, imports: header.ties.imports, fields: header.fields }
     entry: Entry = if code == "!" {
-      :broken(header.ties, :other)
+      :unready(header.ties, :failed_to_compile)
     } else if code == "?" {
-      :compiling(header.ties)
+      :unready(header.ties, :compiling)
     } else {
       :compiled(Module {
         declaration,

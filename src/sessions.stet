@@ -203,8 +203,8 @@ fn would_lose(step: Step, fields: [FieldId], protection: Protection) -> Notice {
 }
 
 fn reasons_to_wait(step: Step, build: Build) -> List<Text> {
-  broken = step.unready.filter(module => build[module] is :broken(_, _))
-  compiling = step.unready.filter(module => build[module] is :compiling(_))
+  broken = step.unready.filter(module => build[module] is not :unready(_, :compiling))
+  compiling = step.unready.filter(module => build[module] is :unready(_, :compiling))
   var reasons = List<Text>()
   if not broken.is_empty() { reasons.push("{broken.join(", ")} didn't compile") }
   if not compiling.is_empty() {

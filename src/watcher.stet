@@ -236,7 +236,7 @@ fn Watcher.stat_of(self, name: Str) -> io.Stat? {
 }
 
 fn Watcher.source_of(self, name: Str) -> Source {
-  Source.contents(io.read(@file_of(name))) catch e { Source.unreadable("{e}") }
+  Source.contents(io.read(@file_of(name))) catch e { Source.read_failed("{e}") }
 }
 
 fn Watcher.file_of(self, name: Str) -> Path { "{@folder}/{name}{extension}" }

@@ -1,12 +1,12 @@
 // Finds the modules that have to be swapped together.
 import graph
 
-// Each module's name, with the names that it imports or is otherwise joined to.
-pub type Imports = Map<Text, List<Text>>
+// Each module's name, with the names that it's joined to by its imports and its `carry` lines.
+pub type Joins = Map<Text, List<Text>>
 
-// Whether no import leads into the group or out of it.
-pub spec fn is_closed(group: Set<Text>, imports: Imports) -> Bool {
-  every name, targets in imports {
+// Whether no join leads into the group or out of it.
+pub spec fn is_closed(group: Set<Text>, joins: Joins) -> Bool {
+  every name, targets in joins {
     every target in targets { group.has(name) == group.has(target) }
   }
 }
@@ -15,10 +15,10 @@ pub spec fn are_apart(one: Set<Text>, other: Set<Text>) -> Bool {
   every name in one { not other.has(name) }
 }
 
-// Splits the modules into groups that are joined by imports, in either direction.
-pub fn find(imports: Imports) -> List<Set<Text>> {
-  claim every group in result { is_closed(group, imports) }
-  claim every name, _ in imports {
+// Splits the modules into groups, following joins in either direction.
+pub fn find(joins: Joins) -> List<Set<Text>> {
+  claim every group in result { is_closed(group, joins) }
+  claim every name, _ in joins {
     any group in result { group.has(name) }
   }
 
@@ -27,10 +27,10 @@ pub fn find(imports: Imports) -> List<Set<Text>> {
     every earlier in 0..later { are_apart(result[earlier], result[later]) }
   }
 
-  neighbors = both_ways(imports)
+  neighbors = both_ways(joins)
   var groups = List<Set<Text>>(), seen = Set<Text>()
-  for name, _ in imports {
-    invariant is_closed(seen, imports)
+  for name, _ in joins {
+    invariant is_closed(seen, joins)
     invariant every done in groups {
       every member in done { seen.has(member) }
     }
@@ -46,7 +46,7 @@ pub fn find(imports: Imports) -> List<Set<Text>> {
 }
 
 // A search that starts outside a set never enters it, if no edge does.
-proof fn stays_outside(found: [Text], start: Text, edges: Imports, set: Set<Text>) {
+proof fn stays_outside(found: [Text], start: Text, edges: Joins, set: Set<Text>) {
   require not set.has(start)
   require every from: Text, to: Text {
     if leads_to(edges, from, to) { set.has(from) == set.has(to) }
@@ -61,23 +61,23 @@ proof fn stays_outside(found: [Text], start: Text, edges: Imports, set: Set<Text
   if found.size > 0 { stays_outside(found[..found.size - 1], start, edges, set) }
 }
 
-spec fn leads_to(edges: Imports, from: Text, to: Text) -> Bool {
+spec fn leads_to(edges: Joins, from: Text, to: Text) -> Bool {
   edges.get(from) is some(targets) and targets.has(to)
 }
 
-fn both_ways(imports: Imports) -> Imports {
-  claim every name, targets in imports {
+fn both_ways(joins: Joins) -> Joins {
+  claim every name, targets in joins {
     every target in targets {
       leads_to(result, name, target) and leads_to(result, target, name)
     }
   }
 
   claim every from: Text, to: Text {
-    if leads_to(result, from, to) { leads_to(imports, from, to) or leads_to(imports, to, from) }
+    if leads_to(result, from, to) { leads_to(joins, from, to) or leads_to(joins, to, from) }
   }
 
-  var neighbors = Imports()
-  for name, targets in imports {
+  var neighbors = Joins()
+  for name, targets in joins {
     for target in targets {
       neighbors.get_or_insert(name, []).push(target)
       neighbors.get_or_insert(target, []).push(name)

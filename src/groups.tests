@@ -1,5 +1,5 @@
-fn names_in_groups(imports: List<(Text, List<Text>)>) -> List<Text> {
-  find(Map.of_pairs(imports)).map(group => group.keys().sorted().join(" "))
+fn names_in_groups(joins: List<(Text, List<Text>)>) -> List<Text> {
+  find(Map.of_pairs(joins)).map(group => group.keys().sorted().join(" "))
 }
 
 test "a cycle is one group, and a module on its own is another" {
@@ -19,15 +19,15 @@ type Node = Int where 0 <= it < 6
 test "the groups match a simple model, so none is larger than it has to be" (
   edges: [(Node, Node)],
 ) {
-  var imports = Imports(), labels = List.filled_by(6, node => node)
-  for node in 0..6 { imports["{node}"] = [] }
+  var joins = Joins(), labels = List.filled_by(6, node => node)
+  for node in 0..6 { joins["{node}"] = [] }
   for (from, to) in edges {
-    imports["{from}"].push("{to}")
+    joins["{from}"].push("{to}")
     (merged, kept) = (labels[from], labels[to])
     labels = labels.map(label => if label == merged { kept } else { label })
   }
 
-  groups = find(imports)
+  groups = find(joins)
   for a in 0..6 {
     for b in 0..6 {
       together = groups.count(group => group.has("{a}") and group.has("{b}"))

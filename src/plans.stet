@@ -2,7 +2,7 @@
 import json { Json }
 import ./builds { Build, Declaration }
 import ./carries
-import ./groups { Imports }
+import ./groups { Joins }
 import ./states { Fields }
 
 // The modules that a session is running, by name.
@@ -157,7 +157,7 @@ pub fn plan(loaded: Loaded, build: Build) -> List<Step> {
   steps
 }
 
-fn old_and_new_imports(loaded: Loaded, build: Build) -> Imports {
+fn old_and_new_imports(loaded: Loaded, build: Build) -> Joins {
   claim every name, declaration in loaded {
     result.has(name) and every target in declaration.imports { result[name].has(target) }
   }
@@ -166,15 +166,15 @@ fn old_and_new_imports(loaded: Loaded, build: Build) -> Imports {
     result.has(name) and every target in entry.imports() { result[name].has(target) }
   }
 
-  var imports = Imports()
-  for name, declaration in loaded { imports[name] = declaration.imports }
-  for name, entry in build { imports.get_or_insert(name, []).extend(entry.imports()) }
-  imports
+  var joins = Joins()
+  for name, declaration in loaded { joins[name] = declaration.imports }
+  for name, entry in build { joins.get_or_insert(name, []).extend(entry.imports()) }
+  joins
 }
 
 // A `carry` line that applies joins two modules as an import does.
-fn with_carries(take imports: Imports, loaded: Loaded, build: Build) -> Imports {
-  claim every name, targets in old imports {
+fn with_carries(take joins: Joins, loaded: Loaded, build: Build) -> Joins {
+  claim every name, targets in old joins {
     result.has(name) and every target in targets { result[name].has(target) }
   }
 
@@ -183,10 +183,10 @@ fn with_carries(take imports: Imports, loaded: Loaded, build: Build) -> Imports 
   }
 
   for name, entry in build {
-    imports.get_or_insert(name, []).extend(carries.source_modules(name, entry.carries(), loaded))
+    joins.get_or_insert(name, []).extend(carries.source_modules(name, entry.carries(), loaded))
   }
 
-  imports
+  joins
 }
 
 fn step_for(group: Set<Text>, loaded: Loaded, build: Build) -> Step {

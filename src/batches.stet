@@ -1,6 +1,6 @@
 // Decides when the compiler's answers go to sessions. Each save's compiles make a batch, whose
 // answers wait a little for each other, so that a quick save takes one pause.
-import ./builder { Compiled }
+import ./units { Compiled }
 
 // Compiles that end within half a second have to go together, and each outcome within a second.
 const patience = 700ms

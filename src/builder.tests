@@ -1,3 +1,5 @@
+import ./sources { Ties }
+
 const chain = [("a", "import b\n---"), ("b", "import c\n---"), ("c", "---"), ("d", "---")]
 
 fn files_of(files: [(Str, Str)]) -> Map<Text, Source> {

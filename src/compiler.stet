@@ -2,7 +2,7 @@
 import cli
 import exec
 import system
-import ./builder { Compiled }
+import ./units { Compiled }
 
 // These only stop a compiler that's stuck in a loop from taking all the memory, or the terminal.
 const max_output_bytes = 256 << 20

@@ -1,6 +1,6 @@
 // Runs compiles a few at a time, and stops some of them while the others run on.
 import tasks
-import ./builder { Compiled }
+import ./units { Compiled }
 
 pub shared port Compiles = Pool {
   add,

@@ -1,6 +1,7 @@
 // Follows each save's compiles, from the pool to the build that sessions are sent.
 import ./batches { Batches }
-import ./builder { Builder, Source }
+import ./builder { Builder }
+import ./units { Source }
 import ./builds { Snapshot }
 import ./pool { Compiles }
 import ./reports { Reports }

@@ -3,7 +3,8 @@ import file_watch { TreeWatch }
 import io
 import system
 import tasks
-import ./builder { Builder, Source }
+import ./builder { Builder }
+import ./units { Source }
 import ./builds { Snapshot }
 import ./compiler { Compiler }
 import ./pool { Compiles, Pool }

@@ -8,10 +8,12 @@ import sockets
 import system
 import tasks
 import ./compiler { Compiler }
+import ./latest { Builds, Latest }
 import ./links
 import ./play
+import ./policies { Policy }
 import ./reports { Backlog, Reports }
-import ./sessions { Builds, Latest, Policy }
+import ./sessions
 import ./watcher { Watcher }
 
 // Every patch goes through the function whose claims say what a game may be sent.

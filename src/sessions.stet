@@ -4,47 +4,17 @@ import net
 import tasks
 import ./builds { Build, Snapshot }
 import ./carries
+import ./latest { Builds }
 import ./links { Link, Lost, NotUnicode }
 import ./losses { Protection }
 import ./misfits { Misfits }
-import ./patches { Saved }
+import ./patches
 import ./plans { Loaded, Step }
+import ./policies { Policy }
 import ./protocol { Rejection, ping_interval }
 import ./reports { Reports }
 import ./sources { FieldId }
 import ./states { ConversionFailed }
-
-pub shared port Builds = Latest { publish, withdraw, has_news, number, snapshot }
-
-// Builds are numbered from 1, so `count` is 0 until the first is ready. There's no `newest` from
-// when a save is noticed until its first build is ready.
-pub type Latest { count: Int, newest: Frozen<Snapshot>? }
-
-const published = tasks.Notify.new()
-
-pub fn Latest.new() -> Latest { Latest { count: 0, newest: none } }
-
-pub fn Latest.publish(edit self, take snapshot: Frozen<Snapshot>) {
-  @count += 1
-  @newest = snapshot
-  published.wake_all()
-}
-
-pub fn Latest.withdraw(edit self) { @newest = none }
-
-pub fn Latest.has_news(self, seen: Int) -> Bool { @newest is not none and @count != seen }
-
-pub fn Latest.number(self) -> Int { @count }
-
-pub fn Latest.snapshot(self) -> Frozen<Snapshot>? { @newest }
-
-// What the command line says about losing values.
-pub data Policy { is_protected: Bool, resets_unfit: Bool }
-
-// Returns the fields that the step starts afresh, because their values don't fit.
-fn Policy.misfits(self, step: Step, loaded: Loaded, build: Build, saved: Saved) -> Misfits {
-  if @resets_unfit { misfits.find(step.changed, loaded, build, saved) } else { Misfits() }
-}
 
 // Serves games until the task is canceled.
 pub fn serve(listener: net.Conn, reply_timeout: Duration, policy: Policy) {
@@ -119,9 +89,7 @@ fn follow_builds(edit link: Link, name: Str, policy: Policy) {
 
     is_paused = tasks.cancel_when(
       () => link.wait_for_pause(),
-      () => {
-        _ = published.wait_until(next_ping - Clock.monotonic(), () => Builds.has_news(seen))
-      },
+      () => latest.wait_for_news(seen, next_ping - Clock.monotonic()),
     )
 
     var has_work = false
@@ -179,14 +147,13 @@ fn outlook(
 }
 
 fn notices_for(step: Step, loaded: Loaded, build: Build, protection: Protection) -> List<Notice> {
-  if not step.unready.is_empty() {
-    return reasons_to_wait(step, build).map(reason => left_alone(step, reason))
+  match policies.judge(step, loaded, build, protection) {
+    :go => [
+      Notice { text: "{title(step, loaded, build)}: waiting for a safe pause", needs_pause: true },
+    ]
+    :unready => reasons_to_wait(step, build).map(reason => left_alone(step, reason))
+    :would_lose(fields) => [would_lose(step, fields, protection)]
   }
-
-  forbidden = protection.forbidden(step.changed, loaded, build)
-  if not forbidden.is_empty() { return [would_lose(step, forbidden, protection)] }
-
-  [Notice { text: "{title(step, loaded, build)}: waiting for a safe pause", needs_pause: true }]
 }
 
 fn left_alone(step: Step, reason: Str) -> Notice {
@@ -312,12 +279,7 @@ fn catch_up(edit link: Link, name: Str, build: Build, policy: Policy) -> List<Fi
       }
     }
 
-    if not step.unready.is_empty() { continue }
-    forbidden = protection.forbidden(step.changed, at_pause, build)
-    if not forbidden.is_empty() {
-      prove forbidden.has(forbidden[0]) and losses.are_held_back(policy.is_protected, build)
-      continue
-    }
+    if policies.judge(step, at_pause, build, protection) is not :go { continue }
 
     what = title(step, at_pause, build)
     spec before = link.loaded

@@ -14,10 +14,11 @@ import ./play
 import ./policies { Policy }
 import ./reports { Backlog, Reports }
 import ./sessions
+import ./updates
 import ./watcher { Watcher }
 
 // Every patch goes through the function whose claims say what a game may be sent.
-claim never uses links.Link.apply except [sessions.carry_out]
+claim never uses links.Link.apply except [updates.carry_out]
 
 // A game's state and code are only reached from the function whose claims say when.
 claim never uses links.Link.apply except [sessions.follow_builds]

@@ -6,14 +6,14 @@ import ./builds { Build, Snapshot }
 import ./latest { Builds }
 import ./links { Link, Lost, NotUnicode }
 import ./losses { Protection }
-import ./misfits
 import ./plans { Loaded, Step }
 import ./policies { Policy }
 import ./protocol { Rejection, ping_interval }
 import ./reports { Reports }
 import ./sources { FieldId }
 import ./states { ConversionFailed }
-import ./updates { Outcome, Unconfirmed, WouldLose, carry_out }
+import ./updates { Unconfirmed, WouldLose, carry_out }
+import ./wording { report, report_outcome }
 
 // Serves games until the task is canceled.
 pub fn serve(listener: net.Conn, reply_timeout: Duration, policy: Policy) {
@@ -134,52 +134,17 @@ fn outlook(
   arrived_with: [Text],
   policy: Policy,
 ) -> List<Notice> {
-  if not snapshot.recognizes(arrived_with) {
-    return [Notice { text: "left alone, because none of its modules is in this folder" }]
-  }
+  if not snapshot.recognizes(arrived_with) { return [Notice { text: wording.wrong_folder }] }
 
   build = snapshot.build
   steps = plans.plan(loaded, build)
-  if steps.is_empty() { return [Notice { text: "up to date" }] }
+  if steps.is_empty() { return [Notice { text: wording.up_to_date }] }
   protection = Protection.new(policy.is_protected, build)
-  steps.flat_map(step => notices_for(step, loaded, build, protection))
-}
-
-fn notices_for(step: Step, loaded: Loaded, build: Build, protection: Protection) -> List<Notice> {
-  match policies.judge(step, loaded, build, protection) {
-    :go => [
-      Notice { text: "{title(step, loaded, build)}: waiting for a safe pause", needs_pause: true },
-    ]
-    :unready => reasons_to_wait(step, build).map(reason => left_alone(step, reason))
-    :would_lose(fields) => [would_lose(step, fields, protection)]
-  }
-}
-
-fn left_alone(step: Step, reason: Str) -> Notice {
-  Notice { text: "{step.changed.join(", ")} left alone, because {reason}" }
-}
-
-fn would_lose(step: Step, fields: [FieldId], protection: Protection) -> Notice {
-  var reason = "{losses.describe(fields)} would be lost"
-  if protection is :while_unreadable(_, module) {
-    reason.add(" while {module}'s declarations can't be read")
-  }
-
-  left_alone(step, reason)
-}
-
-fn reasons_to_wait(step: Step, build: Build) -> List<Text> {
-  broken = step.unready.filter(module => build[module] is not :unready(_, :compiling))
-  compiling = step.unready.filter(module => build[module] is :unready(_, :compiling))
-  var reasons = List<Text>()
-  if not broken.is_empty() { reasons.push("{broken.join(", ")} didn't compile") }
-  if not compiling.is_empty() {
-    reasons.push(
-      "{compiling.join(", ")} {if compiling.size == 1 { "is" } else { "are" }} still compiling"
-    )
-  }
-
-  reasons
+  steps.flat_map(step => {
+    verdict = policies.judge(step, loaded, build, protection)
+    lines = wording.plan_lines(step, verdict, loaded, build, protection)
+    lines.map(text => Notice { text, needs_pause: verdict is :go })
+  })
 }
 
 // Brings a paused game up to the newest build, which may be later than the one that it was paused
@@ -270,22 +235,19 @@ fn catch_up(edit link: Link, name: Str, build: Build, policy: Policy) -> List<Fi
 
     if policies.judge(step, at_pause, build, protection) is not :go { continue }
 
-    what = title(step, at_pause, build)
+    what = wording.title(step, at_pause, build)
     spec before = link.loaded
     outcome = carry_out(edit link, step, at_pause, build, policy, protection) catch e {
       match e {
         WouldLose(loss) => {
-          report(name, would_lose(step, loss.fields, protection).text)
+          report(name, wording.would_lose(step, loss.fields, protection))
           awaiting_drop.extend(loss.fields)
         }
-        ConversionFailed(failure) =>
-          report(name, "{what}: failed, so the previous code stays: {failure.describe()}")
-        NotUnicode(_) =>
-          report(name, "{what}: failed, so the previous code stays: a value has half a character")
-        Rejection(rejection) =>
-          report(name, "{what}: the game refused, so the previous code stays: {rejection.reason}")
+        ConversionFailed(failure) => report(name, wording.failed(what, failure.describe()))
+        NotUnicode(_) => report(name, wording.failed(what, "a value has half a character"))
+        Rejection(rejection) => report(name, wording.refused(what, rejection.reason))
         Lost(failure) => {
-          report(name, "{what}: {interruption}")
+          report(name, wording.interrupted(what))
           fail failure
         }
         Unconfirmed(sent) => {
@@ -309,36 +271,3 @@ fn catch_up(edit link: Link, name: Str, build: Build, policy: Policy) -> List<Fi
 
   awaiting_drop
 }
-
-fn title(step: Step, loaded: Loaded, build: Build) -> Text {
-  modules = step.changed.map(name => if build.has(name) { copy name } else { "{name} (removed)" })
-  "{plans.action_for(step.changed, loaded, build).title} of {modules.join(", ")}"
-}
-
-table Ending  | verdict: Str | starts: Str        | lost: Str {
-  done        | "done"       | "starts"           | "lost"
-  interrupted | interruption | "may have started" | "may have lost"
-}
-
-const interruption = "interrupted, and will be checked when the session returns"
-
-fn report_outcome(name: Str, what: Str, outcome: Outcome, ending: Ending) {
-  claim report called
-  claim every id, misfit in outcome.unfit {
-    report(name, misfit.describe_reset(id, ending.starts)) called
-  }
-
-  report(name, "{what}: {ending.verdict}")
-  lines = misfits.describe_resets(outcome.unfit, ending.starts)
-  for at, line in lines {
-    invariant every done in lines[..at] { report(name, done) called }
-
-    report(name, line)
-  }
-
-  if not outcome.lost.is_empty() {
-    report(name, "{ending.lost} {losses.describe(outcome.lost)}")
-  }
-}
-
-fn report(name: Str, outcome: Str) { Reports.add("session {name}: {outcome}") }

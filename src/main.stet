@@ -8,12 +8,12 @@ import sockets
 import system
 import tasks
 import ./compiler { Compiler }
+import ./connections
 import ./latest { Builds, Latest }
 import ./links
 import ./play
 import ./policies { Policy }
 import ./reports { Backlog, Reports }
-import ./sessions
 import ./updates
 import ./watcher { Watcher }
 
@@ -21,8 +21,8 @@ import ./watcher { Watcher }
 claim never uses links.Link.apply except [updates.carry_out]
 
 // A game's state and code are only reached from the function whose claims say when.
-claim never uses links.Link.apply except [sessions.follow_builds]
-claim never uses links.Link.save except [sessions.follow_builds]
+claim never uses links.Link.apply except [connections.follow_builds]
+claim never uses links.Link.save except [connections.follow_builds]
 
 // Pushes edited scripts into running games.
 type Command =
@@ -66,7 +66,7 @@ fn watch(folder: Path, options: Watch) {
     )
     _ = tasks.all(
       () => watcher.run(() => Builds.withdraw(), snapshot => Builds.publish(Frozen.of(snapshot))),
-      () => sessions.serve(listener, options.reply_timeout, policy),
+      () => connections.serve(listener, options.reply_timeout, policy),
       reports.keep_printing,
     ) catch e {
       reports.flush()

@@ -1,118 +1,38 @@
-// Keeps each connected game up to date. Every session has a task of its own, and shares nothing
-// with the others but the latest build.
-import net
-import tasks
+// One connected game: what's reported about each build, and what's done in each pause.
 import ./builds { Build, Snapshot }
 import ./latest { Builds }
 import ./links { Link, Lost, NotUnicode }
 import ./losses { Protection }
-import ./plans { Loaded, Step }
+import ./plans { Loaded }
 import ./policies { Policy }
-import ./protocol { Rejection, ping_interval }
-import ./reports { Reports }
+import ./protocol { Rejection }
 import ./sources { FieldId }
 import ./states { ConversionFailed }
 import ./updates { Unconfirmed, WouldLose, carry_out }
 import ./wording { report, report_outcome }
 
-// Serves games until the task is canceled.
-pub fn serve(listener: net.Conn, reply_timeout: Duration, policy: Policy) {
-  tasks.workers(
-    () => listener.next_client(),
-    connection => {
-      var link = Link.new(connection, reply_timeout)
-      attend(edit link, policy)
-      link.close()
-    },
-  )
+pub type Session {
+  name: Text,
+  policy: Policy,
+  pub readonly arrived_with: List<Text>,  // the modules that it had when it connected
+  told: Told = Told {},
+  awaiting_drop: List<FieldId> = [],  // what a reset wasn't allowed to lose in its last pause
 }
 
-// Nothing is remembered about a session once it's gone. When it returns, its hello says what it
-// has.
-fn attend(edit link: Link, policy: Policy) {
-  name = link.hello() catch e {
-    return Reports.add("a connection was dropped, because {e.reason}")
-  }
-
-  report(name, "connected, with {link.loaded.size.with_noun("module", "modules")} loaded")
-  follow_builds(edit link, name, policy) catch e {
-    report(name, "disconnected, because {e.reason}")
-  }
+pub fn Session.new(take name: Text, policy: Policy, take arrived_with: List<Text>) -> Session {
+  Session { name, policy, arrived_with }
 }
 
-// A step asks for one pause after each save, so one that fails doesn't pause the game over and
-// over.
-fn follow_builds(edit link: Link, name: Str, policy: Policy) {
-  // The game's state and code are only touched once it has said that it's paused.
-  claim before use_pause(_, _, _, _) { last Link.wait_for_pause returned true }
-  claim before use_pause(_, _, _, _) {
-    after use_pause returned _ { Link.wait_for_pause returned true }
-  }
+// Reports what a new build means for the session, and returns whether to ask for a pause. A step
+// asks for one after each save, so one that fails doesn't pause the game over and over.
+pub fn Session.review(edit self, loaded: Loaded, snapshot: Snapshot) -> Bool {
+  notices = @outlook(loaded, snapshot)
+  news = @told.keep_new(notices, snapshot.save_number)
+  for notice in news { report(@name, notice.text) }
 
-  claim before Link.send(_, message) {
-    if message is :save(_) | :apply(_) { last Link.wait_for_pause returned true }
-  }
-
-  claim never uses Link.save except [use_pause]
-  claim never uses Link.apply except [use_pause]
-
-  // No pause is ignored, which would leave the game waiting in it.
-  claim before Link.wait_for_pause(_) {
-    after Link.wait_for_pause returned true { use_pause called }
-  }
-
-  claim after Link.wait_for_pause returned true { use_pause called }
-
-  // A game that came with modules isn't asked to pause, or sent a patch, unless one of those has
-  // had a file.
-  claim before Link.send(_, message) {
-    if message is :pause | :save(_) | :apply(_) {
-      any Snapshot.recognizes(snapshot, _) returned _ {
-        (old link).loaded.is_empty()
-          or any module, _ in (old link).loaded { snapshot.known.has(module) }
-      }
-    }
-  }
-
-  arrived_with = link.loaded.keys()
-  var told = Told {}
-  var seen = 0
-  var is_pause_requested = false
-  var awaiting_drop = List<FieldId>()
-  var next_ping = Clock.monotonic() + ping_interval
-  while not tasks.is_canceled() {
-    if Clock.monotonic() >= next_ping {
-      link.ping()
-      next_ping = Clock.monotonic() + ping_interval
-    }
-
-    is_paused = tasks.cancel_when(
-      () => link.wait_for_pause(),
-      () => latest.wait_for_news(seen, next_ping - Clock.monotonic()),
-    )
-
-    var has_work = false
-    if Builds.has_news(seen) and Builds.snapshot() is some(snapshot) {
-      seen = Builds.number()
-      notices = outlook(link.loaded, snapshot, arrived_with, policy)
-      news = told.keep_new(notices, snapshot.save_number)
-      for notice in news { report(name, notice.text) }
-
-      // A `drop` line that compiles late changes no notice if it's only a reset that needs it.
-      due = if losses.is_any_dropped(awaiting_drop, snapshot.build) { notices } else { news }
-      has_work = due.any(notice => notice.needs_pause)
-    }
-
-    if is_paused {
-      is_pause_requested = false
-      awaiting_drop = use_pause(edit link, name, arrived_with, policy)
-    } else if has_work and not is_pause_requested {
-      link.request_pause()
-      is_pause_requested = true
-    }
-  }
-
-  fail links.stopping()
+  // A `drop` line that compiles late changes no notice if it's only a reset that needs it.
+  due = if losses.is_any_dropped(@awaiting_drop, snapshot.build) { notices } else { news }
+  due.any(notice => notice.needs_pause)
 }
 
 // One line of the report on a session's plan.
@@ -128,18 +48,13 @@ fn Told.keep_new(edit self, notices: [Notice], save_number: Int) -> List<Notice>
   news
 }
 
-fn outlook(
-  loaded: Loaded,
-  snapshot: Snapshot,
-  arrived_with: [Text],
-  policy: Policy,
-) -> List<Notice> {
-  if not snapshot.recognizes(arrived_with) { return [Notice { text: wording.wrong_folder }] }
+fn Session.outlook(self, loaded: Loaded, snapshot: Snapshot) -> List<Notice> {
+  if not snapshot.recognizes(@arrived_with) { return [Notice { text: wording.wrong_folder }] }
 
   build = snapshot.build
   steps = plans.plan(loaded, build)
   if steps.is_empty() { return [Notice { text: wording.up_to_date }] }
-  protection = Protection.new(policy.is_protected, build)
+  protection = Protection.new(@policy.is_protected, build)
   steps.flat_map(step => {
     verdict = policies.judge(step, loaded, build, protection)
     lines = wording.plan_lines(step, verdict, loaded, build, protection)
@@ -149,8 +64,7 @@ fn outlook(
 
 // Brings a paused game up to the newest build, which may be later than the one that it was paused
 // for. If there's none, the game is just resumed, and the next build asks again if it has work.
-// Returns the values that a reset wasn't allowed to lose.
-fn use_pause(edit link: Link, name: Str, arrived_with: [Text], policy: Policy) -> List<FieldId> {
+pub fn Session.use_pause(edit self, edit link: Link) {
   // Whatever goes wrong, the game is told to resume.
   claim Link.resume called
 
@@ -158,20 +72,19 @@ fn use_pause(edit link: Link, name: Str, arrived_with: [Text], policy: Policy) -
   claim before Link.save(_, _) { Link.resume never called }
   claim before Link.apply(_, _) { Link.resume never called }
 
-  var awaiting_drop = List<FieldId>()
-  if Builds.snapshot() is some(snapshot) and snapshot.recognizes(arrived_with) {
-    awaiting_drop = catch_up(edit link, name, snapshot.build, policy) catch e {
+  @awaiting_drop.clear()
+  if Builds.snapshot() is some(snapshot) and snapshot.recognizes(@arrived_with) {
+    @catch_up(edit link, snapshot.build) catch e {
       link.resume() catch _ {}  // The first failure is the one to report.
       fail e
     }
   }
 
   link.resume()
-  report(name, "resumed")
-  awaiting_drop
+  report(@name, "resumed")
 }
 
-fn catch_up(edit link: Link, name: Str, build: Build, policy: Policy) -> List<FieldId> {
+fn Session.catch_up(edit self, edit link: Link, build: Build) {
   // However the pause ends, no module has been changed while one that's joined to it, by an import
   // or a `carry` line, is left out of date.
   claim plans.leaves_nobody_behind(old link.loaded, link.loaded, build)
@@ -179,16 +92,17 @@ fn catch_up(edit link: Link, name: Str, build: Build, policy: Policy) -> List<Fi
   // With --protect, or while any declarations can't be read, only the losses that a `drop` line
   // names are allowed. `carry_out` makes no others, whether the declarations show them or not.
   claim before carry_out(_, _, _, used, given, allowed) {
-    identical(used, build) and given == policy and every id: FieldId {
+    identical(used, build) and given == (old self).policy and every id: FieldId {
       allowed.allows(id)
-        == (not losses.are_held_back(policy.is_protected, build) or losses.is_dropped(id, build))
+        == (not losses.are_held_back((old self).policy.is_protected, build)
+          or losses.is_dropped(id, build))
     }
   }
 
   // Without --protect, and unless something fails, one pause brings a session of any age all the
   // way to the build.
   claim if succeeds
-      and not policy.is_protected
+      and not (old self).policy.is_protected
       and carry_out never failed
       and every module, _ in build { not plans.is_unready(build, module) } {
     every module: Text { plans.is_current(link.loaded, build, module) }
@@ -213,8 +127,7 @@ fn catch_up(edit link: Link, name: Str, build: Build, policy: Policy) -> List<Fi
 
   at_pause = copy link.loaded
   steps = plans.plan(at_pause, build)
-  protection = Protection.new(policy.is_protected, build)
-  var awaiting_drop = List<FieldId>()
+  protection = Protection.new(@policy.is_protected, build)
   for at, step in steps {
     invariant every later in at..steps.size { plans.is_sound(steps[later], link.loaded, build) }
     invariant plans.leaves_nobody_behind(old link.loaded, link.loaded, build)
@@ -224,7 +137,7 @@ fn catch_up(edit link: Link, name: Str, build: Build, policy: Policy) -> List<Fi
       }
     }
 
-    invariant if not policy.is_protected
+    invariant if not @policy.is_protected
         and carry_out never failed
         and every module, _ in build { not plans.is_unready(build, module) } {
       every module: Text {
@@ -237,21 +150,21 @@ fn catch_up(edit link: Link, name: Str, build: Build, policy: Policy) -> List<Fi
 
     what = wording.title(step, at_pause, build)
     spec before = link.loaded
-    outcome = carry_out(edit link, step, at_pause, build, policy, protection) catch e {
+    outcome = carry_out(edit link, step, at_pause, build, @policy, protection) catch e {
       match e {
         WouldLose(loss) => {
-          report(name, wording.would_lose(step, loss.fields, protection))
-          awaiting_drop.extend(loss.fields)
+          report(@name, wording.would_lose(step, loss.fields, protection))
+          @awaiting_drop.extend(loss.fields)
         }
-        ConversionFailed(failure) => report(name, wording.failed(what, failure.describe()))
-        NotUnicode(_) => report(name, wording.failed(what, "a value has half a character"))
-        Rejection(rejection) => report(name, wording.refused(what, rejection.reason))
+        ConversionFailed(failure) => report(@name, wording.failed(what, failure.describe()))
+        NotUnicode(_) => report(@name, wording.failed(what, "a value has half a character"))
+        Rejection(rejection) => report(@name, wording.refused(what, rejection.reason))
         Lost(failure) => {
-          report(name, wording.interrupted(what))
+          report(@name, wording.interrupted(what))
           fail failure
         }
         Unconfirmed(sent) => {
-          report_outcome(name, what, sent.outcome, :interrupted)
+          report_outcome(@name, what, sent.outcome, :interrupted)
           fail sent.cause
         }
       }
@@ -266,8 +179,6 @@ fn catch_up(edit link: Link, name: Str, build: Build, policy: Policy) -> List<Fi
       plans.stays_sound(step, steps[later], before, link.loaded, build)
     }
 
-    report_outcome(name, what, outcome, :done)
+    report_outcome(@name, what, outcome, :done)
   }
-
-  awaiting_drop
 }

@@ -23,6 +23,11 @@ pub fn judge(step: Step, loaded: Loaded, build: Build, protection: Protection) -
       if losses.is_lost(id, step.changed, loaded, build, Misfits()) { protection.allows(id) }
     })
 
+  claim (result is :unready) == not step.unready.is_empty()
+  claim if result is :would_lose(fields) {
+    not fields.is_empty() and not protection.allows(fields[0])
+  }
+
   if not step.unready.is_empty() { return :unready }
   forbidden = protection.forbidden(step.changed, loaded, build)
   if forbidden.is_empty() { return :go }

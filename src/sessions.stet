@@ -146,7 +146,17 @@ fn Session.catch_up(edit self, edit link: Link, build: Build) {
       }
     }
 
-    if policies.judge(step, at_pause, build, protection) is not :go { continue }
+    match policies.judge(step, at_pause, build, protection) {
+      :go => {}
+      :unready => {
+        prove plans.is_unready(build, step.unready[0])
+        continue
+      }
+      :would_lose(_) => {
+        prove losses.are_held_back(@policy.is_protected, build)
+        continue
+      }
+    }
 
     what = wording.title(step, at_pause, build)
     spec before = link.loaded

@@ -3,7 +3,7 @@
 set -eu
 . "$(dirname "$0")/helpers.sh"
 
-cat > compile <<'END'
+use_compiler <<'END'
 #!/bin/sh
 if grep -q stuck "$1"; then
   echo $$ >> stuck
@@ -11,18 +11,10 @@ if grep -q stuck "$1"; then
 fi
 sed 1d "$1"
 END
-chmod +x compile
-mkdir modules
-save() { printf -- '---\n%s' "$2" > "modules/$1.module"; }
-for name in a b c music; do save $name v1; done
 
-"$PROGRAM" watch modules --compiler ./compile --listen "127.0.0.1:$PORT" --compile-timeout 12s > log &
-pids=$!
-wait_for log 'listening on'
-mkfifo keys
-"$PROGRAM" play ann --connect "127.0.0.1:$PORT" < keys > game &
-pids="$pids $!"
-exec 3> keys
+for name in a b c music; do save $name v1; done
+start_swapper modules ./compile --compile-timeout 12s
+start_game
 wait_for game 'music runs "v1"'
 
 for name in a b c; do save $name stuck; done

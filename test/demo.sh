@@ -6,16 +6,10 @@ set -eu
 cp -R "$(dirname "$0")/../demo" .
 edit() { sed "$2" "demo/modules/$1.module" > draft; cat draft > "demo/modules/$1.module"; }
 
-"$PROGRAM" watch demo/modules --compiler demo/compile.sh --listen "127.0.0.1:$PORT" > log &
-swapper=$!
-pids=$swapper
+start_swapper demo/modules demo/compile.sh
 wait_for log 'build: compiled enemy, music, player'
 
-mkfifo keys
-"$PROGRAM" play ann --connect "127.0.0.1:$PORT" < keys > game &
-game=$!
-pids="$pids $game"
-exec 3> keys
+start_game
 wait_for game 'player runs "jump 2"'
 printf 'set player.hp 62.50\nshow\n' >&3
 wait_for game 'hp = 62.50'

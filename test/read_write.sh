@@ -3,29 +3,21 @@
 set -eu
 . "$(dirname "$0")/helpers.sh"
 
-cat > compile <<'END'
+use_compiler <<'END'
 #!/bin/sh
 echo "$1" >> compiles
-sed '0,/^---/d' 0<>"$1"
+sed 1d 0<>"$1"
 END
-chmod +x compile
-mkdir modules
-printf '# music\n---\nv1' > modules/music.module
 
-"$PROGRAM" watch modules --compiler ./compile --listen "127.0.0.1:$PORT" > log &
-pids=$!
-wait_for log 'listening on'
-mkfifo keys
-"$PROGRAM" play ann --connect "127.0.0.1:$PORT" < keys > game &
-pids="$pids $!"
-exec 3> keys
-
+save music v1
+start_swapper modules ./compile
+start_game
 wait_for game 'music runs "v1"'
 sleep 3
 test "$(wc -l < compiles)" = 1
 test "$(grep -c '^build:' log)" = 1
 
-printf '# music\n---\nv2' > modules/music.module
+save music v2
 wait_for game 'music runs "v2"'
 test "$(wc -l < compiles)" = 2
 

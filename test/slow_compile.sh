@@ -3,25 +3,16 @@
 set -eu
 . "$(dirname "$0")/helpers.sh"
 
-cat > compile <<'END'
+use_compiler <<'END'
 #!/bin/sh
 if grep -q hang "$1"; then echo $$ >> hung; exec sleep 60; fi
 sed 1d "$1"
 END
-chmod +x compile
-mkdir modules
-save() { printf -- '---\n%s' "$2" > "modules/$1.module"; }
+
 save boss hang
 save music v1
-
-"$PROGRAM" watch modules --compiler ./compile --listen "127.0.0.1:$PORT" > log &
-pids=$!
-wait_for log 'listening on'
-mkfifo keys
-"$PROGRAM" play ann --connect "127.0.0.1:$PORT" < keys > game &
-pids="$pids $!"
-exec 3> keys
-
+start_swapper modules ./compile
+start_game
 wait_for game 'music runs "v1"'
 wait_for log 'session ann: boss left alone, because boss is still compiling'
 save music v2

@@ -4,7 +4,7 @@ set -eu
 . "$(dirname "$0")/helpers.sh"
 
 # It stops at 300 MB, so that a swapper which keeps it all can't take the machine's memory.
-cat > compile <<'END'
+use_compiler <<'END'
 #!/bin/sh
 flood() { yes 'error: unexpected token' | head -c 300000000; exec sleep 60; }
 case $1 in
@@ -13,12 +13,9 @@ case $1 in
   *) cat "$1" ;;
 esac
 END
-chmod +x compile
-mkdir modules
-for name in errors fine output; do echo --- > modules/$name.module; done
 
-"$PROGRAM" watch modules --compiler ./compile --listen "127.0.0.1:$PORT" --jobs 1 > log &
-pids=$!
+for name in errors fine output; do save $name ''; done
+start_swapper modules ./compile --jobs 1
 wait_for log 'build: output failed'
 grep -q 'build: compiled fine' log
 grep -A1 'build: errors failed' log | grep -q 'error: unexpected token'

@@ -1,13 +1,10 @@
 #!/bin/sh
-# Tests the built program, $PROGRAM, with real files, processes and signals. It runs in an empty folder.
+# The swapper follows real files, and exits if it loses its folder, its port or its output.
 set -eu
 . "$(dirname "$0")/helpers.sh"
 
-mkdir modules
-echo --- > modules/world.module
-"$PROGRAM" watch modules --compiler cat --listen "127.0.0.1:$PORT" > log 2>&1 &
-swapper=$!
-pids="$pids $swapper"
+save world ''
+start_swapper modules cat
 wait_for log 'build: compiled world'
 
 # Many editors save by renaming a new file into place.
@@ -19,29 +16,25 @@ mkfifo modules/pipe.module
 wait_for log 'build: pipe failed'
 
 mv modules elsewhere
-wait_for log 'no such file or folder'
+wait_for errors 'no such file or folder'
 expect_exit $swapper 1
 
 # The system doesn't report that a folder further up has moved.
 mkdir -p project/modules
-"$PROGRAM" watch project/modules --compiler cat --listen "127.0.0.1:$PORT" > moved_log 2>&1 &
-swapper=$!
-pids="$pids $swapper"
-wait_for moved_log 'build: nothing to compile'
+start_swapper project/modules cat
+wait_for log 'build: nothing to compile'
 mv project old_project
-wait_for moved_log 'no such file or folder'
+wait_for errors 'no such file or folder'
 expect_exit $swapper 1
 
 # Nor that a link to the folder now leads to another, whose lack of modules would unload them all.
 mkdir other
 ln -s elsewhere current
-"$PROGRAM" watch current --compiler cat --listen "127.0.0.1:$PORT" > linked_log 2>&1 &
-swapper=$!
-pids="$pids $swapper"
-wait_for linked_log 'build: compiled player, world'
+start_swapper current cat
+wait_for log 'build: compiled player, world'
 ln -s other next
 python3 -c 'import os; os.rename("next", "current")'
-wait_for linked_log 'changed'
+wait_for errors 'changed'
 expect_exit $swapper 1
 
 # A second swapper can't take the same port, and one whose reports can't be printed stops.
@@ -58,6 +51,6 @@ wait_for second 'already in use'
 expect_exit $! 1
 
 exec 3<&-
-echo --- > modules/world.module
+save world ''
 wait_for errors 'standard output'
 expect_exit $swapper 1

@@ -1,6 +1,6 @@
 # Connecting a game
 
-A game opens a TCP connection to the swapper. Each message is one line of JSON, whose `type` says what it is. src/play.stet is a whole client, and test/large.py has a short one in Python.
+A game opens a TCP connection to the swapper. Each message is one line of JSON, whose `type` says what it is. src/play.stet is a whole client, and test/client.py has a short one in Python.
 
 | The swapper sends | The game does this | And answers |
 |-|-|-|

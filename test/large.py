@@ -1,19 +1,16 @@
 #!/usr/bin/env python3
 """Runs the built swapper with 2,000 modules and 20 sessions at once.
 
-The games here are written from PROTOCOL.md, and share no code with the swapper. Nobody reads the
-swapper's output until the end, which mustn't hold up any game.
+Nobody reads the swapper's output until the end, which mustn't hold up any game.
 """
-import base64
-import json
 import os
-import socket
 import subprocess
 import time
 from concurrent.futures import ThreadPoolExecutor
 
+from client import Game, start_swapper
+
 RING, ALONE, SESSIONS = 1500, 500, 20
-PORT = int(os.environ["PORT"])
 
 
 def save(name, imports, hp_type, script, carries=(), initial="1"):
@@ -23,78 +20,31 @@ def save(name, imports, hp_type, script, carries=(), initial="1"):
         file.write("\n".join(lines))
 
 
-class Game:
-    def __init__(self, name):
-        self.name, self.declarations, self.code, self.state = name, {}, {}, {}
+def expect_actions(title, games, actions, until=lambda game: True):
+    """Each game takes one pause, or else as many as `until` needs, since groups go as they're ready."""
 
-    def connect(self):
-        for _ in range(200):
-            try:
-                self.socket = socket.create_connection(("127.0.0.1", PORT), timeout=60)
-                break
-            except ConnectionRefusedError:
-                time.sleep(0.05)
-        self.lines = self.socket.makefile("rb")
-        self.send(type="hello", name=self.name, modules=self.declarations)
+    def take_pauses(game):
+        patches = game.take_one_pause()
+        while not until(game):
+            patches += game.take_one_pause()
+        return [patch.action for patch in patches]
 
-    def leave(self):
-        self.lines.close()
-        self.socket.close()
-
-    def send(self, **message):
-        self.socket.sendall(json.dumps(message).encode() + b"\n")
-
-    def take_one_pause(self):
-        """Returns the action of each patch in the next pause."""
-        actions, deadline = [], time.monotonic() + 120
-        while time.monotonic() < deadline:
-            message = json.loads(self.lines.readline())
-            if message["type"] == "pause":
-                self.send(type="paused")
-            elif message["type"] == "save":
-                self.send(type="saved", state={name: self.state[name] for name in message["modules"]})
-            elif message["type"] == "apply":
-                for name, load in message["load"].items():
-                    self.declarations[name] = load["declaration"]
-                    self.code[name] = base64.b64decode(load["code"]).decode()
-                    if "state" in load:
-                        self.state[name] = load["state"]
-                for name in message["unload"]:
-                    del self.declarations[name], self.code[name], self.state[name]
-                actions.append(message["action"])
-                self.send(type="applied")
-            elif message["type"] == "resume":
-                return actions
-        raise TimeoutError(f"{self.name} wasn't updated")
-
-
-def take_first_load(game):
-    """Groups go as they're ready, so this may take several pauses."""
-    actions = []
-    while len(game.code) < RING + ALONE:
-        actions += game.take_one_pause()
-    return actions
-
-
-def take_renames(game):
-    actions = []
-    while any(name.startswith(("ring", "alone")) for name in game.code):
-        actions += game.take_one_pause()
-    return actions
-
-
-def take_resets(game):
-    actions = []
-    while not all(code.endswith("v4") for code in game.code.values()):
-        actions += game.take_one_pause()
-    return actions
-
-
-def expect_pause(title, games, actions, take=Game.take_one_pause):
     start = time.monotonic()
     with ThreadPoolExecutor(len(games)) as pool:
-        assert list(pool.map(take, games)) == [actions] * len(games), title
+        assert list(pool.map(take_pauses, games)) == [actions] * len(games), title
     print(f"{title}: {time.monotonic() - start:.1f} s")
+
+
+def has_every_module(game):
+    return len(game.code) >= RING + ALONE
+
+
+def has_no_old_name(game):
+    return not any(name.startswith(("ring", "alone")) for name in game.code)
+
+
+def runs_only_v4(game):
+    return all(code.endswith("v4") for code in game.code.values())
 
 
 def diary(game):
@@ -107,13 +57,12 @@ for n in range(RING):
 for n in range(ALONE):
     save(f"alone{n}", [], "int", "v1")
 
-command = ["watch", "modules", "--compiler", "cat", "--listen", f"127.0.0.1:{PORT}"]
-swapper = subprocess.Popen([os.environ["PROGRAM"], *command, "--reply-timeout", "1m"], stdout=subprocess.PIPE)
+swapper = start_swapper("--reply-timeout", "1m", stdout=subprocess.PIPE)
 try:
-    games = [Game(f"game{n}") for n in range(SESSIONS)]
+    games = [Game(f"game{n}", patience=60) for n in range(SESSIONS)]
     for game in games:
         game.connect()
-    expect_pause("the first load", games, ["swap"] * (ALONE + 1), take_first_load)
+    expect_actions("the first load", games, ["swap"] * (ALONE + 1), until=has_every_module)
 
     for n, game in enumerate(games):
         game.state["ring7"] = {"hp": str(n), "diary": diary(game)}
@@ -121,11 +70,11 @@ try:
     absent.leave()
 
     save("alone3", [], "int", "v2")
-    expect_pause("one swap", present, ["swap"])
+    expect_actions("one swap", present, ["swap"])
     save("ring7", ["ring8"], "float", "v2")
-    expect_pause("a conversion that recompiles the ring", present, ["convert"])
+    expect_actions("a conversion that recompiles the ring", present, ["convert"])
     absent.connect()
-    expect_pause("catching up", [absent], ["swap", "convert"])  # That's alone3, and then the ring.
+    expect_actions("catching up", [absent], ["swap", "convert"])  # That's alone3, and then the ring.
 
     for n, game in enumerate(games):
         assert len(game.code) == RING + ALONE
@@ -137,7 +86,7 @@ try:
     assert log.count(": done\n") == SESSIONS * (ALONE + 3)
 
     # Every module is renamed. --protect keeps the old ones until their new files are there.
-    swapper = subprocess.Popen([os.environ["PROGRAM"], *command, "--reply-timeout", "1m", "--protect"], stdout=subprocess.PIPE)
+    swapper = start_swapper("--reply-timeout", "1m", "--protect", stdout=subprocess.PIPE)
     for game in games:
         game.leave()
         game.connect()
@@ -155,14 +104,14 @@ try:
         save(f"new_ring{n}", [f"new_ring{(n + 1) % RING}"], "float", "v3", [f"* from ring{n}"])
     for n in range(ALONE):
         save(f"new_alone{n}", [], "int", "v3", [f"hp from alone{n}.hp", f"diary from alone{n}.diary"])
-    expect_pause("renaming every module", games, ["convert"] * (ALONE + 1), take_renames)
+    expect_actions("renaming every module", games, ["convert"] * (ALONE + 1), until=has_no_old_name)
     assert [game.state for game in games] == expected
 
     swapper.terminate()
     assert ": lost " not in swapper.communicate(timeout=30)[0].decode()
 
     # Every hp becomes a bool, which only the first game's values fit.
-    swapper = subprocess.Popen([os.environ["PROGRAM"], *command, "--reply-timeout", "1m", "--reset-unfit"], stdout=subprocess.PIPE)
+    swapper = start_swapper("--reply-timeout", "1m", "--reset-unfit", stdout=subprocess.PIPE)
     for n, game in enumerate(games):
         game.leave()
         game.connect()
@@ -179,7 +128,7 @@ try:
         save(f"new_ring{n}", [f"new_ring{(n + 1) % RING}"], "bool", "v4", initial="false")
     for n in range(ALONE):
         save(f"new_alone{n}", [], "bool", "v4", initial="false")
-    expect_pause("resetting every hp", games, ["convert"] * (ALONE + 1), take_resets)
+    expect_actions("resetting every hp", games, ["convert"] * (ALONE + 1), until=runs_only_v4)
     assert [game.state for game in games] == expected
 
     swapper.terminate()

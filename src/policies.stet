@@ -31,6 +31,5 @@ pub fn judge(step: Step, loaded: Loaded, build: Build, protection: Protection) -
   if not step.unready.is_empty() { return :unready }
   forbidden = protection.forbidden(step.changed, loaded, build)
   if forbidden.is_empty() { return :go }
-  prove forbidden.has(forbidden[0])
   :would_lose(forbidden)
 }

@@ -129,8 +129,9 @@ fn Session.catch_up(edit self, edit link: Link, build: Build) {
   steps = plans.plan(at_pause, build)
   protection = Protection.new(@policy.is_protected, build)
   for at, step in steps {
-    invariant every later in at..steps.size { plans.is_sound(steps[later], link.loaded, build) }
+    // This holds between any two steps, which is why the pause may end at any of them.
     invariant plans.leaves_nobody_behind(old link.loaded, link.loaded, build)
+    invariant every later in at..steps.size { plans.is_sound(steps[later], link.loaded, build) }
     invariant every later in at..steps.size {
       every module in steps[later].group {
         identical(link.loaded.get(module), at_pause.get(module))

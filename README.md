@@ -119,11 +119,11 @@ Stet proves the rules in this section for every input. A *build* is what the swa
 
 As a scripter, you can rely on these:
 - **An unchanged field keeps its exact value.** If its name and type are the same, the game either keeps its own value or gets back just what it saved. No `carry` line changes that.
-- **A group is updated whole, or not at all.** One patch has all of the group's out-of-date modules. No module is updated while one that it imports, or that imports it, is left out of date, in the old code or the new.
+- **A group is updated whole, or not at all.** One patch has all of the group's out-of-date modules. No module is updated while one that it imports, or that imports it, is left out of date. Imports count whether they're in the old code or the new.
 - **A failure leaves the previous code.** No patch is sent for a group whose conversion has failed, or in which a module has failed or is still compiling.
 - **Your game is only touched while it's paused.** The swapper only asks for state or sends a patch after the game has said that it's paused. It then tries to resume the game whatever goes wrong, unless the swapper crashes or is killed first.
 - **You don't get a needless restart.** A patch is a restart exactly when one of its fields changes to or from one of the game's own types, in place or by a `carry` line.
-- **A returning game catches up in one pause,** however old its code is. That's so if every module has compiled, nothing fails and `--protect` is off.
+- **A returning game catches up in one pause,** however old its code is. That's so if the folder is the right one, every module has compiled, nothing fails and `--protect` is off.
 - **`--protect` loses no value unless a `drop` line names it,** in a module that has compiled, even with `--reset-unfit`. The same holds without `--protect` while any module's file can't be read or its declarations can't be parsed.
 - **A carried value arrives.** The field gets what the game just saved for the first line that applies, exactly or converted, unless its type forces a restart or `--reset-unfit` starts it afresh. While the line applies, its source is only changed or removed by a patch that also brings the line's module up to date.
 - **A value is only reset if you asked for that.** A field that goes from one built-in type to another only starts afresh with `--reset-unfit`, and only if the conversion refused its saved value. It then gets its new initial value. An int, a float or a bool that could be read always becomes text, exactly as it was written.
